@@ -1,0 +1,40 @@
+// Reads a code that a test has written out.
+pub fn star(code: Str) -> Design { Design.from_code(code) else panic("{code} isn't a design") }
+
+test "a code says each segment's side, thickness and barb" {
+  design = star("t1su5i-t2s-t2s-t3o-t2s-t2s")
+  expect design.ray(:east) == [
+    Segment { swells: :top, thickness: 1, barb: :smooth },
+    Segment { swells: :underside, thickness: 5, barb: :pull },
+  ]
+  expect design.ray(:west) == [Segment { swells: :top, thickness: 3, barb: :push }]
+}
+
+test "every design is read back from its code" (a: Ray, b: Ray, c: Ray, d: Ray, e: Ray, f: Ray) {
+  design = Design { rays: [a, b, c, d, e, f] }
+  expect Design.from_code(design.code()) == design
+}
+
+test "a damaged ray is refused" {
+  ray = each("", "t2", "t0s", "t6s", "x2s", "t2x", "té", "t2st2st2st2st2st2s", "t2s-t2s")
+  expect Design.from_code("{ray}-t2s-t2s-t2s-t2s-t2s") is none
+}
+
+expect Design.from_code("") is none
+expect Design.from_code("t2s-t2s-t2s-t2s-t2s") is none
+
+test "the barb stays at the tip as a ray grows to five segments and shrinks to one" {
+  var design = star("t1su3i-t2s-t2s-t2s-t2s-t2s")
+  for _ in 0..9 { design.lengthen(:east) }
+  expect design.code() == "t1su3su3su3su3i-t2s-t2s-t2s-t2s-t2s"
+  for _ in 0..9 { design.shorten(:east) }
+  expect design.code() == "t1i-t2s-t2s-t2s-t2s-t2s"
+}
+
+test "shortening a ray keeps a barb that's already on the new tip" {
+  var design = star("t1ot3i-t2s-t2s-t2s-t2s-t2s")
+  design.shorten(:east)
+  expect design.code() == "t1o-t2s-t2s-t2s-t2s-t2s"
+}
+
+expect star("t1s-t2s-t3s-t4s-t5s-u1s").turned().code() == "u1s-t1s-t2s-t3s-t4s-t5s"
