@@ -1,0 +1,130 @@
+// How a star that changes its shape stands, tips and slides on the moss.
+//
+// It moves far too slowly to have any momentum. So at each step it first settles under its weight,
+// and then slides to wherever the drags on its feet cancel. Nothing else pushes it along.
+import ./design { Bearing }
+import ./shape { pieces }
+import ./space { Point, mix }
+import ./springs { Spring, balance }
+import ./strip { Barb, Strip }
+
+// The star weighs 1, so a foot that bears all of it sinks about a millimeter and a half.
+const moss_stiffness = 0.6
+
+// The sac is weighted, which keeps the star from rolling over. It also tips only gradually.
+const righting = 10.0
+const tipping_drag = 30.0
+
+// A barb that digs in drags this many times as hard as the smooth foot that it's on.
+const barb_grip = 14.0
+
+// `tilt` points to the side of the star that's raised, and its length is the angle in radians.
+pub data Pose { position: Point = Point {}, heading: F64 = 0.0, tilt: Point = Point {} }
+
+// Where a point of the star is in the glade.
+pub fn Pose.place(self, point: Point) -> Point {
+  tilted(point, @tilt).turned(@heading).plus(@position)
+}
+
+pub fn Pose.toward(self, other: Pose, share: F64) -> Pose {
+  Pose {
+    position: @position.toward(other.position, share),
+    heading: mix(@heading, other.heading, share),
+    tilt: @tilt.toward(other.tilt, share),
+  }
+}
+
+fn tilted(point: Point, tilt: Point) -> Point {
+  angle = tilt.length()
+  if angle < 1e-9 { return point }
+  uphill = tilt.times(1.0 / angle)
+  reach = point.dot(uphill)
+  (sin, cos) = (angle.sin(), angle.cos())
+  Point {
+    ..point.plus(uphill.times(reach * (cos - 1.0) - point.z * sin)),
+    z: reach * sin + point.z * cos,
+  }
+}
+
+// A point of the star that could touch the ground, before and after a change of shape.
+pub data Foot { from: Point, to: Point, outward: Point, barb: Barb }
+
+// A segment's barbs run along the whole of it. The first point of each ray is on the smooth hub.
+pub fn feet(rays: [List<Strip>], from: [List<Point>], to: [List<Point>]) -> List<Foot> {
+  var all = List<Foot>()
+  for ray, bearing in Bearing.all {
+    outward = Point.polar(1.0, bearing.degrees.to_radians())
+    for at, point in to[ray] {
+      barb = if at == 0 { Barb.smooth } else { rays[ray][(at - 1) / pieces].segment.barb }
+      all.push(Foot { from: from[ray][at], to: point, outward, barb })
+    }
+  }
+
+  all
+}
+
+// The pose after one step, in which the feet have moved as given.
+pub fn Pose.crawled(self, feet: [Foot]) -> Pose {
+  (tilt, height) = settle(feet, @tilt)
+  var drags = List<Spring>()
+  for foot in feet {
+    to = tilted(foot.to, tilt)
+    weight = -(to.z + height) * moss_stiffness
+    if weight > 0.0 {
+      drags.extend(drags_on(Foot { ..foot, from: tilted(foot.from, @tilt), to }, weight))
+    }
+  }
+
+  // A star that's poised on one point would otherwise be free to spin.
+  drags.push(Spring { along: Point { z: 1.0 }, stiffness: 1.0 })
+  slide = balance(drags)
+  moved = @position.plus(Point { x: slide.x, y: slide.y }.turned(@heading))
+  Pose { position: Point { ..moved, z: height }, heading: @heading + slide.z, tilt }
+}
+
+// The tilt and the height at which the moss bears the star's weight.
+fn settle(feet: [Foot], tilt: Point) -> (Point, F64) {
+  points = feet.map(foot => tilted(foot.to, tilt))
+  lowest = points.map(point => point.z).min() else 0.0
+  height = -lowest - 0.5
+
+  // The three ways to move are to raise the east side, to raise the north side, and to rise.
+  var springs = points.map(point => Spring {
+    along: Point { x: -point.x, y: -point.y, z: -1.0 },
+    start: -(point.z + height),
+    stiffness: moss_stiffness,
+    catches: :when_stretched,
+  })
+
+  for along in [Point { x: 1.0 }, Point { y: 1.0 }] {
+    springs.push(Spring { along, start: along.dot(tilt), stiffness: righting })
+    springs.push(Spring { along, stiffness: tipping_drag })
+  }
+
+  springs.push(Spring { along: Point { z: 1.0 }, stiffness: 0.001 })
+  move = balance(springs, load: Point { z: -1.0 })
+  new_tilt = tilt.plus(Point { x: move.x, y: move.y })
+
+  // Tipping isn't quite linear, so make sure that the lowest foot is still in the moss.
+  new_lowest = feet.map(foot => tilted(foot.to, new_tilt).z).min() else 0.0
+  (new_tilt, min(height + move.z, -new_lowest - 0.01))
+}
+
+// The drags on a foot that bears this weight. The three ways to move are to slide east, to slide
+// north, and to turn.
+fn drags_on(foot: Foot, weight: F64) -> [Spring; 3] {
+  [
+    drag(foot, Point { x: 1.0 }, weight),
+    drag(foot, Point { y: 1.0 }, weight),
+    Spring { ..drag(foot, foot.outward, weight * barb_grip), catches: :like(foot.barb) },
+  ]
+}
+
+// A spring whose stretch is how far the foot slips over the ground in this direction.
+fn drag(foot: Foot, direction: Point, stiffness: F64) -> Spring {
+  Spring {
+    along: Point { ..direction, z: foot.to.cross(direction).z },
+    start: foot.to.minus(foot.from).dot(direction),
+    stiffness,
+  }
+}

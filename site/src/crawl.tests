@@ -1,0 +1,73 @@
+import ./design { Design, star }
+import ./shape { skeleton }
+import ./strip { Moisture, soak, soaked }
+
+// Where a star is after it has spent twelve hours in each of these airs.
+fn after(design: Design, airs: [Moisture]) -> Pose {
+  var rays = design.rays.map(ray => ray.map(segment => Strip { segment })), pose = Pose {}
+  for air in airs {
+    for _ in 0..144 {
+      before = skeleton(rays)
+      for edit ray in rays {
+        for edit strip in ray {
+          strip.moisture = soak(strip.moisture, air, strip.segment.thickness)
+        }
+      }
+
+      pose = pose.crawled(feet(rays, before, skeleton(rays)))
+    }
+  }
+
+  pose
+}
+
+const plain = "t1st1st1st1s"
+const pulling = "t1st1st1st1i"
+const pushing = "t1st1st1st1o"
+
+fn with_east(ray: Str) -> Design { star(ray + "-{plain}".repeat(5)) }
+
+test "a star stands on its tips when it's soaked, and lies down again when it's dry" {
+  // The tips reach 28.1 mm down, and each of the six sinks by 0.28 mm.
+  expect after(with_east(plain), [soaked]).position.z.is_near(27.87, 0.05)
+  expect after(with_east(plain), [soaked, 0]).position.z.abs() < 0.5
+}
+
+test "a star whose rays are all alike goes nowhere" {
+  ray = each(plain, pulling, pushing, "t1iu3ot2s")
+  pose = after(star(ray + "-{ray}".repeat(5)), [soaked, 0])
+  expect pose.position.distance_to(Point {}) < 0.01 and pose.heading.abs() < 0.001
+}
+
+test "a barb that pulls moves the star toward it as it stands, and lets go as it lies down" {
+  standing = after(with_east(pulling), [soaked]).position
+  expect 10.0 < standing.x < 21.0 and standing.y.abs() < 0.01
+  expect after(with_east(pulling), [soaked, 0]).position.x.is_near(standing.x, 0.5)
+}
+
+test "a barb that pushes slides as the star stands, and moves it away as it lies down" {
+  expect after(with_east(pushing), [soaked]).position.x.abs() < 0.5
+  expect -21.0 < after(with_east(pushing), [soaked, 0]).position.x < -10.0
+}
+
+test "a barb that never touches the ground does nothing" {
+  expect after(with_east("t1st1su1su1i"), [soaked, 0])
+    == after(with_east("t1st1su1su1s"), [soaked, 0])
+}
+
+test "thin and thick segments make a slow crawl, even with no barbs" {
+  design = star("t2st2st1st1s-{plain}-{plain}-t1st1st2st2s-{plain}-{plain}")
+  once = after(design, [soaked, 0]).position.x
+  twice = after(design, [soaked, 0, soaked, 0]).position.x
+  expect once.abs() > 1.0 and (twice / once).is_near(2.0, 0.2)
+}
+
+test "turning a design turns its track" {
+  east = after(with_east(pulling), [soaked, 0]).position
+  turned = after(with_east(pulling).turned(), [soaked, 0]).position
+  expect turned.distance_to(east.turned(60.0.to_radians())) < 0.01
+}
+
+test "a star with one long leg tips away from it" {
+  expect after(star("{plain}-t1s-t1s-t1s-t1s-t1s"), [soaked]).tilt.x > 0.3
+}

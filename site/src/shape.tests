@@ -1,0 +1,53 @@
+import ./strip { Moisture, Segment, Side, percent, soaked }
+
+fn ray(size: Size, moisture: Moisture, swells: Side = :top) -> List<Strip> {
+  List.filled(size, Strip { segment: Segment { swells }, moisture })
+}
+
+fn tip(strips: [Strip]) -> Point { profile(strips).last() else panic("a ray has a tip") }
+
+// Whether one ray covers the pore, while the other five are wide open.
+fn covers(lid: List<Strip>) -> Bool {
+  covers_pore(skeleton([lid] + List.filled(5, ray(4, soaked))))
+}
+
+test "a ray lies flat at 72%" {
+  expect tip(ray(4, 72 * percent)).minus(Point { x: 46.0 }).length() < 1e-9
+}
+
+test "a soaked ray is an arc that reaches down" {
+  // Four segments of 28° make 112° of a circle whose radius is 20.46 mm.
+  expect tip(ray(4, soaked)).minus(Point { x: 24.97, z: -28.13 }).length() < 0.1
+  expect tip(ray(1, soaked, swells: :underside)).z > 0.0
+}
+
+test "a damp segment moves nothing that's nearer to the hub" (moisture: Moisture) {
+  var strips = ray(4, 50 * percent)
+  strips[2].moisture = moisture
+  expect profile(strips)[..=2 * pieces] == profile(ray(4, 50 * percent))[..=2 * pieces]
+}
+
+test "no ray passes through the sac" (first: Strip, second: Strip) {
+  for point in profile([first, second] + ray(3, 0)) + profile(ray(5, first.moisture)) {
+    expect point.minus(sac_center).length() > sac_radius
+  }
+}
+
+test "each ray points its own way" {
+  lines = skeleton(List.filled(6, ray(1, 72 * percent)))
+  expect lines[Int(Bearing.northeast)][pieces].minus(Point { x: 8.0, y: 13.856 }).length() < 0.01
+  expect lines[Int(Bearing.west)][pieces].minus(Point { x: -16.0 }).length() < 0.01
+}
+
+test "one dry ray of four or five segments covers the pore" {
+  expect covers(ray(4, 0)) and covers(ray(5, 0))
+  expect not covers(ray(3, 0))
+  expect not covers(ray(5, 0, swells: :underside))
+}
+
+test "a longer ray stays over the pore until it's damper" {
+  expect covers(ray(4, 22 * percent)) and not covers(ray(4, 26 * percent))
+
+  // By hand, the tip of this arc is 3.4 mm short of the pore at 34%, and 4.6 mm short at 35%.
+  expect covers(ray(5, 34 * percent)) and not covers(ray(5, 35 * percent))
+}
