@@ -11,9 +11,12 @@ import ./strip { Barb, Strip }
 // The star weighs 1, so a foot that bears all of it sinks about a millimeter and a half.
 const moss_stiffness = 0.6
 
-// The sac is weighted, which keeps the star from rolling over. It also tips only gradually.
+// The sac is weighted, which rights the star gently, and firmly once it leans past `steepest`. So
+// it never rolls over. It also tips only gradually.
 const righting = 10.0
-const tipping_drag = 30.0
+const firm_righting = 400.0
+const steepest = 0.8
+const tipping_drag = 150.0
 
 // A barb that digs in drags this many times as hard as the smooth foot that it's on.
 const barb_grip = 14.0
@@ -101,6 +104,18 @@ fn settle(feet: [Foot], tilt: Point) -> (Point, F64) {
     springs.push(Spring { along, stiffness: tipping_drag })
   }
 
+  lean = tilt.length()
+  if lean > 0.0 {
+    along = tilt.times(1.0 / lean)
+    springs.push(Spring {
+      along,
+      start: lean - steepest,
+      stiffness: firm_righting,
+      catches: :when_stretched,
+    })
+  }
+
+  // This all but slack spring holds the height while no foot is touching.
   springs.push(Spring { along: Point { z: 1.0 }, stiffness: 0.001 })
   move = balance(springs, load: Point { z: -1.0 })
   new_tilt = tilt.plus(Point { x: move.x, y: move.y })

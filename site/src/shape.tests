@@ -11,8 +11,8 @@ fn covers(lid: List<Strip>) -> Bool {
   covers_pore(skeleton([lid] + List.filled(5, ray(4, soaked))))
 }
 
-test "a ray lies flat at 72%" {
-  expect tip(ray(4, 72 * percent)).minus(Point { x: 46.0 }).length() < 1e-9
+test "a ray lies flat at 79%" {
+  expect tip(ray(4, 79 * percent)).minus(Point { x: 46.0 }).length() < 1e-9
 }
 
 test "a soaked ray is an arc that reaches down" {
@@ -34,7 +34,7 @@ test "no ray passes through the sac" (first: Strip, second: Strip) {
 }
 
 test "each ray points its own way" {
-  lines = skeleton(List.filled(6, ray(1, 72 * percent)))
+  lines = skeleton(List.filled(6, ray(1, 79 * percent)))
   expect lines[Int(Bearing.northeast)][pieces].minus(Point { x: 8.0, y: 13.856 }).length() < 0.01
   expect lines[Int(Bearing.west)][pieces].minus(Point { x: -16.0 }).length() < 0.01
 }
@@ -46,8 +46,8 @@ test "one dry ray of four or five segments covers the pore" {
 }
 
 test "a longer ray stays over the pore until it's damper" {
-  expect covers(ray(4, 22 * percent)) and not covers(ray(4, 26 * percent))
+  expect covers(ray(4, 42 * percent)) and not covers(ray(4, 45 * percent))
 
-  // By hand, the tip of this arc is 3.4 mm short of the pore at 34%, and 4.6 mm short at 35%.
-  expect covers(ray(5, 34 * percent)) and not covers(ray(5, 35 * percent))
+  // By hand, the tip of this arc is 2.6 mm short of the pore at 50%, and 4.2 mm short at 51%.
+  expect covers(ray(5, 50 * percent)) and not covers(ray(5, 51 * percent))
 }

@@ -60,15 +60,15 @@ pub proof fn thin_reacts_sooner(start: Moisture, air: Moisture, thin: Thickness,
 pub const degree = 1000
 
 const dry_curl = 52 * degree
-const swelling_starts = 20 * percent
+const swelling_starts = 40 * percent
 
 // How far a strip turns from one end to the other, where upward is positive. A dry strip curls
-// toward the layer that swells. Once that starts to swell, each percent turns it back by a degree.
+// toward the layer that swells. Once that starts to swell, every 3% turns it back by 4°.
 pub fn Strip.curl(self) -> Int {
   claim if @moisture == 0 { (result > 0) == (@segment.swells == :top) }
   claim if @moisture == soaked { (result < 0) == (@segment.swells == :top) }
 
-  toward_swelling = dry_curl - max(@moisture - swelling_starts, 0)
+  toward_swelling = dry_curl - max(@moisture - swelling_starts, 0) * 4 / 3
   if @segment.swells == :top { toward_swelling } else { -toward_swelling }
 }
 
@@ -79,7 +79,7 @@ pub proof fn curl_follows_moisture(drier: Strip, damper: Strip) {
 
   spec turn = damper.curl() - drier.curl()
   claim if drier.segment.swells == :top { turn <= 0 } else { turn >= 0 }
-  claim (turn == 0) == (drier.moisture == damper.moisture or damper.moisture <= 20 * percent)
+  claim (turn == 0) == (drier.moisture == damper.moisture or damper.moisture <= 40 * percent)
 }
 
 // Whether a barb digs in when its foot slides along its ray. Sliding outward is positive.

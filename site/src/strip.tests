@@ -19,6 +19,6 @@ test "even the thickest strip catches up with steady air" (start: Moisture, air:
 }
 
 expect Strip { segment: Segment {} }.curl() == 52 * degree
-expect Strip { segment: Segment {}, moisture: 72 * percent }.curl() == 0
+expect Strip { segment: Segment {}, moisture: 79 * percent }.curl() == 0
 expect Strip { segment: Segment {}, moisture: soaked }.curl() == -28 * degree
 expect Strip { segment: Segment { swells: :underside }, moisture: soaked }.curl() == 28 * degree

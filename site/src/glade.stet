@@ -1,0 +1,69 @@
+// The places where a star can be set down. It always starts at the origin.
+import math { tau }
+import ./space { Point }
+import ./strip { percent }
+import ./weather { Shower, Weather, hour }
+
+// A round heap of fallen leaves, which traps the spores that land on it.
+pub data Drift { center: Point, radius: F64 }
+
+// `goal` is how many spores have to land beyond the leaves.
+pub table Glade | title: Str       | goal: Int {
+  oak           | "Under the oak"  | 800
+  gap           | "The beech gap"  | 900
+  drought       | "A dry spell"    | 800
+  showers       | "April showers"  | 900
+  ring          | "The fairy ring" | 900
+}
+
+pub table brief(glade: Glade) -> Str {
+  :oak     => "Crawl off the fallen leaves before the rain comes on day 5."
+  :gap     => "The leaves lie deep to the east and west. The short way out is north."
+  :drought => "The dew is light, and only quick strips will make much of it."
+  :showers => "Early showers will waste your spores, unless a ray stays over the center."
+  :ring    => "There's one small clearing. Be in it when the rain comes, and not past it."
+}
+
+fn drift(x: F64, y: F64, radius: F64) -> Drift { Drift { center: Point { x, y }, radius } }
+
+pub fn Glade.drifts(self) -> List<Drift> {
+  match self {
+    :oak => [drift(0.0, 0.0, 95.0), drift(-70.0, 45.0, 70.0), drift(-35.0, -60.0, 60.0)]
+    :gap => [
+      drift(0.0, -10.0, 125.0),
+      drift(0.0, -130.0, 130.0),
+      drift(190.0, 10.0, 150.0),
+      drift(-190.0, 10.0, 150.0),
+    ]
+    :drought => [drift(0.0, 0.0, 100.0), drift(85.0, 20.0, 85.0), drift(20.0, -70.0, 70.0)]
+    :showers => [drift(0.0, 0.0, 120.0), drift(70.0, 65.0, 80.0), drift(-65.0, -60.0, 80.0)]
+    :ring => ring_around(Point { x: 130.0, y: -40.0 }) + [drift(-170.0, 50.0, 165.0)]
+  }
+}
+
+// Nine drifts in a circle, the first of which is at the origin.
+fn ring_around(clearing: Point) -> List<Drift> {
+  List.filled_by(9, i => {
+    around = Point {}.minus(clearing).turned(tau * F64(i) / 9.0)
+    Drift { center: clearing.plus(around), radius: 88.0 }
+  })
+}
+
+pub fn Glade.weather(self) -> Weather {
+  early: List<Shower> = match self {
+    :oak => [Shower.at(3, 15, 30)]
+    :gap => [Shower.at(2, 16, 30)]
+    :showers => [Shower.at(2, 14, 60), Shower.at(2, 17, 45), Shower.at(3, 16, 60)]
+    :drought | :ring => []
+  }
+
+  Weather {
+    sun: 5 * percent,
+    dew: if self == :drought { 91 * percent } else { 100 * percent },
+    showers: early + [Shower.at(5, 13, 6 * hour)],
+  }
+}
+
+pub fn is_in_leaves(drifts: [Drift], point: Point) -> Bool {
+  drifts.any(drift => drift.center.distance_to(point) < drift.radius)
+}

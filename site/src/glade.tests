@@ -1,0 +1,41 @@
+import ./design { star }
+import ./trial { last_step, run }
+
+const still = "t1st1st1st1s"
+const pulls = "t1st1st1st1i"
+const pushes = "t1st1st1st1o"
+const long_pulls = "t1st1st1st1st1i"
+const long_pushes = "t1st1st1st1st1o"
+const lid = "t4st4st4st4st4s"
+
+// One way to win each glade.
+pub fn solution(glade: Glade) -> Text {
+  rays = match glade {
+    :oak => [pulls, still, still, pushes, still, still]
+    :gap => [still, pulls, pulls, still, pushes, pushes]
+    :drought => [long_pushes, long_pushes, long_pulls, long_pulls, long_pulls, long_pushes]
+    :showers => [pushes, lid, pulls, pulls, still, pushes]
+    :ring => [pulls, still, still, pushes, still, pulls]
+  }
+
+  rays.join("-")
+}
+
+fn score(code: Str, glade: Glade) -> Int {
+  run(star(code), glade.weather(), glade.drifts())[last_step].sac.beyond
+}
+
+test "every glade can be won, but not by staying put" (glade: Glade) {
+  expect score(solution(glade), glade) >= glade.goal
+  expect score(List.filled(6, still).join("-"), glade) == 0
+}
+
+test "speed alone doesn't beat the April showers" {
+  expect score(solution(:drought), :showers) < Glade.showers.goal
+}
+
+test "the fairy ring has a clearing, with leaves all around it" {
+  clearing = Point { x: 130.0, y: -40.0 }
+  expect not is_in_leaves(Glade.ring.drifts(), clearing.plus(Point.polar(45.0, F64(each(0..7)))))
+  expect is_in_leaves(Glade.ring.drifts(), clearing.plus(Point.polar(100.0, F64(each(0..7)))))
+}

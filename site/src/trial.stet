@@ -1,0 +1,124 @@
+// A trial is the whole of one star's time in one glade. It's worked out in advance, as a frame for
+// every step, so that the time-lapse can be played, paused and wound back.
+import ./crawl { Pose, feet }
+import ./design { Design }
+import ./glade { Drift, is_in_leaves }
+import ./sac { Sac, spores_at_first }
+import ./shape { covers_pore, skeleton }
+import ./space { Point }
+import ./strip { Moisture, Strip, soak, step_minutes }
+import ./weather { Weather, day, hour }
+
+// It runs from late on the first afternoon, through five nights, to the sixth morning.
+pub const first_minute = 17 * hour
+pub const last_step = (5 * day + 7 * hour - first_minute) / step_minutes
+pub type Step = Int where 0 <= it <= last_step
+
+pub fn minute_of(step: Step) -> Int { first_minute + step * step_minutes }
+
+// The spores that one raindrop released. The breeze carries them together.
+pub data Puff { from: Point, lands: Point, count: Int, is_in_leaves: Bool }
+
+pub data Frame {
+  rays: List<List<Strip>>,
+  pose: Pose,
+  is_covered: Bool,
+  sac: Sac,
+  puff: Puff? = none,
+}
+
+// Every strip is still the same segment, and has soaked for a step by its own thickness.
+spec fn have_soaked(before: [List<Strip>], after: [List<Strip>], air: Moisture) -> Bool {
+  after.size == before.size and every ray, strips in before {
+    after[ray].size == strips.size and every at, strip in strips {
+      after[ray][at].segment == strip.segment
+        and after[ray][at].moisture == soak(strip.moisture, air, strip.segment.thickness)
+    }
+  }
+}
+
+// Spores leave just when it rains on an uncovered sac that has some, and never come back. The puff
+// that's drawn holds the very spores that left.
+spec fn releases_fairly(before: Frame, after: Frame, is_raining: Bool) -> Bool {
+  released = before.sac.held - after.sac.held
+  shown = if after.puff is some(puff) { puff.count } else { 0 }
+  released >= 0
+    and shown == released
+    and (released > 0) == (is_raining and not after.is_covered and before.sac.held > 0)
+}
+
+pub fn run(design: Design, weather: Weather, drifts: [Drift]) -> List<Frame> {
+  claim result.size == last_step + 1 and result[0].sac.held == spores_at_first
+  claim every step in 1..=last_step {
+    have_soaked(result[step - 1].rays, result[step].rays, weather.air(minute_of(step)))
+  }
+
+  claim every step in 1..=last_step {
+    releases_fairly(result[step - 1], result[step], weather.is_raining(minute_of(step)))
+  }
+
+  var frames: List<Frame> = [first_frame(design)]
+  for step in 1..=last_step {
+    invariant frames.size == step and frames[0].sac.held == spores_at_first
+    invariant every done in 1..step {
+      have_soaked(frames[done - 1].rays, frames[done].rays, weather.air(minute_of(done)))
+    }
+
+    invariant every done in 1..step {
+      releases_fairly(frames[done - 1], frames[done], weather.is_raining(minute_of(done)))
+    }
+
+    frames.push(next_frame(frames[step - 1], minute_of(step), weather, drifts))
+  }
+
+  frames
+}
+
+// The star is set down bone dry, with its sac full.
+fn first_frame(design: Design) -> Frame {
+  claim result.sac.held == spores_at_first
+
+  rays = design.rays.map(ray => ray.map(segment => Strip { segment }))
+  lines = skeleton(rays)
+  settled = Pose {}.crawled(feet(rays, lines, lines))
+  pose = Pose { tilt: settled.tilt, position: Point { z: settled.position.z } }
+  Frame { rays, pose, is_covered: covers_pore(lines), sac: Sac.full() }
+}
+
+fn next_frame(before: Frame, minute: Int, weather: Weather, drifts: [Drift]) -> Frame {
+  claim have_soaked(before.rays, result.rays, weather.air(minute))
+  claim releases_fairly(before, result, weather.is_raining(minute))
+
+  // Spores that land in the leaves never score.
+  claim if result.sac.beyond != before.sac.beyond {
+    result.puff is some(puff) and not is_in_leaves(drifts, puff.lands)
+  }
+
+  air = weather.air(minute)
+  rays = before.rays.map(ray => ray.map(strip => soaked_in(strip, air)))
+  lines = skeleton(rays)
+  pose = before.pose.crawled(feet(rays, skeleton(before.rays), lines))
+  var frame = Frame { rays, pose, is_covered: covers_pore(lines), sac: before.sac }
+
+  // While it rains, one drop falls on the center at each step.
+  if weather.is_raining(minute) and not frame.is_covered and frame.sac.held > 0 {
+    lands = landing_place(pose.position, minute)
+    is_trapped = is_in_leaves(drifts, lands)
+    count = frame.sac.strike(is_trapped)
+    frame.puff = Puff { from: pose.position, lands, count, is_in_leaves: is_trapped }
+  }
+
+  frame
+}
+
+fn soaked_in(strip: Strip, air: Moisture) -> Strip {
+  Strip { ..strip, moisture: soak(strip.moisture, air, strip.segment.thickness) }
+}
+
+// Puffs land all around the star. Turning by the golden angle spreads them evenly, and the same way
+// in every trial, so that a better score comes from a better design and not from luck.
+fn landing_place(star: Point, minute: Int) -> Point {
+  turns = F64(minute / step_minutes)
+  distance = 18.0 + 22.0 * (turns * 0.7548776662).floor_mod(1.0)
+  Point { ..star, z: 0.0 }.plus(Point.polar(distance, turns * 2.3999632297))
+}

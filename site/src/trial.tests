@@ -1,0 +1,71 @@
+import ./design { Ray, star }
+import ./glade { Glade }
+import ./strip { soaked }
+import ./weather { Shower }
+
+const thin = "t1st1st1st1s"
+
+fn all_rays(ray: Str) -> Design { star(ray + "-{ray}".repeat(5)) }
+
+// The sac after a trial in dry air, with one shower on the second afternoon.
+fn after_shower(design: Design, minutes: Int, drifts: [Drift] = []) -> Sac {
+  weather = Weather { sun: 0, dew: 0, showers: [Shower.at(2, 12, minutes)] }
+  run(design, weather, drifts)[last_step].sac
+}
+
+test "dew opens the star, but releases nothing" {
+  frames = run(all_rays(thin), Weather { sun: 0, dew: soaked, showers: [] }, [])
+  expect frames[0].is_covered and not frames[last_step].is_covered
+  expect frames[last_step].sac.held == 1000
+}
+
+test "rain releases nothing until the rays have opened" {
+  // The strips are 41% damp after four drops, which still covers the pore, and 49% after five.
+  expect after_shower(all_rays(thin), 20).held == 1000
+  expect after_shower(all_rays(thin), 30).held == 960
+}
+
+test "one thick ray keeps a shower off, while the others are wide open" {
+  expect after_shower(star("t4st4st4st4st4s" + "-{thin}".repeat(5)), 3 * hour).held == 1000
+}
+
+test "rays too short to cover the pore lose a puff to every drop, until the sac is empty" {
+  expect after_shower(all_rays("t1s"), 15).beyond == 60
+  expect after_shower(all_rays("t1s"), day).beyond == 1000
+}
+
+test "spores that land on a drift are trapped" {
+  expect after_shower(all_rays("t1s"), day, drifts: [
+    Drift { center: Point {}, radius: 41.0 },
+  ]).in_leaves == 1000
+  expect after_shower(all_rays("t1s"), day, drifts: [
+    Drift { center: Point {}, radius: 17.0 },
+  ]).beyond == 1000
+}
+
+test "any star stays on the ground, upright and in one piece" (a: Ray, b: Ray, c: Ray, d: Ray) {
+  set_time_limit(120s)
+  frames = run(Design { rays: [a, b, c, d, b, c] }, Glade.showers.weather(), [])
+  for step in 1..=last_step by 7 {
+    frame = frames[step]
+    heights = skeleton(frame.rays).flat_map(line => line.map(point => frame.pose.place(point).z))
+    expect heights.all(z => z > -3.0) and heights.any(z => z < 0.0)
+    expect frame.pose.tilt.length() < 1.0
+    expect frame.pose.position.distance_to(frames[step - 1].pose.position) < 15.0
+    expect frame.is_covered == covers_pore(skeleton(frame.rays))
+  }
+}
+
+test "a star whose rays curl under it unevenly doesn't fall on its side" {
+  design = star(
+    each("u1ou1ou1ou3o-t2i-u2ou1s-u1ou1ou1o-t2i-u2ou1s", "t1s-u1i-t1i-u2ou2iu2iu1iu1i-u1i-t1i")
+  )
+  expect run(design, Glade.showers.weather(), []).all(frame => frame.pose.tilt.length() < 1.0)
+}
+
+test "a star that vaults over one long leg comes down gradually" {
+  frames = run(star("t1s-u1i-t1i-u3ou3iu3iu2iu1i-u1i-t1i"), Glade.showers.weather(), [])
+  for step in 1..=last_step {
+    expect frames[step].pose.position.distance_to(frames[step - 1].pose.position) < 6.0
+  }
+}
