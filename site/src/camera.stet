@@ -1,0 +1,78 @@
+// The view of the glade, which looks north and down. It depends only on the playhead, so a moment
+// looks the same whether it was played to or wound back to.
+import ./scene { step_at, track }
+import ./space { Point, mix }
+import ./trial { Frame, last_step }
+
+// The sine and cosine of the angle that the camera looks down at.
+pub const ground_squash = 0.64
+const height_squash = 0.768
+
+// A unit vector from the ground toward the camera.
+pub const toward_eye = Point { y: -height_squash, z: ground_squash }
+
+// A point as it's seen, in millimeters to the right of the origin and below it.
+pub fn flatten(point: Point) -> (F64, F64) {
+  (point.x, -point.y * ground_squash - point.z * height_squash)
+}
+
+// `focus` is the spot of ground in the middle of the picture. `scale` is in pixels a millimeter.
+pub data Camera { focus: Point, scale: F64, width: F64, height: F64 }
+
+pub fn Camera.project(self, point: Point) -> (F64, F64) {
+  (right, down) = flatten(point.minus(@focus))
+  (@width / 2.0 + right * @scale, @height / 2.0 + down * @scale)
+}
+
+// Over this many steps at the end, the camera draws back to show the whole track.
+const closing_steps = 110.0
+
+pub fn Camera.at(frames: [Frame], playhead: F64, width: F64, height: F64) -> Camera {
+  close = Camera {
+    focus: steady_position(frames, playhead).plus(Point { y: 14.0 }),
+    scale: min(width / 170.0, height / 125.0),
+    width,
+    height,
+  }
+
+  progress = (1.0 - (F64(last_step) - playhead) / closing_steps).clamp(0.0, 1.0)
+  if progress == 0.0 { return close }
+  wide = showing(track(frames, last_step), width, height)
+  eased = progress * progress * (3.0 - 2.0 * progress)
+  Camera {
+    ..close,
+    focus: close.focus.toward(wide.focus, eased),
+    scale: 1.0 / mix(1.0 / close.scale, 1.0 / wide.scale, eased),
+  }
+}
+
+// The star moves in fits and starts, so follow its average over some hours.
+fn steady_position(frames: [Frame], playhead: F64) -> Point {
+  reach = 60
+  share = playhead - F64(step_at(playhead))
+  var total = Point {}
+  for offset in -reach..=reach {
+    (here, next) = (step_at(playhead + F64(offset)), step_at(playhead + F64(offset + 1)))
+    total = total.plus(frames[here].pose.position.toward(frames[next].pose.position, share))
+  }
+
+  Point { ..total.times(1.0 / F64(2 * reach + 1)), z: 0.0 }
+}
+
+// The corners of the smallest box on the ground that holds the origin and these points.
+pub fn bounds(points: [Point], margin: F64) -> (Point, Point) {
+  var low = Point {}, high = Point {}
+  for point in points {
+    low = Point { x: min(low.x, point.x), y: min(low.y, point.y) }
+    high = Point { x: max(high.x, point.x), y: max(high.y, point.y) }
+  }
+
+  (low.minus(Point { x: margin, y: margin }), high.plus(Point { x: margin, y: margin }))
+}
+
+fn showing(points: [Point], width: F64, height: F64) -> Camera {
+  (low, high) = bounds(points, 90.0)
+  size = high.minus(low)
+  scale = min(width / size.x, height / (size.y * ground_squash + 30.0))
+  Camera { focus: low.toward(high, 0.5), scale, width, height }
+}

@@ -1,0 +1,38 @@
+import ./design { star }
+import ./glade { Glade, solution }
+import ./scene { Scene }
+import ./trial { run }
+
+test "north and height both go up the picture" {
+  camera = Camera { focus: Point { x: 10.0 }, scale: 2.0, width: 800.0, height: 600.0 }
+  expect camera.project(Point { x: 20.0, y: 100.0 }) == (420.0, 172.0)
+  expect camera.project(Point { x: 10.0, z: 125.0 }) == (400.0, 108.0)
+}
+
+test "the star is always in the picture, and at the end so are its track and spores" (
+  glade: Glade,
+) {
+  (width, height) = each((900.0, 450.0), (360.0, 400.0))
+  frames = run(star(solution(glade)), glade.weather(), glade.drifts())
+  for step in 0..=last_step by 10 {
+    camera = Camera.at(frames, F64(step), width, height)
+    expect is_in_picture(camera, frames[step].pose.position)
+  }
+
+  closing = Camera.at(frames, F64(last_step), width, height)
+  landings = frames.filter_map(frame => frame.puff?.lands)
+  expect (track(frames, last_step) + landings).all(point => is_in_picture(closing, point))
+}
+
+fn is_in_picture(camera: Camera, point: Point) -> Bool {
+  (x, y) = camera.project(point)
+  20.0 < x < camera.width - 20.0 and 20.0 < y < camera.height - 20.0
+}
+
+test "a scene between two frames is between them" {
+  frames = run(star(solution(:oak)), Glade.oak.weather(), [])
+  scene = Scene.at(frames, 60.5)
+  expect frames[60].rays[0][0].moisture < scene.rays[0][0].moisture < frames[61].rays[0][0].moisture
+  expect scene.minute == 22.0 * 60.0 + 2.5
+  expect Scene.at(frames, F64(last_step)).pose == frames[last_step].pose
+}
