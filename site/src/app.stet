@@ -1,5 +1,17 @@
+import ./controls { Controls }
 import ./stage { Stage }
 
 view Page() {
-  <main><Stage/></main>
+  <div class="app dark">
+    <header class="masthead">
+      <h1>"Powered by Dew"</h1>
+      <p>"Build an earthstar that walks on nothing but the weather."</p>
+    </header>
+    <main>
+      <section class="theater" aria-label="The time-lapse">
+        <Stage/>
+        <Controls/>
+      </section>
+    </main>
+  </div>
 }

@@ -1,35 +1,74 @@
 // The canvas that the glade is shown on.
 import browser
+import ./bench
 import ./camera { Camera }
-import ./glade { Glade }
 import ./paint/color { Color }
 import ./paint/earthstar { paint_star }
 import ./paint/leaves { Litter }
 import ./paint/moss { moss_tile, paint_moss }
+import ./paint/pen { Pen }
+import ./paint/sky { Sky }
+import ./playback
 import ./scene { Scene }
-import ./space { Point }
-import ./starters { Starter }
-import ./trial
+import ./weather { clock_text }
 
-fn show_glade(canvas: HTMLCanvasElement) {
+// The canvas's size on the screen, in the device's pixels.
+var size = (0, 0)
+
+// All that the picture depends on. It's painted again only when this changes.
+live subject = (playback.playhead, bench.design, bench.chosen_glade, @size)
+
+fn measure(canvas: HTMLCanvasElement) {
+  density = min(window.device_pixel_ratio, 2.0)
+  @size = (
+    (F64(canvas.client_width) * density).to_int_clamped(1, 4096),
+    (F64(canvas.client_height) * density).to_int_clamped(1, 4096),
+  )
+}
+
+fn keep_painted(canvas: HTMLCanvasElement) {
   pen = canvas.get_context("2d") else return
-  frames = trial.run(Starter.inchling.design(), Glade.oak.weather(), Glade.oak.drifts())
-  camera = Camera.at(frames, 150.0, F64(canvas.width), F64(canvas.height))
-  paint_moss(pen, camera, moss_tile())
-  Litter(:oak).paint(pen, camera)
-  paint_star(pen, camera, Scene.at(frames, 150.0), Color(0xffffff), Point {
-    x: 0.48,
-    y: -0.36,
-    z: 0.8,
-  })
+  measure(canvas)
+  ResizeObserver(_ => measure(canvas)).observe(canvas)
+  moss = moss_tile()
+  loop {
+    glade = bench.chosen_glade
+    litter = Litter(glade)
+    while bench.chosen_glade == glade {
+      painted = @subject
+      paint(pen, moss, litter)
+      await until @subject != painted
+    }
+  }
+}
+
+fn paint(pen: Pen, moss: HTMLCanvasElement, litter: Litter) {
+  (width, height) = @size
+  if pen.canvas.width != width { pen.canvas.width = width }
+  if pen.canvas.height != height { pen.canvas.height = height }
+  camera = Camera.at(playback.frames, playback.playhead, F64(width), F64(height))
+  scene = Scene.at(playback.frames, playback.playhead)
+  sky = Sky.at(playback.forecast, scene.minute)
+
+  paint_moss(pen, camera, moss)
+  litter.paint(pen, camera)
+  sky.light_the_ground(pen, camera)
+
+  // The star is lit more brightly than the ground, so that it can be watched at night.
+  paint_star(pen, camera, scene, sky.light.toward(Color(0xffffff), 0.6), sky.sun)
+  sky.paint_rain(pen, camera)
 }
 
 pub view Stage() {
-  <canvas
-    width="1200"
-    height="600"
-    role="img"
-    aria-label="An earthstar among leaves"
-    on.mount={show_glade(element)}
-  ></canvas>
+  <div class="stage">
+    <canvas
+      role="img"
+      aria-label="The earthstar on the forest floor"
+      on.mount={await keep_painted(element)}
+    ></canvas>
+    <p class="clock">
+      <strong>{clock_text(playback.minute)}</strong>
+      <span>{playback.forecast.describe(playback.minute)}</span>
+    </p>
+  </div>
 }

@@ -1,10 +1,11 @@
 // The star itself. Its rays are cut into small slabs, which are painted from the back to the front.
 import browser
+import math { tau }
 import ../camera { Camera, flatten, toward_eye }
 import ../crawl { Pose }
 import ../design { Bearing }
 import ../scene { Scene }
-import ../shape { pieces, pore, sac_center, sac_radius }
+import ../shape { hub_radius, pieces, pore, sac_center, sac_radius }
 import ../space { Point }
 import ../strip { Moisture, Strip, soaked }
 import ./color { Color }
@@ -12,7 +13,7 @@ import ./pen { Pen, aim_upright, fill_circle, scatter, trace_through }
 
 pub const backing = Color(0xeadfc6)
 const dry_layer = Color(0xf0894a)
-const damp_layer = Color(0x35d0c8)
+const damp_layer = Color(0x55cfc6)
 
 // The layer that swells turns from orange to blue as it takes up water.
 pub fn swelling_color(moisture: Moisture) -> Color {
@@ -89,10 +90,10 @@ fn paint_shadow(pen: Pen, pose: Pose, slabs: [Slab], sun: Point) {
 
   middle = cast(pose.place(sac_center), sun)
   for spoke in 0..20 {
-    add_line(pen, middle, middle.plus(Point.polar(7.5, F64(spoke) * 0.314)))
+    add_line(pen, middle, middle.plus(Point.polar(7.5, F64(spoke) * tau / 20.0)))
   }
 
-  pen.stroke_style = "rgb(5 8 10 / 0.24)"
+  pen.stroke_style = "rgb(5 8 10 / 0.3)"
   for width in [5.5, 3.0] {
     pen.line_width = width
     pen.stroke()
@@ -131,7 +132,7 @@ fn paint_slab(pen: Pen, slab: Slab, light: Color, sun: Point) {
 
   normal = from.up.plus(to.up).times(0.5 / max(from.up.length(), 1e-6))
   up = if normal.dot(toward_eye) > 0.0 { 1.0 } else { -1.0 }
-  color = (if up > 0.0 { top } else { underside }).times(0.78 + 0.24 * normal.dot(sun) * up)
+  color = (if up > 0.0 { top } else { underside }).times(0.74 + 0.3 * normal.dot(sun) * up)
   fill_face(
     pen,
     [from.corner(1.0, up), to.corner(1.0, up), to.corner(-1.0, up), from.corner(-1.0, up)],
@@ -178,6 +179,9 @@ fn paint_barbs(pen: Pen, slab: Slab) {
 }
 
 fn paint_sac(pen: Pen, pose: Pose, light: Color) {
+  hub = List.filled_by(12, i => pose.place(Point.polar(hub_radius + 1.2, F64(i) * tau / 12.0)))
+  fill_face(pen, hub, backing.lit_by(light).times(0.5))
+
   (x, y) = flatten(pose.place(sac_center))
   skin = Color(0xd8c3b4).lit_by(light)
   shading = pen.create_radial_gradient(x - 2.5, y - 4.0, 1.0, x, y - 0.5, sac_radius * 1.1)
@@ -200,7 +204,7 @@ fn paint_sac(pen: Pen, pose: Pose, light: Color) {
   for (size, color) in [(1.0, skin.times(0.3)), (0.4, Color(0xffd45c))] {
     tear = List.filled_by(
       14,
-      i => Point.polar(size * if i % 2 == 0 { 3.2 } else { 1.6 }, F64(i) * 0.449),
+      i => Point.polar(size * if i % 2 == 0 { 3.2 } else { 1.6 }, F64(i) * tau / 14.0),
     )
     fill_face(pen, tear.map(offset => pose.place(pore.plus(offset))), color)
   }

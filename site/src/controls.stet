@@ -1,0 +1,39 @@
+// The buttons and the slider that work the time-lapse.
+import icons { Icon }
+import ./playback
+import ./trial { last_step }
+import ./weather { clock_text }
+
+pub view Controls() {
+  <div class="controls">
+    <button class="primary play" on.click={playback.play_or_pause()}>
+      if playback.phase == :playing {
+        <Icon name={icons.pause}/>
+        "Pause"
+      } else if playback.is_over {
+        <Icon name={icons.rotate_ccw}/>
+        "Run it again"
+      } else {
+        <Icon name={icons.play}/>
+        if playback.phase == :waiting { "Run the time-lapse" } else { "Go on" }
+      }
+    </button>
+    <button class="ghost" aria-pressed={playback.is_fast} on.click={playback.toggle_speed()}>
+      <Icon name={icons.fast_forward}/>
+      "Faster"
+    </button>
+    <button class="ghost" disabled={playback.is_over} on.click={playback.wind_to(last_step)}>
+      <Icon name={icons.skip_forward}/>
+      "Skip to the end"
+    </button>
+    <input
+      type="range"
+      aria-label="Time"
+      aria-valuetext={clock_text(playback.minute)}
+      min="0"
+      max={last_step}
+      value={playback.step}
+      on.input={playback.wind_to(value)}
+    />
+  </div>
+}

@@ -1,0 +1,26 @@
+.stage { position: relative; flex: 1; min-height: 300px; border-radius: 14px; overflow: hidden }
+canvas { position: absolute; inset: 0; width: 100%; height: 100% }
+
+/* The picture darkens toward its edges. */
+.stage::after {
+  content: "";
+  position: absolute;
+  inset: 0;
+  box-shadow: inset 0 0 90px 6px rgb(4 8 4 / 0.65);
+  pointer-events: none;
+}
+
+.clock {
+  position: absolute;
+  z-index: 1;
+  top: 12px;
+  left: 12px;
+  display: flex;
+  gap: 10px;
+  padding: 6px 12px;
+  border-radius: 99px;
+  background: var(--glass);
+  font-variant-numeric: tabular-nums;
+}
+
+.clock span { color: var(--dew) }
