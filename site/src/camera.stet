@@ -5,8 +5,8 @@ import ./space { Point, mix }
 import ./trial { Frame, last_step }
 
 // The sine and cosine of the angle that the camera looks down at.
-pub const ground_squash = 0.64
-const height_squash = 0.768
+pub const ground_squash = 0.72
+const height_squash = 0.694
 
 // A unit vector from the ground toward the camera.
 pub const toward_eye = Point { y: -height_squash, z: ground_squash }

@@ -5,8 +5,8 @@ import ./trial { run }
 
 test "north and height both go up the picture" {
   camera = Camera { focus: Point { x: 10.0 }, scale: 2.0, width: 800.0, height: 600.0 }
-  expect camera.project(Point { x: 20.0, y: 100.0 }) == (420.0, 172.0)
-  expect camera.project(Point { x: 10.0, z: 125.0 }) == (400.0, 108.0)
+  expect camera.project(Point { x: 20.0, y: 100.0 }) == (420.0, 156.0)
+  expect camera.project(Point { x: 10.0, z: 125.0 }) == (400.0, 126.5)
 }
 
 test "the star is always in the picture, and at the end so are its track and spores" (

@@ -1,6 +1,7 @@
 // The buttons and the slider that work the time-lapse.
 import icons { Icon }
 import ./playback
+import ./results { Tally }
 import ./trial { last_step }
 import ./weather { clock_text }
 
@@ -26,6 +27,7 @@ pub view Controls() {
       <Icon name={icons.skip_forward}/>
       "Skip to the end"
     </button>
+    <Tally/>
     <input
       type="range"
       aria-label="Time"

@@ -24,3 +24,5 @@ canvas { position: absolute; inset: 0; width: 100%; height: 100% }
 }
 
 .clock span { color: var(--dew) }
+
+.ending { position: absolute; z-index: 1; inset: auto 12px 12px }

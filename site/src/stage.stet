@@ -8,7 +8,9 @@ import ./paint/leaves { Litter }
 import ./paint/moss { moss_tile, paint_moss }
 import ./paint/pen { Pen }
 import ./paint/sky { Sky }
+import ./paint/traces { paint_fallen_spores, paint_flying_spores, paint_track }
 import ./playback
+import ./results { Report }
 import ./scene { Scene }
 import ./weather { clock_text }
 
@@ -53,9 +55,12 @@ fn paint(pen: Pen, moss: HTMLCanvasElement, litter: Litter) {
   paint_moss(pen, camera, moss)
   litter.paint(pen, camera)
   sky.light_the_ground(pen, camera)
+  paint_fallen_spores(pen, camera, playback.frames, playback.playhead)
+  paint_track(pen, camera, playback.frames, scene)
 
   // The star is lit more brightly than the ground, so that it can be watched at night.
   paint_star(pen, camera, scene, sky.light.toward(Color(0xffffff), 0.6), sky.sun)
+  paint_flying_spores(pen, camera, playback.frames, playback.playhead)
   sky.paint_rain(pen, camera)
 }
 
@@ -70,5 +75,8 @@ pub view Stage() {
       <strong>{clock_text(playback.minute)}</strong>
       <span>{playback.forecast.describe(playback.minute)}</span>
     </p>
+    <div class="ending" role="status">
+      if playback.is_over { <Report/> }
+    </div>
   </div>
 }

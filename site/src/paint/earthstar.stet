@@ -9,15 +9,18 @@ import ../shape { hub_radius, pieces, pore, sac_center, sac_radius }
 import ../space { Point }
 import ../strip { Moisture, Strip, soaked }
 import ./color { Color }
-import ./pen { Pen, aim_upright, fill_circle, scatter, trace_through }
+import ./pen { Pen, aim_upright, fill_circle, glow, scatter, trace_through }
 
 pub const backing = Color(0xeadfc6)
 const dry_layer = Color(0xf0894a)
+const half_damp_layer = Color(0xd4cf5e)
 const damp_layer = Color(0x55cfc6)
 
-// The layer that swells turns from orange to blue as it takes up water.
+// The layer that swells turns from orange through yellow to blue as it takes up water.
 pub fn swelling_color(moisture: Moisture) -> Color {
-  dry_layer.toward(damp_layer, F64(moisture) / F64(soaked))
+  share = 2.0 * F64(moisture) / F64(soaked)
+  if share < 1.0 { return dry_layer.toward(half_damp_layer, share) }
+  half_damp_layer.toward(damp_layer, share - 1.0)
 }
 
 // A cut across a ray. `up` is half of its thickness, and `side` half of its width.
@@ -27,7 +30,7 @@ fn Section.corner(self, side: F64, up: F64) -> Point {
   @middle.plus(@side.times(side)).plus(@up.times(up))
 }
 
-type Slab { from: Section, to: Section, strip: Strip, is_last: Bool }
+type Slab { from: Section, to: Section, strip: Strip, piece: Int }
 
 fn Slab.nearness(self) -> F64 { @from.middle.toward(@to.middle, 0.5).dot(toward_eye) }
 
@@ -40,7 +43,7 @@ fn slabs_of(scene: Scene, bearing: Bearing) -> List<Slab> {
       from: section(line, at, side, strip),
       to: section(line, at + 1, side, strip),
       strip,
-      is_last: at % pieces == pieces - 1,
+      piece: at % pieces,
     }
   })
 }
@@ -81,6 +84,8 @@ fn cast(point: Point, sun: Point) -> Point { point.minus(sun.times(point.z / sun
 
 // The shadow is one stroked path, so that it's no darker where its parts overlap.
 fn paint_shadow(pen: Pen, pose: Pose, slabs: [Slab], sun: Point) {
+  (x, y) = flatten(Point { ..pose.position, z: 0.0 })
+  glow(pen, x, y, 36.0, "rgb(5 8 10 / 0.45)", "rgb(5 8 10 / 0)")
   pen.begin_path()
   for slab in slabs {
     for side in [-0.55, 0.0, 0.55] {
@@ -133,19 +138,24 @@ fn paint_slab(pen: Pen, slab: Slab, light: Color, sun: Point) {
   normal = from.up.plus(to.up).times(0.5 / max(from.up.length(), 1e-6))
   up = if normal.dot(toward_eye) > 0.0 { 1.0 } else { -1.0 }
   color = (if up > 0.0 { top } else { underside }).times(0.74 + 0.3 * normal.dot(sun) * up)
-  fill_face(
-    pen,
-    [from.corner(1.0, up), to.corner(1.0, up), to.corner(-1.0, up), from.corner(-1.0, up)],
-    color,
-  )
-  if slab.is_last {
-    trace_through(pen, [to.corner(1.0, up), to.corner(-1.0, up)])
-    pen.stroke_style = color.times(0.5).css()
-    pen.line_width = 0.55
-    pen.stroke()
+
+  // One half is a shade darker, as if the ray were creased along its middle.
+  for (side, shade) in [(1.0, 1.0), (-1.0, 0.91)] {
+    half = [from.corner(side, up), to.corner(side, up), to.corner(0.0, up), from.corner(0.0, up)]
+    fill_face(pen, half, color.times(shade))
   }
 
+  // Both slabs at a joint draw it, since either may be painted over the other.
+  if slab.piece == 0 { paint_joint(pen, from, up, color) }
+  if slab.piece == pieces - 1 { paint_joint(pen, to, up, color) }
   paint_barbs(pen, slab)
+}
+
+fn paint_joint(pen: Pen, joint: Section, up: F64, color: Color) {
+  trace_through(pen, [joint.corner(1.0, up), joint.corner(-1.0, up)])
+  pen.stroke_style = color.times(0.55).css()
+  pen.line_width = 0.35
+  pen.stroke()
 }
 
 // Stroking a face in its own color hides the hairline between it and the next.
@@ -168,13 +178,15 @@ fn paint_barbs(pen: Pen, slab: Slab) {
 
   (start, end) = if lean > 0.0 { (slab.from, slab.to) } else { (slab.to, slab.from) }
   for side in [-1.0, 1.0] {
-    flare = end.side.times(side * 2.3 / end.side.length())
+    flare = end.side.times(side * 3.0 / end.side.length())
     thorn = [
       start.corner(side, 0.0),
       end.corner(side, 0.0).plus(flare),
       start.corner(side, 0.0).toward(end.corner(side, 0.0), 0.65),
     ]
     fill_face(pen, thorn, Color(0xffffff))
+    pen.stroke_style = "#3a3226"
+    pen.stroke()
   }
 }
 

@@ -11,7 +11,7 @@ import ./pen { Pen, add_circle, aim_at_ground, aim_upright, glow, scatter, spots
 // `sun` is a unit vector toward the light. The shares run from 0 to 1.
 pub data Sky { light: Color, sun: Point, sunshine: F64, dew: F64, is_raining: Bool, minute: F64 }
 
-const moonlight = Color(0x6480c4)
+const moonlight = Color(0x7896dc)
 const rain_light = Color(0x93a9bd)
 
 const light_by_hour = [
@@ -57,7 +57,7 @@ fn daylight(hour: F64) -> Color {
 pub fn Sky.light_the_ground(self, pen: Pen, camera: Camera) {
   pen.reset_transform()
   pen.global_composite_operation = :multiply
-  pen.fill_style = @light.times(0.9).css()
+  pen.fill_style = @light.css()
   pen.fill_rect(0, 0, camera.width, camera.height)
   pen.global_composite_operation = :source_over
   if @sunshine > 0.0 { @paint_dapples(pen, camera) }
@@ -96,7 +96,7 @@ fn Sky.paint_dew(self, pen: Pen, camera: Camera) {
   for (color, share, lower) in layers {
     pen.begin_path()
     for (spot, size) in drops {
-      radius = @dew * (0.5 + 1.5 * size * size)
+      radius = @dew * (0.45 + 1.2 * size * size)
       (x, y) = flatten(spot)
       add_circle(pen, x + lower * radius * 0.6, y + lower * radius, radius * share)
     }

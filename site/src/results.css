@@ -1,0 +1,25 @@
+.tally { margin-left: auto; flex: 0 1 390px }
+dl { display: flex; justify-content: space-between; gap: 12px; margin: 0 }
+dt { color: var(--lichen); font-size: 11.5px; line-height: 1.2; white-space: nowrap }
+dd { margin: 0; font-size: 18px; line-height: 1.25; font-variant-numeric: tabular-nums }
+.beyond { color: var(--spore) }
+.trapped { color: #b4a9c4 }
+
+.bar { position: relative; display: flex; height: 4px; background: var(--twig) }
+.bar > div { background: currentColor }
+.bar .goal { position: absolute; top: -2px; width: 2px; height: 8px; color: var(--spore) }
+
+.report {
+  display: flex;
+  flex-wrap: wrap;
+  align-items: center;
+  justify-content: space-between;
+  gap: 8px 16px;
+  padding: 10px 16px;
+  border-radius: 12px;
+  background: var(--glass);
+}
+
+.report h2 { font-size: 21px; font-weight: 500 }
+.report p { color: #cfd5c0 }
+.won h2 { color: var(--spore) }

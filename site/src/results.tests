@@ -1,0 +1,25 @@
+import test_tabs { BrowserTab, css }
+import ./app { open_page }
+
+with test_tabs
+
+pub fn figures(tab: BrowserTab) -> List<Text> { tab.texts(css(".tally dd")) }
+
+test "the sac starts full, and loses nothing before the first rain" {
+  tab = open_page()
+  tab.type("Time", "0")
+  expect figures(tab) == ["0", "0", "1,000", "0.0 cm"]
+  tab.type("Time", "551")
+  expect figures(tab)[..3] == ["0", "0", "1,000"]
+}
+
+test "the report comes at the end, agrees with the tally, and goes when time is wound back" {
+  tab = open_page()
+  expect tab.count(css(".report")) == 0
+  tab.click("Skip to the end")
+  expect figures(tab) == ["580", "420", "0", "13.5 cm"]
+  expect tab.texts(css(".report h2")) == ["580 spores beyond the leaves, 220 short of the goal"]
+  expect tab.has_text(css(".report"), "too near the leaves")
+  tab.type("Time", "0")
+  expect tab.count(css(".report")) == 0 and figures(tab)[2] == "1,000"
+}

@@ -1,0 +1,39 @@
+// How a trial went, and what the player might try next.
+import ./glade { Glade, is_in_leaves }
+import ./sac { spores_at_first }
+import ./space { Point }
+import ./strip { step_minutes }
+import ./trial { Frame, first_minute, last_step }
+
+pub type Verdict = won | stayed_put | stayed_shut | opened_early | went_past | fell_short
+
+pub fn judge(frames: [Frame], glade: Glade) -> Verdict {
+  require frames.size == last_step + 1
+  claim (result == :won) == (frames[last_step].sac.beyond >= glade.goal)
+
+  sac = frames[last_step].sac
+  if sac.beyond >= glade.goal { return :won }
+  if frames.all(frame => frame.pose.position.distance_to(Point {}) < 25.0) { return :stayed_put }
+  spare = spores_at_first - glade.goal
+  if sac.held > spare { return :stayed_shut }
+  last_rain = glade.weather().showers.last() else panic("every glade has rain")
+  before_rain = frames[..(last_rain.starts - first_minute) / step_minutes]
+  at_rain = before_rain[before_rain.size - 1]
+  if at_rain.sac.in_leaves > spare { return :opened_early }
+  drifts = glade.drifts()
+  has_been_out = before_rain.any(frame => not is_in_leaves(drifts, frame.pose.position))
+  if has_been_out and is_in_leaves(drifts, at_rain.pose.position) {
+    :went_past
+  } else {
+    :fell_short
+  }
+}
+
+pub table advice(verdict: Verdict) -> Str {
+  :won          => "The spores are away, and there will be earthstars here next autumn."
+  :stayed_put   => "It hardly left the spot. Try a barb that pulls on one tip, and one that pushes on the tip opposite."
+  :stayed_shut  => "A ray stayed over the center through the rain. Make it thinner or shorter."
+  :opened_early => "Early showers knocked spores into the leaves. One long, thick ray would keep the center covered."
+  :went_past    => "It reached open moss, but was back among leaves when the rain came. Slow it, or aim it elsewhere."
+  :fell_short   => "It was too near the leaves when the rain came. Thin, long rays take bigger steps, and barbs steer."
+}
