@@ -38,9 +38,9 @@ body { background: var(--soil); color: var(--paper) }
 }
 
 .masthead { display: flex; flex-wrap: wrap; align-items: baseline; gap: 2px 16px }
-.masthead h1 { font-size: 26px; font-weight: 500; font-style: italic }
+.masthead h1 { margin: 0; font-size: 26px; font-weight: 500; font-style: italic }
 .masthead p { color: var(--lichen) }
 
-main { display: grid; grid-template-columns: minmax(0, 1fr) 372px; gap: 16px }
+main { display: grid; grid-template-columns: minmax(0, 1fr) 404px; gap: 16px }
 
 .theater { display: flex; flex-direction: column; gap: 10px; min-height: 0 }

@@ -1,5 +1,7 @@
+import widgets/tooltips
 import ./controls { Controls }
 import ./stage { Stage }
+import ./workbench { Workbench }
 
 view Page() {
   <div class="app dark">
@@ -12,6 +14,8 @@ view Page() {
         <Stage/>
         <Controls/>
       </section>
+      <Workbench/>
     </main>
+    <tooltips.Tooltips/>
   </div>
 }

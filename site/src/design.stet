@@ -49,6 +49,19 @@ pub fn Design.set_segment(edit self, bearing: Bearing, at: Size, segment: Segmen
   @rays[Int(bearing)][at] = segment
 }
 
+// Gives every ray this one's length, sides and thicknesses. They keep their own barbs, since a star
+// whose barbs are all alike goes nowhere.
+pub fn Design.copy_to_all(edit self, from: Bearing) {
+  model = copy @ray(from)
+  for bearing in Bearing.all {
+    while @ray(bearing).size < model.size { @lengthen(bearing) }
+    while @ray(bearing).size > model.size { @shorten(bearing) }
+    for at, segment in model {
+      @set_segment(bearing, at, Segment { ..segment, barb: @ray(bearing)[at].barb })
+    }
+  }
+}
+
 // Moves every ray one place counterclockwise.
 pub fn Design.turned(self) -> Design {
   Design { rays: List.filled_by(ray_count, i => @rays[(i + ray_count - 1) % ray_count]) }

@@ -38,3 +38,9 @@ test "shortening a ray keeps a barb that's already on the new tip" {
 }
 
 expect star("t1s-t2s-t3s-t4s-t5s-u1s").turned().code() == "u1s-t1s-t2s-t3s-t4s-t5s"
+
+test "copying a ray to the others leaves them their barbs" {
+  var design = star("t1su3i-t2o-t2it2st2o-t2s-t2s-t2s")
+  design.copy_to_all(:east)
+  expect design.code() == "t1su3i-t1su3o-t1iu3o-t1su3s-t1su3s-t1su3s"
+}

@@ -20,6 +20,6 @@ dd { margin: 0; font-size: 18px; line-height: 1.25; font-variant-numeric: tabula
   background: var(--glass);
 }
 
-.report h2 { font-size: 21px; font-weight: 500 }
-.report p { color: #cfd5c0 }
+.report h2 { margin: 0 0 2px; font: 500 21px var(--font-heading) }
+.report p { margin: 0; color: #cfd5c0 }
 .won h2 { color: var(--spore) }
