@@ -1,6 +1,7 @@
 import widgets/tooltips
 import ./controls { Controls }
 import ./stage { Stage }
+import ./timeline { Timeline }
 import ./workbench { Workbench }
 
 view Page() {
@@ -13,6 +14,7 @@ view Page() {
       <section class="theater" aria-label="The time-lapse">
         <Stage/>
         <Controls/>
+        <Timeline/>
       </section>
       <Workbench/>
     </main>

@@ -1,9 +1,8 @@
-// The buttons and the slider that work the time-lapse.
+// The buttons that work the time-lapse.
 import icons { Icon }
 import ./playback
 import ./results { Tally }
 import ./trial { last_step }
-import ./weather { clock_text }
 
 pub view Controls() {
   <div class="controls">
@@ -28,14 +27,5 @@ pub view Controls() {
       "Skip to the end"
     </button>
     <Tally/>
-    <input
-      type="range"
-      aria-label="Time"
-      aria-valuetext={clock_text(playback.minute)}
-      min="0"
-      max={last_step}
-      value={playback.step}
-      on.input={playback.wind_to(value)}
-    />
   </div>
 }

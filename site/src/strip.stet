@@ -14,6 +14,8 @@ pub const step_minutes = 5
 pub const thickest = 5
 pub type Thickness = Int where 1 <= it <= thickest
 
+pub fn millimeters(thickness: Thickness) -> Text { "{(0.2 * F64(thickness)).to_fixed(1)} mm" }
+
 // Which of a strip's two layers swells when it's damp.
 pub type Side = top | underside
 

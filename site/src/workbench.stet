@@ -5,7 +5,9 @@ import ./bench
 import ./design { longest_ray }
 import ./diagrams { RayPicker, SideView, hue_of }
 import ./playback
-import ./strip { Barb, Segment, Side, Strip, Thickness, lag_minutes, percent, thickest }
+import ./strip {
+  Barb, Segment, Side, Strip, Thickness, lag_minutes, millimeters, percent, thickest,
+}
 
 pub view Workbench() {
   <section class="workbench" aria-label="Workbench">
@@ -98,8 +100,6 @@ table barb_label(barb: Barb) -> Str {
   :pull   => "Pull"
   :push   => "Push"
 }
-
-fn millimeters(thickness: Thickness) -> Text { "{(0.2 * F64(thickness)).to_fixed(1)} mm" }
 
 fn lag_text(thickness: Thickness) -> Text {
   lag = lag_minutes(thickness)
