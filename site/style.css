@@ -43,4 +43,4 @@ body { background: var(--soil); color: var(--paper) }
 
 main { display: grid; grid-template-columns: minmax(0, 1fr) 404px; gap: 16px }
 
-.theater { display: flex; flex-direction: column; gap: 10px; min-height: 0 }
+.theater { display: flex; flex-direction: column; gap: 10px; min-height: 0; margin: 0; padding: 0 }

@@ -1,5 +1,7 @@
+import widgets/tabs
 import widgets/tooltips
 import ./controls { Controls }
+import ./glades { Brief, GladeTabs }
 import ./stage { Stage }
 import ./timeline { Timeline }
 import ./workbench { Workbench }
@@ -9,13 +11,15 @@ view Page() {
     <header class="masthead">
       <h1>"Powered by Dew"</h1>
       <p>"Build an earthstar that walks on nothing but the weather."</p>
+      <GladeTabs/>
     </header>
     <main>
-      <section class="theater" aria-label="The time-lapse">
+      <tabs.Panel id="glades" class="theater">
+        <Brief/>
         <Stage/>
         <Controls/>
         <Timeline/>
-      </section>
+      </tabs.Panel>
       <Workbench/>
     </main>
     <tooltips.Tooltips/>

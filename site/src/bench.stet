@@ -17,6 +17,8 @@ pub live can_redo = @history.can_redo()
 
 pub fn select(bearing: Bearing) { @selected = bearing }
 
+pub fn choose_glade(glade: Glade) { @chosen_glade = glade }
+
 // Every change to the design goes through here, so that each can be undone.
 fn change(make_change: fn(edit Design)) {
   var next = copy @design

@@ -36,7 +36,8 @@ view FlatRay(ray: Ray) {
         opacity={0.45 + 0.11 * F64(segment.thickness)}
       />
       if segment.barb != :smooth {
-        (tail, point) = if segment.barb == :push {
+        // The barbs trail like an arrowhead's, so that they point the way that they move the star.
+        (tail, point) = if segment.barb == :pull {
           (from + 2.0, to - 1.0)
         } else {
           (to - 2.0, from + 1.0)

@@ -1,6 +1,8 @@
 // The time-lapse of the star that's on the bench. A change to the star shows at once, at the same
 // moment of the trial.
 import ./bench
+import ./glade { Glade }
+import ./records { Best }
 import ./scene { step_at }
 import ./trial { last_step, minute_of }
 import ./weather { Weather, dew_at }
@@ -35,6 +37,13 @@ pub fn wind_to(to: Int) {
   @phase = :paused
 }
 
+pub fn move_to(glade: Glade) {
+  if glade == bench.chosen_glade { return }
+  bench.choose_glade(glade)
+  @playhead = first_dawn
+  @phase = :waiting
+}
+
 pub fn toggle_speed() { @is_fast = not @is_fast }
 
 // The time-lapse lingers on the rain, and hurries through the dry afternoons.
@@ -58,4 +67,12 @@ task play {
   }
 
   @phase = :paused
+}
+
+// A trial counts once its ending has been shown.
+task keep_score {
+  run while @is_over
+  restart on bench.design
+
+  records.record(bench.chosen_glade, Best { spores: @frame.sac.beyond, star: bench.design.code() })
 }

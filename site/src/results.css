@@ -23,3 +23,4 @@ dd { margin: 0; font-size: 18px; line-height: 1.25; font-variant-numeric: tabula
 .report h2 { margin: 0 0 2px; font: 500 21px var(--font-heading) }
 .report p { margin: 0; color: #cfd5c0 }
 .won h2 { color: var(--spore) }
+.report button { background: var(--spore); color: var(--soil) }

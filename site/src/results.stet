@@ -1,5 +1,6 @@
 // The running count of spores, and the report at the end of a trial.
 import ./bench
+import ./glade { Glade }
 import ./playback
 import ./sac { spores_at_first }
 import ./space { Point }
@@ -38,5 +39,8 @@ pub view Report() {
       </h2>
       <p>{advice(@verdict)}</p>
     </div>
+    if @verdict == :won and Glade.all.get(Int(bench.chosen_glade) + 1) is some(next) {
+      <button on.click={playback.move_to(next)}>"Next: {next.title}"</button>
+    }
   </div>
 }

@@ -2,6 +2,7 @@
 import browser
 import ./bench
 import ./camera { Camera }
+import ./glades { GladeMap }
 import ./paint/color { Color }
 import ./paint/earthstar { paint_star }
 import ./paint/leaves { Litter }
@@ -75,6 +76,7 @@ pub view Stage() {
       <strong>{clock_text(playback.minute)}</strong>
       <span>{playback.forecast.describe(playback.minute)}</span>
     </p>
+    if not playback.is_over { <GladeMap/> }
     <div class="ending" role="status">
       if playback.is_over { <Report/> }
     </div>

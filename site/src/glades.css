@@ -1,0 +1,24 @@
+.glades { margin-left: auto; max-width: 100%; border: 0; box-shadow: none; overflow-x: auto }
+.glades :global([role="tab"]) { flex: none; gap: 5px }
+.won { color: var(--spore) }
+
+.brief { display: flex; flex-wrap: wrap; justify-content: space-between; gap: 0 16px; margin: 0; max-width: none }
+.goal { color: var(--spore) }
+
+.map {
+  position: absolute;
+  z-index: 1;
+  top: 12px;
+  right: 12px;
+  width: clamp(92px, 19%, 190px);
+  aspect-ratio: 5 / 4;
+  border-radius: 10px;
+  background: #33502a;
+  box-shadow: 0 0 0 2px var(--glass), 0 4px 14px rgb(0 0 0 / 0.5);
+}
+
+.map svg { position: absolute; inset: 0; width: 100%; height: 100% }
+.map span { position: absolute; top: 2px; left: 6px; font-size: 10px }
+.drift { fill: #8a5228 }
+.track { fill: none; stroke: #fdf6e0; stroke-width: 1.5px; vector-effect: non-scaling-stroke }
+.here { fill: var(--dew) }
