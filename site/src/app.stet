@@ -1,4 +1,5 @@
 import widgets/tabs
+import widgets/toasts
 import widgets/tooltips
 import ./controls { Controls }
 import ./glades { Brief, GladeTabs }
@@ -23,5 +24,6 @@ view Page() {
       <Workbench/>
     </main>
     <tooltips.Tooltips/>
+    <toasts.ToastList/>
   </div>
 }

@@ -1,13 +1,19 @@
 // What the player has chosen: the star's design, the ray in hand, and the glade to try it in.
+import router
+import storage
 import extra/undo
+import widgets/toasts
 import ./design { Bearing, Design }
 import ./glade { Glade }
 import ./starters { Starter }
 import ./strip { Segment }
 
-pub var design = Starter.inchling.design()
+live saved_star = storage.slot("dew.star", "")
+live saved_glade = storage.slot("dew.glade", "")
+
+pub var design = Design.from_code(@saved_star.value) else Starter.inchling.design()
 pub var selected = Bearing.east
-pub var chosen_glade = Glade.oak
+pub var chosen_glade = Glade.from_name(@saved_glade.value) else Glade.oak
 
 var history = undo.History<Design>.new()
 
@@ -15,20 +21,51 @@ pub live ray = @design.ray(@selected)
 pub live can_undo = @history.can_undo()
 pub live can_redo = @history.can_redo()
 
+pub live link_query = "?star={@design.code()}&glade={@chosen_glade.name}"
+
+// A star from a link isn't saved until it's changed, so that looking doesn't cost one's own.
+task open_link {
+  code = router.query("star") else return
+  if Design.from_code(code) is some(shared) {
+    @history.change(edit @design, it => it = copy shared)
+    @chosen_glade = Glade.from_name(router.query("glade") else "") else @chosen_glade
+  } else {
+    toasts.show("That link's star couldn't be read.", kind: :error)
+  }
+}
+
+fn save() {
+  @saved_star.set(@design.code())
+  @saved_glade.set(@chosen_glade.name)
+
+  // A reload would otherwise bring back the link's star.
+  if router.query("star") is not none { router.replace("/") }
+}
+
 pub fn select(bearing: Bearing) { @selected = bearing }
 
-pub fn choose_glade(glade: Glade) { @chosen_glade = glade }
+pub fn choose_glade(glade: Glade) {
+  @chosen_glade = glade
+  @saved_glade.set(glade.name)
+}
 
-// Every change to the design goes through here, so that each can be undone.
+// Every change to the design goes through here, so that each is saved and can be undone.
 fn change(make_change: fn(edit Design)) {
   var next = copy @design
   make_change(edit next)
   @history.change(edit @design, it => it = copy next)
+  save()
 }
 
-pub fn undo_change() { @history.undo(edit @design) }
+pub fn undo_change() {
+  if @history.undo(edit @design) { save() }
+}
 
-pub fn redo_change() { @history.redo(edit @design) }
+pub fn redo_change() {
+  if @history.redo(edit @design) { save() }
+}
+
+pub fn start_from(other: Design) { change(it => it = copy other) }
 
 pub fn set_segment(at: Size, segment: Segment) {
   change(it => it.set_segment(@selected, at, segment))

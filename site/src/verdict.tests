@@ -1,6 +1,6 @@
 import ./design { star }
 import ./glade { solution }
-import ./starters { Starter }
+import ./starters { Starter, code_of }
 import ./trial { run }
 
 fn verdict_on(code: Str, glade: Glade) -> Verdict {
@@ -10,7 +10,7 @@ fn verdict_on(code: Str, glade: Glade) -> Verdict {
 expect verdict_on(solution(:oak), :oak) == :won
 expect verdict_on("t1s-t1s-t1s-t1s-t1s-t1s", :oak) == :stayed_put
 expect verdict_on(solution(:oak), :showers) == :opened_early
-expect verdict_on(Starter.inchling.code, :oak) == :fell_short
+expect verdict_on(code_of(:inchling), :oak) == :fell_short
 
 test "a star that crosses the fairy ring's clearing went past it" {
   code = "t1st1st1st1st1i-t1st1st1st1s-t1st1st1st1st1o-t1st1st1st1st1o-t1st1st1st1s-t1st1st1st1st1i"
@@ -18,5 +18,5 @@ test "a star that crosses the fairy ring's clearing went past it" {
 }
 
 test "no starter wins as it is" (starter: Starter, glade: Glade) {
-  expect verdict_on(starter.code, glade) != :won
+  expect verdict_on(code_of(starter), glade) != :won
 }

@@ -8,29 +8,13 @@ import ./playback
 import ./strip {
   Barb, Segment, Side, Strip, Thickness, lag_minutes, millimeters, percent, thickest,
 }
+import ./toolbar { Toolbar }
 
 pub view Workbench() {
   <section class="workbench" aria-label="Workbench">
     <header>
       <h2>"Your star"</h2>
-      <button
-        class="ghost icon"
-        aria-label="Undo"
-        data-tip="Undo"
-        disabled={not bench.can_undo}
-        on.click={bench.undo_change()}
-      >
-        <Icon name={icons.undo_2}/>
-      </button>
-      <button
-        class="ghost icon"
-        aria-label="Redo"
-        data-tip="Redo"
-        disabled={not bench.can_redo}
-        on.click={bench.redo_change()}
-      >
-        <Icon name={icons.redo_2}/>
-      </button>
+      <Toolbar/>
     </header>
     <div class="diagrams"><RayPicker/><SideView/></div>
     <tabs.Panel id="rays" class="ray"><RayEditor/></tabs.Panel>

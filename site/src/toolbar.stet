@@ -1,0 +1,72 @@
+// The buttons at the top of the workbench, which act on the star as a whole.
+import browser
+import icons { Icon }
+import widgets/menus
+import widgets/toasts
+import ./bench
+import ./design { Design }
+import ./records
+import ./starters { Starter }
+
+action share() {
+  skip if running
+
+  link = "{window.location.origin}{window.location.pathname}{bench.link_query}"
+  if await Clipboard.write(link) {
+    toasts.show("Copied a link to this star.", kind: :success)
+  } else {
+    toasts.show("This browser wouldn't copy the link. It's {link}", kind: :error, duration: 0s)
+  }
+}
+
+pub view Toolbar() {
+  <StartFrom/>
+  <button
+    class="ghost icon"
+    aria-label="Undo"
+    data-tip="Undo"
+    disabled={not bench.can_undo}
+    on.click={bench.undo_change()}
+  >
+    <Icon name={icons.undo_2}/>
+  </button>
+  <button
+    class="ghost icon"
+    aria-label="Redo"
+    data-tip="Redo"
+    disabled={not bench.can_redo}
+    on.click={bench.redo_change()}
+  >
+    <Icon name={icons.redo_2}/>
+  </button>
+  <button
+    class="ghost icon"
+    aria-label="Copy a link"
+    data-tip="Copy a link to this star"
+    on.click={share()}
+  >
+    <Icon name={icons.link}/>
+  </button>
+}
+
+view StartFrom() {
+  <menus.Menu class="ghost">
+    view label() {
+      "Start from"
+      <Icon name={icons.chevron_down}/>
+    }
+    for starter in Starter.all {
+      <menus.MenuItem aria-label={starter.title} on.click={bench.start_from(starter.design())}>
+        {starter.title}
+        <small class="muted end">{starter.about}</small>
+      </menus.MenuItem>
+    }
+    if records.best_in(bench.chosen_glade) is some(best)
+        and Design.from_code(best.star) is some(design) {
+      <menus.MenuItem aria-label="Your best here" on.click={bench.start_from(design)}>
+        "Your best here"
+        <small class="muted end">"{best.spores.with_commas()} spores"</small>
+      </menus.MenuItem>
+    }
+  </menus.Menu>
+}

@@ -1,0 +1,99 @@
+import test_tabs { BrowserTab, css, role, wait }
+import ./app { open_page }
+import ./results { figures }
+import ./workbench { rows }
+
+with test_tabs
+
+const inchling: List<Text> = [
+  "Top 0.4 mm None", "Top 0.4 mm None", "Top 0.2 mm None", "Top 0.2 mm Pull",
+]
+
+const friends_link = "/?star=u3o-t2s-t2s-t2s-t2s-t2s&glade=ring"
+
+fn start_from(tab: BrowserTab, name: Str) {
+  tab.click("Start from")
+  tab.click(role(:menuitem, name))
+}
+
+test "the star and the glade are still there after a reload, as an undo left them" {
+  tab = open_page()
+  tab.click(role(:tab, "A dry spell"))
+  tab.click("Segment 1: Under")
+  tab.click("Segment 2: Under")
+  tab.click("Undo")
+  tab.reload()
+  expect rows(tab)[..2] == ["Under 0.4 mm None", "Top 0.4 mm None"]
+  expect tab.has_text(css(".brief"), "The dew is light")
+}
+
+test "starting from another star can be undone" {
+  tab = open_page()
+  start_from(tab, "Bare bud")
+  expect rows(tab) == List.filled(4, "Top 0.4 mm None")
+  tab.click("Undo")
+  expect rows(tab) == inchling
+}
+
+test "the best star in a glade can be had back" {
+  tab = open_page()
+  tab.click("Skip to the end")
+  start_from(tab, "Bare bud")
+  expect figures(tab)[0] == "0"
+  start_from(tab, "Your best here")
+  expect figures(tab)[0] == "580"
+}
+
+test "a copied link names the star and the glade" {
+  tab = open_page()
+  tab.click(role(:tab, "The beech gap"))
+  for _ in 0..3 { tab.click("Remove a segment") }
+  tab.click("Copy to all rays")
+  tab.click("Copy a link")
+  wait(1s)
+  expect (tab.copied() else "").ends_with("/?star=t2i-t2s-t2s-t2o-t2s-t2s&glade=gap")
+  expect tab.is_visible("Copied a link to this star.")
+}
+
+test "looking at a friend's star doesn't lose one's own" {
+  tab = open_page()
+  tab.click("Segment 1: Under")
+  tab.visit(friends_link)
+  expect rows(tab) == ["Under 0.6 mm Push"] and tab.has_text(css(".brief"), "clearing")
+  tab.click(role(:tab, "A dry spell"))
+  tab.visit("/")
+  expect rows(tab)[0] == "Under 0.4 mm None"
+}
+
+test "undo goes from a friend's star back to one's own" {
+  tab = open_page(friends_link)
+  tab.click("Undo")
+  expect rows(tab) == inchling
+}
+
+test "a change to a friend's star outlasts a reload" {
+  tab = open_page(friends_link)
+  tab.click("Segment 1: Pull")
+  tab.reload()
+  expect rows(tab) == ["Under 0.6 mm Pull"] and tab.has_text(css(".brief"), "clearing")
+}
+
+test "a damaged link says so, and damaged storage is passed over" {
+  tab = open_page()
+  for key in ["dew.star", "dew.glade", "dew.bests"] { tab.store(:local, key, `"t9"`) }
+  tab.visit("/?star=t2s-t2&glade=moon")
+  expect rows(tab) == inchling and tab.is_visible("That link's star couldn't be read.")
+  tab.click("Skip to the end")
+  expect figures(tab)[0] == "580"
+}
+
+test "two tabs keep each other's best scores" {
+  (first, second) = (open_page(), open_page())
+  second.click(role(:tab, "April showers"))
+  first.click("Skip to the end")
+  second.click("Skip to the end")
+  first.reload()
+  expect first.has_text(css(".brief"), "Best: 120")
+  first.click(role(:tab, "Under the oak"))
+  expect first.has_text(css(".brief"), "Best: 580")
+}
