@@ -46,7 +46,7 @@
 .flat-ray { flex: none; width: 62px; height: 24px }
 .top { fill: var(--sun) }
 .underside { fill: var(--paper) }
-.barb { fill: none; stroke: white; stroke-width: 1.8; stroke-linecap: round; stroke-linejoin: round }
+.barb { fill: none; stroke: #ff7a9c; stroke-width: 1.8; stroke-linecap: round; stroke-linejoin: round }
 
 .side-view { flex: 1; min-width: 0; margin: 0; border-radius: 10px; background: var(--soil) }
 .side-view svg { display: block; width: 100%; height: 176px; fill: none; stroke-linejoin: round }

@@ -10,7 +10,7 @@ canvas { position: absolute; inset: 0; width: 100%; height: 100% }
   pointer-events: none;
 }
 
-.clock {
+.clock, .cover {
   position: absolute;
   z-index: 1;
   top: 12px;
@@ -24,5 +24,6 @@ canvas { position: absolute; inset: 0; width: 100%; height: 100% }
 }
 
 .clock span { color: var(--dew) }
+.cover { top: 49px; padding: 3px 12px; color: var(--lichen); font-size: 12px }
 
 .ending { position: absolute; z-index: 1; inset: auto 12px 12px }

@@ -4,12 +4,13 @@ import ./bench
 import ./camera { Camera }
 import ./glades { GladeMap }
 import ./paint/color { Color }
-import ./paint/earthstar { paint_star }
+import ./paint/earthstar { paint_ray_name, paint_shadow, paint_star }
 import ./paint/leaves { Litter }
 import ./paint/moss { moss_tile, paint_moss }
 import ./paint/pen { Pen }
 import ./paint/sky { Sky }
 import ./paint/traces { paint_fallen_spores, paint_flying_spores, paint_track }
+import ./picking { ray_at }
 import ./playback
 import ./results { Report }
 import ./scene { Scene }
@@ -19,7 +20,7 @@ import ./weather { clock_text }
 var size = (0, 0)
 
 // All that the picture depends on. It's painted again only when this changes.
-live subject = (playback.playhead, bench.design, bench.chosen_glade, @size)
+live subject = (playback.playhead, bench.design, bench.chosen_glade, bench.selected, @size)
 
 fn measure(canvas: HTMLCanvasElement) {
   density = min(window.device_pixel_ratio, 2.0)
@@ -56,6 +57,7 @@ fn paint(pen: Pen, moss: HTMLCanvasElement, litter: Litter) {
   paint_moss(pen, camera, moss)
   litter.paint(pen, camera)
   sky.light_the_ground(pen, camera)
+  paint_shadow(pen, camera, scene, sky.sun)
   paint_fallen_spores(pen, camera, playback.frames, playback.playhead)
   paint_track(pen, camera, playback.frames, scene)
 
@@ -63,6 +65,13 @@ fn paint(pen: Pen, moss: HTMLCanvasElement, litter: Litter) {
   paint_star(pen, camera, scene, sky.light.toward(Color(0xffffff), 0.6), sky.sun)
   paint_flying_spores(pen, camera, playback.frames, playback.playhead)
   sky.paint_rain(pen, camera)
+  paint_ray_name(pen, camera, scene, bench.selected)
+}
+
+fn pick_ray(event: PointerEvent) {
+  camera = Camera.at(playback.frames, playback.playhead, event.width, event.height)
+  scene = Scene.at(playback.frames, playback.playhead)
+  if ray_at(scene, camera, event.x, event.y) is some(bearing) { bench.select(bearing) }
 }
 
 pub view Stage() {
@@ -70,11 +79,15 @@ pub view Stage() {
     <canvas
       role="img"
       aria-label="The earthstar on the forest floor"
+      on.pointerdown={pick_ray(event)}
       on.mount={await keep_painted(element)}
     ></canvas>
     <p class="clock">
       <strong>{clock_text(playback.minute)}</strong>
       <span>{playback.forecast.describe(playback.minute)}</span>
+    </p>
+    <p class="cover">
+      if playback.frame.is_covered { "Center covered" } else { "Center open" }
     </p>
     if not playback.is_over { <GladeMap/> }
     <div class="ending" role="status">

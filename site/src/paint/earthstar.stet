@@ -9,15 +9,16 @@ import ../shape { hub_radius, pieces, pore, sac_center, sac_radius }
 import ../space { Point }
 import ../strip { Moisture, Strip, soaked }
 import ./color { Color }
-import ./pen { Pen, aim_upright, fill_circle, glow, scatter, trace_through }
+import ./pen { Pen, aim_upright, fill_circle, glow, paint_badge, scatter, trace_through }
 
-pub const backing = Color(0xeadfc6)
+const backing = Color(0xeadfc6)
+const thorn_color = Color(0xff7a9c)
 const dry_layer = Color(0xf0894a)
 const half_damp_layer = Color(0xd4cf5e)
 const damp_layer = Color(0x55cfc6)
 
 // The layer that swells turns from orange through yellow to blue as it takes up water.
-pub fn swelling_color(moisture: Moisture) -> Color {
+fn swelling_color(moisture: Moisture) -> Color {
   share = 2.0 * F64(moisture) / F64(soaked)
   if share < 1.0 { return dry_layer.toward(half_damp_layer, share) }
   half_damp_layer.toward(damp_layer, share - 1.0)
@@ -73,7 +74,6 @@ pub fn paint_star(pen: Pen, camera: Camera, scene: Scene, light: Color, sun: Poi
   slabs = Bearing.all
     .flat_map(bearing => slabs_of(scene, bearing))
     .sorted_by(slab => slab.nearness().ordered_bits())
-  paint_shadow(pen, scene.pose, slabs, sun)
   behind_sac = slabs.count(slab => slab.nearness() < scene.pose.place(sac_center).dot(toward_eye))
   for slab in slabs[..behind_sac] { paint_slab(pen, slab, light, sun) }
   paint_sac(pen, scene.pose, light)
@@ -83,11 +83,14 @@ pub fn paint_star(pen: Pen, camera: Camera, scene: Scene, light: Color, sun: Poi
 fn cast(point: Point, sun: Point) -> Point { point.minus(sun.times(point.z / sun.z)) }
 
 // The shadow is one stroked path, so that it's no darker where its parts overlap.
-fn paint_shadow(pen: Pen, pose: Pose, slabs: [Slab], sun: Point) {
+pub fn paint_shadow(pen: Pen, camera: Camera, scene: Scene, sun: Point) {
+  aim_upright(pen, camera)
+  pen.line_cap = :round
+  pose = scene.pose
   (x, y) = flatten(Point { ..pose.position, z: 0.0 })
   glow(pen, x, y, 36.0, "rgb(5 8 10 / 0.45)", "rgb(5 8 10 / 0)")
   pen.begin_path()
-  for slab in slabs {
+  for slab in Bearing.all.flat_map(bearing => slabs_of(scene, bearing)) {
     for side in [-0.55, 0.0, 0.55] {
       add_line(pen, cast(slab.from.corner(side, 0.0), sun), cast(slab.to.corner(side, 0.0), sun))
     }
@@ -184,9 +187,7 @@ fn paint_barbs(pen: Pen, slab: Slab) {
       end.corner(side, 0.0).plus(flare),
       start.corner(side, 0.0).toward(end.corner(side, 0.0), 0.65),
     ]
-    fill_face(pen, thorn, Color(0xffffff))
-    pen.stroke_style = "#3a3226"
-    pen.stroke()
+    fill_face(pen, thorn, thorn_color)
   }
 }
 
@@ -220,4 +221,14 @@ fn paint_sac(pen: Pen, pose: Pose, light: Color) {
     )
     fill_face(pen, tear.map(offset => pose.place(pore.plus(offset))), color)
   }
+}
+
+// Tags the ray that's in hand, just past its furthest reach.
+pub fn paint_ray_name(pen: Pen, camera: Camera, scene: Scene, bearing: Bearing) {
+  outward = Point.polar(1.0, bearing.degrees.to_radians())
+  line = scene.lines[Int(bearing)]
+  furthest = line.max_by(point => point.dot(outward).ordered_bits()) else return
+  aim_upright(pen, camera)
+  (x, y) = flatten(scene.pose.place(furthest.plus(outward.times(9.0))))
+  paint_badge(pen, x, y, bearing.short, face: "rgb(12 17 11 / 0.8)", ink: "#5fd8cc")
 }

@@ -56,6 +56,21 @@ pub fn glow(pen: Pen, x: F64, y: F64, radius: F64, middle: Str, edge: Str) {
   fill_circle(pen, x, y, radius)
 }
 
+// A disc with a letter or two on it, for a pen that's aimed upright.
+pub fn paint_badge(pen: Pen, x: F64, y: F64, text: Str, face: Str, ink: Str) {
+  pen.fill_style = face
+  fill_circle(pen, x, y, 2.3 + 0.9 * F64(text.size))
+
+  // Browsers have a smallest font, so the text is written large and then shrunk.
+  pen.save()
+  pen.transform(0.1, 0, 0, 0.1, x, y)
+  pen.font = "bold 38px sans-serif"
+  pen.text_align = :center
+  pen.fill_style = ink
+  pen.fill_text(text, 0, 13.5)
+  pen.restore()
+}
+
 // A number from 0 to 1 that looks random, but is always the same for the same arguments.
 pub fn scatter(a: Int, b: Int, salt: Int) -> F64 {
   var bits =

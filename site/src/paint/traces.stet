@@ -8,7 +8,7 @@ import ../space { Point }
 import ../trial { Frame, Puff, minute_of }
 import ../weather { day, hour }
 import ./color { Color }
-import ./pen { Pen, add_circle, aim_upright, fill_circle, glow, scatter, trace_through }
+import ./pen { Pen, add_circle, aim_upright, glow, paint_badge, scatter, trace_through }
 
 const chalk = "#fdf6e0"
 const free_spore = Color(0xffd45c)
@@ -41,17 +41,7 @@ pub fn paint_track(pen: Pen, camera: Camera, frames: [Frame], scene: Scene) {
 
 fn paint_marker(pen: Pen, place: Point, day_number: Int) {
   (x, y) = flatten(Point { ..place, z: 0.0 })
-  pen.fill_style = chalk
-  fill_circle(pen, x, y, 3.0)
-
-  // Browsers have a smallest font, so the number is written large and then shrunk.
-  pen.save()
-  pen.transform(0.1, 0, 0, 0.1, x, y)
-  pen.font = "bold 42px sans-serif"
-  pen.text_align = :center
-  pen.fill_style = "#22301c"
-  pen.fill_text("{day_number}", 0, 15)
-  pen.restore()
+  paint_badge(pen, x, y, "{day_number}", face: chalk, ink: "#22301c")
 }
 
 pub fn paint_fallen_spores(pen: Pen, camera: Camera, frames: [Frame], playhead: F64) {

@@ -1,0 +1,93 @@
+import test_tabs { BrowserTab, TestColor, css, role }
+import ./app { open_page }
+import ./design { Bearing }
+import ./glade { Glade }
+import ./space { Point }
+import ./starters { Starter }
+import ./trial { Frame, run }
+
+with test_tabs
+
+fn first_trial() -> List<Frame> {
+  run(Starter.inchling.design(), Glade.oak.weather(), Glade.oak.drifts())
+}
+
+// Where a point of the glade is on the canvas, in the trial that the page opens with.
+fn on_canvas(tab: BrowserTab, point: Point) -> (F64, F64) {
+  box = tab.bounding_box(css("canvas"))
+  step = tab.value("Time").to_float() else panic("no time")
+  Camera.at(first_trial(), step, box.width, box.height).project(point)
+}
+
+fn color_of(tab: BrowserTab, point: Point) -> TestColor {
+  (x, y) = on_canvas(tab, point)
+  tab.color_at(css("canvas"), x, y)
+}
+
+fn is_chalk(color: TestColor) -> Bool { color.r > 200 and color.g > 200 and color.b > 170 }
+
+test "the ground is brown where the leaves count, and green beyond them" {
+  tab = open_page()
+  tab.click("Skip to the end")
+  (leaf, moss) = (color_of(tab, Point { y: 60.0 }), color_of(tab, Point { x: 140.0, y: 70.0 }))
+  expect leaf.r > leaf.g and moss.g > moss.r
+
+  // That spot is under a drift in the beech gap, where this star goes about as far.
+  tab.click(role(:tab, "The beech gap"))
+  tab.click("Skip to the end")
+  drift = color_of(tab, Point { x: 140.0, y: 70.0 })
+  expect drift.r > drift.g
+}
+
+test "the track is drawn where the star has been, and not where it's going" {
+  tab = open_page()
+  tab.type("Time", "804")
+  expect is_chalk(color_of(tab, Point { x: 38.0 }))
+  expect not is_chalk(color_of(tab, Point { x: 38.0, y: 6.0 }))
+  expect not is_chalk(color_of(tab, Point { x: 112.0 }))
+}
+
+test "spores are drawn where they landed, and are gold only beyond the leaves" {
+  tab = open_page()
+  tab.click("Skip to the end")
+  puffs = first_trial().filter_map(frame => frame.puff)
+  free = puffs.filter(puff => puff.lands.x > 100.0).min_by(puff => puff.lands.y.ordered_bits())
+  trapped = puffs.min_by(puff => puff.lands.x.ordered_bits())
+  expect gold_around(tab, free?.lands else panic("no puff")) > 0
+  expect gold_around(tab, trapped?.lands else panic("no puff")) == 0
+}
+
+// How many of 49 pixels around a spot are the color of free spores.
+fn gold_around(tab: BrowserTab, spot: Point) -> Int {
+  (x, y) = on_canvas(tab, spot)
+  List
+    .filled_by(
+      49,
+      i => tab.color_at(css("canvas"), x + F64(i % 7 - 3) * 2.0, y + F64(i / 7 - 3) * 2.0),
+    )
+    .count(color => color.r > 225 and color.g > 180 and color.b < 125)
+}
+
+test "a damp ray is drawn blue, and pressing it takes it in hand" {
+  tab = open_page()
+  scene = Scene.at(first_trial(), 163.0)
+  knee = scene.pose.place(scene.lines[Int(Bearing.southwest)][7])
+  color = color_of(tab, knee)
+  expect color.b > color.r + 30
+
+  for point in [knee, Point { x: -60.0, y: 40.0 }] {
+    (x, y) = on_canvas(tab, point)
+    tab.point_at(css("canvas"), x, y)
+    tab.pointer_down()
+    tab.pointer_up()
+    expect tab.has_text(css("h3"), "South-west ray")
+  }
+}
+
+test "the stage says whether the center is covered, and no spore leaves while it is" {
+  tab = open_page()
+  for (step, cover, held) in [("552", "Center covered", "1,000"), ("1150", "Center open", "140")] {
+    tab.type("Time", step)
+    expect tab.texts(css(".cover")) == [cover] and tab.texts(css(".tally dd"))[2] == held
+  }
+}
