@@ -24,6 +24,9 @@ pub table brief(glade: Glade) -> Str {
   :ring    => "There's one small clearing. Be in it when the rain comes, and not past it."
 }
 
+// The middle of the fairy ring.
+pub const clearing = Point { x: 130.0, y: -40.0 }
+
 fn drift(x: F64, y: F64, radius: F64) -> Drift { Drift { center: Point { x, y }, radius } }
 
 pub fn Glade.drifts(self) -> List<Drift> {
@@ -37,12 +40,13 @@ pub fn Glade.drifts(self) -> List<Drift> {
     ]
     :drought => [drift(0.0, 0.0, 100.0), drift(85.0, 20.0, 85.0), drift(20.0, -70.0, 70.0)]
     :showers => [drift(0.0, 0.0, 120.0), drift(70.0, 65.0, 80.0), drift(-65.0, -60.0, 80.0)]
-    :ring => ring_around(Point { x: 130.0, y: -40.0 }) + [drift(-170.0, 50.0, 165.0)]
+    :ring => ring_of_drifts()
+      + [drift(-160.0, 40.0, 150.0), drift(-50.0, -135.0, 115.0), drift(20.0, 140.0, 110.0)]
   }
 }
 
-// Nine drifts in a circle, the first of which is at the origin.
-fn ring_around(clearing: Point) -> List<Drift> {
+// Nine drifts around the clearing, the first of which is at the origin.
+fn ring_of_drifts() -> List<Drift> {
   List.filled_by(9, i => {
     around = Point {}.minus(clearing).turned(tau * F64(i) / 9.0)
     Drift { center: clearing.plus(around), radius: 88.0 }

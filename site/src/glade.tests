@@ -35,7 +35,11 @@ test "speed alone doesn't beat the April showers" {
 }
 
 test "the fairy ring has a clearing, with leaves all around it" {
-  clearing = Point { x: 130.0, y: -40.0 }
   expect not is_in_leaves(Glade.ring.drifts(), clearing.plus(Point.polar(45.0, F64(each(0..7)))))
   expect is_in_leaves(Glade.ring.drifts(), clearing.plus(Point.polar(100.0, F64(each(0..7)))))
+}
+
+test "the clearing is the only open moss near the start of the fairy ring" {
+  spot = Point.polar(F64(each(1..=9)) * 20.0, F64(each(0..24)) * tau / 24.0)
+  expect is_in_leaves(Glade.ring.drifts(), spot) or spot.distance_to(clearing) < 60.0
 }

@@ -3,10 +3,11 @@ import browser
 import math { pi, tau }
 import random
 import ../camera { Camera, bounds, ground_squash }
-import ../glade { Drift, Glade, is_in_leaves }
+import ../glade { Drift, Glade, clearing, is_in_leaves }
 import ../space { Point }
 import ./color { Color }
 import ./pen { Pen, add_circle, aim_at_ground, blank_sheet, glow }
+import ./toadstools { paint_fairy_ring }
 
 const pixels_a_millimeter = 5.0
 const colors = [Color(0x8a4a22), Color(0xa0622a), Color(0x6e3d20), Color(0x93512f), Color(0x7d5a2c)]
@@ -41,6 +42,7 @@ pub fn Litter.new(glade: Glade) -> Litter {
   pen.begin_path()
   for spot in edge { add_circle(pen, spot.x, spot.y, 0.65) }
   pen.fill()
+  if glade == :ring { paint_fairy_ring(pen, clearing) }
   Litter { sheet: pen.canvas, low, high }
 }
 
