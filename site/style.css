@@ -1,6 +1,6 @@
 @import "stet/look";
 
-@palette { color: #3fc9b8; gray: warm }
+@palette { color: #3fc9b8 }
 
 :root {
   --font-heading: "Iowan Old Style", "Palatino Linotype", Palatino, Georgia, serif;
@@ -29,7 +29,7 @@ body { background: var(--soil); color: var(--paper) }
   grid-template-rows: auto minmax(0, 1fr);
   gap: 12px;
   height: 100dvh;
-  min-height: 700px;
+  min-height: 600px;
   max-width: 1800px;
   margin-inline: auto;
   padding: 12px 16px 16px;
@@ -44,3 +44,13 @@ body { background: var(--soil); color: var(--paper) }
 main { display: grid; grid-template-columns: minmax(0, 1fr) 404px; gap: 16px }
 
 .theater { display: flex; flex-direction: column; gap: 10px; min-height: 0; margin: 0; padding: 0 }
+
+/* On a narrow screen the workbench goes below the glade, and the page scrolls. */
+@media (max-width: 980px) {
+  .app { height: auto; grid-template-columns: minmax(0, 1fr); padding-inline: 10px }
+  main { grid-template-columns: minmax(0, 1fr) }
+}
+
+@media (981px <= width <= 1180px) {
+  .masthead p { display: none }
+}

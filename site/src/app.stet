@@ -1,14 +1,33 @@
+import widgets/shortcuts { Command }
 import widgets/tabs
 import widgets/toasts
 import widgets/tooltips
+import ./bench
 import ./controls { Controls }
 import ./glades { Brief, GladeTabs }
 import ./stage { Stage }
 import ./timeline { Timeline }
 import ./workbench { Workbench }
 
+type Shortcut = undo | redo
+
+const commands = [
+  Command { id: Shortcut.undo, label: "Undo", keys: "mod+z" },
+  Command { id: Shortcut.redo, label: "Redo", keys: "mod+shift+z" },
+]
+
 view Page() {
-  <div class="app dark">
+  var listener = shortcuts.Listener()
+
+  fn press(event: KeyEvent) {
+    shortcut = @listener.press(event, commands) else return
+    match shortcut {
+      :undo => bench.undo_change()
+      :redo => bench.redo_change()
+    }
+  }
+
+  <div class="app dark" on.keydown={press(event)}>
     <header class="masthead">
       <h1>"Powered by Dew"</h1>
       <p>"Build an earthstar that walks on nothing but the weather."</p>

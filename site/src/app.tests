@@ -1,4 +1,5 @@
 import test_tabs { BrowserTab, css, open_tab, wait }
+import ./glade { solution }
 
 with test_tabs
 
@@ -59,4 +60,35 @@ test "skipping to the end while it plays stops it there" {
   tab.click("Skip to the end")
   wait(1s)
   expect clock(tab) == "Day 6, 07:00 · Drying" and tab.is_visible("Run it again")
+}
+
+test "a segment can be changed and changed back with the keys alone" {
+  tab = open_page()
+  tab.press_in("Segment 1: 0.4 mm", "right")
+  expect tab.is_checked("Segment 1: 0.6 mm")
+  tab.press("ctrl+z")
+  expect tab.is_checked("Segment 1: 0.4 mm")
+  tab.press("ctrl+shift+z")
+  expect tab.is_checked("Segment 1: 0.6 mm")
+}
+
+test "the page fits a phone and a tablet" {
+  tab = open_page("/?star={solution(:ring)}&glade=ring")
+  tab.resize(each(360, 820), 740)
+  tab.click("Skip to the end")
+  expect not tab.overflows_horizontally(css("html"))
+  expect not tab.overflows_horizontally(css(".workbench"))
+  expect tab.bounding_box(css("canvas")).height >= 300.0
+}
+
+test "on a phone, the report doesn't hide the track" {
+  tab = open_page()
+  tab.resize(360, 740)
+  tab.click("Skip to the end")
+  expect not tab.bounding_box(css(".report")).overlaps(tab.bounding_box(css("canvas")))
+}
+
+test "pressing things at random breaks nothing" {
+  set_time_limit(240s)
+  open_page().run_random_steps(40)
 }

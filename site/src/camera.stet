@@ -73,6 +73,10 @@ pub fn bounds(points: [Point], margin: F64) -> (Point, Point) {
 fn showing(points: [Point], width: F64, height: F64) -> Camera {
   (low, high) = bounds(points, 90.0)
   size = high.minus(low)
-  scale = min(width / size.x, height / (size.y * ground_squash + 30.0))
-  Camera { focus: low.toward(high, 0.5), scale, width, height }
+
+  // The report lies over the bottom of the picture, so aim a little low.
+  reserved = height * 0.14
+  scale = min(width / size.x, (height - reserved) / (size.y * ground_squash))
+  focus = low.toward(high, 0.5).minus(Point { y: reserved / 2.0 / scale / ground_squash })
+  Camera { focus, scale, width, height }
 }

@@ -1,2 +1,8 @@
 .controls { display: flex; flex-wrap: wrap; align-items: center; gap: 6px }
 .play { min-width: 172px }
+
+@media (max-width: 600px) {
+  .controls { gap: 8px 2px }
+  .play { flex: 1 0 100% }
+  .ghost { flex: 1 }
+}

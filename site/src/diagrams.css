@@ -55,6 +55,6 @@
 .ghost { stroke: currentColor; stroke-width: 0.8; stroke-dasharray: 1.6 1.4 }
 .dry { color: var(--sun) }
 .soaked { color: var(--dew) }
-figcaption { display: flex; justify-content: center; gap: 12px; margin: 0; color: var(--paper); font-size: 11.5px }
+figcaption { display: flex; flex-wrap: wrap; justify-content: center; gap: 0 12px; padding-bottom: 4px; margin: 0; color: var(--paper); font-size: 11.5px }
 figcaption span::before { content: ""; display: inline-block; width: 10px; margin-right: 4px; border-top: 3px solid; vertical-align: middle }
 figcaption :is(.dry, .soaked)::before { border-top: 1.5px dashed }

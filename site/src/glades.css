@@ -1,4 +1,4 @@
-.glades { margin-left: auto; max-width: 100%; border: 0; box-shadow: none; overflow-x: auto }
+.glades { flex-wrap: wrap; row-gap: 0; margin-left: auto; border: 0; box-shadow: none }
 .glades :global([role="tab"]) { flex: none; gap: 5px }
 .won { color: var(--spore) }
 

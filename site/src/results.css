@@ -1,4 +1,4 @@
-.tally { margin-left: auto; flex: 0 1 390px }
+.tally { flex: 1 1 330px; max-width: 400px; margin-left: auto }
 dl { display: flex; justify-content: space-between; gap: 12px; margin: 0 }
 dt { color: var(--lichen); font-size: 11.5px; line-height: 1.2; white-space: nowrap }
 dd { margin: 0; font-size: 18px; line-height: 1.25; font-variant-numeric: tabular-nums }
@@ -24,3 +24,4 @@ dd { margin: 0; font-size: 18px; line-height: 1.25; font-variant-numeric: tabula
 .report p { margin: 0; color: #cfd5c0 }
 .won h2 { color: var(--spore) }
 .report button { background: var(--spore); color: var(--soil) }
+.report > div { flex: 1 1 260px }

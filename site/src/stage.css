@@ -27,3 +27,17 @@ canvas { position: absolute; inset: 0; width: 100%; height: 100% }
 .cover { top: 49px; padding: 3px 12px; color: var(--lichen); font-size: 12px }
 
 .ending { position: absolute; z-index: 1; inset: auto 12px 12px }
+
+@media (max-width: 980px) {
+  .stage { flex: none; height: min(96vw, 62svh) }
+}
+
+/* There's no room for the report to lie over the track, so it goes below. */
+@media (max-width: 600px) {
+  .stage { --picture: min(96vw, 62svh); height: auto; min-height: 0; padding-top: var(--picture); background: var(--bark) }
+  canvas, .stage::after { height: var(--picture) }
+  .ending { position: static }
+  .clock, .cover { left: 8px; font-size: 12px }
+  .clock { top: 8px }
+  .cover { top: 42px }
+}

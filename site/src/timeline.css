@@ -24,3 +24,9 @@ input { position: absolute; inset: 0 -8px; width: calc(100% + 16px); max-width: 
 .legend li { display: flex; align-items: center; gap: 5px; margin: 0; font-size: 11px }
 .legend li::before { content: ""; width: 12px; height: var(--weight, 9px); background: currentColor }
 .legend .air { color: #5fa79f }
+
+@media (max-width: 600px) {
+  .timeline { flex-direction: column; gap: 2px }
+  .chart { flex: none }
+  .legend { display: flex; flex-wrap: wrap; justify-content: center }
+}

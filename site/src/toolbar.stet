@@ -25,6 +25,7 @@ pub view Toolbar() {
     class="ghost icon"
     aria-label="Undo"
     data-tip="Undo"
+    data-tip-keys="Ctrl+Z"
     disabled={not bench.can_undo}
     on.click={bench.undo_change()}
   >
@@ -34,6 +35,7 @@ pub view Toolbar() {
     class="ghost icon"
     aria-label="Redo"
     data-tip="Redo"
+    data-tip-keys="Ctrl+Shift+Z"
     disabled={not bench.can_redo}
     on.click={bench.redo_change()}
   >

@@ -66,4 +66,16 @@ h3 small { margin-left: 8px; color: var(--lichen); font-size: 12px; font-weight:
 }
 
 .key li { margin: 0 }
+.key .lead { margin-bottom: 2px; color: var(--paper); font: italic 14.5px / 1.3 var(--font-heading) }
 .key b { color: var(--paper) }
+
+@media (max-width: 980px) {
+  .choices label { height: 36px }
+}
+
+@media (max-width: 420px) {
+  .workbench { padding-inline: 8px }
+  .headings, .segment { grid-template-columns: 18px 31px 8fr 11fr 11fr; gap: 3px }
+  .headings, .choices label { font-size: 11px }
+  .actions button { padding-inline: 6px }
+}

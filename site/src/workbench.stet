@@ -28,7 +28,7 @@ view RayEditor() {
     <div class="headings" aria-hidden="true">
       <span></span>
       <span>"Damp"</span>
-      <span>"Side that swells"</span>
+      <span>"Swelling side"</span>
       <span>"Thickness"</span>
       <span>"Barbs"</span>
     </div>
@@ -101,7 +101,7 @@ view SegmentRow(at: Size, strip: Strip, on.change: Segment) {
     <span class="moisture" style.color="hsl({hue_of(strip.moisture)} 70% 62%)">
       "{(strip.moisture + percent / 2) / percent}%"
     </span>
-    <div class="choices" role="radiogroup" aria-label="Side that swells">
+    <div class="choices" role="radiogroup" aria-label="Swelling side">
       for swells in Side.all {
         <Choice
           group="side-{at}"
@@ -163,6 +163,9 @@ view Choice(
 
 view Key() {
   <ul class="key">
+    <li class="lead">
+      "An earthstar is a fungus that opens in the wet and closes in the dry. Pick a ray of yours, and change its strips."
+    </li>
     <li><b>"Damp"</b> " curls a strip away from the side that swells."</li>
     <li><b>"Thin"</b> " strips follow the air quickly. " <b>"Thick"</b> " ones lag for hours."</li>
     <li>
