@@ -19,7 +19,7 @@ pub table Glade | title: Str       | goal: Int {
 pub table brief(glade: Glade) -> Str {
   :oak     => "Crawl off the fallen leaves before the rain comes on day 5."
   :gap     => "The leaves lie deep to the east and west. The short way out is north."
-  :drought => "The dew is light, and only quick strips will make much of it."
+  :drought => "The dew is light and the rain is brief, so you'll need long, quick rays."
   :showers => "Early showers will waste your spores, unless a ray stays over the center."
   :ring    => "There's one small clearing. Be in it when the rain comes, and not past it."
 }
@@ -54,17 +54,19 @@ fn ring_of_drifts() -> List<Drift> {
 }
 
 pub fn Glade.weather(self) -> Weather {
-  early: List<Shower> = match self {
-    :oak => [Shower.at(3, 15, 30)]
-    :gap => [Shower.at(2, 16, 30)]
-    :showers => [Shower.at(2, 14, 60), Shower.at(2, 17, 45), Shower.at(3, 16, 60)]
-    :drought | :ring => []
+  long_rain = Shower.at(5, 13, 6 * hour)
+  showers: List<Shower> = match self {
+    :oak => [Shower.at(3, 15, 30), long_rain]
+    :gap => [Shower.at(2, 16, 30), long_rain]
+    :drought => [Shower.at(5, 15, 4 * hour + 40)]
+    :showers => [Shower.at(2, 14, 60), Shower.at(2, 17, 45), Shower.at(3, 16, 60), long_rain]
+    :ring => [long_rain]
   }
 
   Weather {
     sun: 5 * percent,
     dew: if self == :drought { 91 * percent } else { 100 * percent },
-    showers: early + [Shower.at(5, 13, 6 * hour)],
+    showers,
   }
 }
 

@@ -89,6 +89,8 @@ fn next_frame(before: Frame, minute: Int, weather: Weather, drifts: [Drift]) -> 
   claim have_soaked(before.rays, result.rays, weather.air(minute))
   claim releases_fairly(before, result, weather.is_raining(minute))
 
+  claim result.is_covered == covers_pore(skeleton(result.rays))
+
   // Spores that land in the leaves never score.
   claim if result.sac.beyond != before.sac.beyond {
     result.puff is some(puff) and not is_in_leaves(drifts, puff.lands)

@@ -20,3 +20,8 @@ test "a star that crosses the fairy ring's clearing went past it" {
 test "no starter wins as it is" (starter: Starter, glade: Glade) {
   expect verdict_on(code_of(starter), glade) != :won
 }
+
+test "a lid that lifts too late for the dry spell's rain stayed shut" {
+  legs = "t1st1st1st1st1i-t1st1st1st1st1i-t1st1st1st1st1s-t1st1st1st1st1o-t1st1st1st1st1o"
+  expect verdict_on("t4st4st4st4st4s-{legs}", :drought) == :stayed_shut
+}

@@ -62,7 +62,7 @@ fn edge_of(drifts: [Drift]) -> List<Point> {
 
 fn strew_leaves(pen: Pen, drifts: [Drift], low: Point, high: Point, is_oak: Bool) {
   size = high.minus(low)
-  tries = (size.x * size.y / 110.0).to_int_clamped(0, 9999)
+  tries = (size.x * size.y / 140.0).to_int_clamped(0, 9999)
   outline = leaf_outline(is_oak)
   var rng = random.new(3)
   for attempt in 0..tries {
@@ -104,12 +104,12 @@ fn leaf_outline(is_oak: Bool) -> Path2D {
 }
 
 fn paint_leaf(pen: Pen, outline: Path2D, color: Color) {
-  pen.line_join = :round
-  pen.stroke_style = "rgb(20 10 4 / 0.22)"
-  for width in [0.2, 0.07] {
-    pen.line_width = width
-    pen.stroke(outline)
-  }
+  // Its shadow is a larger copy, which is much quicker to paint than a stroke or a blur.
+  pen.save()
+  pen.scale(1.06, 1.2)
+  pen.fill_style = "rgb(20 10 4 / 0.33)"
+  pen.fill(outline, :nonzero)
+  pen.restore()
 
   // One half is paler, as if the leaf were folded along its midrib.
   fold = pen.create_linear_gradient(0, -0.5, 0, 0.5)
