@@ -23,3 +23,12 @@ test "the report comes at the end, agrees with the tally, and goes when time is 
   tab.type("Time", "0")
   expect tab.count(css(".report")) == 0 and figures(tab)[2] == "1,000"
 }
+
+test "the bar shows the same shares as the figures, and marks the goal" {
+  tab = open_page()
+  tab.click("Skip to the end")
+  bar = tab.bounding_box(css(".bar"))
+  expect (tab.bounding_box(css(".bar .beyond")).width / bar.width).is_near(0.58, 0.005)
+  expect (tab.bounding_box(css(".bar .trapped")).width / bar.width).is_near(0.42, 0.005)
+  expect ((tab.bounding_box(css(".bar .goal")).x - bar.x) / bar.width).is_near(0.8, 0.005)
+}

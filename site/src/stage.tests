@@ -1,6 +1,6 @@
 import test_tabs { BrowserTab, TestColor, css, role }
 import ./app { open_page }
-import ./design { Bearing }
+import ./design { Bearing, star }
 import ./glade { Glade }
 import ./space { Point }
 import ./starters { Starter }
@@ -90,4 +90,16 @@ test "the stage says whether the center is covered, and no spore leaves while it
     tab.type("Time", step)
     expect tab.texts(css(".cover")) == [cover] and tab.texts(css(".tally dd"))[2] == held
   }
+}
+
+test "a damp ray whose underside swells shows its pale backing on top" {
+  code = "t1s-u1su1s-t1s-t1s-t1s-t1s"
+  tab = open_page("/?star={code}")
+  frames = run(star(code), Glade.oak.weather(), [])
+  scene = Scene.at(frames, 163.0)
+  box = tab.bounding_box(css("canvas"))
+  middle = scene.pose.place(scene.lines[Int(Bearing.northeast)][5])
+  (x, y) = Camera.at(frames, 163.0, box.width, box.height).project(middle)
+  color = tab.color_at(css("canvas"), x, y)
+  expect color.r > color.b > 110
 }

@@ -99,3 +99,12 @@ test "a ray can be shortened while the time-lapse plays" {
   wait(1s)
   expect clock(tab) != before and rows(tab).size == 3
 }
+
+test "each thickness says how long it lags" {
+  tab = open_page()
+  for (thickness, lag) in [("0.2 mm", "40 minutes"), ("1.0 mm", "about 17 hours")] {
+    tab.hover("Segment 1: {thickness}")
+    wait(1s)
+    expect tab.is_visible("{thickness}, which lags the air by {lag}")
+  }
+}
