@@ -103,3 +103,14 @@ test "a damp ray whose underside swells shows its pale backing on top" {
   color = tab.color_at(css("canvas"), x, y)
   expect color.r > color.b > 110
 }
+
+test "a change to the star is painted at once, even while time stands still" {
+  tab = open_page()
+  scene = Scene.at(first_trial(), 163.0)
+  (x, y) = on_canvas(tab, scene.pose.place(scene.lines[Int(Bearing.southwest)][7]))
+  ray = tab.color_at(css("canvas"), x, y)
+  for _ in 0..3 { tab.click("Remove a segment") }
+  tab.click("Copy to all rays")
+  leaf = tab.color_at(css("canvas"), x, y)
+  expect ray.b > ray.r and leaf.r > leaf.b
+}
