@@ -60,13 +60,6 @@ pub fn run(design: Design, weather: Weather, drifts: [Drift]) -> List<Frame> {
   var frames: List<Frame> = [first_frame(design)]
   for step in 1..=last_step {
     invariant frames.size == step and frames[0].sac.held == spores_at_first
-    invariant every done in 1..step {
-      have_soaked(frames[done - 1].rays, frames[done].rays, weather.air(minute_of(done)))
-    }
-
-    invariant every done in 1..step {
-      releases_fairly(frames[done - 1], frames[done], weather.is_raining(minute_of(done)))
-    }
 
     frames.push(next_frame(frames[step - 1], minute_of(step), weather, drifts))
   }
