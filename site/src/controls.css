@@ -1,5 +1,6 @@
 .controls { display: flex; flex-wrap: wrap; align-items: center; gap: 6px }
 .play { min-width: 172px }
+[aria-pressed="true"] { color: var(--dew); background: rgb(95 216 204 / 0.14) }
 
 @media (max-width: 600px) {
   .controls { gap: 8px 2px }
