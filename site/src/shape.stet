@@ -1,5 +1,5 @@
 // The shape that a star's strips give it, in millimeters from the middle of its base.
-import ./design { Bearing }
+import ./design { Bearing, ray_count }
 import ./space { Point }
 import ./strip { Strip, degree }
 
@@ -20,6 +20,8 @@ pub const pieces = 3
 // The middle line of a ray, from the hub to the tip, as if it pointed east. Segment i ends at the
 // point `(i + 1) * pieces`.
 pub fn profile(strips: [Strip]) -> List<Point> {
+  claim result.size == strips.size * pieces + 1
+
   var at = Point { x: hub_radius }, slope = 0.0
   var line: List<Point> = [at]
   for strip in strips {
@@ -44,15 +46,36 @@ fn draped_over_sac(point: Point) -> Point {
   sac_center.plus(offset.times(clearance / distance))
 }
 
+// `line` is the profile `eastward`, turned to point along this bearing.
+spec fn lies_along(line: [Point], eastward: [Point], bearing: Bearing) -> Bool {
+  angle = bearing.degrees.to_radians()
+  line.size == eastward.size and every at, point in eastward {
+    identical(line[at], Point { x: angle.cos() * point.x, y: angle.sin() * point.x, z: point.z })
+  }
+}
+
 // The middle line of every ray, each pointing its own way.
 pub fn skeleton(rays: [List<Strip>]) -> List<List<Point>> {
+  // No ray is left out, and each has the shape that its own strips give it.
+  claim result.size == ray_count
+  claim every bearing: Bearing {
+    lies_along(result[Int(bearing)], profile(rays[Int(bearing)]), bearing)
+  }
+
   Bearing.all.map(bearing => {
     outward = Point.polar(1.0, bearing.degrees.to_radians())
     profile(rays[Int(bearing)]).map(point => Point { ..outward.times(point.x), z: point.z })
   })
 }
 
+// Some part of this ray is higher than the pore, and within 3.5 mm of being straight above it.
+pub spec fn is_lid(line: [Point]) -> Bool {
+  any point in line { point.z > pore.z and point.distance_to(pore) <= 3.5 }
+}
+
 // Whether any ray arches over the pore, and so keeps the rain off it.
 pub fn covers_pore(lines: [List<Point>]) -> Bool {
+  claim result == any line in lines { is_lid(line) }
+
   lines.any(line => line.any(point => point.z > pore.z and point.distance_to(pore) <= cover_reach))
 }

@@ -6,9 +6,11 @@ fn ray(size: Size, moisture: Moisture, swells: Side = :top) -> List<Strip> {
 
 fn tip(strips: [Strip]) -> Point { profile(strips).last() else panic("a ray has a tip") }
 
-// Whether one ray covers the pore, while the other five are wide open.
-fn covers(lid: List<Strip>) -> Bool {
-  covers_pore(skeleton([lid] + List.filled(5, ray(4, soaked))))
+// Whether the ray at this bearing covers the pore, while the other five are wide open.
+fn covers(bearing: Bearing, lid: List<Strip>) -> Bool {
+  var rays = List.filled(6, ray(4, soaked))
+  rays[Int(bearing)] = lid
+  covers_pore(skeleton(rays))
 }
 
 test "a ray lies flat at 79%" {
@@ -39,15 +41,17 @@ test "each ray points its own way" {
   expect lines[Int(Bearing.west)][pieces].minus(Point { x: -16.0 }).length() < 0.01
 }
 
-test "one dry ray of four or five segments covers the pore" {
-  expect covers(ray(4, 0)) and covers(ray(5, 0))
-  expect not covers(ray(3, 0))
-  expect not covers(ray(5, 0, swells: :underside))
+test "one dry ray of four or five segments covers the pore, whichever ray it is" {
+  bearing = each(Bearing.all)
+  expect covers(bearing, ray(4, 0)) and covers(bearing, ray(5, 0))
+  expect not covers(bearing, ray(3, 0))
+  expect not covers(bearing, ray(5, 0, swells: :underside))
 }
 
 test "a longer ray stays over the pore until it's damper" {
-  expect covers(ray(4, 42 * percent)) and not covers(ray(4, 45 * percent))
+  bearing = each(Bearing.all)
+  expect covers(bearing, ray(4, 42 * percent)) and not covers(bearing, ray(4, 45 * percent))
 
   // By hand, the tip of this arc is 2.6 mm short of the pore at 50%, and 4.2 mm short at 51%.
-  expect covers(ray(5, 50 * percent)) and not covers(ray(5, 51 * percent))
+  expect covers(bearing, ray(5, 50 * percent)) and not covers(bearing, ray(5, 51 * percent))
 }

@@ -4,7 +4,7 @@ import ./crawl { Pose, feet }
 import ./design { Design }
 import ./glade { Drift, is_in_leaves }
 import ./sac { Sac, spores_at_first }
-import ./shape { covers_pore, skeleton }
+import ./shape { covers_pore, is_lid, skeleton }
 import ./space { Point }
 import ./strip { Moisture, Strip, soak, step_minutes }
 import ./weather { Weather, day, hour }
@@ -37,6 +37,11 @@ spec fn have_soaked(before: [List<Strip>], after: [List<Strip>], air: Moisture) 
   }
 }
 
+// The center counts as covered just when one of the rays, as it's now curled, is over the pore.
+spec fn knows_its_cover(frame: Frame) -> Bool {
+  frame.is_covered == any line in skeleton(frame.rays) { is_lid(line) }
+}
+
 // Spores leave just when it rains on an uncovered sac that has some, and never come back. The puff
 // that's drawn holds the very spores that left.
 spec fn releases_fairly(before: Frame, after: Frame, is_raining: Bool) -> Bool {
@@ -53,6 +58,7 @@ pub fn run(design: Design, weather: Weather, drifts: [Drift]) -> List<Frame> {
     have_soaked(result[step - 1].rays, result[step].rays, weather.air(minute_of(step)))
   }
 
+  claim every frame in result { knows_its_cover(frame) }
   claim every step in 1..=last_step {
     releases_fairly(result[step - 1], result[step], weather.is_raining(minute_of(step)))
   }
@@ -70,6 +76,7 @@ pub fn run(design: Design, weather: Weather, drifts: [Drift]) -> List<Frame> {
 // The star is set down bone dry, with its sac full.
 fn first_frame(design: Design) -> Frame {
   claim result.sac.held == spores_at_first
+  claim knows_its_cover(result)
 
   rays = design.rays.map(ray => ray.map(segment => Strip { segment }))
   lines = skeleton(rays)
@@ -81,8 +88,7 @@ fn first_frame(design: Design) -> Frame {
 fn next_frame(before: Frame, minute: Int, weather: Weather, drifts: [Drift]) -> Frame {
   claim have_soaked(before.rays, result.rays, weather.air(minute))
   claim releases_fairly(before, result, weather.is_raining(minute))
-
-  claim result.is_covered == covers_pore(skeleton(result.rays))
+  claim knows_its_cover(result)
 
   // Spores that land in the leaves never score.
   claim if result.sac.beyond != before.sac.beyond {

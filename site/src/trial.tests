@@ -29,6 +29,17 @@ test "one thick ray keeps a shower off, while the others are wide open" {
   expect after_shower(star("t4st4st4st4st4s" + "-{thin}".repeat(5)), 3 * hour).held == 1000
 }
 
+test "a thick ray holds every spore through the April showers, whichever ray it is" {
+  var design = star("{thin}-{thin}-{thin}-t4st4st4st4st4s-{thin}-{thin}")
+  for _ in 0..each(0..6) { design = design.turned() }
+  frames = run(design, Glade.showers.weather(), Glade.showers.drifts())
+  end_of_day_4 = (4 * day - first_minute) / step_minutes
+  expect frames[end_of_day_4].sac.held == 1000
+
+  // The long rain on day 5 lifts it.
+  expect frames[last_step].sac.held < 1000
+}
+
 test "rays too short to cover the pore lose a puff to every drop, until the sac is empty" {
   expect after_shower(all_rays("t1s"), 15).beyond == 60
   expect after_shower(all_rays("t1s"), day).beyond == 1000
