@@ -2,7 +2,7 @@
 //
 // It moves far too slowly to have any momentum. So at each step it first settles under its weight,
 // and then slides to wherever the drags on its feet cancel. Nothing else pushes it along.
-import ./design { Bearing }
+import ./design { Bearing, ray_count }
 import ./shape { pieces }
 import ./space { Point, mix }
 import ./springs { Spring, balance }
@@ -52,12 +52,63 @@ fn tilted(point: Point, tilt: Point) -> Point {
 // A point of the star that could touch the ground, before and after a change of shape.
 pub data Foot { from: Point, to: Point, outward: Point, barb: Barb }
 
-// A segment's barbs run along the whole of it. The first point of each ray is on the smooth hub.
+// A ray's first point is on the smooth hub, and each segment in turn has the next `pieces` points.
+spec fn has_barb_of_its_segment(foot: Foot, strips: [Strip], at: Int) -> Bool {
+  (if at == 0 { foot.barb == :smooth }) and every place, strip in strips {
+    if place * pieces < at <= (place + 1) * pieces { foot.barb == strip.segment.barb }
+  }
+}
+
+// From `first` on, these feet are the points of one ray, and their barbs lie along it.
+spec fn has_feet_of(
+  all: [Foot],
+  first: Int,
+  bearing: Bearing,
+  strips: [Strip],
+  from: [Point],
+  to: [Point],
+) -> Bool {
+  0 <= first and first + to.size <= all.size and to.size <= from.size and every at, point in to {
+    foot = all[first + at]
+    identical(foot.from, from[at])
+      and identical(foot.to, point)
+      and identical(foot.outward, Point.polar(1.0, bearing.degrees.to_radians()))
+      and has_barb_of_its_segment(foot, strips, at)
+  }
+}
+
+spec fn count_points(lines: [List<Point>]) -> Int { lines.sum(line => line.size) }
+
+// A segment's barbs run along the whole of it.
 pub fn feet(rays: [List<Strip>], from: [List<Point>], to: [List<Point>]) -> List<Foot> {
+  require rays.size == ray_count and from.size == ray_count and to.size == ray_count
+
+  // The feet are every point of every ray, in order, each with the barb of its own segment.
+  claim result.size == count_points(to)
+  claim every ray in 0..ray_count {
+    has_feet_of(result, count_points(to[..ray]), Bearing.all[ray], rays[ray], from[ray], to[ray])
+  }
+
   var all = List<Foot>()
   for ray, bearing in Bearing.all {
+    invariant all.size == count_points(to[..ray])
+    invariant every done in 0..ray {
+      has_feet_of(
+        all,
+        count_points(to[..done]),
+        Bearing.all[done],
+        rays[done],
+        from[done],
+        to[done],
+      )
+    }
+
     outward = Point.polar(1.0, bearing.degrees.to_radians())
+    spec earlier = all
     for at, point in to[ray] {
+      invariant all.size == earlier.size + at and identical(all[..earlier.size], earlier)
+      invariant has_feet_of(all, earlier.size, bearing, rays[ray], from[ray], to[ray][..at])
+
       barb = if at == 0 { Barb.smooth } else { rays[ray][(at - 1) / pieces].segment.barb }
       all.push(Foot { from: from[ray][at], to: point, outward, barb })
     }
@@ -128,6 +179,13 @@ fn settle(feet: [Foot], tilt: Point) -> (Point, F64) {
 // The drags on a foot that bears this weight. The three ways to move are to slide east, to slide
 // north, and to turn.
 fn drags_on(foot: Foot, weight: F64) -> [Spring; 3] {
+  // Only the third depends on the barb. It lies along the ray, and catches as this foot's barb
+  // does.
+  claim result[0].catches == :always and result[1].catches == :always
+  claim result[2].catches == :like(foot.barb)
+  claim identical(result[2].along.x, foot.outward.x)
+    and identical(result[2].along.y, foot.outward.y)
+
   [
     drag(foot, Point { x: 1.0 }, weight),
     drag(foot, Point { y: 1.0 }, weight),

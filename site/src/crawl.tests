@@ -1,6 +1,6 @@
 import ./design { Design, star }
 import ./shape { skeleton }
-import ./strip { Moisture, soak, soaked }
+import ./strip { Moisture, Segment, soak, soaked }
 
 // Where a star is after it has spent twelve hours in each of these airs.
 fn after(design: Design, airs: [Moisture]) -> Pose {
@@ -48,6 +48,19 @@ test "a barb that pulls moves the star toward it as it stands, and lets go as it
 test "a barb that pushes slides as the star stands, and moves it away as it lies down" {
   expect after(with_east(pushing), [soaked]).position.x.abs() < 0.5
   expect -21.0 < after(with_east(pushing), [soaked, 0]).position.x < -10.0
+}
+
+test "a barb is on the three points of the segment that it was put on, and on no others" {
+  (ray, place) = (each(0..6), each(0..4))
+  var rays = List.filled(6, List.filled(4, Strip { segment: Segment {} }))
+  rays[ray][place].segment.barb = :push
+  lines = skeleton(rays)
+
+  // Each ray has thirteen points, the first of which is on the hub.
+  first = 13 * ray + 3 * place + 1
+  for at, foot in feet(rays, lines, lines) {
+    expect foot.barb == if first <= at < first + 3 { :push } else { :smooth }
+  }
 }
 
 test "a barb that never touches the ground does nothing" {

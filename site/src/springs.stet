@@ -23,6 +23,12 @@ pub fn Spring.force(self, move: Point) -> F64 {
   // A barb puts up no force at all against a slide the other way.
   claim if @catches == :like(:pull) and @stretch(move) > 0.0 { result == 0.0 }
   claim if @catches == :like(:push) and @stretch(move) < 0.0 { result == 0.0 }
+  claim if @catches == :like(:smooth) { result == 0.0 }
+
+  // Against the way that it does resist, it puts up its full force.
+  spec full = @stiffness * @stretch(move)
+  claim if @catches == :like(:pull) and @stretch(move) < 0.0 { identical(result, full) }
+  claim if @catches == :like(:push) and @stretch(move) > 0.0 { identical(result, full) }
 
   stretch = @stretch(move)
   if @is_caught(stretch) { @stiffness * stretch } else { 0.0 }

@@ -1,7 +1,7 @@
 // A trial is the whole of one star's time in one glade. It's worked out in advance, as a frame for
 // every step, so that the time-lapse can be played, paused and wound back.
 import ./crawl { Pose, feet }
-import ./design { Design }
+import ./design { Design, ray_count }
 import ./glade { Drift, is_in_leaves }
 import ./sac { Sac, spores_at_first }
 import ./shape { covers_pore, is_lid, skeleton }
@@ -25,7 +25,7 @@ pub data Frame {
   is_covered: Bool,
   sac: Sac,
   puff: Puff? = none,
-}
+} where rays.size == ray_count
 
 // Every strip is still the same segment, and has soaked for a step by its own thickness.
 spec fn have_soaked(before: [List<Strip>], after: [List<Strip>], air: Moisture) -> Bool {
@@ -35,6 +35,12 @@ spec fn have_soaked(before: [List<Strip>], after: [List<Strip>], air: Moisture) 
         and after[ray][at].moisture == soak(strip.moisture, air, strip.segment.thickness)
     }
   }
+}
+
+// The star gets from one pose to the next by crawling on its own rays, and nothing else moves it.
+spec fn has_crawled(before: Frame, after: Frame) -> Bool {
+  own_feet = feet(after.rays, skeleton(before.rays), skeleton(after.rays))
+  identical(after.pose, before.pose.crawled(own_feet))
 }
 
 // The center counts as covered just when one of the rays, as it's now curled, is over the pore.
@@ -58,6 +64,7 @@ pub fn run(design: Design, weather: Weather, drifts: [Drift]) -> List<Frame> {
     have_soaked(result[step - 1].rays, result[step].rays, weather.air(minute_of(step)))
   }
 
+  claim every step in 1..=last_step { has_crawled(result[step - 1], result[step]) }
   claim every frame in result { knows_its_cover(frame) }
   claim every step in 1..=last_step {
     releases_fairly(result[step - 1], result[step], weather.is_raining(minute_of(step)))
@@ -87,6 +94,7 @@ fn first_frame(design: Design) -> Frame {
 
 fn next_frame(before: Frame, minute: Int, weather: Weather, drifts: [Drift]) -> Frame {
   claim have_soaked(before.rays, result.rays, weather.air(minute))
+  claim has_crawled(before, result)
   claim releases_fairly(before, result, weather.is_raining(minute))
   claim knows_its_cover(result)
 

@@ -54,6 +54,19 @@ test "spores that land on a drift are trapped" {
   ]).beyond == 1000
 }
 
+// How many centimeters east a star ends up under the oak, when its rays stand on their fourth
+// segments, and the east one is this.
+fn kneeling_walk(east: Str) -> Text {
+  design = star(east + "-u1su1st1st1st1s".repeat(5))
+  (run(design, Glade.oak.weather(), [])[last_step].pose.position.x / 10.0).to_fixed(1)
+}
+
+test "a barb that isn't at a tip walks the star, if its segment bears on the ground" {
+  expect kneeling_walk("u1su1st1st1it1s") == "6.9"
+  expect kneeling_walk("u1su1st1st1ot1s") == "-8.1"
+  expect kneeling_walk("u1su1st1it1st1s") == "0.0"
+}
+
 test "any star stays on the ground, upright and in one piece" (a: Ray, b: Ray, c: Ray, d: Ray) {
   set_time_limit(120s)
   frames = run(Design { rays: [a, b, c, d, b, c] }, Glade.showers.weather(), [])
