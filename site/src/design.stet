@@ -23,8 +23,22 @@ pub fn Design.of_ray(ray: Ray) -> Design { Design { rays: List.filled(ray_count,
 
 pub fn Design.ray(self, bearing: Bearing) -> read Ray { @rays[Int(bearing)] }
 
+spec fn differs_only_at(before: Design, after: Design, bearing: Bearing) -> Bool {
+  every ray in 0..ray_count { ray == Int(bearing) or after.rays[ray] == before.rays[ray] }
+}
+
 // Adds a copy of the tip, which takes over its barb, since it's the new foot.
 pub fn Design.lengthen(edit self, bearing: Bearing) {
+  spec before = old @rays[Int(bearing)]
+  spec last = before.size - 1
+  claim differs_only_at(old self, self, bearing)
+  claim @rays[Int(bearing)]
+    == if before.size == longest_ray {
+      before
+    } else {
+      before[..last] + [Segment { ..before[last], barb: :smooth }, before[last]]
+    }
+
   var segments: List<Segment> = @ray(bearing)
   if segments.size == longest_ray { return }
   tip = segments[segments.size - 1]
@@ -35,6 +49,19 @@ pub fn Design.lengthen(edit self, bearing: Bearing) {
 
 // Removes the tip. Its barb moves to the new tip, unless that has one.
 pub fn Design.shorten(edit self, bearing: Bearing) {
+  spec before = old @rays[Int(bearing)]
+  spec last = before.size - 1
+  claim differs_only_at(old self, self, bearing)
+  claim @rays[Int(bearing)]
+    == if last == 0 {
+      before
+    } else {
+      kept = before[last - 1]
+      before[..last - 1] + [
+        Segment { ..kept, barb: if kept.barb == :smooth { before[last].barb } else { kept.barb } },
+      ]
+    }
+
   var segments: List<Segment> = @ray(bearing)
   if segments.size == 1 { return }
   removed = segments.remove(segments.size - 1)
@@ -45,6 +72,10 @@ pub fn Design.shorten(edit self, bearing: Bearing) {
 
 pub fn Design.set_segment(edit self, bearing: Bearing, at: Size, segment: Segment) {
   require at < @ray(bearing).size
+
+  spec before = old @rays[Int(bearing)]
+  claim differs_only_at(old self, self, bearing)
+  claim @rays[Int(bearing)] == before[..at] + [segment] + before[at + 1..]
 
   @rays[Int(bearing)][at] = segment
 }
@@ -64,6 +95,8 @@ pub fn Design.copy_to_all(edit self, from: Bearing) {
 
 // Moves every ray one place counterclockwise.
 pub fn Design.turned(self) -> Design {
+  claim every ray, segments in @rays { result.rays[(ray + 1) % ray_count] == segments }
+
   Design { rays: List.filled_by(ray_count, i => @rays[(i + ray_count - 1) % ray_count]) }
 }
 

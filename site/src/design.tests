@@ -44,3 +44,19 @@ test "copying a ray to the others leaves them their barbs" {
   design.copy_to_all(:east)
   expect design.code() == "t1su3i-t1su3o-t1iu3o-t1su3s-t1su3s-t1su3s"
 }
+
+test "copying any ray gives every ray its sides and thicknesses" (rays: [Ray; 6], from: Bearing) {
+  var design = Design { rays }
+  design.copy_to_all(from)
+  model = rays[Int(from)]
+  expect design.ray(from) == model
+  for ray, segments in design.rays {
+    expect segments.map(it => (it.swells, it.thickness))
+      == model.map(it => (it.swells, it.thickness))
+
+    // Only the barbs at the old tip and the new one may move.
+    for at in 0..min(segments.size, rays[ray].size) - 1 {
+      expect segments[at].barb == rays[ray][at].barb
+    }
+  }
+}

@@ -27,6 +27,22 @@ pub data Frame {
   puff: Puff? = none,
 } where rays.size == ray_count
 
+// These rays are the design's, segment for segment, each with its side, thickness and barb.
+spec fn is_built_to(rays: [List<Strip>], design: Design) -> Bool {
+  rays.size == ray_count and every ray, segments in design.rays {
+    rays[ray].size == segments.size and every at, segment in segments {
+      rays[ray][at].segment == segment
+    }
+  }
+}
+
+// The star is set down at the origin, bone dry and facing east, with its sac full.
+spec fn is_fresh(frame: Frame) -> Bool {
+  (every strips in frame.rays { every strip in strips { strip.moisture == 0 } })
+    and frame.pose.position.x == 0.0 and frame.pose.position.y == 0.0 and frame.pose.heading == 0.0
+    and frame.sac.held == spores_at_first and frame.puff is none
+}
+
 // Every strip is still the same segment, and has soaked for a step by its own thickness.
 spec fn have_soaked(before: [List<Strip>], after: [List<Strip>], air: Moisture) -> Bool {
   after.size == before.size and every ray, strips in before {
@@ -59,7 +75,8 @@ spec fn releases_fairly(before: Frame, after: Frame, is_raining: Bool) -> Bool {
 }
 
 pub fn run(design: Design, weather: Weather, drifts: [Drift]) -> List<Frame> {
-  claim result.size == last_step + 1 and result[0].sac.held == spores_at_first
+  claim result.size == last_step + 1 and is_fresh(result[0])
+  claim every frame in result { is_built_to(frame.rays, design) }
   claim every step in 1..=last_step {
     have_soaked(result[step - 1].rays, result[step].rays, weather.air(minute_of(step)))
   }
@@ -72,7 +89,8 @@ pub fn run(design: Design, weather: Weather, drifts: [Drift]) -> List<Frame> {
 
   var frames: List<Frame> = [first_frame(design)]
   for step in 1..=last_step {
-    invariant frames.size == step and frames[0].sac.held == spores_at_first
+    invariant frames.size == step and is_fresh(frames[0])
+    invariant every frame in frames { is_built_to(frame.rays, design) }
 
     frames.push(next_frame(frames[step - 1], minute_of(step), weather, drifts))
   }
@@ -80,9 +98,8 @@ pub fn run(design: Design, weather: Weather, drifts: [Drift]) -> List<Frame> {
   frames
 }
 
-// The star is set down bone dry, with its sac full.
 fn first_frame(design: Design) -> Frame {
-  claim result.sac.held == spores_at_first
+  claim is_built_to(result.rays, design) and is_fresh(result)
   claim knows_its_cover(result)
 
   rays = design.rays.map(ray => ray.map(segment => Strip { segment }))
