@@ -70,6 +70,13 @@ pub fn Glade.weather(self) -> Weather {
   }
 }
 
+// The point is outside every one of these drifts, or just on its edge.
+pub spec fn is_on_moss(drifts: [Drift], point: Point) -> Bool {
+  every drift in drifts { not (drift.center.distance_to(point) < drift.radius) }
+}
+
 pub fn is_in_leaves(drifts: [Drift], point: Point) -> Bool {
+  claim result == not is_on_moss(drifts, point)
+
   drifts.any(drift => drift.center.distance_to(point) < drift.radius)
 }

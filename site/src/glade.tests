@@ -30,6 +30,13 @@ test "every glade can be won, but not by staying put" (glade: Glade) {
   expect score(List.filled(6, still).join("-"), glade) == 0
 }
 
+test "a drift is round, and has leaves up to its edge at any height" {
+  drifts = [drift(-90.0, 0.0, 1.0), drift(10.0, 20.0, 5.0)]
+  (east, north, z) = (each(-1.0, 1.0), each(-1.0, 1.0), each(0.0, 50.0))
+  expect is_in_leaves(drifts, Point { x: 10.0 + 2.9 * east, y: 20.0 + 4.0 * north, z })
+  expect not is_in_leaves(drifts, Point { x: 10.0 + 3.1 * east, y: 20.0 + 4.0 * north, z })
+}
+
 test "speed alone doesn't beat the April showers" {
   expect score(solution(:drought), :showers) < Glade.showers.goal
 }

@@ -2,8 +2,8 @@
 // every step, so that the time-lapse can be played, paused and wound back.
 import ./crawl { Pose, feet }
 import ./design { Design, ray_count }
-import ./glade { Drift, is_in_leaves }
-import ./sac { Sac, spores_at_first }
+import ./glade { Drift, is_in_leaves, is_on_moss }
+import ./sac { Sac, spores_at_first, spores_in_a_puff }
 import ./shape { covers_pore, is_lid, skeleton }
 import ./space { Point }
 import ./strip { Moisture, Strip, soak, step_minutes }
@@ -30,17 +30,21 @@ pub data Frame {
 // These rays are the design's, segment for segment, each with its side, thickness and barb.
 spec fn is_built_to(rays: [List<Strip>], design: Design) -> Bool {
   rays.size == ray_count and every ray, segments in design.rays {
-    rays[ray].size == segments.size and every at, segment in segments {
-      rays[ray][at].segment == segment
-    }
+    rays[ray].size == segments.size
+      and every at, segment in segments { rays[ray][at].segment == segment }
   }
 }
 
 // The star is set down at the origin, bone dry and facing east, with its sac full.
 spec fn is_fresh(frame: Frame) -> Bool {
-  (every strips in frame.rays { every strip in strips { strip.moisture == 0 } })
-    and frame.pose.position.x == 0.0 and frame.pose.position.y == 0.0 and frame.pose.heading == 0.0
-    and frame.sac.held == spores_at_first and frame.puff is none
+  (every strips in frame.rays {
+    every strip in strips { strip.moisture == 0 }
+  })
+    and frame.pose.position.x == 0.0
+    and frame.pose.position.y == 0.0
+    and frame.pose.heading == 0.0
+    and frame.sac.held == spores_at_first
+    and frame.puff is none
 }
 
 // Every strip is still the same segment, and has soaked for a step by its own thickness.
@@ -64,14 +68,42 @@ spec fn knows_its_cover(frame: Frame) -> Bool {
   frame.is_covered == any line in skeleton(frame.rays) { is_lid(line) }
 }
 
-// Spores leave just when it rains on an uncovered sac that has some, and never come back. The puff
-// that's drawn holds the very spores that left.
+// Spores leave just when it rains on an uncovered sac that has some, a full puff at a time, and
+// never come back. The puff that's drawn holds the very spores that left.
 spec fn releases_fairly(before: Frame, after: Frame, is_raining: Bool) -> Bool {
   released = before.sac.held - after.sac.held
   shown = if after.puff is some(puff) { puff.count } else { 0 }
   released >= 0
     and shown == released
+    and (released == 0 or released == min(before.sac.held, spores_in_a_puff))
+    and (after.puff is none) == (released == 0)
     and (released > 0) == (is_raining and not after.is_covered and before.sac.held > 0)
+}
+
+// A puff leaves from where the star now is, and is marked by whether it lands in leaves.
+spec fn lands_fairly(frame: Frame, minute: Int, drifts: [Drift]) -> Bool {
+  if frame.puff is some(puff) {
+    identical(puff.from, frame.pose.position)
+      and identical(puff.lands, landing_place(puff.from, minute))
+      and puff.is_in_leaves == not is_on_moss(drifts, puff.lands)
+  } else {
+    true
+  }
+}
+
+// How many spores this frame's puff puts on open moss, and how many in the leaves.
+spec fn on_moss(frame: Frame, drifts: [Drift]) -> Int {
+  if frame.puff is some(puff) and is_on_moss(drifts, puff.lands) { puff.count } else { 0 }
+}
+
+spec fn off_moss(frame: Frame, drifts: [Drift]) -> Int {
+  if frame.puff is some(puff) and not is_on_moss(drifts, puff.lands) { puff.count } else { 0 }
+}
+
+// The score is every spore of these frames that landed on open moss, and the rest are lost.
+spec fn adds_up(frames: [Frame], sac: Sac, drifts: [Drift]) -> Bool {
+  sac.beyond == frames.sum(frame => on_moss(frame, drifts))
+    and sac.in_leaves == frames.sum(frame => off_moss(frame, drifts))
 }
 
 pub fn run(design: Design, weather: Weather, drifts: [Drift]) -> List<Frame> {
@@ -87,10 +119,14 @@ pub fn run(design: Design, weather: Weather, drifts: [Drift]) -> List<Frame> {
     releases_fairly(result[step - 1], result[step], weather.is_raining(minute_of(step)))
   }
 
+  claim every step in 1..=last_step { lands_fairly(result[step], minute_of(step), drifts) }
+  claim every step in 0..=last_step { adds_up(result[..=step], result[step].sac, drifts) }
+
   var frames: List<Frame> = [first_frame(design)]
   for step in 1..=last_step {
     invariant frames.size == step and is_fresh(frames[0])
     invariant every frame in frames { is_built_to(frame.rays, design) }
+    invariant every done in 0..step { adds_up(frames[..=done], frames[done].sac, drifts) }
 
     frames.push(next_frame(frames[step - 1], minute_of(step), weather, drifts))
   }
@@ -114,11 +150,9 @@ fn next_frame(before: Frame, minute: Int, weather: Weather, drifts: [Drift]) -> 
   claim has_crawled(before, result)
   claim releases_fairly(before, result, weather.is_raining(minute))
   claim knows_its_cover(result)
-
-  // Spores that land in the leaves never score.
-  claim if result.sac.beyond != before.sac.beyond {
-    result.puff is some(puff) and not is_in_leaves(drifts, puff.lands)
-  }
+  claim lands_fairly(result, minute, drifts)
+  claim result.sac.beyond == before.sac.beyond + on_moss(result, drifts)
+  claim result.sac.in_leaves == before.sac.in_leaves + off_moss(result, drifts)
 
   air = weather.air(minute)
   rays = before.rays.map(ray => ray.map(strip => soaked_in(strip, air)))

@@ -54,6 +54,27 @@ test "spores that land on a drift are trapped" {
   ]).beyond == 1000
 }
 
+test "puffs land on the ground 18 to 40 mm from the star, and evenly all around it" {
+  center = Point { x: 300.0, y: -200.0, z: 30.0 }
+  first = each(1, 552, last_step - 49)
+  offsets = List.filled_by(50, i => landing_place(center, minute_of(first + i)).minus(center))
+  expect offsets.all(it => it.z == -30.0 and 18.0 <= it.x.hypot(it.y) <= 40.0)
+  for (east, north) in [(1.0, 1.0), (1.0, -1.0), (-1.0, 1.0), (-1.0, -1.0)] {
+    expect 11 <= offsets.count(it => it.x * east > 0.0 and it.y * north > 0.0) <= 14
+  }
+}
+
+test "at the edge of a drift, the puffs on the moss score and the others are lost" {
+  // This drift is so wide that its edge runs straight from north to south, through the star.
+  drift = Drift { center: Point { x: -1e6 }, radius: 1e6 }
+  weather = Weather { sun: 0, dew: 0, showers: [Shower.at(2, 12, day)] }
+  frames = run(all_rays("t1s"), weather, [drift])
+  to_the_east = frames.count(frame => frame.puff is some(puff) and puff.lands.x > 0.0)
+  expect 24 <= to_the_east <= 26
+  expect frames[last_step].sac.beyond == 20 * to_the_east
+  expect frames[last_step].sac.in_leaves == 1000 - 20 * to_the_east
+}
+
 // How many centimeters east a star ends up under the oak, when its rays stand on their fourth
 // segments, and the east one is this.
 fn kneeling_walk(east: Str) -> Text {
