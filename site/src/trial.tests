@@ -1,6 +1,6 @@
 import ./design { Ray, star }
 import ./glade { Glade }
-import ./strip { soaked }
+import ./strip { Barb, soaked }
 import ./weather { Shower }
 
 const thin = "t1st1st1st1s"
@@ -88,17 +88,136 @@ test "a barb that isn't at a tip walks the star, if its segment bears on the gro
   expect kneeling_walk("u1su1st1it1st1s") == "0.0"
 }
 
-test "any star stays on the ground, upright and in one piece" (a: Ray, b: Ray, c: Ray, d: Ray) {
-  set_time_limit(120s)
-  frames = run(Design { rays: [a, b, c, d, b, c] }, Glade.showers.weather(), [])
-  for step in 1..=last_step by 7 {
-    frame = frames[step]
-    heights = skeleton(frame.rays).flat_map(line => line.map(point => frame.pose.place(point).z))
+// A point of a star that's in the moss after a step. `at` is where it is from the star's center,
+// and `moved` is how far the rays' curling and the star's tipping took it. Both are as the star
+// faces.
+data Contact { at: Point, moved: Point, weight: F64, outward: Point, barb: Barb }
+
+// This reads the design and the frames, and not `feet`, so that it doesn't share a mistake there.
+fn contacts(design: Design, before: Frame, after: Frame) -> List<Contact> {
+  var found = List<Contact>()
+  old_lines = skeleton(before.rays)
+  for ray, line in skeleton(after.rays) {
+    for at, point in line {
+      now = Pose { tilt: after.pose.tilt }.place(point)
+      depth = -(now.z + after.pose.position.z)
+      if depth <= 0.0 { continue }
+      was = Pose { tilt: before.pose.tilt }.place(old_lines[ray][at])
+      found.push(Contact {
+        at: Point { ..now, z: 0.0 },
+        moved: Point { ..now.minus(was), z: 0.0 },
+        weight: 0.6 * depth,
+        outward: Point.polar(1.0, (60.0 * F64(ray)).to_radians()),
+        barb: if at == 0 { :smooth } else { design.rays[ray][at.ceil_div(3) - 1].barb },
+      })
+    }
+  }
+
+  found
+}
+
+// How a whole star moved in one step, as it faced.
+data Stride { slide: Point, turn: F64 }
+
+fn stride_between(before: Pose, after: Pose) -> Stride {
+  slide = Point { ..after.position.minus(before.position), z: 0.0 }.turned(-before.heading)
+  Stride { slide, turn: after.heading - before.heading }
+}
+
+// A turn carries a point along its tangent, as it does in the crawl.
+fn Stride.carries(self, point: Point) -> Point { @slide.plus(Point { z: @turn }.cross(point)) }
+
+// A star has only its feet to move it. With smooth ones it would be carried no further than they
+// moved. A barb drags 15 times as hard along its ray as across it, which gives a leverage of at
+// most (15 + 1) / (2 × √15), by Kantorovich's inequality.
+const most_leverage = 2.07
+
+fn expect_no_further_than_its_feet(stride: Stride, touching: [Contact]) {
+  // Its center goes further only by swinging around the spot that bears its weight.
+  furthest = touching.map(it => it.moved.length()).max() else panic("it's off the ground")
+  weight = touching.sum(it => it.weight)
+  moment = Point {
+    x: touching.sum(it => it.weight * it.at.x),
+    y: touching.sum(it => it.weight * it.at.y),
+  }
+
+  swing = stride.turn.abs() * moment.length() / weight
+  expect stride.slide.length() <= most_leverage * furthest + swing + 1e-6
+
+  // That swing is limited too, since a turn carries the other feet along with it.
+  carried = touching.sum(it => it.weight * stride.carries(it.at).length().pow(2.0))
+  moved = touching.sum(it => it.weight * it.moved.length().pow(2.0))
+  expect (carried + stride.turn.pow(2.0)).sqrt() <= most_leverage * moved.sqrt() + 1e-6
+}
+
+// Only one stride cancels the drags, so this leaves no room for a star to move in any other way.
+fn expect_drags_to_cancel(stride: Stride, touching: [Contact]) {
+  var force = Point {}, torque = stride.turn
+  for contact in touching {
+    slip = contact.moved.plus(stride.carries(contact.at))
+    outward = slip.dot(contact.outward)
+    digs_in = (contact.barb == :pull and outward < 0.0) or (contact.barb == :push and outward > 0.0)
+    grip = contact.outward.times(if digs_in { 14.0 * outward } else { 0.0 })
+    drag = slip.plus(grip).times(contact.weight)
+    force = force.plus(drag)
+    torque += contact.at.cross(drag).z
+  }
+
+  expect force.length() < 0.001 and torque.abs() < 0.01
+}
+
+// Checks every step of a star's trial, and returns the longest of them.
+fn check_each_step(design: Design, glade: Glade) -> F64 {
+  frames = run(design, glade.weather(), [])
+  var longest = 0.0
+  for step, frame in frames {
+    lines = skeleton(frame.rays)
+    heights = lines.flat_map(line => line.map(point => frame.pose.place(point).z))
     expect heights.all(z => z > -3.0) and heights.any(z => z < 0.0)
     expect frame.pose.tilt.length() < 1.0
-    expect frame.pose.position.distance_to(frames[step - 1].pose.position) < 15.0
-    expect frame.is_covered == covers_pore(skeleton(frame.rays))
+    expect frame.is_covered == covers_pore(lines)
+    if step == 0 { continue }
+
+    before = frames[step - 1]
+    (stride, touching) = (stride_between(before.pose, frame.pose), contacts(design, before, frame))
+    expect_no_further_than_its_feet(stride, touching)
+    expect_drags_to_cancel(stride, touching)
+    longest = max(longest, stride.slide.length())
   }
+
+  longest
+}
+
+test "any star stays upright on the ground, and goes only where its feet take it" (
+  rays: [Ray; 6],
+  glade: Glade,
+) {
+  set_time_limit(120s)
+  _ = check_each_step(Design { rays }, glade)
+}
+
+test "thin legs take a long stride as they dry, when the long rain stops" {
+  code =
+    "t1st1st1st1st1s-t1st1st1st1st1i-t1st1st1st1st1o-t3st3st3st3s-t1st1st1st1st1o-t1st1st1st1st1i"
+  expect check_each_step(star(code), :gap).is_near(34.8, 0.05)
+}
+
+// Of 4,000 random stars, these took the longest step, sank deepest, leaned furthest and tipped
+// fastest.
+test "the most awkward stars stay upright on the ground, and go only where their feet take them" {
+  (code, glade) = each(
+    (
+      "u1su1ou1su1iu1i-t1ot1st1ot1ot1s-u1ou1iu1iu1ou1i-u4o-t5st5ot5st5it5s-u2iu2ou2ou2ou2i",
+      Glade.showers,
+    ),
+    ("t1o-t4st4o-t4st4s-u3it3iu3ou3ou3i-u1su1su1ot1iu1o-t2i", Glade.showers),
+    ("u5s-u1su5ou2su3o-u4iu3ou1su1ou5o-t5st2i-t5ot4st5o-t4i", Glade.ring),
+    (
+      "t1ot1ot1it1st1o-u1iu1su1su1iu1s-u1iu1su1ou1su1s-t3ot3ot3ot3it3s-t1it1ot1it1st1s-t2st2st2s",
+      Glade.drought,
+    ),
+  )
+  _ = check_each_step(star(code), glade)
 }
 
 test "a star whose rays curl under it unevenly doesn't fall on its side" {
