@@ -29,6 +29,25 @@ test "a damp segment moves nothing that's nearer to the hub" (moisture: Moisture
   expect profile(strips)[..=2 * pieces] == profile(ray(4, 50 * percent))[..=2 * pieces]
 }
 
+test "a ray is in one piece, and each segment is a 10 mm arc that turns by its own curl" (
+  strips: [Strip; 5],
+) {
+  line = profile(strips)
+  var end = Point { x: 6.0 }, slope = 0.0
+  for at, strip in strips {
+    curl = (F64(strip.curl()) / 1000.0).to_radians()
+    chord = if curl == 0.0 { 10.0 } else { 20.0 * (curl / 2.0).sin() / curl }
+    middle = slope + curl / 2.0
+    end = end.plus(Point { x: chord * middle.cos(), z: chord * middle.sin() })
+    slope += curl
+
+    // An arc that would end inside the sac lies on it. Three straight pieces reach up to 0.04 mm
+    // further than the arc that they follow.
+    inside = max(9.8 - end.minus(Point { z: 9.0 }).length(), 0.0)
+    expect line[3 * (at + 1)].minus(end).length().is_near(inside, 0.04 * F64(at + 1))
+  }
+}
+
 test "no ray passes through the sac" (first: Strip, second: Strip) {
   for point in profile([first, second] + ray(3, 0)) + profile(ray(5, first.moisture)) {
     expect point.minus(sac_center).length() > sac_radius

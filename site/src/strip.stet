@@ -42,6 +42,11 @@ pub fn soak(moisture: Moisture, air: Moisture, thickness: Thickness) -> Moisture
   // It lags: even the thinnest strip closes only an eighth of the gap, rounded up.
   claim 8 * (result - moisture).abs() < (air - moisture).abs() + 8
 
+  // In general it closes one part in 8 × thickness², rounded up.
+  spec parts = 8 * thickness * thickness
+  spec gap = (air - moisture).abs()
+  claim gap <= parts * (result - moisture).abs() < gap + parts
+
   // Rounding up keeps a strip from stalling just short of the air.
   change = (air - moisture).abs().ceil_div(lag_minutes(thickness) / step_minutes)
   if moisture < air { moisture + change } else { moisture - change }

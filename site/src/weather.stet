@@ -16,6 +16,8 @@ pub fn Shower.at(day_number: Int, from_hour: Int, minutes: Int) -> Shower {
 pub data Weather { sun: Moisture, dew: Moisture, showers: List<Shower> }
 
 pub fn Weather.is_raining(self, minute: Int) -> Bool {
+  claim result == any shower in @showers { minute >= shower.starts and minute < shower.ends }
+
   @showers.any(shower => shower.starts <= minute < shower.ends)
 }
 
@@ -27,11 +29,15 @@ const dew_by_hour = [
 
 // It's exact on the hour, and changes steadily in between.
 pub fn dew_at(minute: Int) -> Int {
+  claim 0 <= result <= 100
+
   (hours, past) = (minute.floor_mod(day) / hour, minute.floor_mod(hour))
   (dew_by_hour[hours] * (hour - past) + dew_by_hour[hours + 1] * past) / hour
 }
 
 pub fn Weather.air(self, minute: Int) -> Moisture {
+  claim if @is_raining(minute) { result == soaked } else { min(@sun, @dew) <= result <= max(@sun, @dew) }
+
   if @is_raining(minute) { return soaked }
   dew = dew_at(minute)
   (@sun * (100 - dew) + @dew * dew) / 100
