@@ -53,6 +53,9 @@ pub fn choose_glade(glade: Glade) {
 fn change(make_change: fn(edit Design)) {
   var next = copy @design
   make_change(edit next)
+
+  // Saving would otherwise put a friend's unchanged star in place of one's own.
+  if next == @design { return }
   @history.change(edit @design, it => it = copy next)
   save()
 }

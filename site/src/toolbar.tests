@@ -65,6 +65,15 @@ test "looking at a friend's star doesn't lose one's own" {
   expect rows(tab)[0] == "Under 0.4 mm None"
 }
 
+test "a press that leaves a friend's star as it was doesn't lose one's own" {
+  tab = open_page()
+  tab.click("Segment 1: Under")
+  tab.visit("/?star=t2s-t2s-t2s-t2s-t2s-t2s")
+  tab.click(each("Copy to all rays", "Turn the star"))
+  tab.visit("/")
+  expect rows(tab) == ["Under 0.4 mm None"] + inchling[1..]
+}
+
 test "undo goes from a friend's star back to one's own" {
   tab = open_page(friends_link)
   tab.click("Undo")
