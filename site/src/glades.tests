@@ -1,6 +1,8 @@
 import test_tabs { css, role, wait }
 import ./app { clock, open_page }
+import ./glade { Glade, solution }
 import ./results { figures }
+import ./workbench { linked_star }
 
 with test_tabs
 
@@ -59,4 +61,38 @@ test "a win marks its glade and offers the next, which doesn't inherit the score
   tab.click("Next: The beech gap")
   expect tab.is_visible(role(:tab, "Under the oak (won)")) and tab.count(css(".glades .won")) == 1
   expect tab.texts(css(".brief .goal")) == ["Goal: 900 spores beyond the leaves"]
+}
+
+test "each glade is played in its own weather and leaves, and keeps the score as its best" {
+  set_time_limit(120s)
+  (glade, expected) = each(
+    (Glade.oak, ["780", "220", "0", "23.2 cm"]),
+    (Glade.gap, ["0", "1,000", "0", "23.2 cm"]),
+    (Glade.drought, ["120", "380", "500", "11.1 cm"]),
+    (Glade.showers, ["1,000", "0", "0", "23.2 cm"]),
+    (Glade.ring, ["0", "1,000", "0", "23.2 cm"]),
+  )
+  tab = open_page("/?star={solution(:showers)}&glade={glade.name}")
+  tab.click("Skip to the end")
+  expect figures(tab) == expected.map(figure => Text(figure))
+  best = if expected[0] == "0" { "" } else { " · Best: {expected[0]}" }
+  expect tab.texts(css(".brief .goal")) == ["Goal: {glade.goal} spores beyond the leaves{best}"]
+  expect tab.count(css(".glades .won")) == if glade == :showers { 1 } else { 0 }
+}
+
+test "a score that just meets the goal wins, and a star that only equals it isn't the new best" {
+  set_time_limit(120s)
+  first = "t1st1st1st1i-t1st1st1st1o-t1st1st1st1o-t1st1st1st1s-t1st1st1st1o-t1st1st1st1s"
+  second = "t1st1st1st1i-t1st1st1st1i-t1st1st1st1o-t1st1st1st1i-t1st1st1st1o-t1st1st1st1s"
+  tab = open_page()
+  for code in [first, second] {
+    tab.visit("/?star={code}&glade=oak")
+    tab.click("Skip to the end")
+    expect tab.texts(css(".report h2")) == ["800 spores beyond the leaves"]
+    expect tab.is_visible(role(:tab, "Under the oak (won)"))
+  }
+
+  tab.click("Start from")
+  tab.click(role(:menuitem, "Your best here"))
+  expect linked_star(tab) == first
 }

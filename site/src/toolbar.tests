@@ -27,6 +27,13 @@ test "the star and the glade are still there after a reload, as an undo left the
   expect tab.has_text(css(".brief"), "The dew is light")
 }
 
+test "a redo outlasts a reload" {
+  tab = open_page()
+  for button in ["Segment 1: Under", "Undo", "Redo"] { tab.click(button) }
+  tab.reload()
+  expect rows(tab)[0] == "Under 0.4 mm None"
+}
+
 test "starting from another star can be undone" {
   tab = open_page()
   start_from(tab, "Bare bud")

@@ -24,6 +24,31 @@ test "each choice changes one segment of one ray" {
   expect rows(tab) == ["Top 0.4 mm None", "Top 0.4 mm None", "Top 0.2 mm None", "Top 0.2 mm Push"]
 }
 
+// The whole star's code, as a link to it has it.
+pub fn linked_star(tab: BrowserTab) -> Text {
+  tab.click("Copy a link")
+  wait(1s)
+  (_, some(query)) = (tab.copied() else "").cut_text("?star=") else panic("no link")
+  query.cut('&').0
+}
+
+test "each tool works on the ray in hand, whichever that is" {
+  set_time_limit(120s)
+  tab = open_page("/?star=t1s-t2s-t3s-t4s-t5s-t1s")
+  tab.click(role(:tab, "North-west ray"))
+  tab.click("Add a segment")
+  tab.click("Add a segment")
+  tab.click("Segment 2: Under")
+  tab.click(role(:tab, "South-east ray"))
+  tab.click("Segment 1: Push")
+  expect linked_star(tab) == "t1s-t2s-t3su3st3s-t4s-t5s-t1o"
+  tab.click(role(:tab, "North-west ray"))
+  tab.click("Remove a segment")
+  expect linked_star(tab) == "t1s-t2s-t3su3s-t4s-t5s-t1o"
+  tab.click("Copy to all rays")
+  expect linked_star(tab) == "t3su3s-t3su3s-t3su3s-t3su3s-t3su3s-t3su3o"
+}
+
 test "a ray has from one to five segments" {
   tab = open_page()
   tab.click("Add a segment")
