@@ -36,3 +36,9 @@ test "a scene between two frames is between them" {
   expect scene.minute == 22.0 * 60.0 + 2.5
   expect Scene.at(frames, F64(last_step)).pose == frames[last_step].pose
 }
+
+test "a scene never runs ahead of the frame that the tally shows" {
+  frames = run(star(solution(:oak)), Glade.oak.weather(), [])
+  share = each(0.0, 0.25, 0.75)
+  expect Scene.at(frames, 60.0 + share).pose == frames[60].pose.toward(frames[61].pose, share)
+}

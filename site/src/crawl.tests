@@ -84,3 +84,21 @@ test "turning a design turns its track" {
 test "a star with one long leg tips away from it" {
   expect after(star("{plain}-t1s-t1s-t1s-t1s-t1s"), [soaked]).tilt.x > 0.3
 }
+
+test "a pose tips a point, turns it counterclockwise, and then moves it" {
+  pose = Pose {
+    position: Point { x: 100.0, y: 200.0, z: 3.0 },
+    heading: 90.0.to_radians(),
+    tilt: Point { x: 30.0.to_radians() },
+  }
+
+  // The east ray is raised and now points north, so the top of the star leans south.
+  expect pose.place(Point { x: 10.0 }).minus(Point { x: 100.0, y: 208.66, z: 8.0 }).length() < 0.01
+  expect pose.place(Point { z: 10.0 }).minus(Point { x: 100.0, y: 195.0, z: 11.66 }).length() < 0.01
+}
+
+test "a pose between two others is the same share of the way in place, heading and tilt" {
+  from = Pose { position: Point { x: 4.0 }, heading: 1.0, tilt: Point { y: 0.5 } }
+  to = Pose { position: Point { x: 8.0, y: -4.0, z: 12.0 }, heading: 3.0 }
+  expect from.toward(to, 0.25) == Pose { position: Point { x: 5.0, y: -1.0, z: 3.0 }, heading: 1.5, tilt: Point { y: 0.375 } }
+}

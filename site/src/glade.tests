@@ -30,6 +30,20 @@ test "every glade can be won, but not by staying put" (glade: Glade) {
   expect score(List.filled(6, still).join("-"), glade) == 0
 }
 
+// Saved bests and shared links rely on these staying as they are, so they were recorded from the
+// game. If one has to change, the bests that players have saved no longer match their stars.
+test "the same star always does the same thing in the same glade" {
+  (glade, beyond, place) = each(
+    (Glade.oak, 900, Point { x: 174.79 }),
+    (Glade.gap, 940, Point { y: 224.25 }),
+    (Glade.drought, 980, Point { x: -232.88 }),
+    (Glade.showers, 1000, Point { x: -199.0, y: 119.59 }),
+    (Glade.ring, 1000, Point { x: 184.58, y: -56.54 }),
+  )
+  last = run(star(solution(glade)), glade.weather(), glade.drifts())[last_step]
+  expect last.sac.beyond == beyond and last.pose.position.distance_to(place) < 0.01
+}
+
 test "a drift is round, and has leaves up to its edge at any height" {
   drifts = [drift(-90.0, 0.0, 1.0), drift(10.0, 20.0, 5.0)]
   (east, north, z) = (each(-1.0, 1.0), each(-1.0, 1.0), each(0.0, 50.0))
