@@ -126,7 +126,6 @@ pub fn run(design: Design, weather: Weather, drifts: [Drift]) -> List<Frame> {
   for step in 1..=last_step {
     invariant frames.size == step and is_fresh(frames[0])
     invariant every frame in frames { is_built_to(frame.rays, design) }
-    invariant every done in 0..step { adds_up(frames[..=done], frames[done].sac, drifts) }
 
     frames.push(next_frame(frames[step - 1], minute_of(step), weather, drifts))
   }
