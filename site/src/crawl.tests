@@ -100,5 +100,6 @@ test "a pose tips a point, turns it counterclockwise, and then moves it" {
 test "a pose between two others is the same share of the way in place, heading and tilt" {
   from = Pose { position: Point { x: 4.0 }, heading: 1.0, tilt: Point { y: 0.5 } }
   to = Pose { position: Point { x: 8.0, y: -4.0, z: 12.0 }, heading: 3.0 }
-  expect from.toward(to, 0.25) == Pose { position: Point { x: 5.0, y: -1.0, z: 3.0 }, heading: 1.5, tilt: Point { y: 0.375 } }
+  expect from.toward(to, 0.25)
+    == Pose { position: Point { x: 5.0, y: -1.0, z: 3.0 }, heading: 1.5, tilt: Point { y: 0.375 } }
 }

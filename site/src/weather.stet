@@ -36,7 +36,11 @@ pub fn dew_at(minute: Int) -> Int {
 }
 
 pub fn Weather.air(self, minute: Int) -> Moisture {
-  claim if @is_raining(minute) { result == soaked } else { min(@sun, @dew) <= result <= max(@sun, @dew) }
+  claim if @is_raining(minute) {
+    result == soaked
+  } else {
+    min(@sun, @dew) <= result <= max(@sun, @dew)
+  }
 
   if @is_raining(minute) { return soaked }
   dew = dew_at(minute)
