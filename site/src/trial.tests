@@ -233,3 +233,24 @@ test "a star that vaults over one long leg comes down gradually" {
     expect frames[step].pose.position.distance_to(frames[step - 1].pose.position) < 6.0
   }
 }
+
+test "a star that spins half way around stays over the feet that it spins on" {
+  design =
+    star("u1su1ou1su1iu1i-t1ot1st1ot1ot1s-u1ou1iu1iu1ou1i-u4o-t5st5ot5st5it5s-u2iu2ou2ou2ou2i")
+  frames = run(design, Glade.showers.weather(), [])
+  var spins = 0
+  for at in 1..=last_step {
+    (before, after) = (frames[at - 1], frames[at])
+    if (after.pose.heading - before.pose.heading).abs() < 3.0 { continue }
+    spins += 1
+
+    // No foot moves more than 14 mm, and those feet are close together.
+    for foot in contacts(design, before, after) {
+      was = Pose { ..before.pose, tilt: Point {} }.place(foot.at)
+      expect foot.moved.length() < 14.5
+      expect Pose { ..after.pose, tilt: Point {} }.place(foot.at).distance_to(was) < 29.0
+    }
+  }
+
+  expect spins == 1
+}
