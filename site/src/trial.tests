@@ -116,7 +116,7 @@ fn contacts(design: Design, before: Frame, after: Frame) -> List<Contact> {
   found
 }
 
-// How a whole star moved in one step, as it faced.
+// How a whole star moved in one step, as it faced. `slide` is where its center got to.
 data Stride { slide: Point, turn: F64 }
 
 fn stride_between(before: Pose, after: Pose) -> Stride {
@@ -124,8 +124,15 @@ fn stride_between(before: Pose, after: Pose) -> Stride {
   Stride { slide, turn: after.heading - before.heading }
 }
 
-// A turn carries a point along its tangent, as it does in the crawl.
-fn Stride.carries(self, point: Point) -> Point { @slide.plus(Point { z: @turn }.cross(point)) }
+// From where a point of the star was on the ground, straight to where it ends up.
+fn Stride.carries(self, point: Point) -> Point { @slide.plus(point.turned(@turn)).minus(point) }
+
+// A steady turn takes each point along an arc. This is as long as that arc, and points the way that
+// it sets off, which is how the point's foot feels the ground go by.
+fn Stride.sweeps(self, point: Point) -> Point {
+  half = @turn / 2.0
+  @carries(point).turned(-half).times(if half == 0.0 { 1.0 } else { half / half.sin() })
+}
 
 // A star has only its feet to move it. With smooth ones it would be carried no further than they
 // moved. A barb drags 15 times as hard along its ray as across it, which gives a leverage of at
@@ -141,11 +148,10 @@ fn expect_no_further_than_its_feet(stride: Stride, touching: [Contact]) {
     y: touching.sum(it => it.weight * it.at.y),
   }
 
-  swing = stride.turn.abs() * moment.length() / weight
-  expect stride.slide.length() <= most_leverage * furthest + swing + 1e-6
+  expect stride.carries(moment.times(1.0 / weight)).length() <= most_leverage * furthest + 1e-6
 
   // That swing is limited too, since a turn carries the other feet along with it.
-  carried = touching.sum(it => it.weight * stride.carries(it.at).length().pow(2.0))
+  carried = touching.sum(it => it.weight * stride.sweeps(it.at).length().pow(2.0))
   moved = touching.sum(it => it.weight * it.moved.length().pow(2.0))
   expect (carried + stride.turn.pow(2.0)).sqrt() <= most_leverage * moved.sqrt() + 1e-6
 }
@@ -154,7 +160,7 @@ fn expect_no_further_than_its_feet(stride: Stride, touching: [Contact]) {
 fn expect_drags_to_cancel(stride: Stride, touching: [Contact]) {
   var force = Point {}, torque = stride.turn
   for contact in touching {
-    slip = contact.moved.plus(stride.carries(contact.at))
+    slip = contact.moved.plus(stride.sweeps(contact.at))
     outward = slip.dot(contact.outward)
     digs_in = (contact.barb == :pull and outward < 0.0) or (contact.barb == :push and outward > 0.0)
     grip = contact.outward.times(if digs_in { 14.0 * outward } else { 0.0 })
