@@ -132,8 +132,14 @@ pub fn Pose.crawled(self, feet: [Foot]) -> Pose {
   // A star that's poised on one point would otherwise be free to spin.
   drags.push(Spring { along: Point { z: 1.0 }, stiffness: 1.0 })
   slide = balance(drags)
-  moved = @position.plus(Point { x: slide.x, y: slide.y }.turned(@heading))
+  moved = @position.plus(chord(Point { x: slide.x, y: slide.y }, slide.z).turned(@heading))
   Pose { position: Point { ..moved, z: height }, heading: @heading + slide.z, tilt }
+}
+
+// Where a slide gets to, when the star turns steadily as it goes and so bends it into an arc.
+fn chord(slide: Point, turn: F64) -> Point {
+  half = turn / 2.0
+  if half == 0.0 { slide } else { slide.turned(half).times(half.sin() / half) }
 }
 
 // The tilt and the height at which the moss bears the star's weight.

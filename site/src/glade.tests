@@ -37,7 +37,7 @@ test "the same star always does the same thing in the same glade" {
     (Glade.oak, 900, Point { x: 174.79 }),
     (Glade.gap, 940, Point { y: 224.25 }),
     (Glade.drought, 980, Point { x: -232.88 }),
-    (Glade.showers, 1000, Point { x: -199.0, y: 119.59 }),
+    (Glade.showers, 1000, Point { x: -198.98, y: 119.62 }),
     (Glade.ring, 1000, Point { x: 184.58, y: -56.54 }),
   )
   last = run(star(solution(glade)), glade.weather(), glade.drifts())[last_step]

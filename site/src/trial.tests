@@ -140,7 +140,7 @@ fn Stride.sweeps(self, point: Point) -> Point {
 const most_leverage = 2.07
 
 fn expect_no_further_than_its_feet(stride: Stride, touching: [Contact]) {
-  // Its center goes further only by swinging around the spot that bears its weight.
+  // This limits the spot that bears its weight. Its center goes further only by swinging around it.
   furthest = touching.map(it => it.moved.length()).max() else panic("it's off the ground")
   weight = touching.sum(it => it.weight)
   moment = Point {
@@ -258,5 +258,5 @@ test "a star that spins half way around stays over the feet that it spins on" {
     }
   }
 
-  expect spins == 1
+  expect spins == 2
 }
