@@ -40,6 +40,23 @@ test "a thick ray holds every spore through the April showers, whichever ray it 
   expect frames[last_step].sac.held < 1000
 }
 
+// Whether a drop that falls straight down meets one of the star's rays before it reaches the pore.
+fn has_ray_overhead(frame: Frame) -> Bool {
+  mouth = frame.pose.place(Point { z: 18.0 })
+  points = skeleton(frame.rays).flat_map(line => line.map(point => frame.pose.place(point)))
+  points.any(point => point.z > mouth.z and (point.x - mouth.x).hypot(point.y - mouth.y) <= 3.5)
+}
+
+test "rain doesn't pass through a ray that a leaning star holds straight above its center" {
+  code = "t4it4it4it4it4i-t3it3it3it3i-t2it2it2it2i-t1st1st1st1st1s-t5ot5ot5ot5ot5o-t1ot1ot1ot1ot1o"
+
+  // It's raining at 16:00 on day 5, and the east ray is half open, but the star leans under it.
+  frame = run(star(code), Glade.oak.weather(), [])[1140]
+  expect Glade.oak.weather().is_raining(minute_of(1140)) and frame.sac.held > 0
+  expect has_ray_overhead(frame) and not covers_pore(skeleton(frame.rays))
+  expect frame.puff is none and frame.is_covered
+}
+
 test "rays too short to cover the pore lose a puff to every drop, until the sac is empty" {
   expect after_shower(all_rays("t1s"), 15).beyond == 60
   expect after_shower(all_rays("t1s"), day).beyond == 1000
