@@ -68,6 +68,16 @@ spec fn knows_its_cover(frame: Frame) -> Bool {
   frame.is_covered == any line in skeleton(frame.rays) { is_lid(line) }
 }
 
+// As the star now stands in the glade, some ray is in the way of a drop that falls toward its pore.
+spec fn is_under_a_ray(frame: Frame) -> Bool {
+  mouth = frame.pose.place(Point { z: 18.0 })
+  any line in skeleton(frame.rays) {
+    any point in line {
+      frame.pose.place(point).z > mouth.z and frame.pose.place(point).distance_to(mouth) <= 3.5
+    }
+  }
+}
+
 // Spores leave just when it rains on an uncovered sac that has some, a full puff at a time, and
 // never come back. The puff that's drawn holds the very spores that left.
 spec fn releases_fairly(before: Frame, after: Frame, is_raining: Bool) -> Bool {
@@ -119,6 +129,9 @@ pub fn run(design: Design, weather: Weather, drifts: [Drift]) -> List<Frame> {
     releases_fairly(result[step - 1], result[step], weather.is_raining(minute_of(step)))
   }
 
+  // Rain never passes through a ray, however the star leans.
+  claim every frame in result { frame.puff is none or not is_under_a_ray(frame) }
+
   claim every step in 1..=last_step { lands_fairly(result[step], minute_of(step), drifts) }
   claim every step in 0..=last_step { adds_up(result[..=step], result[step].sac, drifts) }
 
@@ -149,6 +162,7 @@ fn next_frame(before: Frame, minute: Int, weather: Weather, drifts: [Drift]) -> 
   claim has_crawled(before, result)
   claim releases_fairly(before, result, weather.is_raining(minute))
   claim knows_its_cover(result)
+  claim result.puff is none or not is_under_a_ray(result)
   claim lands_fairly(result, minute, drifts)
   claim result.sac.beyond == before.sac.beyond + on_moss(result, drifts)
   claim result.sac.in_leaves == before.sac.in_leaves + off_moss(result, drifts)
