@@ -68,14 +68,19 @@ pub fn skeleton(rays: [List<Strip>]) -> List<List<Point>> {
   })
 }
 
-// Some part of this ray is higher than the pore, and within 3.5 mm of being straight above it.
+// Some part of this ray is higher than the pore, which is 18 mm up, and within 3.5 mm to its side.
 pub spec fn is_lid(line: [Point]) -> Bool {
-  any point in line { point.z > pore.z and point.distance_to(pore) <= 3.5 }
+  any point in line { point.z > 18.0 and point.distance_to(Point {}) <= 3.5 }
+}
+
+// Whether this point of a ray would stop a drop that's falling toward `spot`.
+pub fn shelters(point: Point, spot: Point) -> Bool {
+  point.z > spot.z and point.distance_to(spot) <= cover_reach
 }
 
 // Whether any ray arches over the pore, and so keeps the rain off it.
 pub fn covers_pore(lines: [List<Point>]) -> Bool {
   claim result == any line in lines { is_lid(line) }
 
-  lines.any(line => line.any(point => point.z > pore.z and point.distance_to(pore) <= cover_reach))
+  lines.any(line => line.any(point => shelters(point, pore)))
 }

@@ -4,7 +4,7 @@ import ./crawl { Pose, feet }
 import ./design { Design, ray_count }
 import ./glade { Drift, is_in_leaves, is_on_moss }
 import ./sac { Sac, spores_at_first, spores_in_a_puff }
-import ./shape { covers_pore, is_lid, skeleton }
+import ./shape { covers_pore, is_lid, pore, shelters, skeleton }
 import ./space { Point }
 import ./strip { Moisture, Strip, soak, step_minutes }
 import ./weather { Weather, day, hour }
@@ -63,11 +63,6 @@ spec fn has_crawled(before: Frame, after: Frame) -> Bool {
   identical(after.pose, before.pose.crawled(own_feet))
 }
 
-// The center counts as covered just when one of the rays, as it's now curled, is over the pore.
-spec fn knows_its_cover(frame: Frame) -> Bool {
-  frame.is_covered == any line in skeleton(frame.rays) { is_lid(line) }
-}
-
 // As the star now stands in the glade, some ray is in the way of a drop that falls toward its pore.
 spec fn is_under_a_ray(frame: Frame) -> Bool {
   mouth = frame.pose.place(Point { z: 18.0 })
@@ -76,6 +71,13 @@ spec fn is_under_a_ray(frame: Frame) -> Bool {
       frame.pose.place(point).z > mouth.z and frame.pose.place(point).distance_to(mouth) <= 3.5
     }
   }
+}
+
+// The center counts as covered just when one of the rays, as it's now curled, arches over the pore
+// or is straight above it. Those differ only when the star leans.
+spec fn knows_its_cover(frame: Frame) -> Bool {
+  has_lid = any line in skeleton(frame.rays) { is_lid(line) }
+  frame.is_covered == (has_lid or is_under_a_ray(frame))
 }
 
 // Spores leave just when it rains on an uncovered sac that has some, a full puff at a time, and
@@ -154,7 +156,7 @@ fn first_frame(design: Design) -> Frame {
   lines = skeleton(rays)
   settled = Pose {}.crawled(feet(rays, lines, lines))
   pose = Pose { tilt: settled.tilt, position: Point { z: settled.position.z } }
-  Frame { rays, pose, is_covered: covers_pore(lines), sac: Sac.full() }
+  Frame { rays, pose, is_covered: has_cover(lines, pose), sac: Sac.full() }
 }
 
 fn next_frame(before: Frame, minute: Int, weather: Weather, drifts: [Drift]) -> Frame {
@@ -171,7 +173,7 @@ fn next_frame(before: Frame, minute: Int, weather: Weather, drifts: [Drift]) -> 
   rays = before.rays.map(ray => ray.map(strip => soaked_in(strip, air)))
   lines = skeleton(rays)
   pose = before.pose.crawled(feet(rays, skeleton(before.rays), lines))
-  var frame = Frame { rays, pose, is_covered: covers_pore(lines), sac: before.sac }
+  var frame = Frame { rays, pose, is_covered: has_cover(lines, pose), sac: before.sac }
 
   // While it rains, one drop falls on the center at each step.
   if weather.is_raining(minute) and not frame.is_covered and frame.sac.held > 0 {
@@ -182,6 +184,12 @@ fn next_frame(before: Frame, minute: Int, weather: Weather, drifts: [Drift]) -> 
   }
 
   frame
+}
+
+// A lid covers the pore however the star leans, and a lean can bring the pore under another ray.
+fn has_cover(lines: [List<Point>], pose: Pose) -> Bool {
+  mouth = pose.place(pore)
+  covers_pore(lines) or lines.any(line => line.any(point => shelters(pose.place(point), mouth)))
 }
 
 fn soaked_in(strip: Strip, air: Moisture) -> Strip {

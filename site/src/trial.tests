@@ -198,7 +198,7 @@ fn check_each_step(design: Design, glade: Glade) -> F64 {
     heights = lines.flat_map(line => line.map(point => frame.pose.place(point).z))
     expect heights.all(z => z > -3.0) and heights.any(z => z < 0.0)
     expect frame.pose.tilt.length() < 1.0
-    expect frame.is_covered == covers_pore(lines)
+    expect frame.is_covered == (covers_pore(lines) or has_ray_overhead(frame))
     if step == 0 { continue }
 
     before = frames[step - 1]
