@@ -87,6 +87,16 @@ test "undo goes from a friend's star back to one's own" {
   expect rows(tab) == inchling
 }
 
+test "coming back to a friend's star by undo or redo doesn't lose one's own" {
+  tab = open_page()
+  tab.click("Segment 1: Under")
+  tab.visit(friends_link)
+  for button in each(["Undo", "Redo"], ["Segment 1: Pull", "Undo"]) { tab.click(button) }
+  expect rows(tab) == ["Under 0.6 mm Push"]
+  tab.visit("/")
+  expect rows(tab) == ["Under 0.4 mm None"] + inchling[1..]
+}
+
 test "a change to a friend's star outlasts a reload" {
   tab = open_page(friends_link)
   tab.click("Segment 1: Pull")
