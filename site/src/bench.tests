@@ -1,0 +1,74 @@
+import random
+import test_tabs { BrowserTab, open_blank_tab }
+import ./strip { Side, Thickness, millimeters }
+
+with test_tabs
+
+// These stars differ only in their east ray, which is one segment. A friend's swells underneath.
+data Star { swells: Side, thickness: Thickness }
+
+fn Star.code(self) -> Text {
+  "{if @swells == :top { "t" } else { "u" }}{@thickness}s-t1s-t1s-t1s-t1s-t1s"
+}
+
+fn Star.is_shown_in(self, tab: BrowserTab) -> Bool {
+  tab.is_checked(if @swells == :top { "Segment 1: Top" } else { "Segment 1: Under" })
+    and tab.is_checked("Segment 1: {millimeters(@thickness)}")
+}
+
+fn Star.thickened(self) -> Star { Star { ..self, thickness: @thickness % 5 + 1 } }
+
+const friends = Star { swells: :underside, thickness: 3 }
+
+type Press = change | undo | redo | open_link | reload
+
+// Each run takes some seconds in a browser, so there are a few long ones, drawn from fixed seeds.
+fn draw_presses(seed: u32) -> List<Press> {
+  var rng = random.new(seed)
+
+  // Loading a page is slow, and forgets what could be undone, so that's drawn less often.
+  choices = Press.all[..] + [Press.change, :undo, :undo, :undo, :redo, :redo]
+  [Press.open_link][..] + List.filled_by(30, _ => choices[rng.below(choices.size)])
+}
+
+// `own` is the last star that the player made and hasn't taken back.
+data Moment { own: Star, shown: Star }
+
+fn at_home(own: Star) -> Moment { Moment { own, shown: own } }
+
+test "whatever is pressed, the saved star is the last that the player made and didn't take back" {
+  set_time_limit(240s)
+  var now = at_home(Star { swells: :top, thickness: 1 })
+  var past = List<Moment>(), future = List<Moment>()
+  tab = open_blank_tab()
+  tab.store(:local, "dew.star", "\"{now.own.code()}\"")
+  for press in draw_presses(each(1, 2, 3, 4)) {
+    match press {
+      :change => {
+        past.push(now)
+        (now, future) = (at_home(now.shown.thickened()), [])
+        tab.click("Segment 1: {millimeters(now.shown.thickness)}")
+      }
+      :undo => {
+        if past.pop() is some(earlier) { future.push(replace(edit now, earlier)) }
+        tab.press("ctrl+z")
+      }
+      :redo => {
+        if future.pop() is some(later) { past.push(replace(edit now, later)) }
+        tab.press("ctrl+shift+z")
+      }
+      :open_link => {
+        (past, future) = (if now.own == friends { [] } else { [at_home(now.own)] }, [])
+        now.shown = friends
+        tab.visit("/?star={friends.code()}")
+      }
+      :reload => {
+        (now, past, future) = (at_home(now.own), [], [])
+        tab.visit("/")
+      }
+    }
+
+    expect now.shown.is_shown_in(tab)
+    expect tab.stored(:local, "dew.star") == "\"{now.own.code()}\""
+  }
+}
