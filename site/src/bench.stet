@@ -5,18 +5,20 @@ import extra/undo
 import widgets/toasts
 import ./design { Bearing, Design }
 import ./glade { Glade }
+import ./stars { Stars }
 import ./starters { Starter }
 import ./strip { Segment }
 
 live saved_star = storage.slot("dew.star", "")
 live saved_glade = storage.slot("dew.glade", "")
 
-pub var design = Design.from_code(@saved_star.value) else Starter.inchling.design()
+var stars = Stars(Design.from_code(@saved_star.value) else Starter.inchling.design())
 pub var selected = Bearing.east
 pub var chosen_glade = Glade.from_name(@saved_glade.value) else Glade.oak
 
-var history = undo.History<Design>.new()
+var history = undo.History<Stars>.new()
 
+pub live design = @stars.shown()
 pub live ray = @design.ray(@selected)
 pub live can_undo = @history.can_undo()
 pub live can_redo = @history.can_redo()
@@ -27,7 +29,7 @@ pub live link_query = "?star={@design.code()}&glade={@chosen_glade.name}"
 task open_link {
   code = router.query("star") else return
   if Design.from_code(code) is some(shared) {
-    @history.change(edit @design, it => it = copy shared)
+    @history.change(edit @stars, it => it.look_at(shared))
     @chosen_glade = Glade.from_name(router.query("glade") else "") else @chosen_glade
   } else {
     toasts.show("That link's star couldn't be read.", kind: :error)
@@ -35,7 +37,7 @@ task open_link {
 }
 
 fn save() {
-  @saved_star.set(@design.code())
+  @saved_star.set(@stars.own.code())
   @saved_glade.set(@chosen_glade.name)
 
   // A reload would otherwise bring back the link's star.
@@ -53,19 +55,17 @@ pub fn choose_glade(glade: Glade) {
 fn change(make_change: fn(edit Design)) {
   var next = copy @design
   make_change(edit next)
-
-  // Saving would otherwise put a friend's unchanged star in place of one's own.
   if next == @design { return }
-  @history.change(edit @design, it => it = copy next)
+  @history.change(edit @stars, it => it.change_to(next))
   save()
 }
 
 pub fn undo_change() {
-  if @history.undo(edit @design) { save() }
+  if @history.undo(edit @stars) { save() }
 }
 
 pub fn redo_change() {
-  if @history.redo(edit @design) { save() }
+  if @history.redo(edit @stars) { save() }
 }
 
 pub fn start_from(other: Design) { change(it => it = copy other) }
