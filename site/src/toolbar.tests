@@ -113,6 +113,34 @@ test "a damaged link says so, and damaged storage is passed over" {
   expect figures(tab)[0] == "580"
 }
 
+test "two tabs keep each other's changes to the star" {
+  (first, second) = (open_page(), open_page())
+  first.click("Segment 1: Under")
+  second.click("Segment 2: Push")
+  first.reload()
+  expect rows(first) == ["Under 0.4 mm None", "Top 0.4 mm Push"] + inchling[2..]
+}
+
+test "undo goes from a friend's star to one's own as another tab has since left it" {
+  (first, second) = (open_page(), open_page(friends_link))
+  first.click("Segment 1: Under")
+  expect rows(second) == ["Under 0.6 mm Push"]
+  second.click("Undo")
+  first.reload()
+  for tab in [first, second] { expect rows(tab) == ["Under 0.4 mm None"] + inchling[1..] }
+}
+
+test "one's own star can be had back after a friend's was changed in another tab" {
+  (first, second) = (open_page(), open_page(friends_link))
+  first.click("Segment 1: Under")
+  second.click("Segment 1: Pull")
+  second.close()
+  expect rows(first) == ["Under 0.6 mm Pull"]
+  first.click("Undo")
+  first.reload()
+  expect rows(first) == ["Under 0.4 mm None"] + inchling[1..]
+}
+
 test "two tabs keep each other's best scores" {
   (first, second) = (open_page(), open_page())
   second.click(role(:tab, "April showers"))
