@@ -20,7 +20,7 @@ fn Star.thickened(self) -> Star { Star { ..self, thickness: @thickness % 5 + 1 }
 
 const friends = Star { swells: :underside, thickness: 3 }
 
-type Press = change | undo | redo | open_link | reload
+type Press = change | undo | redo | open_link | reload | change_elsewhere
 
 // Each run takes some seconds in a browser, so there are a few long ones, drawn from fixed seeds.
 fn draw_presses(seed: u32) -> List<Press> {
@@ -31,7 +31,7 @@ fn draw_presses(seed: u32) -> List<Press> {
   [Press.open_link][..] + List.filled_by(30, _ => choices[rng.below(choices.size)])
 }
 
-// `own` is the last star that the player made and hasn't taken back.
+// `own` is the last star that the player made, in any tab, and hasn't taken back.
 data Moment { own: Star, shown: Star }
 
 fn at_home(own: Star) -> Moment { Moment { own, shown: own } }
@@ -65,6 +65,18 @@ test "whatever is pressed, the saved star is the last that the player made and d
       :reload => {
         (now, past, future) = (at_home(now.own), [], [])
         tab.visit("/")
+      }
+      :change_elsewhere => {
+        // It's a step like any other, but a friend's star stays in front of it.
+        (newer, is_visiting) = (now.own.thickened(), now.shown != now.own)
+        if not is_visiting { past.push(now) }
+        (now, future) = (at_home(newer), [])
+        if is_visiting and newer != friends {
+          past.push(now)
+          now.shown = friends
+        }
+
+        tab.store(:local, "dew.star", "\"{newer.code()}\"")
       }
     }
 
