@@ -9,7 +9,7 @@ import ./stars { Stars }
 import ./starters { Starter }
 import ./strip { Segment }
 
-live saved_star = storage.slot("dew.star", "")
+live saved_star = storage.slot("dew.star", "", on.outside_change: follow_other_tab())
 live saved_glade = storage.slot("dew.glade", "")
 
 var stars = Stars(Design.from_code(@saved_star.value) else Starter.inchling.design())
@@ -34,6 +34,18 @@ task open_link {
   } else {
     toasts.show("That link's star couldn't be read.", kind: :error)
   }
+}
+
+// A star that another tab saves is a step in this one too, so that neither works from a stale star,
+// and Undo can still bring back the one that it replaced.
+fn follow_other_tab() {
+  newer = Design.from_code(@saved_star.value) else return
+
+  // Looking at a friend's star is always the latest step, so the new one goes in before it.
+  friends = copy @stars.friends
+  if friends is not none { @history.undo(edit @stars) }
+  @history.change(edit @stars, it => it.change_to(newer))
+  if friends is some(linked) { @history.change(edit @stars, it => it.look_at(linked)) }
 }
 
 fn save() {

@@ -141,6 +141,15 @@ test "one's own star can be had back after a friend's was changed in another tab
   expect rows(first) == ["Under 0.4 mm None"] + inchling[1..]
 }
 
+test "the star can still be built when it can't be saved" {
+  tab = open_page()
+  tab.click("Segment 1: Under")
+  tab.set_storage_full(true)
+  for choice in ["Segment 2: Push", "Add a segment", "Undo"] { tab.click(choice) }
+  wait(1s)
+  expect rows(tab) == ["Under 0.4 mm None", "Top 0.4 mm Push"] + inchling[2..]
+}
+
 test "two tabs keep each other's best scores" {
   (first, second) = (open_page(), open_page())
   second.click(role(:tab, "April showers"))
