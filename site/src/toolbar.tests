@@ -1,5 +1,6 @@
 import test_tabs { BrowserTab, css, role, wait }
 import ./app { open_page }
+import ./glade { solution }
 import ./results { figures }
 import ./workbench { rows }
 
@@ -49,6 +50,17 @@ test "the best star in a glade can be had back" {
   expect figures(tab)[0] == "0"
   start_from(tab, "Your best here")
   expect figures(tab)[0] == "580"
+}
+
+test "watching a friend's better star doesn't lose one's own best" {
+  tab = open_page()
+  tab.click("Skip to the end")
+  start_from(tab, "Bare bud")
+  tab.visit("/?star={solution(:oak)}&glade=oak")
+  tab.click("Skip to the end")
+  expect figures(tab)[0] == "900"
+  start_from(tab, "Your best here")
+  expect rows(tab) == inchling and figures(tab)[0] == "580"
 }
 
 test "a copied link names the star and the glade" {
