@@ -1,5 +1,6 @@
 import random
 import test_tabs { BrowserTab, open_blank_tab }
+import ./results { figures }
 import ./strip { Side, Thickness, millimeters }
 
 with test_tabs
@@ -8,7 +9,8 @@ with test_tabs
 data Star { swells: Side, thickness: Thickness }
 
 fn Star.code(self) -> Text {
-  "{if @swells == :top { "t" } else { "u" }}{@thickness}s-t1s-t1s-t1s-t1s-t1s"
+  legs = "t1st1st1st1i-t1st1st1st1i-t1s-t1st1st1st1o-t1st1st1st1o"
+  "{if @swells == :top { "t" } else { "u" }}{@thickness}s-{legs}"
 }
 
 fn Star.is_shown_in(self, tab: BrowserTab) -> Bool {
@@ -36,10 +38,11 @@ data Moment { own: Star, shown: Star }
 
 fn at_home(own: Star) -> Moment { Moment { own, shown: own } }
 
-test "whatever is pressed, the saved star is the last that the player made and didn't take back" {
+test "whatever is pressed, the saved star and the best are the player's own" {
   set_time_limit(240s)
   var now = at_home(Star { swells: :top, thickness: 1 })
   var past = List<Moment>(), future = List<Moment>()
+  var best_score = 0, bests: Text? = none
   tab = open_blank_tab()
   tab.store(:local, "dew.star", "\"{now.own.code()}\"")
   for press in draw_presses(each(1, 2, 3, 4)) {
@@ -61,10 +64,12 @@ test "whatever is pressed, the saved star is the last that the player made and d
         (past, future) = (if now.own == friends { [] } else { [at_home(now.own)] }, [])
         now.shown = friends
         tab.visit("/?star={friends.code()}")
+        tab.click("Skip to the end")
       }
       :reload => {
         (now, past, future) = (at_home(now.own), [], [])
         tab.visit("/")
+        tab.click("Skip to the end")
       }
       :change_elsewhere => {
         // It's a step like any other, but a friend's star stays in front of it.
@@ -82,5 +87,15 @@ test "whatever is pressed, the saved star is the last that the player made and d
 
     expect now.shown.is_shown_in(tab)
     expect tab.stored(:local, "dew.star") == "\"{now.own.code()}\""
+
+    // Each trial's ending is on show, so the best is the first of the player's own to score most.
+    score = figures(tab)[0].replace(",", "").to_int() else panic("no score")
+    if now.shown == now.own and score > best_score {
+      (best_score, bests) = (score, `{"oak":{"spores":` + "{score},\"star\":\"{now.own.code()}\"}}")
+    }
+
+    expect tab.stored(:local, "dew.bests") == bests
   }
+
+  expect best_score > 0
 }
