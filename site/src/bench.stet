@@ -19,6 +19,7 @@ pub var chosen_glade = Glade.from_name(@saved_glade.value) else Glade.oak
 var history = undo.History<Stars>.new()
 
 pub live design = @stars.shown()
+pub live is_own = @stars.friends is none
 pub live ray = @design.ray(@selected)
 pub live can_undo = @history.can_undo()
 pub live can_redo = @history.can_redo()

@@ -1,10 +1,17 @@
-import test_tabs { css, role, wait }
+import test_tabs { BrowserTab, css, open_blank_tab, role, wait }
 import ./app { clock, open_page }
 import ./glade { Glade, solution }
 import ./results { figures }
 import ./workbench { linked_star }
 
 with test_tabs
+
+// Loads the page as if the player had built this star, and left it in this glade.
+fn come_back_to(tab: BrowserTab, code: Str, glade: Glade) {
+  tab.store(:local, "dew.star", "\"{code}\"")
+  tab.store(:local, "dew.glade", "\"{glade.name}\"")
+  tab.visit("/")
+}
 
 test "moving to another glade stops the time-lapse, and shows that glade's goal and rain" {
   tab = open_page()
@@ -72,7 +79,8 @@ test "each glade is played in its own weather and leaves, and keeps the score as
     (Glade.showers, ["1,000", "0", "0", "23.2 cm"]),
     (Glade.ring, ["0", "1,000", "0", "23.2 cm"]),
   )
-  tab = open_page("/?star={solution(:showers)}&glade={glade.name}")
+  tab = open_blank_tab()
+  come_back_to(tab, solution(:showers), glade)
   tab.click("Skip to the end")
   expect figures(tab) == expected.map(figure => Text(figure))
   best = if expected[0] == "0" { "" } else { " · Best: {expected[0]}" }
@@ -86,7 +94,7 @@ test "a score that just meets the goal wins, and a star that only equals it isn'
   second = "t1st1st1st1i-t1st1st1st1i-t1st1st1st1o-t1st1st1st1i-t1st1st1st1o-t1st1st1st1s"
   tab = open_page()
   for code in [first, second] {
-    tab.visit("/?star={code}&glade=oak")
+    come_back_to(tab, code, :oak)
     tab.click("Skip to the end")
     expect tab.texts(css(".report h2")) == ["800 spores beyond the leaves"]
     expect tab.is_visible(role(:tab, "Under the oak (won)"))

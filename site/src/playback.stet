@@ -69,9 +69,10 @@ task play {
   @phase = :paused
 }
 
-// A trial counts once its ending has been shown.
+// A trial counts once its ending has been shown. A friend's doesn't, since the best that it would
+// replace may be the only copy of one's own.
 task keep_score {
-  run while @is_over
+  run while @is_over and bench.is_own
   restart on bench.design
 
   records.record(bench.chosen_glade, Best { spores: @frame.sac.beyond, star: bench.design.code() })

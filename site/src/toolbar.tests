@@ -58,9 +58,10 @@ test "watching a friend's better star doesn't lose one's own best" {
   start_from(tab, "Bare bud")
   tab.visit("/?star={solution(:oak)}&glade=oak")
   tab.click("Skip to the end")
-  expect figures(tab)[0] == "900"
+  expect figures(tab)[0] == "900" and tab.texts(css(".workbench h2")) == ["Their star"]
   start_from(tab, "Your best here")
   expect rows(tab) == inchling and figures(tab)[0] == "580"
+  expect tab.texts(css(".workbench h2")) == ["Your star"]
 }
 
 test "a copied link names the star and the glade" {
