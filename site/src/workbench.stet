@@ -13,7 +13,9 @@ import ./toolbar { Toolbar }
 pub view Workbench() {
   <section class="workbench" aria-label="Workbench">
     <header>
-      <h2>if bench.is_own { "Your star" } else { "Their star" }</h2>
+      <h2>
+        if bench.is_own { "Your star" } else { "Their star" }
+      </h2>
       <Toolbar/>
     </header>
     <div class="diagrams"><RayPicker/><SideView/></div>

@@ -133,3 +133,14 @@ test "each thickness says how long it lags" {
     expect tab.is_visible("{thickness}, which lags the air by {lag}")
   }
 }
+
+test "the keyboard can find out a thickness and its lag too" {
+  tab = open_page()
+  tab.focus("Segment 1: Top")
+  tab.press("tab")
+  wait(1s)
+  expect tab.is_visible("0.4 mm, which lags the air by about 3 hours")
+  tab.press("right")
+  wait(1s)
+  expect tab.is_visible("0.6 mm, which lags the air by about 6 hours")
+}
