@@ -72,6 +72,13 @@ test "a segment can be changed and changed back with the keys alone" {
   expect tab.is_checked("Segment 1: 0.6 mm")
 }
 
+test "every tooltip is on a control that can take the focus" {
+  tab = open_page()
+  if each(false, true) { tab.click("Skip to the end") }
+  expect tab.count(css("[data-tip]")) > 20
+  expect tab.count(css("[data-tip]:not(button, input)")) == 0
+}
+
 test "the page fits a phone and a tablet" {
   tab = open_page("/?star={solution(:ring)}&glade=ring")
   tab.resize(each(360, 820), 740)
