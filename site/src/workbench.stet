@@ -151,11 +151,12 @@ view Choice(
   on.choose,
   children: view(),
 ) {
-  <label data-tip={tip}>
+  <label>
     <input
       type="radio"
       name={group}
       aria-label={label}
+      data-tip={tip}
       checked={is_chosen}
       on.change={on.choose()}
     />
