@@ -11,6 +11,11 @@ pub fn judge(frames: [Frame], glade: Glade) -> Verdict {
   require frames.size == last_step + 1
   claim (result == :won) == (frames[last_step].sac.beyond >= glade.goal)
 
+  // A lid is blamed just when the spores that it kept in would lose the glade by themselves, unless
+  // the star never left the spot.
+  spec released = frames[last_step].sac.beyond + frames[last_step].sac.in_leaves
+  claim result == :stayed_put or (result == :stayed_shut) == (released < glade.goal)
+
   sac = frames[last_step].sac
   if sac.beyond >= glade.goal { return :won }
   if frames.all(frame => frame.pose.position.distance_to(Point {}) < 25.0) { return :stayed_put }
