@@ -145,7 +145,7 @@ fn chord(slide: Point, turn: F64) -> Point {
 // The tilt and the height at which the moss bears the star's weight.
 fn settle(feet: [Foot], tilt: Point) -> (Point, F64) {
   points = feet.map(foot => tilted(foot.to, tilt))
-  lowest = points.map(point => point.z).min() else 0.0
+  lowest = points.map(point => point.z).min() else panic("a star has feet")
   height = -lowest - 0.5
 
   // The three ways to move are to raise the east side, to raise the north side, and to rise.
@@ -178,7 +178,7 @@ fn settle(feet: [Foot], tilt: Point) -> (Point, F64) {
   new_tilt = tilt.plus(Point { x: move.x, y: move.y })
 
   // Tipping isn't quite linear, so make sure that the lowest foot is still in the moss.
-  new_lowest = feet.map(foot => tilted(foot.to, new_tilt).z).min() else 0.0
+  new_lowest = feet.map(foot => tilted(foot.to, new_tilt).z).min() else panic("a star has feet")
   (new_tilt, min(height + move.z, -new_lowest - 0.01))
 }
 

@@ -227,7 +227,7 @@ fn paint_sac(pen: Pen, pose: Pose, light: Color) {
 pub fn paint_ray_name(pen: Pen, camera: Camera, scene: Scene, bearing: Bearing) {
   outward = Point.polar(1.0, bearing.degrees.to_radians())
   line = scene.lines[Int(bearing)]
-  furthest = line.max_by(point => point.dot(outward).ordered_bits()) else return
+  furthest = line.max_by(point => point.dot(outward).ordered_bits()) else panic("no ray")
   aim_upright(pen, camera)
   (x, y) = flatten(scene.pose.place(furthest.plus(outward.times(9.0))))
   paint_badge(pen, x, y, bearing.short, face: "rgb(12 17 11 / 0.8)", ink: "#5fd8cc")

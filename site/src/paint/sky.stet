@@ -48,7 +48,7 @@ pub fn Sky.at(forecast: Weather, minute: F64) -> Sky {
 }
 
 fn daylight(hour: F64) -> Color {
-  next = light_by_hour.find_where(((at, _)) => at > hour) else return moonlight
+  next = light_by_hour.find_where(((at, _)) => at > hour) else panic("a day has 24 hours")
   ((from, before), (to, after)) = (light_by_hour[next - 1], light_by_hour[next])
   before.toward(after, (hour - from) / (to - from))
 }
