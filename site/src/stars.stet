@@ -22,7 +22,11 @@ pub fn Stars.look_at(edit self, linked: Design) {
 // The star on the bench becomes the player's own just when it's changed.
 pub fn Stars.change_to(edit self, changed: Design) {
   claim @shown() == changed
-  claim if changed == old @shown() { self == old self } else { @own == changed and @friends is none }
+  claim if changed == old @shown() {
+    self == old self
+  } else {
+    @own == changed and @friends is none
+  }
 
   if changed != @shown() { self = Stars(changed) }
 }
