@@ -21,6 +21,10 @@ pub fn solution(glade: Glade) -> Text {
   rays.join("-")
 }
 
+// It walks 39 cm north, which is nowhere near the fairy ring's clearing.
+pub const strider =
+  "t1st1st1st1st1s-t1st1st1st1st1i-t1st1st1st1st1i-t1st1st1st1st1s-t1st1st1st1st1o-t1st1st1st1st1o"
+
 fn score(code: Str, glade: Glade) -> Int {
   run(star(code), glade.weather(), glade.drifts())[last_step].sac.beyond
 }
@@ -63,4 +67,10 @@ test "the fairy ring has a clearing, with leaves all around it" {
 test "the clearing is the only open moss near the start of the fairy ring" {
   spot = Point.polar(F64(each(1..=9)) * 20.0, F64(each(0..24)) * tau / 24.0)
   expect is_in_leaves(Glade.ring.drifts(), spot) or spot.distance_to(clearing) < 60.0
+}
+
+test "walking far from the clearing loses the fairy ring, though it wins the beech gap" {
+  sac = run(star(strider), Glade.ring.weather(), Glade.ring.drifts())[last_step].sac
+  expect (sac.beyond, sac.in_leaves) == (0, 1000)
+  expect score(strider, :gap) == 960
 }
