@@ -29,7 +29,17 @@ pub const clearing = Point { x: 130.0, y: -40.0 }
 
 fn drift(x: F64, y: F64, radius: F64) -> Drift { Drift { center: Point { x, y }, radius } }
 
+// The clearing is the gap in the middle of the ring of drifts. Its corners are 53 mm out.
+spec fn is_in_clearing(point: Point) -> Bool {
+  clearing.distance_to(point) < 60.0 and is_on_moss(ring_of_drifts(), point)
+}
+
 pub fn Glade.drifts(self) -> List<Drift> {
+  // All of the fairy ring's clearing is moss, and there's no other, however far a star walks.
+  claim if self == :ring {
+    every point: Point { is_on_moss(result, point) == is_in_clearing(point) }
+  }
+
   match self {
     :oak => [drift(0.0, 0.0, 95.0), drift(-70.0, 45.0, 70.0), drift(-35.0, -60.0, 60.0)]
     :gap => [

@@ -74,3 +74,19 @@ test "walking far from the clearing loses the fairy ring, though it wins the bee
   expect (sac.beyond, sac.in_leaves) == (0, 1000)
   expect score(strider, :gap) == 960
 }
+
+test "whichever way one leaves the clearing, the leaves begin at its edge and never end" {
+  (middle, drifts) = (Point { x: 130.0, y: -40.0 }, Glade.ring.drifts())
+  to_start = middle.times(-1.0 / middle.length())
+  for degrees in 0..360 {
+    // Its nine sides are arcs of radius 88, one of which is centered on the start.
+    aside = Point.polar(middle.length(), F64((degrees + 20) % 40 - 20).to_radians())
+    edge = aside.x - (88.0 * 88.0 - aside.y * aside.y).sqrt()
+    outward = to_start.turned(F64(degrees).to_radians())
+    for power in 0..200 {
+      gap = 0.01 * 1.1.pow(F64(power))
+      expect is_in_leaves(drifts, middle.plus(outward.times(edge + gap)))
+      expect gap > edge or not is_in_leaves(drifts, middle.plus(outward.times(edge - gap)))
+    }
+  }
+}
