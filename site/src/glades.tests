@@ -1,6 +1,6 @@
 import test_tabs { BrowserTab, css, open_blank_tab, role, wait }
 import ./app { clock, open_page }
-import ./glade { Glade, solution }
+import ./glade { Glade, is_in_leaves, solution, strider }
 import ./results { figures }
 import ./workbench { linked_star }
 
@@ -44,6 +44,44 @@ test "the map has north at the top, and shows only the track so far" {
   expect (tab.attribute(css(".map .track"), "points") else "").ends_with(" 67,116")
   end = tab.bounding_box(css(".here"))
   expect end.x > start.x and end.y < start.y
+}
+
+// A shape on the map, which has leaves from `inner` to `outer` millimeters from its center.
+data Patch { center: Point, inner: F64, outer: F64 }
+
+fn numbers_in(tab: BrowserTab, selector: Str, name: Str) -> List<F64> {
+  text = tab.attribute(css(selector), name) else panic("{selector} has no {name}")
+  text.split(' ').list().map(word => word.to_float() else panic("{word} isn't a number"))
+}
+
+fn patches_on_map(tab: BrowserTab) -> List<Patch> {
+  List.filled_by(tab.count(css(".map .drift")), i => {
+    shape = ".map .drift:nth-child({i + 1})"
+    [x, y, radius] =
+      ["cx", "cy", "r"].map(name => numbers_in(tab, shape, name)[0]) else panic("not three")
+    Patch { center: Point { x, y }, inner: 0.0, outer: radius }
+  })
+}
+
+test "all over each glade's map, there are leaves just where spores would be lost" {
+  glade = Glade.all[each(0..Glade.all.size)]
+  tab = open_page("/?star={strider}&glade={glade.name}")
+  tab.type("Time", "1319")
+  (patches, drifts) = (patches_on_map(tab), glade.drifts())
+
+  // The map's frame isn't the shape of its view box, so it shows some ground outside that too.
+  [left, top, width, height] = numbers_in(tab, ".map svg", "viewBox") else panic("not a box")
+  frame = tab.bounding_box(css(".map svg"))
+  scale = min(frame.width / width, frame.height / height)
+  middle = Point { x: left + width / 2.0, y: -top - height / 2.0 }
+  for column in -30..=30 {
+    for row in -30..=30 {
+      pixel = Point { x: frame.width * F64(column) / 60.0, y: frame.height * F64(row) / 60.0 }
+      spot = middle.plus(pixel.times(1.0 / scale))
+      is_brown = patches.any(patch => patch.inner <= patch.center.distance_to(spot) < patch.outer)
+      expect is_brown == is_in_leaves(drifts, spot)
+    }
+  }
 }
 
 test "only a finished trial counts as a best, and a worse one doesn't replace it" {

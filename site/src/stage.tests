@@ -1,10 +1,11 @@
 import test_tabs { BrowserTab, TestColor, css, role }
 import ./app { open_page }
+import ./camera { ground_squash }
 import ./design { Bearing, star }
-import ./glade { Glade }
+import ./glade { Glade, clearing, is_in_leaves, strider }
 import ./space { Point }
 import ./starters { Starter }
-import ./trial { Frame, run }
+import ./trial { Frame, last_step, run }
 
 with test_tabs
 
@@ -12,11 +13,15 @@ fn first_trial() -> List<Frame> {
   run(Starter.inchling.design(), Glade.oak.weather(), Glade.oak.drifts())
 }
 
-// Where a point of the glade is on the canvas, in the trial that the page opens with.
-fn on_canvas(tab: BrowserTab, point: Point) -> (F64, F64) {
+fn camera_of(tab: BrowserTab, frames: [Frame]) -> Camera {
   box = tab.bounding_box(css("canvas"))
   step = tab.value("Time").to_float() else panic("no time")
-  Camera.at(first_trial(), step, box.width, box.height).project(point)
+  Camera.at(frames, step, box.width, box.height)
+}
+
+// Where a point of the glade is on the canvas, in the trial that the page opens with.
+fn on_canvas(tab: BrowserTab, point: Point) -> (F64, F64) {
+  camera_of(tab, first_trial()).project(point)
 }
 
 fn color_of(tab: BrowserTab, point: Point) -> TestColor {
@@ -37,6 +42,52 @@ test "the ground is brown where the leaves count, and green beyond them" {
   tab.click("Skip to the end")
   drift = color_of(tab, Point { x: 140.0, y: 70.0 })
   expect drift.r > drift.g
+}
+
+// A dewdrop can lie on any one pixel, so this goes by most of three.
+fn looks_like_leaves(tab: BrowserTab, camera: Camera, spot: Point) -> Bool {
+  browns = [-4.0, 0.0, 4.0].count(east => {
+    (x, y) = camera.project(spot.plus(Point { x: east }))
+    color = tab.color_at(css("canvas"), x, y)
+    color.r > color.g
+  })
+
+  browns >= 2
+}
+
+// Sixty spots of ground, from one corner of the picture to the other.
+fn spots_across(camera: Camera) -> List<Point> {
+  List.filled_by(60, i => {
+    right = (F64(i % 12) / 11.0 - 0.5) * camera.width
+    up = (F64(i / 12) / 4.0 - 0.5) * camera.height / ground_squash
+    camera.focus.plus(Point { x: right, y: up }.times(0.92 / camera.scale))
+  })
+}
+
+test "all over each glade's picture, there are leaves just where spores would be lost" {
+  set_time_limit(120s)
+  glade = Glade.all[each(0..Glade.all.size)]
+  drifts = glade.drifts()
+  frames = run(star(strider), glade.weather(), drifts)
+  tab = open_page("/?star={strider}&glade={glade.name}")
+  for step in [1100, last_step] {
+    tab.type("Time", "{step}")
+    camera = camera_of(tab, frames)
+    here = frames[step].pose.position
+    spots = spots_across(camera) + if step == last_step { [clearing][..] } else { [] }
+
+    // These are clear of the star, its spores, its track due north, and the leaves' ragged edge.
+    bare = spots.filter(spot => {
+      around = List.filled_by(8, i => spot.plus(Point.polar(15.0, F64(i) * 0.785)))
+      (spot.x.abs() > 65.0 or spot.y < -65.0 or spot.y > here.y + 100.0)
+        and around.all(near => is_in_leaves(drifts, near) == is_in_leaves(drifts, spot))
+    })
+
+    expect bare.size >= 10
+    for spot in bare {
+      expect looks_like_leaves(tab, camera, spot) == is_in_leaves(drifts, spot)
+    }
+  }
 }
 
 test "the track is drawn where the star has been, and not where it's going" {
