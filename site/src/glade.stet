@@ -4,8 +4,9 @@ import ./space { Point }
 import ./strip { percent }
 import ./weather { Shower, Weather, hour }
 
-// A round heap of fallen leaves, which traps the spores that land on it.
-pub data Drift { center: Point, radius: F64 }
+// Fallen leaves, which trap the spores that land on them. Most are a round heap, but an endless
+// drift lies everywhere outside its circle.
+pub data Drift { center: Point, radius: F64, is_endless: Bool = false }
 
 // `goal` is how many spores have to land beyond the leaves.
 pub table Glade | title: Str       | goal: Int {
@@ -50,8 +51,9 @@ pub fn Glade.drifts(self) -> List<Drift> {
     ]
     :drought => [drift(0.0, 0.0, 100.0), drift(85.0, 20.0, 85.0), drift(20.0, -70.0, 70.0)]
     :showers => [drift(0.0, 0.0, 120.0), drift(70.0, 65.0, 80.0), drift(-65.0, -60.0, 80.0)]
-    :ring => ring_of_drifts()
-      + [drift(-160.0, 40.0, 150.0), drift(-50.0, -135.0, 115.0), drift(20.0, 140.0, 110.0)]
+
+    // The endless drift begins under the nine, so they alone shape the clearing.
+    :ring => ring_of_drifts() + [Drift { center: clearing, radius: 60.0, is_endless: true }]
   }
 }
 
@@ -80,13 +82,18 @@ pub fn Glade.weather(self) -> Weather {
   }
 }
 
-// The point is outside every one of these drifts, or just on its edge.
+// The point is outside every heap, or just on its edge, and in the hole of any endless drift.
 pub spec fn is_on_moss(drifts: [Drift], point: Point) -> Bool {
-  every drift in drifts { not (drift.center.distance_to(point) < drift.radius) }
+  every drift in drifts {
+    (drift.center.distance_to(point) < drift.radius) == drift.is_endless
+  }
 }
 
 pub fn is_in_leaves(drifts: [Drift], point: Point) -> Bool {
   claim result == not is_on_moss(drifts, point)
 
-  drifts.any(drift => drift.center.distance_to(point) < drift.radius)
+  drifts.any(drift => {
+    is_in_circle = drift.center.distance_to(point) < drift.radius
+    if drift.is_endless { not is_in_circle } else { is_in_circle }
+  })
 }

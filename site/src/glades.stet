@@ -3,7 +3,7 @@ import icons { Icon }
 import widgets/tabs
 import ./bench
 import ./camera { bounds }
-import ./glade { Glade, brief }
+import ./glade { Drift, Glade, brief }
 import ./playback
 import ./records
 import ./scene { track }
@@ -63,7 +63,7 @@ pub view GladeMap() {
     >
       <g transform="scale(1 -1)">
         for at, drift in playback.drifts key at {
-          <circle class="drift" cx={drift.center.x} cy={drift.center.y} r={drift.radius}/>
+          <DriftOnMap drift={drift} reach={2.0 * @size.length()}/>
         }
         <polyline
           class="track"
@@ -79,4 +79,21 @@ pub view GladeMap() {
     </svg>
     <span aria-hidden="true">"N ↑"</span>
   </div>
+}
+
+// An endless drift is a band that's `reach` wide, which has to take it past the map's corners.
+view DriftOnMap(drift: Drift, reach: F64) {
+  (x, y) = (drift.center.x, drift.center.y)
+
+  if drift.is_endless {
+    <circle
+      class="drift endless"
+      cx={x}
+      cy={y}
+      r={drift.radius + reach / 2.0}
+      stroke-width={reach}
+    />
+  } else {
+    <circle class="drift" cx={x} cy={y} r={drift.radius}/>
+  }
 }

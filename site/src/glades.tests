@@ -59,7 +59,10 @@ fn patches_on_map(tab: BrowserTab) -> List<Patch> {
     shape = ".map .drift:nth-child({i + 1})"
     [x, y, radius] =
       ["cx", "cy", "r"].map(name => numbers_in(tab, shape, name)[0]) else panic("not three")
-    Patch { center: Point { x, y }, inner: 0.0, outer: radius }
+    center = Point { x, y }
+    if tab.count(css("{shape}.endless")) == 0 { return Patch { center, inner: 0.0, outer: radius } }
+    band = numbers_in(tab, shape, "stroke-width")[0]
+    Patch { center, inner: radius - band / 2.0, outer: radius + band / 2.0 }
   })
 }
 

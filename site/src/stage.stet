@@ -6,9 +6,10 @@ import ./glades { GladeMap }
 import ./paint/color { Color }
 import ./paint/earthstar { paint_ray_name, paint_shadow, paint_star }
 import ./paint/leaves { Litter }
-import ./paint/moss { moss_tile, paint_moss }
+import ./paint/moss { moss_tile }
 import ./paint/pen { Pen }
 import ./paint/sky { Sky }
+import ./paint/tile { lay_tiles }
 import ./paint/traces { paint_fallen_spores, paint_flying_spores, paint_track }
 import ./picking { ray_at }
 import ./playback
@@ -54,7 +55,7 @@ fn paint(pen: Pen, moss: HTMLCanvasElement, litter: Litter) {
   scene = Scene.at(playback.frames, playback.playhead)
   sky = Sky.at(playback.forecast, scene.minute)
 
-  paint_moss(pen, camera, moss)
+  lay_tiles(pen, camera, moss)
   litter.paint(pen, camera)
   sky.light_the_ground(pen, camera)
   paint_shadow(pen, camera, scene, sky.sun)

@@ -7,35 +7,41 @@ import ../glade { Drift, Glade, clearing, is_in_leaves }
 import ../space { Point }
 import ./color { Color }
 import ./pen { Pen, add_circle, aim_at_ground, blank_sheet, glow }
+import ./tile { blank_tile, lay_tiles, tile_size, wrapped }
 import ./toadstools { paint_fairy_ring }
 
 const pixels_a_millimeter = 5.0
+const soil = "#2e1d10"
 const colors = [Color(0x8a4a22), Color(0xa0622a), Color(0x6e3d20), Color(0x93512f), Color(0x7d5a2c)]
 
-// `low` and `high` are the corners of the ground that the sheet covers.
-pub type Litter { sheet: HTMLCanvasElement, low: Point, high: Point }
+// The heaps are on the sheet, and `low` and `high` are the corners of the ground that it covers. An
+// endless drift is a tile that's laid under them.
+pub type Litter {
+  sheet: HTMLCanvasElement,
+  low: Point,
+  high: Point,
+  endless: (Drift, HTMLCanvasElement)?,
+}
 
 pub fn Litter.new(glade: Glade) -> Litter {
   drifts = glade.drifts()
-  edge = edge_of(drifts)
-  (low, high) = bounds(edge, 25.0)
+  heaps = drifts.filter(drift => not drift.is_endless)
+  endless = drifts.first_where(drift => drift.is_endless)
+  rim = edge_of(heaps)
+  edge = rim.filter(spot => not is_in_leaves(drifts, spot))
+  (low, high) = bounds(rim, 25.0)
   size = high.minus(low).times(pixels_a_millimeter)
   pen = blank_sheet(size.x, size.y * ground_squash)
   pen.scale(pixels_a_millimeter, pixels_a_millimeter * ground_squash)
   pen.translate(-low.x, -low.y)
 
-  pen.fill_style = "#2e1d10"
-  pen.begin_path()
-  for drift in drifts {
-    add_circle(pen, drift.center.x, drift.center.y, drift.radius - 3.0)
-  }
-
-  pen.fill()
+  paint_soil(pen, heaps, endless)
   for spot in edge {
     glow(pen, spot.x, spot.y, 9.0, "rgb(30 20 10 / 0.4)", "rgb(30 20 10 / 0)")
   }
 
-  strew_leaves(pen, drifts, low, high, is_oak: glade != :gap)
+  outline = leaf_outline(is_oak: glade != :gap)
+  strew_leaves(pen, heaps, low, high, outline)
 
   // Leaves are ragged, so a dotted line shows just where they stop counting.
   pen.fill_style = "rgb(255 240 205 / 0.75)"
@@ -43,15 +49,33 @@ pub fn Litter.new(glade: Glade) -> Litter {
   for spot in edge { add_circle(pen, spot.x, spot.y, 0.65) }
   pen.fill()
   if glade == :ring { paint_fairy_ring(pen, clearing) }
-  Litter { sheet: pen.canvas, low, high }
+  Litter { sheet: pen.canvas, low, high, endless: endless.map(drift => (drift, leaf_tile(outline))) }
 }
 
 pub fn Litter.paint(self, pen: Pen, camera: Camera) {
+  if @endless is some((drift, leaves)) { lay_tiles(pen, camera, leaves, around: drift) }
   aim_at_ground(pen, camera)
   pen.draw_image(@sheet, @low.x, @low.y, @high.x - @low.x, @high.y - @low.y)
 }
 
-// Points 5 mm apart, all along the line between leaves and moss.
+fn paint_soil(pen: Pen, heaps: [Drift], endless: Drift?) {
+  pen.save()
+
+  // Where the heaps lie on an endless drift, its leaves show between theirs.
+  if endless is some(drift) {
+    pen.begin_path()
+    add_circle(pen, drift.center.x, drift.center.y, drift.radius + 40.0)
+    pen.clip()
+  }
+
+  pen.fill_style = soil
+  pen.begin_path()
+  for heap in heaps { add_circle(pen, heap.center.x, heap.center.y, heap.radius - 3.0) }
+  pen.fill()
+  pen.restore()
+}
+
+// Points 5 mm apart, all along the line where these heaps end.
 fn edge_of(drifts: [Drift]) -> List<Point> {
   drifts.flat_map(drift => {
     count = (tau * drift.radius / 5.0).to_int_clamped(1, 999)
@@ -60,10 +84,9 @@ fn edge_of(drifts: [Drift]) -> List<Point> {
   })
 }
 
-fn strew_leaves(pen: Pen, drifts: [Drift], low: Point, high: Point, is_oak: Bool) {
+fn strew_leaves(pen: Pen, drifts: [Drift], low: Point, high: Point, outline: Path2D) {
   size = high.minus(low)
   tries = (size.x * size.y / 140.0).to_int_clamped(0, 9999)
-  outline = leaf_outline(is_oak)
   var rng = random.new(3)
   for attempt in 0..tries {
     middle = low.plus(Point { x: rng.float() * size.x, y: rng.float() * size.y })
@@ -75,14 +98,36 @@ fn strew_leaves(pen: Pen, drifts: [Drift], low: Point, high: Point, is_oak: Bool
       half.turned(pi / 2.0).times(-0.3),
     ]
     if not reach.all(offset => is_in_leaves(drifts, middle.plus(offset))) { continue }
-
-    // The leaves that fell first lie deeper, in the dark.
-    depth = 0.45 + 0.5 * F64(attempt) / F64(tries) + 0.12 * rng.float()
-    pen.save()
-    pen.transform(half.x, half.y, -half.y, half.x, middle.x, middle.y)
-    paint_leaf(pen, outline, colors[rng.below(colors.size)].times(depth))
-    pen.restore()
+    drop_leaf(pen, outline, middle, half, leaf_color(edit rng, F64(attempt) / F64(tries)))
   }
+}
+
+fn leaf_tile(outline: Path2D) -> HTMLCanvasElement {
+  pen = blank_tile(soil)
+  count = 480
+  var rng = random.new(5)
+  for leaf in 0..count {
+    middle = Point { x: rng.float(), y: rng.float() }.times(tile_size)
+    half = Point.polar(15.0 + rng.float() * 9.0, rng.float() * tau)
+    color = leaf_color(edit rng, F64(leaf) / F64(count))
+    for at in wrapped(middle, 30.0) { drop_leaf(pen, outline, at, half, color) }
+  }
+
+  pen.canvas
+}
+
+// The leaves that fell first lie deeper, in the dark. `lateness` runs from 0 to 1.
+fn leaf_color(edit rng: random.Rng, lateness: F64) -> Color {
+  depth = 0.45 + 0.5 * lateness + 0.12 * rng.float()
+  colors[rng.below(colors.size)].times(depth)
+}
+
+// `half` runs from the leaf's middle to its tip.
+fn drop_leaf(pen: Pen, outline: Path2D, middle: Point, half: Point, color: Color) {
+  pen.save()
+  pen.transform(half.x, half.y, -half.y, half.x, middle.x, middle.y)
+  paint_leaf(pen, outline, color)
+  pen.restore()
 }
 
 // A leaf that runs from -1 to 1. An oak's has lobes, and a beech's is a pointed oval.

@@ -2,35 +2,29 @@
 import browser
 import math { tau }
 import random
-import ../camera { Camera }
 import ../space { Point }
 import ./color { Color }
-import ./pen { Pen, aim_at_ground, blank_sheet, fill_circle, glow }
-
-const tile_size = 260.0
-const pixels_a_millimeter = 5.0
+import ./pen { Pen, fill_circle, glow }
+import ./tile { blank_tile, tile_size, wrapped }
 
 const shade = Color(0x24421f)
 const bright = Color(0x86a83e)
 
 pub fn moss_tile() -> HTMLCanvasElement {
-  pen = blank_sheet(tile_size * pixels_a_millimeter, tile_size * pixels_a_millimeter)
-  pen.scale(pixels_a_millimeter, pixels_a_millimeter)
-  pen.fill_style = "#2c4522"
-  pen.fill_rect(0, 0, tile_size, tile_size)
+  pen = blank_tile("#2c4522")
   pen.line_cap = :round
   var rng = random.new(7)
   for _ in 0..9000 {
     spot = Point { x: rng.float(), y: rng.float() }.times(tile_size)
     color = shade.toward(bright, lushness(spot) * 0.7 + rng.float() * 0.22)
     (size, angle) = (1.6 + rng.float() * 1.9, rng.float() * tau)
-    for at in wrapped(spot) { paint_tuft(pen, at, size, angle, color) }
+    for at in wrapped(spot, 9.0) { paint_tuft(pen, at, size, angle, color) }
   }
 
   for _ in 0..34 {
     spot = Point { x: rng.float(), y: rng.float() }.times(tile_size)
     (size, angle) = (1.8 + rng.float() * 1.4, rng.float() * tau)
-    for at in wrapped(spot) { paint_sorrel(pen, at, size, angle) }
+    for at in wrapped(spot, 9.0) { paint_sorrel(pen, at, size, angle) }
   }
 
   pen.canvas
@@ -42,18 +36,6 @@ fn lushness(spot: Point) -> F64 {
   broad = (2.0 * x + (y * 2.0).sin() * 1.3).sin() * (3.0 * y + (x + 1.0).cos() * 1.7).sin()
   fine = (7.0 * x + 3.0 * y).sin() * (8.0 * y - 2.0 * x).cos()
   0.5 + 0.32 * broad + 0.18 * fine
-}
-
-// Something near an edge of the tile is painted again past the opposite edge.
-fn wrapped(spot: Point) -> List<Point> {
-  var copies = List<Point>()
-  for x in [spot.x - tile_size, spot.x, spot.x + tile_size] {
-    for y in [spot.y - tile_size, spot.y, spot.y + tile_size] {
-      if -9.0 < x < tile_size + 9.0 and -9.0 < y < tile_size + 9.0 { copies.push(Point { x, y }) }
-    }
-  }
-
-  copies
 }
 
 fn paint_tuft(pen: Pen, at: Point, size: F64, angle: F64, color: Color) {
@@ -79,17 +61,4 @@ fn paint_sorrel(pen: Pen, at: Point, size: F64, angle: F64) {
       fill_circle(pen, middle.x, middle.y, size * 0.6)
     }
   }
-}
-
-pub fn paint_moss(pen: Pen, camera: Camera, tile: HTMLCanvasElement) {
-  pattern = pen.create_pattern(tile, "repeat") else return
-  pen.reset_transform()
-  pen.begin_path()
-  pen.rect(0, 0, camera.width, camera.height)
-
-  // The path stays where it was traced, while the pattern follows the pen to the ground.
-  aim_at_ground(pen, camera)
-  pen.scale(1.0 / pixels_a_millimeter, 1.0 / pixels_a_millimeter)
-  pen.fill_style = pattern
-  pen.fill()
 }

@@ -1,0 +1,47 @@
+// A square of ground that's painted once, and repeats as far as a star could crawl.
+import browser
+import ../camera { Camera }
+import ../glade { Drift }
+import ../space { Point }
+import ./pen { Pen, add_circle, aim_at_ground, blank_sheet }
+
+pub const tile_size = 260.0
+const pixels_a_millimeter = 5.0
+
+// The pen's coordinates are millimeters from a corner.
+pub fn blank_tile(color: Str) -> Pen {
+  pen = blank_sheet(tile_size * pixels_a_millimeter, tile_size * pixels_a_millimeter)
+  pen.scale(pixels_a_millimeter, pixels_a_millimeter)
+  pen.fill_style = color
+  pen.fill_rect(0, 0, tile_size, tile_size)
+  pen
+}
+
+// Something within `reach` of an edge of the tile is painted again past the opposite edge.
+pub fn wrapped(spot: Point, reach: F64) -> List<Point> {
+  var copies = List<Point>()
+  for x in [spot.x - tile_size, spot.x, spot.x + tile_size] {
+    for y in [spot.y - tile_size, spot.y, spot.y + tile_size] {
+      if -reach < x < tile_size + reach and -reach < y < tile_size + reach {
+        copies.push(Point { x, y })
+      }
+    }
+  }
+
+  copies
+}
+
+// Covers all the ground in view, or all that's outside the circle of the drift `around`.
+pub fn lay_tiles(pen: Pen, camera: Camera, tile: HTMLCanvasElement, around: Drift? = none) {
+  pattern = pen.create_pattern(tile, "repeat") else return
+  pen.reset_transform()
+  pen.begin_path()
+  pen.rect(0, 0, camera.width, camera.height)
+
+  // The path stays where it was traced, while the pattern follows the pen to the ground.
+  aim_at_ground(pen, camera)
+  if around is some(hole) { add_circle(pen, hole.center.x, hole.center.y, hole.radius) }
+  pen.scale(1.0 / pixels_a_millimeter, 1.0 / pixels_a_millimeter)
+  pen.fill_style = pattern
+  pen.fill(:evenodd)
+}
