@@ -1,8 +1,10 @@
-import test_tabs { BrowserTab, TestColor, css, role }
+import math { tau }
+import test_tabs { BoundingBox, BrowserTab, TestColor, css, role }
 import ./app { open_page }
 import ./camera { ground_squash }
 import ./design { Bearing, star }
 import ./glade { Glade, clearing, is_in_leaves, strider }
+import ./shape { pore }
 import ./space { Point }
 import ./starters { Starter }
 import ./trial { Frame, last_step, run }
@@ -87,6 +89,42 @@ test "all over each glade's picture, there are leaves just where spores would be
     for spot in bare {
       expect looks_like_leaves(tab, camera, spot) == is_in_leaves(drifts, spot)
     }
+  }
+}
+
+// Whether these points are all in the picture, with none of the `overlays` in front of them.
+fn are_in_sight(tab: BrowserTab, camera: Camera, points: [Point], overlays: Str) -> Bool {
+  (picture, boxes) = (tab.bounding_box(css("canvas")), tab.bounding_boxes(css(overlays)))
+  points.all(point => {
+    (x, y) = camera.project(point)
+    pixel = BoundingBox { x: picture.x + x, y: picture.y + y, width: 1.0, height: 1.0 }
+    pixel.overlaps(picture) and not boxes.any(box => pixel.overlaps(box))
+  })
+}
+
+fn star_at_the_end(frames: [Frame]) -> List<Point> {
+  scene = Scene.at(frames, F64(last_step))
+  scene.lines.flat_map(line => (line + [pore]).map(point => scene.pose.place(point)))
+}
+
+fn around_the_clearing(radius: F64, count: Size) -> List<Point> {
+  List.filled_by(count, i => clearing.plus(Point.polar(radius, tau * F64(i) / F64(count))))
+}
+
+test "a star that walks far from the clearing can be seen with all of it, beside the report" {
+  frames = run(star(strider), Glade.ring.weather(), Glade.ring.drifts())
+  tab = open_page("/?star={strider}&glade=ring")
+  tab.click("Skip to the end")
+  expect tab.texts(css(".tally dd")) == ["0", "1,000", "0", "39.3 cm"]
+  for (width, height) in [(1366, 800), (390, 800), (740, 360)] {
+    tab.resize(width, height)
+    camera = camera_of(tab, frames)
+    expect are_in_sight(tab, camera, around_the_clearing(54.0, 36), ".report, .clock, .cover")
+    expect are_in_sight(tab, camera, star_at_the_end(frames), ".report, .clock, .cover")
+
+    // The page has painted the clearing where this camera sees it.
+    expect around_the_clearing(36.0, 4).all(spot => not looks_like_leaves(tab, camera, spot))
+    expect around_the_clearing(76.0, 4).all(spot => looks_like_leaves(tab, camera, spot))
   }
 }
 

@@ -49,7 +49,12 @@ pub fn Litter.new(glade: Glade) -> Litter {
   for spot in edge { add_circle(pen, spot.x, spot.y, 0.65) }
   pen.fill()
   if glade == :ring { paint_fairy_ring(pen, clearing) }
-  Litter { sheet: pen.canvas, low, high, endless: endless.map(drift => (drift, leaf_tile(outline))) }
+  Litter {
+    sheet: pen.canvas,
+    low,
+    high,
+    endless: endless.map(drift => (drift, leaf_tile(outline))),
+  }
 }
 
 pub fn Litter.paint(self, pen: Pen, camera: Camera) {
@@ -70,7 +75,10 @@ fn paint_soil(pen: Pen, heaps: [Drift], endless: Drift?) {
 
   pen.fill_style = soil
   pen.begin_path()
-  for heap in heaps { add_circle(pen, heap.center.x, heap.center.y, heap.radius - 3.0) }
+  for heap in heaps {
+    add_circle(pen, heap.center.x, heap.center.y, heap.radius - 3.0)
+  }
+
   pen.fill()
   pen.restore()
 }
