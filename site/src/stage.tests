@@ -128,6 +128,31 @@ test "a star that walks far from the clearing can be seen with all of it, beside
   }
 }
 
+// These are on both sides of each width where the layout changes, and as low as the picture gets.
+const windows = [
+  (320, 480), (600, 360), (601, 360), (980, 360), (981, 600), (1366, 800), (1800, 600),
+]
+
+test "whichever way a star walks, in any window, the report hides neither it nor the clearing" {
+  set_time_limit(240s)
+  glade = each(Glade.oak, Glade.ring)
+  var design = star(strider)
+  tab = open_page("/?star={strider}&glade={glade.name}")
+  tab.click("Skip to the end")
+  for _ in Bearing.all {
+    frames = run(design, glade.weather(), glade.drifts())
+    sights = star_at_the_end(frames)
+      + if glade == :ring { around_the_clearing(54.0, 36) } else { [] }
+    for (width, height) in windows {
+      tab.resize(width, height)
+      expect are_in_sight(tab, camera_of(tab, frames), sights, ".report")
+    }
+
+    tab.click("Turn the star")
+    design = design.turned()
+  }
+}
+
 test "the track is drawn where the star has been, and not where it's going" {
   tab = open_page()
   tab.type("Time", "804")
