@@ -1,5 +1,6 @@
-// The view of the glade, which looks north and down. It depends only on the playhead, so a moment
-// looks the same whether it was played to or wound back to.
+// The view of the glade, which looks north and down. It keeps no state, so a moment looks the
+// same whether it was played to or wound back to.
+import ./glade { Glade, clearing }
 import ./scene { step_at, track }
 import ./space { Point, mix }
 import ./trial { Frame, last_step }
@@ -27,7 +28,18 @@ pub fn Camera.project(self, point: Point) -> (F64, F64) {
 // Over this many steps at the end, the camera draws back to show the whole track.
 const closing_steps = 110.0
 
-pub fn Camera.at(frames: [Frame], playhead: F64, width: F64, height: F64) -> Camera {
+// The shares of the picture's height that the clock lies over at the top, and the report at the
+// bottom.
+pub data Overlays { top: F64 = 0.0, bottom: F64 = 0.0 }
+
+pub fn Camera.at(
+  frames: [Frame],
+  glade: Glade,
+  playhead: F64,
+  width: F64,
+  height: F64,
+  overlays: Overlays,
+) -> Camera {
   close = Camera {
     focus: steady_position(frames, playhead).plus(Point { y: 14.0 }),
     scale: min(width / 170.0, height / 125.0),
@@ -37,7 +49,7 @@ pub fn Camera.at(frames: [Frame], playhead: F64, width: F64, height: F64) -> Cam
 
   progress = (1.0 - (F64(last_step) - playhead) / closing_steps).clamp(0.0, 1.0)
   if progress == 0.0 { return close }
-  wide = showing(track(frames, last_step), width, height)
+  wide = closing_shot(frames, glade, width, height, overlays)
   eased = progress * progress * (3.0 - 2.0 * progress)
   Camera {
     ..close,
@@ -70,13 +82,35 @@ pub fn bounds(points: [Point], margin: F64) -> (Point, Point) {
   (low.minus(Point { x: margin, y: margin }), high.plus(Point { x: margin, y: margin }))
 }
 
-fn showing(points: [Point], width: F64, height: F64) -> Camera {
+// No part of a star is further than this from its center.
+const star_reach = 60.0
+
+fn closing_shot(
+  frames: [Frame],
+  glade: Glade,
+  width: F64,
+  height: F64,
+  overlays: Overlays,
+) -> Camera {
+  places = track(frames, last_step)
+  if glade == :ring { return showing(places + [clearing], width, height, overlays) }
+
+  // Aiming a little low is usually enough to keep the star clear of the report.
+  usual = showing(places, width, height, Overlays { bottom: 0.14 })
+  (_, lowest) = usual.project(places[places.size - 1].minus(Point { y: star_reach }))
+  if lowest <= height * (1.0 - overlays.bottom) {
+    usual
+  } else {
+    showing(places, width, height, overlays)
+  }
+}
+
+// The margin leaves room for a star or the clearing around each point.
+fn showing(points: [Point], width: F64, height: F64, overlays: Overlays) -> Camera {
   (low, high) = bounds(points, 90.0)
   size = high.minus(low)
-
-  // The report lies over the bottom of the picture, so aim a little low.
-  reserved = height * 0.14
-  scale = min(width / size.x, (height - reserved) / (size.y * ground_squash))
-  focus = low.toward(high, 0.5).minus(Point { y: reserved / 2.0 / scale / ground_squash })
+  (above, below) = (height * overlays.top, height * overlays.bottom)
+  scale = min(width / size.x, (height - above - below) / (size.y * ground_squash))
+  focus = low.toward(high, 0.5).plus(Point { y: (above - below) / 2.0 / scale / ground_squash })
   Camera { focus, scale, width, height }
 }

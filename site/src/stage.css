@@ -26,7 +26,9 @@ canvas { position: absolute; inset: 0; width: 100%; height: 100% }
 .clock span { color: var(--dew) }
 .cover { top: 49px; padding: 3px 12px; color: var(--lichen); font-size: 12px }
 
-.ending { position: absolute; z-index: 1; inset: auto 12px 12px }
+/* The camera keeps clear of this. It has room for the report beforehand, so that nothing jumps. */
+.ending { position: absolute; z-index: 1; inset: auto 12px 12px; display: grid; align-items: end; min-height: 88px; pointer-events: none }
+.ending > :global(*) { pointer-events: auto }
 
 @media (max-width: 980px) {
   .stage { flex: none; height: min(96vw, 62svh) }
@@ -36,7 +38,7 @@ canvas { position: absolute; inset: 0; width: 100%; height: 100% }
 @media (max-width: 600px) {
   .stage { --picture: min(96vw, 62svh); height: auto; min-height: 0; padding-top: var(--picture); background: var(--bark) }
   canvas, .stage::after { height: var(--picture) }
-  .ending { position: static }
+  .ending { position: static; min-height: 0 }
   .clock, .cover { left: 8px; font-size: 12px }
   .clock { top: 8px }
   .cover { top: 42px }

@@ -1,7 +1,7 @@
 // The canvas that the glade is shown on.
 import browser
 import ./bench
-import ./camera { Camera }
+import ./camera { Camera, Overlays }
 import ./glades { GladeMap }
 import ./paint/color { Color }
 import ./paint/earthstar { paint_ray_name, paint_shadow, paint_star }
@@ -19,9 +19,11 @@ import ./weather { clock_text }
 
 // The canvas's size on the screen, in the device's pixels.
 var size = (0, 0)
+var overlays = Overlays {}
 
 // All that the picture depends on. It's painted again only when this changes.
-live subject = (playback.playhead, bench.design, bench.chosen_glade, bench.selected, @size)
+live subject =
+  (playback.playhead, bench.design, bench.chosen_glade, bench.selected, @size, @overlays)
 
 fn measure(canvas: HTMLCanvasElement) {
   density = min(window.device_pixel_ratio, 2.0)
@@ -29,12 +31,29 @@ fn measure(canvas: HTMLCanvasElement) {
     (F64(canvas.client_width) * density).to_int_clamped(1, 4096),
     (F64(canvas.client_height) * density).to_int_clamped(1, 4096),
   )
+
+  picture = canvas.get_bounding_client_rect()
+  above = document.element("p.cover").get_bounding_client_rect().bottom - picture.top
+  below = picture.bottom - document.element("div.ending").get_bounding_client_rect().top
+
+  // A window can be so low that they leave none of the picture to aim for.
+  @overlays = if above + below < picture.height {
+    Overlays { top: above / picture.height, bottom: below / picture.height }
+  } else {
+    Overlays {}
+  }
+}
+
+fn camera_for(width: F64, height: F64) -> Camera {
+  Camera.at(playback.frames, bench.chosen_glade, playback.playhead, width, height, @overlays)
 }
 
 fn keep_painted(canvas: HTMLCanvasElement) {
   pen = canvas.get_context("2d") else return
   measure(canvas)
-  ResizeObserver(_ => measure(canvas)).observe(canvas)
+  observer = ResizeObserver(_ => measure(canvas))
+  observer.observe(canvas)
+  observer.observe(document.element("div.ending"))
   moss = moss_tile()
   loop {
     glade = bench.chosen_glade
@@ -51,7 +70,7 @@ fn paint(pen: Pen, moss: HTMLCanvasElement, litter: Litter) {
   (width, height) = @size
   if pen.canvas.width != width { pen.canvas.width = width }
   if pen.canvas.height != height { pen.canvas.height = height }
-  camera = Camera.at(playback.frames, playback.playhead, F64(width), F64(height))
+  camera = camera_for(F64(width), F64(height))
   scene = Scene.at(playback.frames, playback.playhead)
   sky = Sky.at(playback.forecast, scene.minute)
 
@@ -70,7 +89,7 @@ fn paint(pen: Pen, moss: HTMLCanvasElement, litter: Litter) {
 }
 
 fn pick_ray(event: PointerEvent) {
-  camera = Camera.at(playback.frames, playback.playhead, event.width, event.height)
+  camera = camera_for(event.width, event.height)
   scene = Scene.at(playback.frames, playback.playhead)
   if ray_at(scene, camera, event.x, event.y) is some(bearing) { bench.select(bearing) }
 }

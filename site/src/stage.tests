@@ -15,15 +15,21 @@ fn first_trial() -> List<Frame> {
   run(Starter.inchling.design(), Glade.oak.weather(), Glade.oak.drifts())
 }
 
-fn camera_of(tab: BrowserTab, frames: [Frame]) -> Camera {
+fn camera_of(tab: BrowserTab, frames: [Frame], glade: Glade) -> Camera {
   box = tab.bounding_box(css("canvas"))
   step = tab.value("Time").to_float() else panic("no time")
-  Camera.at(frames, step, box.width, box.height)
+  (cover, ending) = (tab.bounding_box(css(".cover")), tab.bounding_box(css(".ending")))
+  covered = Overlays {
+    top: (cover.y + cover.height - box.y) / box.height,
+    bottom: (box.y + box.height - ending.y) / box.height,
+  }
+
+  Camera.at(frames, glade, step, box.width, box.height, covered)
 }
 
 // Where a point of the glade is on the canvas, in the trial that the page opens with.
 fn on_canvas(tab: BrowserTab, point: Point) -> (F64, F64) {
-  camera_of(tab, first_trial()).project(point)
+  camera_of(tab, first_trial(), :oak).project(point)
 }
 
 fn color_of(tab: BrowserTab, point: Point) -> TestColor {
@@ -74,7 +80,7 @@ test "all over each glade's picture, there are leaves just where spores would be
   tab = open_page("/?star={strider}&glade={glade.name}")
   for step in [1100, last_step] {
     tab.type("Time", "{step}")
-    camera = camera_of(tab, frames)
+    camera = camera_of(tab, frames, glade)
     here = frames[step].pose.position
     spots = spots_across(camera) + if step == last_step { [clearing][..] } else { [] }
 
@@ -118,7 +124,7 @@ test "a star that walks far from the clearing can be seen with all of it, beside
   expect tab.texts(css(".tally dd")) == ["0", "1,000", "0", "39.3 cm"]
   for (width, height) in [(1366, 800), (390, 800), (740, 360)] {
     tab.resize(width, height)
-    camera = camera_of(tab, frames)
+    camera = camera_of(tab, frames, :ring)
     expect are_in_sight(tab, camera, around_the_clearing(54.0, 36), ".report, .clock, .cover")
     expect are_in_sight(tab, camera, star_at_the_end(frames), ".report, .clock, .cover")
 
@@ -145,7 +151,7 @@ test "whichever way a star walks, in any window, the report hides neither it nor
       + if glade == :ring { around_the_clearing(54.0, 36) } else { [] }
     for (width, height) in windows {
       tab.resize(width, height)
-      expect are_in_sight(tab, camera_of(tab, frames), sights, ".report")
+      expect are_in_sight(tab, camera_of(tab, frames, glade), sights, ".report")
     }
 
     tab.click("Turn the star")
@@ -211,9 +217,8 @@ test "a damp ray whose underside swells shows its pale backing on top" {
   tab = open_page("/?star={code}")
   frames = run(star(code), Glade.oak.weather(), [])
   scene = Scene.at(frames, 163.0)
-  box = tab.bounding_box(css("canvas"))
   middle = scene.pose.place(scene.lines[Int(Bearing.northeast)][5])
-  (x, y) = Camera.at(frames, 163.0, box.width, box.height).project(middle)
+  (x, y) = camera_of(tab, frames, :oak).project(middle)
   color = tab.color_at(css("canvas"), x, y)
   expect color.r > color.b > 110
 }
