@@ -7,14 +7,31 @@ import ./trial { Frame, first_minute, last_step }
 
 pub type Verdict = won | stayed_put | stayed_shut | opened_early | went_past | fell_short
 
+spec fn is_lost_before_last_rain(frames: [Frame], glade: Glade) -> Bool {
+  glade.weather().showers.last() is some(rain)
+    and frames.get((rain.starts - first_minute) / step_minutes - 1) is some(before)
+    and before.sac.held + before.sac.beyond < glade.goal
+}
+
 pub fn judge(frames: [Frame], glade: Glade) -> Verdict {
   require frames.size == last_step + 1
   claim (result == :won) == (frames[last_step].sac.beyond >= glade.goal)
+
+  // A star hardly left the spot just when it loses, and never gets 25 mm from the start.
+  spec has_stayed = every frame in frames { frame.pose.position.distance_to(Point {}) < 25.0 }
+  claim (result == :stayed_put) == (result != :won and has_stayed)
 
   // A lid is blamed just when the spores that it kept in would lose the glade by themselves, unless
   // the star never left the spot.
   spec released = frames[last_step].sac.beyond + frames[last_step].sac.in_leaves
   claim result == :stayed_put or (result == :stayed_shut) == (released < glade.goal)
+
+  // Failing those, early showers are blamed just when they left too few spores to meet the goal.
+  claim (result == :opened_early)
+    == (result != :won
+      and not has_stayed
+      and released >= glade.goal
+      and is_lost_before_last_rain(frames, glade))
 
   sac = frames[last_step].sac
   if sac.beyond >= glade.goal { return :won }

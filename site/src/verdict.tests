@@ -25,3 +25,29 @@ test "a lid that lifts too late for the dry spell's rain stayed shut" {
   legs = "t1st1st1st1st1i-t1st1st1st1st1i-t1st1st1st1st1s-t1st1st1st1st1o-t1st1st1st1st1o"
   expect verdict_on("t4st4st4st4st4s-{legs}", :drought) == :stayed_shut
 }
+
+fn furthest_under_the_oak(code: Str) -> Text {
+  frames = run(star(code), Glade.oak.weather(), Glade.oak.drifts())
+  distances = frames.map(frame => frame.pose.position.distance_to(Point {}))
+  (distances.max() else panic("no frames")).to_fixed(1)
+}
+
+test "a star has left the spot once it has been 25 mm from the start" {
+  (near, far) =
+    ("t2st2i-t2st2s-t2st2s-t2st2o-t2st2s-t2st2s", "t1st1i-t1st1s-t1st1s-t1st1o-t1st1s-t1st1s")
+  expect furthest_under_the_oak(near) == "17.9" and furthest_under_the_oak(far) == "25.1"
+  expect advice(verdict_on(near, :oak)).starts_with("It hardly left the spot.")
+  expect advice(verdict_on(far, :oak)).starts_with("It was too near the leaves")
+}
+
+test "early showers that lose 120 spores are blamed where 100 can be spared, but not where 200 can" {
+  code = "t1st1st1i-t1st1st1i-t1st1st1s-t1st1st1o-t1st1st1o-t1st1st1s"
+  [gap, oak] =
+    [Glade.gap, :oak].map(it => run(star(code), it.weather(), it.drifts())) else panic("not two")
+
+  // The last rain begins at step 1,104 in both.
+  expect gap[1103].sac.in_leaves == 120 and oak[1103].sac.in_leaves == 120
+  expect advice(judge(gap, :gap)).starts_with("Early showers knocked spores into the leaves.")
+  expect advice(judge(oak, :oak)).starts_with("It was too near the leaves")
+  expect oak[last_step].sac.beyond == 160
+}
