@@ -5,7 +5,14 @@ import ./space { Point }
 import ./strip { step_minutes }
 import ./trial { Frame, first_minute, last_step }
 
-pub type Verdict = won | stayed_put | stayed_shut | opened_early | went_past | fell_short
+pub type Verdict =
+  | won
+  | stayed_put
+  | stayed_shut
+  | opened_early
+  | went_past
+  | fell_short
+  | missed_clearing
 
 spec fn is_lost_before_last_rain(frames: [Frame], glade: Glade) -> Bool {
   glade.weather().showers.last() is some(rain)
@@ -33,6 +40,10 @@ pub fn judge(frames: [Frame], glade: Glade) -> Verdict {
       and released >= glade.goal
       and is_lost_before_last_rain(frames, glade))
 
+  // Getting further from the leaves is no help in the fairy ring, and no other glade has a
+  // clearing.
+  claim if glade == :ring { result != :fell_short } else { result != :missed_clearing }
+
   sac = frames[last_step].sac
   if sac.beyond >= glade.goal { return :won }
   if frames.all(frame => frame.pose.position.distance_to(Point {}) < 25.0) { return :stayed_put }
@@ -46,16 +57,19 @@ pub fn judge(frames: [Frame], glade: Glade) -> Verdict {
   has_been_out = before_rain.any(frame => not is_in_leaves(drifts, frame.pose.position))
   if has_been_out and is_in_leaves(drifts, at_rain.pose.position) {
     :went_past
+  } else if glade == :ring {
+    :missed_clearing
   } else {
     :fell_short
   }
 }
 
 pub table advice(verdict: Verdict) -> Str {
-  :won          => "The spores are away, and there will be earthstars here next autumn."
-  :stayed_put   => "It hardly left the spot. Try a barb that pulls on one tip, and one that pushes on the tip opposite."
-  :stayed_shut  => "A ray stayed over the center through the rain. Make it thinner or shorter."
-  :opened_early => "Early showers knocked spores into the leaves. One long, thick ray would keep the center covered."
-  :went_past    => "It reached open moss, but was back among leaves when the rain came. Slow it, or aim it elsewhere."
-  :fell_short   => "It was too near the leaves when the rain came. Thin, long rays take bigger steps, and barbs steer."
+  :won             => "The spores are away, and there will be earthstars here next autumn."
+  :stayed_put      => "It hardly left the spot. Try a barb that pulls on one tip, and one that pushes on the tip opposite."
+  :stayed_shut     => "A ray stayed over the center through the rain. Make it thinner or shorter."
+  :opened_early    => "Early showers knocked spores into the leaves. One long, thick ray would keep the center covered."
+  :went_past       => "It reached open moss, but was back among leaves when the rain came. Slow it, or aim it elsewhere."
+  :fell_short      => "It was too near the leaves when the rain came. Thin, long rays take bigger steps, and barbs steer."
+  :missed_clearing => "It wasn't squarely in the clearing when the rain came. Barbs steer, and thin, long rays take bigger steps."
 }

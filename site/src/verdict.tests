@@ -1,5 +1,5 @@
 import ./design { star }
-import ./glade { solution }
+import ./glade { solution, strider }
 import ./starters { Starter, code_of }
 import ./trial { run }
 
@@ -15,6 +15,18 @@ expect verdict_on(code_of(:inchling), :oak) == :fell_short
 test "a star that crosses the fairy ring's clearing went past it" {
   code = "t1st1st1st1st1i-t1st1st1st1s-t1st1st1st1st1o-t1st1st1st1st1o-t1st1st1st1s-t1st1st1st1st1i"
   expect verdict_on(code, :ring) == :went_past
+}
+
+test "a star that never reaches the clearing is told that it missed it" {
+  expect advice(verdict_on(strider, :ring))
+    == "It wasn't squarely in the clearing when the rain came. Barbs steer, and thin, long rays take bigger steps."
+}
+
+test "a star that strides right through the clearing scores nothing, and is told that it reached moss" {
+  code = "t1st1st1st1st1i-t1st1st1st1st1s-t1st1st1st1st1o-t1st1st1st1st1o-t1st1st1st1st1s-t1st1st1st1st1i"
+  frames = run(star(code), Glade.ring.weather(), Glade.ring.drifts())
+  expect frames[last_step].sac.beyond == 0
+  expect advice(judge(frames, :ring)).starts_with("It reached open moss, but was back among leaves")
 }
 
 test "no starter wins as it is" (starter: Starter, glade: Glade) {
