@@ -63,3 +63,14 @@ test "early showers that lose 120 spores are blamed where 100 can be spared, but
   expect advice(judge(oak, :oak)).starts_with("It was too near the leaves")
   expect oak[last_step].sac.beyond == 160
 }
+
+test "a star that stays put isn't told to add the barbs that it has" {
+  code = each(
+    "t3st3st3st3i-t3st3st3st3s-t3st3st3st3s-t3st3st3st3o-t3st3st3st3s-t3st3st3st3s",
+    "t1st1st1st1i-t1st1st1st1o-t1st1st1st1i-t1st1st1st1o-t1st1st1st1i-t1st1st1st1o",
+  )
+  expect advice(verdict_on(code, :oak))
+    == "It hardly left the spot. Its rays may be too thick or too short to take a step, or its barbs may be working against one another."
+}
+
+expect advice(verdict_on(code_of(:bud), :oak)).contains("Try a barb that pulls on one tip")
