@@ -74,3 +74,17 @@ test "a star that stays put isn't told to add the barbs that it has" {
 }
 
 expect advice(verdict_on(code_of(:bud), :oak)).contains("Try a barb that pulls on one tip")
+
+test "of every choice of tip barbs, those with no pull opposite a push are asked for one" {
+  set_time_limit(120s)
+  for choice in 0..729 {
+    tips = List.filled_by(6, ray => ["s", "i", "o"][choice / 3.pow(ray) % 3])
+
+    // These rays are too thick to step. Their inner barbs are opposed, but aren't at the tips.
+    code = List.filled_by(6, ray => "{["t5i", "", "", "t5o", "", ""][ray]}t5{tips[ray]}").join("-")
+    pairs = ["{tips[0]}{tips[3]}", "{tips[1]}{tips[4]}", "{tips[2]}{tips[5]}"]
+    told = advice(verdict_on(code, :oak))
+    expect told.starts_with("It hardly left the spot.")
+    expect told.contains("Try a barb") == not (pairs.has("io") or pairs.has("oi"))
+  }
+}
