@@ -1,4 +1,5 @@
 // How a trial went, and what the player might try next.
+import ./design { ray_count }
 import ./glade { Glade, is_in_leaves }
 import ./sac { spores_at_first }
 import ./space { Point }
@@ -8,6 +9,7 @@ import ./trial { Frame, first_minute, last_step }
 pub type Verdict =
   | won
   | stayed_put
+  | stalled
   | stayed_shut
   | opened_early
   | went_past
@@ -26,12 +28,12 @@ pub fn judge(frames: [Frame], glade: Glade) -> Verdict {
 
   // A star hardly left the spot just when it loses, and never gets 25 mm from the start.
   spec has_stayed = every frame in frames { frame.pose.position.distance_to(Point {}) < 25.0 }
-  claim (result == :stayed_put) == (result != :won and has_stayed)
+  claim (result is :stayed_put | :stalled) == (result != :won and has_stayed)
 
   // A lid is blamed just when the spores that it kept in would lose the glade by themselves, unless
   // the star never left the spot.
   spec released = frames[last_step].sac.beyond + frames[last_step].sac.in_leaves
-  claim result == :stayed_put or (result == :stayed_shut) == (released < glade.goal)
+  claim (result is :stayed_put | :stalled) or (result == :stayed_shut) == (released < glade.goal)
 
   // Failing those, early showers are blamed just when they left too few spores to meet the goal.
   claim (result == :opened_early)
@@ -46,7 +48,10 @@ pub fn judge(frames: [Frame], glade: Glade) -> Verdict {
 
   sac = frames[last_step].sac
   if sac.beyond >= glade.goal { return :won }
-  if frames.all(frame => frame.pose.position.distance_to(Point {}) < 25.0) { return :stayed_put }
+  if frames.all(frame => frame.pose.position.distance_to(Point {}) < 25.0) {
+    return if has_opposed_tips(frames[0]) { :stalled } else { :stayed_put }
+  }
+
   spare = spores_at_first - glade.goal
   if sac.held > spare { return :stayed_shut }
   last_rain = glade.weather().showers.last() else panic("every glade has rain")
@@ -64,9 +69,20 @@ pub fn judge(frames: [Frame], glade: Glade) -> Verdict {
   }
 }
 
+// Whether some ray's tip pulls, and the tip opposite pushes.
+fn has_opposed_tips(frame: Frame) -> Bool {
+  tips = frame.rays.map(strips => strips[strips.size - 1].segment.barb)
+  for ray, barb in tips {
+    if barb == :pull and tips[(ray + ray_count / 2) % ray_count] == :push { return true }
+  }
+
+  false
+}
+
 pub table advice(verdict: Verdict) -> Str {
   :won             => "The spores are away, and there will be earthstars here next autumn."
   :stayed_put      => "It hardly left the spot. Try a barb that pulls on one tip, and one that pushes on the tip opposite."
+  :stalled         => "It hardly left the spot. Its rays may be too thick or too short to take a step, or its barbs may be working against one another."
   :stayed_shut     => "A ray stayed over the center through the rain. Make it thinner or shorter."
   :opened_early    => "Early showers knocked spores into the leaves. One long, thick ray would keep the center covered."
   :went_past       => "It reached open moss, but was back among leaves when the rain came. Slow it, or aim it elsewhere."
