@@ -7,7 +7,7 @@ import ./workbench { linked_star }
 with test_tabs
 
 // Loads the page as if the player had built this star, and left it in this glade.
-fn come_back_to(tab: BrowserTab, code: Str, glade: Glade) {
+pub fn come_back_to(tab: BrowserTab, code: Str, glade: Glade) {
   tab.store(:local, "dew.star", "\"{code}\"")
   tab.store(:local, "dew.glade", "\"{glade.name}\"")
   tab.visit("/")

@@ -12,7 +12,7 @@ const inchling: List<Text> = [
 
 const friends_link = "/?star=u3o-t2s-t2s-t2s-t2s-t2s&glade=ring"
 
-fn start_from(tab: BrowserTab, name: Str) {
+pub fn start_from(tab: BrowserTab, name: Str) {
   tab.click("Start from")
   tab.click(role(:menuitem, name))
 }
