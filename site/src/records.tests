@@ -1,9 +1,11 @@
 import test_tabs { BrowserTab, css, open_blank_tab, role }
-import ./glade { strider }
+import ./design { star }
+import ./glade { solution, strider }
 import ./glades { come_back_to }
 import ./results { figures }
 import ./starters { code_of }
 import ./toolbar { start_from }
+import ./trial { last_step, run }
 
 with test_tabs
 
@@ -12,8 +14,8 @@ fn saved_as(glade: Glade, spores: Int, code: Str) -> Text {
   "\"{glade.name}\":" + json.fill(`{"spores":?,"star":?}`, spores, code)
 }
 
-fn store_bests(tab: BrowserTab, members: [Text]) {
-  tab.store(:local, "dew.bests", "\{{members.join(",")}}")
+fn store_bests(tab: BrowserTab, members: [Text], is_heard: Bool = true) {
+  tab.store(:local, "dew.bests", "\{{members.join(",")}}", is_heard: is_heard)
 }
 
 // What's said of the open glade's best, beside the goal and in the menu.
@@ -45,4 +47,54 @@ test "a saved win whose star now scores nothing is no best, and any score takes 
   expect scored != "0" and best_shown(tab) == ["Best: {scored}", "{scored} spores"]
   tab.click(role(:tab, "The beech gap (won)"))
   expect best_shown(tab) == ["Best: 960", "960 spores"]
+}
+
+type Kind = too_high | too_low | out_of_range | scores_nothing | not_a_star | not_a_best
+
+// What might be saved for a glade, and the best that it should count as, where 0 is none.
+fn example_of(kind: Kind, glade: Glade) -> (Text, Int) {
+  code = if kind == :too_high { code_of(:inchling) } else { solution(glade) }
+  spores = run(star(code), glade.weather(), glade.drifts())[last_step].sac.beyond
+  match kind {
+    :too_high => (saved_as(glade, 1000, code), spores)
+    :too_low => (saved_as(glade, 20, code), spores)
+    :out_of_range => (saved_as(glade, 5000, code), spores)
+    :scores_nothing => (saved_as(glade, 1000, code_of(:bud)), 0)
+    :not_a_star => (saved_as(glade, 1000, "t9"), 0)
+    :not_a_best => ("\"{glade.name}\":" + `{"spores":1000,"star":7}`, 0)
+  }
+}
+
+test "whatever is saved, each glade's figure, menu and mark go by what its star scores there" {
+  set_time_limit(240s)
+  tab = open_blank_tab()
+  tab.visit("/")
+  for glade in Glade.all {
+    store_bests(tab, [])
+    tab.click(role(:tab, glade.title))
+
+    // Each glade meets each kind, while the other glades hold other kinds.
+    for shift in 0..Kind.all.size {
+      examples = Glade.all.map(it => example_of(Kind.all[(Int(it) + shift) % Kind.all.size], it))
+      store_bests(tab, examples.map(it => it.0))
+      figure = examples[Int(glade)].1.with_commas()
+      expected: List<Text> = if figure == "0" { [] } else { ["Best: {figure}", "{figure} spores"] }
+      expect best_shown(tab) == expected
+      expect tab.texts(css(`.glades [role="tab"]`)).map(label => label.ends_with("(won)"))
+        == Glade.all.map(it => examples[Int(it)].1 >= it.goal)
+    }
+  }
+}
+
+test "the score to beat is the saved star's, even if this tab didn't hear another save it" {
+  set_time_limit(120s)
+  (figure, code, best) = each((1000, Text(code_of(:tumbler)), 580), (20, solution(:oak), 900))
+  tab = open_blank_tab()
+  tab.visit("/")
+  store_bests(tab, [saved_as(:oak, figure, code)], is_heard: each(true, false))
+
+  // The Inchling scores 580.
+  tab.click("Skip to the end")
+  tab.reload()
+  expect best_shown(tab) == ["Best: {best}", "{best} spores"]
 }
