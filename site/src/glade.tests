@@ -35,7 +35,7 @@ test "every glade can be won, but not by staying put" (glade: Glade) {
 }
 
 // Saved bests and shared links rely on these staying as they are, so they were recorded from the
-// game. If one has to change, the bests that players have saved no longer match their stars.
+// game. If one has to change, the bests that players have saved change with it.
 test "the same star always does the same thing in the same glade" {
   (glade, beyond, place) = each(
     (Glade.oak, 900, Point { x: 174.79 }),

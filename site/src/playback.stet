@@ -2,7 +2,7 @@
 // moment of the trial.
 import ./bench
 import ./glade { Glade }
-import ./records { Best }
+import ./records
 import ./scene { step_at }
 import ./trial { last_step, minute_of }
 import ./weather { Weather, dew_at }
@@ -75,5 +75,5 @@ task keep_score {
   run while @is_over and bench.is_own
   restart on bench.design
 
-  records.record(bench.chosen_glade, Best { spores: @frame.sac.beyond, star: bench.design.code() })
+  records.record(bench.chosen_glade, bench.design, @frame.sac.beyond)
 }

@@ -4,7 +4,6 @@ import icons { Icon }
 import widgets/menus
 import widgets/toasts
 import ./bench
-import ./design { Design }
 import ./records
 import ./starters { Starter }
 
@@ -63,9 +62,8 @@ view StartFrom() {
         <small class="muted end">{starter.about}</small>
       </menus.MenuItem>
     }
-    if records.best_in(bench.chosen_glade) is some(best)
-        and Design.from_code(best.star) is some(design) {
-      <menus.MenuItem aria-label="Your best here" on.click={bench.start_from(design)}>
+    if records.best_in(bench.chosen_glade) is some(best) {
+      <menus.MenuItem aria-label="Your best here" on.click={bench.start_from(best.design)}>
         "Your best here"
         <small class="muted end">"{best.spores.with_commas()} spores"</small>
       </menus.MenuItem>
