@@ -1,5 +1,6 @@
 import test_tabs { BrowserTab, css, role, wait }
 import ./app { clock, open_page }
+import ./design { Bearing }
 import ./results { figures }
 
 with test_tabs
@@ -113,6 +114,29 @@ test "turning the star keeps the same ray in hand" {
   tab = open_page()
   tab.click("Turn the star")
   expect tab.has_text(css("h3"), "North-east ray") and tab.is_checked("Segment 4: Pull")
+}
+
+pub fn has_in_hand(tab: BrowserTab, bearing: Bearing) -> Bool {
+  tab.texts(css("h3"))[0].starts_with("{bearing.label} ray")
+}
+
+test "undoing or redoing a turn keeps the same ray in hand, and undoing a thickness leaves the choice" {
+  set_time_limit(120s)
+  tab = open_page()
+  presses: List<(Text, Bearing)> = [
+    ("Turn the star", :northeast),
+    ("Undo", :east),
+    ("Redo", :northeast),
+    (role(:tab, "West ray"), :west),
+    ("Undo", :northwest),
+    ("Segment 1: 1.0 mm", :northwest),
+    (role(:tab, "East ray"), :east),
+    ("Undo", :east),
+  ]
+  for (button, bearing) in presses {
+    tab.click(button)
+    expect has_in_hand(tab, bearing)
+  }
 }
 
 test "a ray can be shortened while the time-lapse plays" {
