@@ -12,14 +12,20 @@ import ./strip { Segment }
 live saved_star = storage.slot("dew.star", "", on.outside_change: follow_other_tab())
 live saved_glade = storage.slot("dew.glade", "")
 
-var stars = Stars(Design.from_code(@saved_star.value) else Starter.inchling.design())
+// What Undo steps through. `turns` counts those made in this tab, for the ray in hand to follow.
+data Version { stars: Stars, turns: Int = 0 }
+
+var version = Version {
+  stars: Stars(Design.from_code(@saved_star.value) else Starter.inchling.design()),
+}
+
 pub var selected = Bearing.east
 pub var chosen_glade = Glade.from_name(@saved_glade.value) else Glade.oak
 
-var history = undo.History<Stars>.new()
+var history = undo.History<Version>.new()
 
-pub live design = @stars.shown()
-pub live is_own = @stars.friends is none
+pub live design = @version.stars.shown()
+pub live is_own = @version.stars.friends is none
 pub live ray = @design.ray(@selected)
 pub live can_undo = @history.can_undo()
 pub live can_redo = @history.can_redo()
@@ -30,7 +36,7 @@ pub live link_query = "?star={@design.code()}&glade={@chosen_glade.name}"
 task open_link {
   code = router.query("star") else return
   if Design.from_code(code) is some(shared) {
-    @history.change(edit @stars, it => it.look_at(shared))
+    @history.change(edit @version, it => it.stars.look_at(shared))
     @chosen_glade = Glade.from_name(router.query("glade") else "") else @chosen_glade
   } else {
     toasts.show("That link's star couldn't be read.", kind: :error)
@@ -43,14 +49,16 @@ fn follow_other_tab() {
   newer = Design.from_code(@saved_star.value) else return
 
   // Looking at a friend's star is always the latest step, so the new one goes in before it.
-  friends = copy @stars.friends
-  if friends is not none { @history.undo(edit @stars) }
-  @history.change(edit @stars, it => it.change_to(newer))
-  if friends is some(linked) { @history.change(edit @stars, it => it.look_at(linked)) }
+  friends = copy @version.stars.friends
+  if friends is not none { @history.undo(edit @version) }
+  @history.change(edit @version, it => it.stars.change_to(newer))
+  if friends is some(linked) {
+    @history.change(edit @version, it => it.stars.look_at(linked))
+  }
 }
 
 fn save() {
-  @saved_star.set(@stars.own.code())
+  @saved_star.set(@version.stars.own.code())
   @saved_glade.set(@chosen_glade.name)
 
   // A reload would otherwise bring back the link's star.
@@ -65,20 +73,27 @@ pub fn choose_glade(glade: Glade) {
 }
 
 // Every change to the design goes through here, so that each is saved and can be undone.
-fn change(make_change: fn(edit Design)) {
+fn change(make_change: fn(edit Design), turns: Int = 0) {
   var next = copy @design
   make_change(edit next)
   if next == @design { return }
-  @history.change(edit @stars, it => it.change_to(next))
+  @history.change(edit @version, it => {
+    it.stars.change_to(next)
+    it.turns += turns
+  })
+
   save()
 }
 
-pub fn undo_change() {
-  if @history.undo(edit @stars) { save() }
-}
+pub fn undo_change() { retrace(() => @history.undo(edit @version)) }
 
-pub fn redo_change() {
-  if @history.redo(edit @stars) { save() }
+pub fn redo_change() { retrace(() => @history.redo(edit @version)) }
+
+fn retrace(take_step: fn() -> Bool) {
+  turns_before = @version.turns
+  if not take_step() { return }
+  follow_ray(@version.turns - turns_before)
+  save()
 }
 
 pub fn start_from(other: Design) { change(it => it = copy other) }
@@ -93,8 +108,12 @@ pub fn shorten() { change(it => it.shorten(@selected)) }
 
 pub fn copy_to_all() { change(it => it.copy_to_all(@selected)) }
 
-// The ray in hand stays in hand.
 pub fn turn() {
-  change(it => it = it.turned())
-  @selected = Bearing.all[(Int(@selected) + 1) % Bearing.all.size]
+  change(it => it = it.turned(), turns: 1)
+  follow_ray(1)
+}
+
+// The ray in hand stays in hand, as the star turns this many places counterclockwise.
+fn follow_ray(turns: Int) {
+  @selected = Bearing.all[(Int(@selected) + turns).floor_mod(Bearing.all.size)]
 }

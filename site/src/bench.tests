@@ -116,7 +116,8 @@ test "whatever is pressed, the choice of ray moves only by a pick, or with this 
   tab.store(:local, "dew.star", "\"{shown.code()}\"")
   tab.visit("/")
   moves = Move.all[..] + [Move.turn, :turn, :thicken, :undo, :undo, :undo, :redo, :redo]
-  for _ in 0..50 {
+  for press in 0..300 {
+    if press >= 50 and turns_retraced >= 3 { break }
     (move, before) = (moves[rng.below(moves.size)], copy shown)
     match move {
       :turn => {
@@ -175,5 +176,5 @@ test "whatever is pressed, the choice of ray moves only by a pick, or with this 
     expect has_in_hand(tab, Bearing.all[in_hand])
   }
 
-  expect linked_star(tab) == shown.code() and turns_retraced > 0
+  expect linked_star(tab) == shown.code() and turns_retraced >= 3
 }
