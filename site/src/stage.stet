@@ -7,7 +7,7 @@ import ./paint/color { Color }
 import ./paint/earthstar { paint_ray_name, paint_shadow, paint_star }
 import ./paint/leaves { Litter }
 import ./paint/moss { moss_tile }
-import ./paint/pen { Pen }
+import ./paint/pen { Pen, badge_zoom }
 import ./paint/sky { Sky }
 import ./paint/tile { lay_tiles }
 import ./paint/traces { paint_fallen_spores, paint_flying_spores, paint_track }
@@ -19,17 +19,18 @@ import ./weather { clock_text }
 
 // The canvas's size on the screen, in the device's pixels.
 var size = (0, 0)
+var density = 1.0
 var overlays = Overlays {}
 
 // All that the picture depends on. It's painted again only when this changes.
 live subject =
-  (playback.playhead, bench.design, bench.chosen_glade, bench.selected, @size, @overlays)
+  (playback.playhead, bench.design, bench.chosen_glade, bench.selected, @size, @density, @overlays)
 
 fn measure(canvas: HTMLCanvasElement) {
-  density = min(window.device_pixel_ratio, 2.0)
+  @density = min(window.device_pixel_ratio, 2.0)
   @size = (
-    (F64(canvas.client_width) * density).to_int_clamped(1, 4096),
-    (F64(canvas.client_height) * density).to_int_clamped(1, 4096),
+    (F64(canvas.client_width) * @density).to_int_clamped(1, 4096),
+    (F64(canvas.client_height) * @density).to_int_clamped(1, 4096),
   )
 
   picture = canvas.get_bounding_client_rect()
@@ -73,19 +74,20 @@ fn paint(pen: Pen, moss: HTMLCanvasElement, litter: Litter) {
   camera = camera_for(F64(width), F64(height))
   scene = Scene.at(playback.frames, playback.playhead)
   sky = Sky.at(playback.forecast, scene.minute)
+  zoom = badge_zoom(camera, @density)
 
   lay_tiles(pen, camera, moss)
   litter.paint(pen, camera)
   sky.light_the_ground(pen, camera)
   paint_shadow(pen, camera, scene, sky.sun)
   paint_fallen_spores(pen, camera, playback.frames, playback.playhead)
-  paint_track(pen, camera, playback.frames, scene)
+  paint_track(pen, camera, playback.frames, scene, zoom)
 
   // The star is lit more brightly than the ground, so that it can be watched at night.
   paint_star(pen, camera, scene, sky.light.toward(Color(0xffffff), 0.6), sky.sun)
   paint_flying_spores(pen, camera, playback.frames, playback.playhead)
   sky.paint_rain(pen, camera)
-  paint_ray_name(pen, camera, scene, bench.selected)
+  paint_ray_name(pen, camera, scene, bench.selected, zoom)
 }
 
 fn pick_ray(event: PointerEvent) {

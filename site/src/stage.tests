@@ -233,3 +233,30 @@ test "a change to the star is painted at once, even while time stands still" {
   leaf = tab.color_at(css("canvas"), x, y)
   expect ray.b > ray.r and leaf.r > leaf.b
 }
+
+// How many of the page's pixels high the dark figure on the start's day mark is.
+fn height_of_first_mark(tab: BrowserTab, camera: Camera) -> Int {
+  (x, y) = camera.project(Point {})
+  List.filled_by(13, row => F64(row - 6)).count(down => {
+    [-0.5, 0.5].any(right => tab.color_at(css("canvas"), x + right, y + down).r < 150)
+  })
+}
+
+// A figure is about 0.72 as high as its font, so 8 pixels is a font of 11.
+test "at the end of a long walk, the day marks can be read on any screen" {
+  set_time_limit(120s)
+  (width, pixel_ratio) = each((1366, 1.0), (360, 1.0), (360, 3.0))
+  tab = open_page("/?star={strider}&glade=gap")
+  tab.resize(width, 740, pixel_ratio: pixel_ratio)
+  tab.click("Skip to the end")
+  camera = camera_of(tab, run(star(strider), Glade.gap.weather(), []), :gap)
+  (x, y) = camera.project(Point {})
+  expect [-7.0, 7.0].all(right => is_chalk(tab.color_at(css("canvas"), x + right, y)))
+  expect 8 <= height_of_first_mark(tab, camera) <= 10
+}
+
+test "a badge's text is 11 pixels or more at any scale, and is never shrunk" {
+  (scale, pixel_ratio) = (each(0.05, 0.4, 1.0, 2.9, 9.0), each(0.5, 1.0, 2.0))
+  zoom = badge_zoom(Camera { focus: Point {}, scale, width: 1.0, height: 1.0 }, pixel_ratio)
+  expect zoom >= 1.0 and 3.8 * zoom * scale / pixel_ratio >= 11.0
+}

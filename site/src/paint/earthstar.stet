@@ -9,7 +9,7 @@ import ../shape { hub_radius, pieces, pore, sac_center, sac_radius }
 import ../space { Point }
 import ../strip { Moisture, Strip, soaked }
 import ./color { Color }
-import ./pen { Pen, aim_upright, fill_circle, glow, paint_badge, scatter, trace_through }
+import ./pen { Pen, aim_upright, fill_circle, glow, badge_radius, paint_badge, scatter, trace_through }
 
 const backing = Color(0xeadfc6)
 const thorn_color = Color(0xff7a9c)
@@ -224,11 +224,19 @@ fn paint_sac(pen: Pen, pose: Pose, light: Color) {
 }
 
 // Tags the ray that's in hand, just past its furthest reach.
-pub fn paint_ray_name(pen: Pen, camera: Camera, scene: Scene, bearing: Bearing) {
+pub fn paint_ray_name(pen: Pen, camera: Camera, scene: Scene, bearing: Bearing, zoom: F64) {
   outward = Point.polar(1.0, bearing.degrees.to_radians())
   line = scene.lines[Int(bearing)]
   furthest = line.max_by(point => point.dot(outward).ordered_bits()) else panic("no ray")
   aim_upright(pen, camera)
-  (x, y) = flatten(scene.pose.place(furthest.plus(outward.times(9.0))))
-  paint_badge(pen, x, y, bearing.short, face: "rgb(12 17 11 / 0.8)", ink: "#5fd8cc")
+
+  // A badge that's enlarged stands further off, so as not to hide the ray.
+  radius = badge_radius(bearing.short, zoom)
+  gap = 9.0 + radius - badge_radius(bearing.short, 1.0)
+  (beside, y) = flatten(scene.pose.place(furthest.plus(outward.times(gap))))
+
+  // After a long walk, that could be past the side of the picture.
+  room = camera.width / 2.0 / camera.scale - radius
+  x = max(camera.focus.x - room, min(beside, camera.focus.x + room))
+  paint_badge(pen, x, y, bearing.short, zoom, face: "rgb(12 17 11 / 0.8)", ink: "#5fd8cc")
 }

@@ -56,14 +56,25 @@ pub fn glow(pen: Pen, x: F64, y: F64, radius: F64, middle: Str, edge: Str) {
   fill_circle(pen, x, y, radius)
 }
 
+// A badge's text is 3.8 mm high, unless that would be fewer than this many of the page's pixels.
+const smallest_text = 11.5
+
+// How much a badge has to be enlarged to be read. `density` is the canvas's pixels to one of the
+// page's.
+pub fn badge_zoom(camera: Camera, density: F64) -> F64 {
+  max(1.0, smallest_text * density / (3.8 * camera.scale))
+}
+
+pub fn badge_radius(text: Str, zoom: F64) -> F64 { (2.3 + 0.9 * F64(text.size)) * zoom }
+
 // A disc with a letter or two on it, for a pen that's aimed upright.
-pub fn paint_badge(pen: Pen, x: F64, y: F64, text: Str, face: Str, ink: Str) {
+pub fn paint_badge(pen: Pen, x: F64, y: F64, text: Str, zoom: F64, face: Str, ink: Str) {
   pen.fill_style = face
-  fill_circle(pen, x, y, 2.3 + 0.9 * F64(text.size))
+  fill_circle(pen, x, y, badge_radius(text, zoom))
 
   // Browsers have a smallest font, so the text is written large and then shrunk.
   pen.save()
-  pen.transform(0.1, 0, 0, 0.1, x, y)
+  pen.transform(0.1 * zoom, 0, 0, 0.1 * zoom, x, y)
   pen.font = "bold 38px sans-serif"
   pen.text_align = :center
   pen.fill_style = ink

@@ -17,7 +17,7 @@ const trapped_spore = Color(0xb4a9c4)
 // How many steps a puff is drawn in the air for.
 const flight_steps = 12.0
 
-pub fn paint_track(pen: Pen, camera: Camera, frames: [Frame], scene: Scene) {
+pub fn paint_track(pen: Pen, camera: Camera, frames: [Frame], scene: Scene, badge_zoom: F64) {
   aim_upright(pen, camera)
   pen.line_cap = :round
   pen.line_join = :round
@@ -31,17 +31,17 @@ pub fn paint_track(pen: Pen, camera: Camera, frames: [Frame], scene: Scene) {
   pen.stroke()
 
   // The start and each noon are marked, which shows how far each night took it.
-  paint_marker(pen, Point {}, 1)
+  paint_marker(pen, Point {}, 1, badge_zoom)
   for at in 0..=step {
     if minute_of(at) % day == 12 * hour {
-      paint_marker(pen, frames[at].pose.position, minute_of(at) / day + 1)
+      paint_marker(pen, frames[at].pose.position, minute_of(at) / day + 1, badge_zoom)
     }
   }
 }
 
-fn paint_marker(pen: Pen, place: Point, day_number: Int) {
+fn paint_marker(pen: Pen, place: Point, day_number: Int, zoom: F64) {
   (x, y) = flatten(Point { ..place, z: 0.0 })
-  paint_badge(pen, x, y, "{day_number}", face: chalk, ink: "#22301c")
+  paint_badge(pen, x, y, "{day_number}", zoom, face: chalk, ink: "#22301c")
 }
 
 pub fn paint_fallen_spores(pen: Pen, camera: Camera, frames: [Frame], playhead: F64) {
