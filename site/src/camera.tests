@@ -1,5 +1,6 @@
 import ./design { Design, Ray, star }
 import ./glade { Glade, solution }
+import ./ground { Ground }
 import ./scene { Scene }
 import ./trial { run }
 
@@ -13,7 +14,7 @@ test "the star is always in the picture, and at the end so are its track and spo
   glade: Glade,
 ) {
   (width, height) = each((900.0, 450.0), (360.0, 400.0))
-  frames = run(star(solution(glade)), glade.weather(), glade.drifts())
+  frames = run(star(solution(glade)), glade.weather(), glade.ground())
   for step in 0..=last_step by 10 {
     camera = Camera.at(frames, glade, F64(step), width, height, Overlays {})
     expect is_in_picture(camera, frames[step].pose.position)
@@ -29,7 +30,7 @@ test "any star ends up above the report, and so does all of the clearing" (
   glade: Glade,
 ) {
   set_time_limit(120s)
-  frames = run(Design { rays }, glade.weather(), glade.drifts())
+  frames = run(Design { rays }, glade.weather(), glade.ground())
   scene = Scene.at(frames, F64(last_step))
   var sights = scene.lines.flat_map(line => line.map(point => scene.pose.place(point)))
   if glade == :ring {
@@ -50,7 +51,7 @@ fn is_in_picture(camera: Camera, point: Point) -> Bool {
 }
 
 test "a scene between two frames is between them" {
-  frames = run(star(solution(:oak)), Glade.oak.weather(), [])
+  frames = run(star(solution(:oak)), Glade.oak.weather(), Ground {})
   scene = Scene.at(frames, 60.5)
   expect frames[60].rays[0][0].moisture < scene.rays[0][0].moisture < frames[61].rays[0][0].moisture
   expect scene.minute == 22.0 * 60.0 + 2.5
@@ -58,7 +59,7 @@ test "a scene between two frames is between them" {
 }
 
 test "a scene never runs ahead of the frame that the tally shows" {
-  frames = run(star(solution(:oak)), Glade.oak.weather(), [])
+  frames = run(star(solution(:oak)), Glade.oak.weather(), Ground {})
   share = each(0.0, 0.25, 0.75)
   expect Scene.at(frames, 60.0 + share).pose == frames[60].pose.toward(frames[61].pose, share)
 }

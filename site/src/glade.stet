@@ -1,12 +1,9 @@
 // The places where a star can be set down. It always starts at the origin.
 import math { tau }
+import ./ground { Ground, Patch, is_on_moss }
 import ./space { Point }
 import ./strip { percent }
 import ./weather { Shower, Weather, hour }
-
-// Fallen leaves, which trap the spores that land on them. Most are a round heap, but an endless
-// drift lies everywhere outside its circle.
-pub data Drift { center: Point, radius: F64, is_endless: Bool = false }
 
 // `goal` is how many spores have to land beyond the leaves.
 pub table Glade | title: Str       | goal: Int {
@@ -28,20 +25,22 @@ pub table brief(glade: Glade) -> Str {
 // The middle of the fairy ring.
 pub const clearing = Point { x: 130.0, y: -40.0 }
 
-fn drift(x: F64, y: F64, radius: F64) -> Drift { Drift { center: Point { x, y }, radius } }
+fn drift(x: F64, y: F64, radius: F64) -> Patch {
+  Patch { cover: :leaves, center: Point { x, y }, radius }
+}
 
 // The clearing is the gap in the middle of the ring of drifts. Its corners are 53 mm out.
 spec fn is_in_clearing(point: Point) -> Bool {
-  clearing.distance_to(point) < 60.0 and is_on_moss(ring_of_drifts(), point)
+  clearing.distance_to(point) < 60.0 and is_on_moss(Ground { patches: ring_of_drifts() }, point)
 }
 
-pub fn Glade.drifts(self) -> List<Drift> {
+pub fn Glade.ground(self) -> Ground {
   // All of the fairy ring's clearing is moss, and there's no other, however far a star walks.
   claim if self == :ring {
     every point: Point { is_on_moss(result, point) == is_in_clearing(point) }
   }
 
-  match self {
+  patches: List<Patch> = match self {
     :oak => [drift(0.0, 0.0, 95.0), drift(-70.0, 45.0, 70.0), drift(-35.0, -60.0, 60.0)]
     :gap => [
       drift(0.0, -10.0, 125.0),
@@ -52,16 +51,18 @@ pub fn Glade.drifts(self) -> List<Drift> {
     :drought => [drift(0.0, 0.0, 100.0), drift(85.0, 20.0, 85.0), drift(20.0, -70.0, 70.0)]
     :showers => [drift(0.0, 0.0, 120.0), drift(70.0, 65.0, 80.0), drift(-65.0, -60.0, 80.0)]
 
-    // The endless drift begins under the nine, so they alone shape the clearing.
-    :ring => ring_of_drifts() + [Drift { center: clearing, radius: 60.0, is_endless: true }]
+    // The moss ends under the nine drifts, so they alone shape the clearing.
+    :ring => [Patch { cover: :moss, center: clearing, radius: 60.0 }][..] + ring_of_drifts()
   }
+
+  Ground { cover: if self == :ring { :leaves } else { :moss }, patches }
 }
 
 // Nine drifts around the clearing, the first of which is at the origin.
-fn ring_of_drifts() -> List<Drift> {
+fn ring_of_drifts() -> List<Patch> {
   List.filled_by(9, i => {
     around = Point {}.minus(clearing).turned(tau * F64(i) / 9.0)
-    Drift { center: clearing.plus(around), radius: 88.0 }
+    Patch { cover: :leaves, center: clearing.plus(around), radius: 88.0 }
   })
 }
 
@@ -80,20 +81,4 @@ pub fn Glade.weather(self) -> Weather {
     dew: if self == :drought { 91 * percent } else { 100 * percent },
     showers,
   }
-}
-
-// The point is outside every heap, or just on its edge, and in the hole of any endless drift.
-pub spec fn is_on_moss(drifts: [Drift], point: Point) -> Bool {
-  every drift in drifts {
-    (drift.center.distance_to(point) < drift.radius) == drift.is_endless
-  }
-}
-
-pub fn is_in_leaves(drifts: [Drift], point: Point) -> Bool {
-  claim result == not is_on_moss(drifts, point)
-
-  drifts.any(drift => {
-    is_in_circle = drift.center.distance_to(point) < drift.radius
-    if drift.is_endless { not is_in_circle } else { is_in_circle }
-  })
 }

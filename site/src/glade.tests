@@ -1,4 +1,5 @@
 import ./design { star }
+import ./ground { is_in_leaves }
 import ./trial { last_step, run }
 
 const still = "t1st1st1st1s"
@@ -26,7 +27,7 @@ pub const strider =
   "t1st1st1st1st1s-t1st1st1st1st1i-t1st1st1st1st1i-t1st1st1st1st1s-t1st1st1st1st1o-t1st1st1st1st1o"
 
 fn score(code: Str, glade: Glade) -> Int {
-  run(star(code), glade.weather(), glade.drifts())[last_step].sac.beyond
+  run(star(code), glade.weather(), glade.ground())[last_step].sac.beyond
 }
 
 test "every glade can be won, but not by staying put" (glade: Glade) {
@@ -44,15 +45,8 @@ test "the same star always does the same thing in the same glade" {
     (Glade.showers, 1000, Point { x: -198.98, y: 119.62 }),
     (Glade.ring, 1000, Point { x: 184.58, y: -56.54 }),
   )
-  last = run(star(solution(glade)), glade.weather(), glade.drifts())[last_step]
+  last = run(star(solution(glade)), glade.weather(), glade.ground())[last_step]
   expect last.sac.beyond == beyond and last.pose.position.distance_to(place) < 0.01
-}
-
-test "a drift is round, and has leaves up to its edge at any height" {
-  drifts = [drift(-90.0, 0.0, 1.0), drift(10.0, 20.0, 5.0)]
-  (east, north, z) = (each(-1.0, 1.0), each(-1.0, 1.0), each(0.0, 50.0))
-  expect is_in_leaves(drifts, Point { x: 10.0 + 2.9 * east, y: 20.0 + 4.0 * north, z })
-  expect not is_in_leaves(drifts, Point { x: 10.0 + 3.1 * east, y: 20.0 + 4.0 * north, z })
 }
 
 test "speed alone doesn't beat the April showers" {
@@ -60,23 +54,23 @@ test "speed alone doesn't beat the April showers" {
 }
 
 test "the fairy ring has a clearing, with leaves all around it" {
-  expect not is_in_leaves(Glade.ring.drifts(), clearing.plus(Point.polar(45.0, F64(each(0..7)))))
-  expect is_in_leaves(Glade.ring.drifts(), clearing.plus(Point.polar(100.0, F64(each(0..7)))))
+  expect not is_in_leaves(Glade.ring.ground(), clearing.plus(Point.polar(45.0, F64(each(0..7)))))
+  expect is_in_leaves(Glade.ring.ground(), clearing.plus(Point.polar(100.0, F64(each(0..7)))))
 }
 
 test "the clearing is the only open moss near the start of the fairy ring" {
   spot = Point.polar(F64(each(1..=9)) * 20.0, F64(each(0..24)) * tau / 24.0)
-  expect is_in_leaves(Glade.ring.drifts(), spot) or spot.distance_to(clearing) < 60.0
+  expect is_in_leaves(Glade.ring.ground(), spot) or spot.distance_to(clearing) < 60.0
 }
 
 test "walking far from the clearing loses the fairy ring, though it wins the beech gap" {
-  sac = run(star(strider), Glade.ring.weather(), Glade.ring.drifts())[last_step].sac
+  sac = run(star(strider), Glade.ring.weather(), Glade.ring.ground())[last_step].sac
   expect (sac.beyond, sac.in_leaves) == (0, 1000)
   expect score(strider, :gap) == 960
 }
 
 test "whichever way one leaves the clearing, the leaves begin at its edge and never end" {
-  (middle, drifts) = (Point { x: 130.0, y: -40.0 }, Glade.ring.drifts())
+  (middle, ground) = (Point { x: 130.0, y: -40.0 }, Glade.ring.ground())
   to_start = middle.times(-1.0 / middle.length())
   for degrees in 0..360 {
     // Its nine sides are arcs of radius 88, one of which is centered on the start.
@@ -85,8 +79,8 @@ test "whichever way one leaves the clearing, the leaves begin at its edge and ne
     outward = to_start.turned(F64(degrees).to_radians())
     for power in 0..200 {
       gap = 0.01 * 1.1.pow(F64(power))
-      expect is_in_leaves(drifts, middle.plus(outward.times(edge + gap)))
-      expect gap > edge or not is_in_leaves(drifts, middle.plus(outward.times(edge - gap)))
+      expect is_in_leaves(ground, middle.plus(outward.times(edge + gap)))
+      expect gap > edge or not is_in_leaves(ground, middle.plus(outward.times(edge - gap)))
     }
   }
 }

@@ -14,13 +14,12 @@
   aspect-ratio: 5 / 4;
   border-radius: 10px;
   overflow: hidden;
-  background: #33502a;
   box-shadow: 0 0 0 2px var(--glass), 0 4px 14px rgb(0 0 0 / 0.5);
 }
 
 .map svg { position: absolute; inset: 0; width: 100%; height: 100% }
 .map span { position: absolute; top: 2px; left: 6px; font-size: 10px }
-.drift { fill: #8a5228 }
-.endless { fill: none; stroke: #8a5228 }
+.on-moss, .moss { background: #33502a; fill: #33502a }
+.on-leaves, .leaves { background: #8a5228; fill: #8a5228 }
 .track { fill: none; stroke: #fdf6e0; stroke-width: 1.5px; vector-effect: non-scaling-stroke }
 .here { fill: var(--dew) }

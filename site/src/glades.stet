@@ -3,7 +3,7 @@ import icons { Icon }
 import widgets/tabs
 import ./bench
 import ./camera { bounds }
-import ./glade { Drift, Glade, brief }
+import ./glade { Glade, brief }
 import ./playback
 import ./records
 import ./scene { track }
@@ -40,10 +40,10 @@ pub view Brief() {
   </p>
 }
 
-fn corners_of_drifts() -> List<Point> {
-  playback.drifts.flat_map(drift => {
-    reach = Point { x: drift.radius, y: drift.radius }
-    corners: List<Point> = [drift.center.minus(reach), drift.center.plus(reach)]
+fn corners_of_patches() -> List<Point> {
+  playback.ground.patches.flat_map(patch => {
+    reach = Point { x: patch.radius, y: patch.radius }
+    corners: List<Point> = [patch.center.minus(reach), patch.center.plus(reach)]
     corners
   })
 }
@@ -51,19 +51,24 @@ fn corners_of_drifts() -> List<Point> {
 // The whole glade from above, with north at the top. It grows if the star crawls off its edge.
 pub view GladeMap() {
   live places = track(playback.frames, playback.step)
-  live box = bounds(corners_of_drifts() + @places, 40.0)
+  live box = bounds(corners_of_patches() + @places, 40.0)
   live size = @box.1.minus(@box.0)
   live here = playback.frame.pose.position
 
-  <div class="map">
+  <div class="map on-{playback.ground.cover.name}">
     <svg
       viewBox="{@box.0.x} {-@box.1.y} {@size.x} {@size.y}"
       role="img"
       aria-label="A map of the glade"
     >
       <g transform="scale(1 -1)">
-        for at, drift in playback.drifts key at {
-          <DriftOnMap drift={drift} reach={2.0 * @size.length()}/>
+        for at, patch in playback.ground.patches key at {
+          <circle
+            class="patch {patch.cover.name}"
+            cx={patch.center.x}
+            cy={patch.center.y}
+            r={patch.radius}
+          />
         }
         <polyline
           class="track"
@@ -79,21 +84,4 @@ pub view GladeMap() {
     </svg>
     <span aria-hidden="true">"N ↑"</span>
   </div>
-}
-
-// An endless drift is a band that's `reach` wide, which has to take it past the map's corners.
-view DriftOnMap(drift: Drift, reach: F64) {
-  (x, y) = (drift.center.x, drift.center.y)
-
-  if drift.is_endless {
-    <circle
-      class="drift endless"
-      cx={x}
-      cy={y}
-      r={drift.radius + reach / 2.0}
-      stroke-width={reach}
-    />
-  } else {
-    <circle class="drift" cx={x} cy={y} r={drift.radius}/>
-  }
 }

@@ -1,6 +1,7 @@
 import test_tabs { BrowserTab, css, open_blank_tab, role, wait }
 import ./app { clock, open_page }
-import ./glade { Glade, is_in_leaves, solution, strider }
+import ./glade { Glade, solution, strider }
+import ./ground { is_in_leaves }
 import ./results { figures }
 import ./workbench { linked_star }
 
@@ -46,23 +47,20 @@ test "the map has north at the top, and shows only the track so far" {
   expect end.x > start.x and end.y < start.y
 }
 
-// A shape on the map, which has leaves from `inner` to `outer` millimeters from its center.
-data Patch { center: Point, inner: F64, outer: F64 }
-
 fn numbers_in(tab: BrowserTab, selector: Str, name: Str) -> List<F64> {
   text = tab.attribute(css(selector), name) else panic("{selector} has no {name}")
   text.split(' ').list().map(word => word.to_float() else panic("{word} isn't a number"))
 }
 
-fn patches_on_map(tab: BrowserTab) -> List<Patch> {
-  List.filled_by(tab.count(css(".map .drift")), i => {
-    shape = ".map .drift:nth-child({i + 1})"
+// A circle on the map. Each is drawn over those before it.
+data Disc { center: Point, radius: F64, is_brown: Bool }
+
+fn discs_on_map(tab: BrowserTab) -> List<Disc> {
+  List.filled_by(tab.count(css(".map .patch")), i => {
+    shape = ".map .patch:nth-child({i + 1})"
     [x, y, radius] =
       ["cx", "cy", "r"].map(name => numbers_in(tab, shape, name)[0]) else panic("not three")
-    center = Point { x, y }
-    if tab.count(css("{shape}.endless")) == 0 { return Patch { center, inner: 0.0, outer: radius } }
-    band = numbers_in(tab, shape, "stroke-width")[0]
-    Patch { center, inner: radius - band / 2.0, outer: radius + band / 2.0 }
+    Disc { center: Point { x, y }, radius, is_brown: tab.count(css("{shape}.leaves")) == 1 }
   })
 }
 
@@ -70,7 +68,8 @@ test "all over each glade's map, there are leaves just where spores would be los
   glade = Glade.all[each(0..Glade.all.size)]
   tab = open_page("/?star={strider}&glade={glade.name}")
   tab.type("Time", "1319")
-  (patches, drifts) = (patches_on_map(tab), glade.drifts())
+  (discs, ground) = (discs_on_map(tab), glade.ground())
+  is_brown_beneath = tab.count(css(".map.on-leaves")) == 1
 
   // The map's frame isn't the shape of its view box, so it shows some ground outside that too.
   [left, top, width, height] = numbers_in(tab, ".map svg", "viewBox") else panic("not a box")
@@ -81,8 +80,12 @@ test "all over each glade's map, there are leaves just where spores would be los
     for row in -30..=30 {
       pixel = Point { x: frame.width * F64(column) / 60.0, y: frame.height * F64(row) / 60.0 }
       spot = middle.plus(pixel.times(1.0 / scale))
-      is_brown = patches.any(patch => patch.inner <= patch.center.distance_to(spot) < patch.outer)
-      expect is_brown == is_in_leaves(drifts, spot)
+      var is_brown = is_brown_beneath
+      for disc in discs {
+        if disc.center.distance_to(spot) < disc.radius { is_brown = disc.is_brown }
+      }
+
+      expect is_brown == is_in_leaves(ground, spot)
     }
   }
 }

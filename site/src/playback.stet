@@ -8,8 +8,8 @@ import ./trial { last_step, minute_of }
 import ./weather { Weather, dew_at }
 
 pub live forecast = bench.chosen_glade.weather()
-pub live drifts = bench.chosen_glade.drifts()
-pub live frames = trial.run(bench.design, @forecast, @drifts)
+pub live ground = bench.chosen_glade.ground()
+pub live frames = trial.run(bench.design, @forecast, @ground)
 
 // A waiting time-lapse shows its first dawn, when the star is open, but plays from the start.
 pub type Phase = waiting | playing | paused

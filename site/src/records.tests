@@ -54,7 +54,7 @@ type Kind = too_high | too_low | out_of_range | scores_nothing | not_a_star | no
 // What might be saved for a glade, and the best that it should count as, where 0 is none.
 fn example_of(kind: Kind, glade: Glade) -> (Text, Int) {
   code = if kind == :too_high { code_of(:inchling) } else { solution(glade) }
-  spores = run(star(code), glade.weather(), glade.drifts())[last_step].sac.beyond
+  spores = run(star(code), glade.weather(), glade.ground())[last_step].sac.beyond
   match kind {
     :too_high => (saved_as(glade, 1000, code), spores)
     :too_low => (saved_as(glade, 20, code), spores)

@@ -4,7 +4,7 @@ import ./glade { Glade }
 import ./trial { last_step, run }
 
 fn score(design: Design, glade: Glade) -> Int {
-  run(design, glade.weather(), glade.drifts())[last_step].sac.beyond
+  run(design, glade.weather(), glade.ground())[last_step].sac.beyond
 }
 
 // Other files can't build one, so a figure that was saved can never pass for a score.

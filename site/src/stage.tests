@@ -3,7 +3,8 @@ import test_tabs { BoundingBox, BrowserTab, TestColor, css, role }
 import ./app { open_page }
 import ./camera { ground_squash }
 import ./design { Bearing, star }
-import ./glade { Glade, clearing, is_in_leaves, strider }
+import ./glade { Glade, clearing, strider }
+import ./ground { Ground, is_in_leaves }
 import ./shape { pore }
 import ./space { Point }
 import ./starters { Starter }
@@ -12,7 +13,7 @@ import ./trial { Frame, last_step, run }
 with test_tabs
 
 fn first_trial() -> List<Frame> {
-  run(Starter.inchling.design(), Glade.oak.weather(), Glade.oak.drifts())
+  run(Starter.inchling.design(), Glade.oak.weather(), Glade.oak.ground())
 }
 
 fn camera_of(tab: BrowserTab, frames: [Frame], glade: Glade) -> Camera {
@@ -75,8 +76,8 @@ fn spots_across(camera: Camera) -> List<Point> {
 test "all over each glade's picture, there are leaves just where spores would be lost" {
   set_time_limit(120s)
   glade = Glade.all[each(0..Glade.all.size)]
-  drifts = glade.drifts()
-  frames = run(star(strider), glade.weather(), drifts)
+  ground = glade.ground()
+  frames = run(star(strider), glade.weather(), ground)
   tab = open_page("/?star={strider}&glade={glade.name}")
   for step in [1100, last_step] {
     tab.type("Time", "{step}")
@@ -88,12 +89,12 @@ test "all over each glade's picture, there are leaves just where spores would be
     bare = spots.filter(spot => {
       around = List.filled_by(8, i => spot.plus(Point.polar(15.0, F64(i) * 0.785)))
       (spot.x.abs() > 65.0 or spot.y < -65.0 or spot.y > here.y + 100.0)
-        and around.all(near => is_in_leaves(drifts, near) == is_in_leaves(drifts, spot))
+        and around.all(near => is_in_leaves(ground, near) == is_in_leaves(ground, spot))
     })
 
     expect bare.size >= 10
     for spot in bare {
-      expect looks_like_leaves(tab, camera, spot) == is_in_leaves(drifts, spot)
+      expect looks_like_leaves(tab, camera, spot) == is_in_leaves(ground, spot)
     }
   }
 }
@@ -118,7 +119,7 @@ fn around_the_clearing(radius: F64, count: Size) -> List<Point> {
 }
 
 test "a star that walks far from the clearing can be seen with all of it, beside the report" {
-  frames = run(star(strider), Glade.ring.weather(), Glade.ring.drifts())
+  frames = run(star(strider), Glade.ring.weather(), Glade.ring.ground())
   tab = open_page("/?star={strider}&glade=ring")
   tab.click("Skip to the end")
   expect tab.texts(css(".tally dd")) == ["0", "1,000", "0", "39.3 cm"]
@@ -146,7 +147,7 @@ test "whichever way a star walks, in any window, the report hides neither it nor
   tab = open_page("/?star={strider}&glade={glade.name}")
   tab.click("Skip to the end")
   for _ in Bearing.all {
-    frames = run(design, glade.weather(), glade.drifts())
+    frames = run(design, glade.weather(), glade.ground())
     sights = star_at_the_end(frames)
       + if glade == :ring { around_the_clearing(54.0, 36) } else { [] }
     for (width, height) in windows {
@@ -215,7 +216,7 @@ test "the stage says whether the center is covered, and no spore leaves while it
 test "a damp ray whose underside swells shows its pale backing on top" {
   code = "t1s-u1su1s-t1s-t1s-t1s-t1s"
   tab = open_page("/?star={code}")
-  frames = run(star(code), Glade.oak.weather(), [])
+  frames = run(star(code), Glade.oak.weather(), Ground {})
   scene = Scene.at(frames, 163.0)
   middle = scene.pose.place(scene.lines[Int(Bearing.northeast)][5])
   (x, y) = camera_of(tab, frames, :oak).project(middle)
@@ -249,7 +250,7 @@ test "at the end of a long walk, the day marks can be read on any screen" {
   tab = open_page("/?star={strider}&glade=gap")
   tab.resize(width, 740, pixel_ratio: pixel_ratio)
   tab.click("Skip to the end")
-  camera = camera_of(tab, run(star(strider), Glade.gap.weather(), []), :gap)
+  camera = camera_of(tab, run(star(strider), Glade.gap.weather(), Ground {}), :gap)
   (x, y) = camera.project(Point {})
   expect [-7.0, 7.0].all(right => is_chalk(tab.color_at(css("canvas"), x + right, y)))
   expect 8 <= height_of_first_mark(tab, camera) <= 10

@@ -2,7 +2,7 @@
 // every step, so that the time-lapse can be played, paused and wound back.
 import ./crawl { Pose, feet }
 import ./design { Design, ray_count }
-import ./glade { Drift, is_in_leaves, is_on_moss }
+import ./ground { Ground, is_in_leaves, is_on_moss }
 import ./sac { Sac, spores_at_first, spores_in_a_puff }
 import ./shape { covers_pore, is_lid, pore, shelters, skeleton }
 import ./space { Point }
@@ -93,32 +93,32 @@ spec fn releases_fairly(before: Frame, after: Frame, is_raining: Bool) -> Bool {
 }
 
 // A puff leaves from where the star now is, and is marked by whether it lands in leaves.
-spec fn lands_fairly(frame: Frame, minute: Int, drifts: [Drift]) -> Bool {
+spec fn lands_fairly(frame: Frame, minute: Int, ground: Ground) -> Bool {
   if frame.puff is some(puff) {
     identical(puff.from, frame.pose.position)
       and identical(puff.lands, landing_place(puff.from, minute))
-      and puff.is_in_leaves == not is_on_moss(drifts, puff.lands)
+      and puff.is_in_leaves == not is_on_moss(ground, puff.lands)
   } else {
     true
   }
 }
 
 // How many spores this frame's puff puts on open moss, and how many in the leaves.
-spec fn on_moss(frame: Frame, drifts: [Drift]) -> Int {
-  if frame.puff is some(puff) and is_on_moss(drifts, puff.lands) { puff.count } else { 0 }
+spec fn on_moss(frame: Frame, ground: Ground) -> Int {
+  if frame.puff is some(puff) and is_on_moss(ground, puff.lands) { puff.count } else { 0 }
 }
 
-spec fn off_moss(frame: Frame, drifts: [Drift]) -> Int {
-  if frame.puff is some(puff) and not is_on_moss(drifts, puff.lands) { puff.count } else { 0 }
+spec fn off_moss(frame: Frame, ground: Ground) -> Int {
+  if frame.puff is some(puff) and not is_on_moss(ground, puff.lands) { puff.count } else { 0 }
 }
 
 // The score is every spore of these frames that landed on open moss, and the rest are lost.
-spec fn adds_up(frames: [Frame], sac: Sac, drifts: [Drift]) -> Bool {
-  sac.beyond == frames.sum(frame => on_moss(frame, drifts))
-    and sac.in_leaves == frames.sum(frame => off_moss(frame, drifts))
+spec fn adds_up(frames: [Frame], sac: Sac, ground: Ground) -> Bool {
+  sac.beyond == frames.sum(frame => on_moss(frame, ground))
+    and sac.in_leaves == frames.sum(frame => off_moss(frame, ground))
 }
 
-pub fn run(design: Design, weather: Weather, drifts: [Drift]) -> List<Frame> {
+pub fn run(design: Design, weather: Weather, ground: Ground) -> List<Frame> {
   claim result.size == last_step + 1 and is_fresh(result[0])
   claim every frame in result { is_built_to(frame.rays, design) }
   claim every step in 1..=last_step {
@@ -134,15 +134,15 @@ pub fn run(design: Design, weather: Weather, drifts: [Drift]) -> List<Frame> {
   // Rain never passes through a ray, however the star leans.
   claim every frame in result { frame.puff is none or not is_under_a_ray(frame) }
 
-  claim every step in 1..=last_step { lands_fairly(result[step], minute_of(step), drifts) }
-  claim every step in 0..=last_step { adds_up(result[..=step], result[step].sac, drifts) }
+  claim every step in 1..=last_step { lands_fairly(result[step], minute_of(step), ground) }
+  claim every step in 0..=last_step { adds_up(result[..=step], result[step].sac, ground) }
 
   var frames: List<Frame> = [first_frame(design)]
   for step in 1..=last_step {
     invariant frames.size == step and is_fresh(frames[0])
     invariant every frame in frames { is_built_to(frame.rays, design) }
 
-    frames.push(next_frame(frames[step - 1], minute_of(step), weather, drifts))
+    frames.push(next_frame(frames[step - 1], minute_of(step), weather, ground))
   }
 
   frames
@@ -159,15 +159,15 @@ fn first_frame(design: Design) -> Frame {
   Frame { rays, pose, is_covered: has_cover(lines, pose), sac: Sac.full() }
 }
 
-fn next_frame(before: Frame, minute: Int, weather: Weather, drifts: [Drift]) -> Frame {
+fn next_frame(before: Frame, minute: Int, weather: Weather, ground: Ground) -> Frame {
   claim have_soaked(before.rays, result.rays, weather.air(minute))
   claim has_crawled(before, result)
   claim releases_fairly(before, result, weather.is_raining(minute))
   claim knows_its_cover(result)
   claim result.puff is none or not is_under_a_ray(result)
-  claim lands_fairly(result, minute, drifts)
-  claim result.sac.beyond == before.sac.beyond + on_moss(result, drifts)
-  claim result.sac.in_leaves == before.sac.in_leaves + off_moss(result, drifts)
+  claim lands_fairly(result, minute, ground)
+  claim result.sac.beyond == before.sac.beyond + on_moss(result, ground)
+  claim result.sac.in_leaves == before.sac.in_leaves + off_moss(result, ground)
 
   air = weather.air(minute)
   rays = before.rays.map(ray => ray.map(strip => soaked_in(strip, air)))
@@ -178,7 +178,7 @@ fn next_frame(before: Frame, minute: Int, weather: Weather, drifts: [Drift]) -> 
   // While it rains, one drop falls on the center at each step.
   if weather.is_raining(minute) and not frame.is_covered and frame.sac.held > 0 {
     lands = landing_place(pose.position, minute)
-    is_trapped = is_in_leaves(drifts, lands)
+    is_trapped = is_in_leaves(ground, lands)
     count = frame.sac.strike(is_trapped)
     frame.puff = Puff { from: pose.position, lands, count, is_in_leaves: is_trapped }
   }

@@ -1,6 +1,7 @@
 // How a trial went, and what the player might try next.
 import ./design { ray_count }
-import ./glade { Glade, is_in_leaves }
+import ./glade { Glade }
+import ./ground { is_in_leaves }
 import ./sac { spores_at_first }
 import ./space { Point }
 import ./strip { step_minutes }
@@ -58,9 +59,9 @@ pub fn judge(frames: [Frame], glade: Glade) -> Verdict {
   before_rain = frames[..(last_rain.starts - first_minute) / step_minutes]
   at_rain = before_rain[before_rain.size - 1]
   if at_rain.sac.in_leaves > spare { return :opened_early }
-  drifts = glade.drifts()
-  has_been_out = before_rain.any(frame => not is_in_leaves(drifts, frame.pose.position))
-  if has_been_out and is_in_leaves(drifts, at_rain.pose.position) {
+  ground = glade.ground()
+  has_been_out = before_rain.any(frame => not is_in_leaves(ground, frame.pose.position))
+  if has_been_out and is_in_leaves(ground, at_rain.pose.position) {
     :went_past
   } else if glade == :ring {
     :missed_clearing

@@ -4,7 +4,7 @@ import ./starters { Starter, code_of }
 import ./trial { run }
 
 fn verdict_on(code: Str, glade: Glade) -> Verdict {
-  judge(run(star(code), glade.weather(), glade.drifts()), glade)
+  judge(run(star(code), glade.weather(), glade.ground()), glade)
 }
 
 expect verdict_on(solution(:oak), :oak) == :won
@@ -24,7 +24,7 @@ test "a star that never reaches the clearing is told that it missed it" {
 
 test "a star that strides right through the clearing scores nothing, and is told that it reached moss" {
   code = "t1st1st1st1st1i-t1st1st1st1st1s-t1st1st1st1st1o-t1st1st1st1st1o-t1st1st1st1st1s-t1st1st1st1st1i"
-  frames = run(star(code), Glade.ring.weather(), Glade.ring.drifts())
+  frames = run(star(code), Glade.ring.weather(), Glade.ring.ground())
   expect frames[last_step].sac.beyond == 0
   expect advice(judge(frames, :ring)).starts_with("It reached open moss, but was back among leaves")
 }
@@ -39,7 +39,7 @@ test "a lid that lifts too late for the dry spell's rain stayed shut" {
 }
 
 fn furthest_under_the_oak(code: Str) -> Text {
-  frames = run(star(code), Glade.oak.weather(), Glade.oak.drifts())
+  frames = run(star(code), Glade.oak.weather(), Glade.oak.ground())
   distances = frames.map(frame => frame.pose.position.distance_to(Point {}))
   (distances.max() else panic("no frames")).to_fixed(1)
 }
@@ -55,7 +55,7 @@ test "a star has left the spot once it has been 25 mm from the start" {
 test "early showers that lose 120 spores are blamed where 100 can be spared, but not where 200 can" {
   code = "t1st1st1i-t1st1st1i-t1st1st1s-t1st1st1o-t1st1st1o-t1st1st1s"
   [gap, oak] =
-    [Glade.gap, :oak].map(it => run(star(code), it.weather(), it.drifts())) else panic("not two")
+    [Glade.gap, :oak].map(it => run(star(code), it.weather(), it.ground())) else panic("not two")
 
   // The last rain begins at step 1,104 in both.
   expect gap[1103].sac.in_leaves == 120 and oak[1103].sac.in_leaves == 120

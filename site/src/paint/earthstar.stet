@@ -9,7 +9,9 @@ import ../shape { hub_radius, pieces, pore, sac_center, sac_radius }
 import ../space { Point }
 import ../strip { Moisture, Strip, soaked }
 import ./color { Color }
-import ./pen { Pen, aim_upright, fill_circle, glow, badge_radius, paint_badge, scatter, trace_through }
+import ./pen {
+  Pen, aim_upright, fill_circle, glow, badge_radius, paint_badge, scatter, trace_through,
+}
 
 const backing = Color(0xeadfc6)
 const thorn_color = Color(0xff7a9c)

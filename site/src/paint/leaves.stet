@@ -3,7 +3,8 @@ import browser
 import math { pi, tau }
 import random
 import ../camera { Camera, bounds, ground_squash }
-import ../glade { Drift, Glade, clearing, is_in_leaves }
+import ../glade { Glade, clearing }
+import ../ground { Ground, Patch, is_in_leaves }
 import ../space { Point }
 import ./color { Color }
 import ./pen { Pen, add_circle, aim_at_ground, blank_sheet, glow }
@@ -14,28 +15,28 @@ const pixels_a_millimeter = 5.0
 const soil = "#2e1d10"
 const colors = [Color(0x8a4a22), Color(0xa0622a), Color(0x6e3d20), Color(0x93512f), Color(0x7d5a2c)]
 
-// The heaps are on the sheet, and `low` and `high` are the corners of the ground that it covers. An
-// endless drift is a tile that's laid under them.
+// The heaps are on the sheet, and `low` and `high` are the corners of the ground that it covers. A
+// ground of leaves is a tile that's laid under them, around its one patch of moss.
 pub type Litter {
   sheet: HTMLCanvasElement,
   low: Point,
   high: Point,
-  endless: (Drift, HTMLCanvasElement)?,
+  endless: (Patch, HTMLCanvasElement)?,
 }
 
 pub fn Litter.new(glade: Glade) -> Litter {
-  drifts = glade.drifts()
-  heaps = drifts.filter(drift => not drift.is_endless)
-  endless = drifts.first_where(drift => drift.is_endless)
+  ground = glade.ground()
+  heaps = ground.patches.filter(patch => patch.cover == :leaves)
+  hole = ground.patches.first_where(patch => patch.cover == :moss)
   rim = edge_of(heaps)
-  edge = rim.filter(spot => not is_in_leaves(drifts, spot))
+  edge = rim.filter(spot => not is_in_leaves(ground, spot))
   (low, high) = bounds(rim, 25.0)
   size = high.minus(low).times(pixels_a_millimeter)
   pen = blank_sheet(size.x, size.y * ground_squash)
   pen.scale(pixels_a_millimeter, pixels_a_millimeter * ground_squash)
   pen.translate(-low.x, -low.y)
 
-  paint_soil(pen, heaps, endless)
+  paint_soil(pen, heaps, hole)
   for spot in edge {
     glow(pen, spot.x, spot.y, 9.0, "rgb(30 20 10 / 0.4)", "rgb(30 20 10 / 0)")
   }
@@ -49,27 +50,22 @@ pub fn Litter.new(glade: Glade) -> Litter {
   for spot in edge { add_circle(pen, spot.x, spot.y, 0.65) }
   pen.fill()
   if glade == :ring { paint_fairy_ring(pen, clearing) }
-  Litter {
-    sheet: pen.canvas,
-    low,
-    high,
-    endless: endless.map(drift => (drift, leaf_tile(outline))),
-  }
+  Litter { sheet: pen.canvas, low, high, endless: hole.map(moss => (moss, leaf_tile(outline))) }
 }
 
 pub fn Litter.paint(self, pen: Pen, camera: Camera) {
-  if @endless is some((drift, leaves)) { lay_tiles(pen, camera, leaves, around: drift) }
+  if @endless is some((hole, leaves)) { lay_tiles(pen, camera, leaves, around: hole) }
   aim_at_ground(pen, camera)
   pen.draw_image(@sheet, @low.x, @low.y, @high.x - @low.x, @high.y - @low.y)
 }
 
-fn paint_soil(pen: Pen, heaps: [Drift], endless: Drift?) {
+fn paint_soil(pen: Pen, heaps: [Patch], hole: Patch?) {
   pen.save()
 
-  // Where the heaps lie on an endless drift, its leaves show between theirs.
-  if endless is some(drift) {
+  // Where the heaps lie on a ground of leaves, its leaves show between theirs.
+  if hole is some(moss) {
     pen.begin_path()
-    add_circle(pen, drift.center.x, drift.center.y, drift.radius + 40.0)
+    add_circle(pen, moss.center.x, moss.center.y, moss.radius + 40.0)
     pen.clip()
   }
 
@@ -84,15 +80,15 @@ fn paint_soil(pen: Pen, heaps: [Drift], endless: Drift?) {
 }
 
 // Points 5 mm apart, all along the line where these heaps end.
-fn edge_of(drifts: [Drift]) -> List<Point> {
+fn edge_of(drifts: [Patch]) -> List<Point> {
   drifts.flat_map(drift => {
     count = (tau * drift.radius / 5.0).to_int_clamped(1, 999)
     rim = List.filled_by(count, i => Point.polar(drift.radius + 0.01, tau * F64(i) / F64(count)))
-    rim.map(offset => drift.center.plus(offset)).filter(spot => not is_in_leaves(drifts, spot))
+    rim.map(offset => drift.center.plus(offset)).filter(spot => not drifts.any(it => it.has(spot)))
   })
 }
 
-fn strew_leaves(pen: Pen, drifts: [Drift], low: Point, high: Point, outline: Path2D) {
+fn strew_leaves(pen: Pen, drifts: [Patch], low: Point, high: Point, outline: Path2D) {
   size = high.minus(low)
   tries = (size.x * size.y / 140.0).to_int_clamped(0, 9999)
   var rng = random.new(3)
@@ -105,7 +101,7 @@ fn strew_leaves(pen: Pen, drifts: [Drift], low: Point, high: Point, outline: Pat
       half.turned(pi / 2.0).times(0.3),
       half.turned(pi / 2.0).times(-0.3),
     ]
-    if not reach.all(offset => is_in_leaves(drifts, middle.plus(offset))) { continue }
+    if not reach.all(offset => drifts.any(it => it.has(middle.plus(offset)))) { continue }
     drop_leaf(pen, outline, middle, half, leaf_color(edit rng, F64(attempt) / F64(tries)))
   }
 }

@@ -1,7 +1,7 @@
 // A square of ground that's painted once, and repeats as far as a star could crawl.
 import browser
 import ../camera { Camera }
-import ../glade { Drift }
+import ../ground { Patch }
 import ../space { Point }
 import ./pen { Pen, add_circle, aim_at_ground, blank_sheet }
 
@@ -31,8 +31,8 @@ pub fn wrapped(spot: Point, reach: F64) -> List<Point> {
   copies
 }
 
-// Covers all the ground in view, or all that's outside the circle of the drift `around`.
-pub fn lay_tiles(pen: Pen, camera: Camera, tile: HTMLCanvasElement, around: Drift? = none) {
+// Covers all the ground in view, or all that's outside the patch `around`.
+pub fn lay_tiles(pen: Pen, camera: Camera, tile: HTMLCanvasElement, around: Patch? = none) {
   pattern = pen.create_pattern(tile, "repeat") else return
   pen.reset_transform()
   pen.begin_path()
