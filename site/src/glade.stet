@@ -3,7 +3,7 @@ import math { tau }
 import ./ground { Ground, Patch, is_on_moss }
 import ./space { Point }
 import ./strip { percent }
-import ./weather { Shower, Weather, hour }
+import ./weather { Shower, Weather, hour, night_count }
 
 // `goal` is how many spores have to land beyond the leaves.
 pub table Glade | title: Str       | goal: Int {
@@ -78,7 +78,7 @@ pub fn Glade.weather(self) -> Weather {
 
   Weather {
     sun: 5 * percent,
-    dew: if self == :drought { 91 * percent } else { 100 * percent },
+    dews: [if self == :drought { 91 * percent } else { 100 * percent }; night_count],
     showers,
   }
 }

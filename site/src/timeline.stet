@@ -45,8 +45,8 @@ pub view Timeline() {
     <div class="chart">
       <svg viewBox="0 -6 {last_step} 108" preserveAspectRatio="none" aria-hidden="true">
         <polygon class="air" points="0,102 {@air} {last_step},102"/>
-        for shower in playback.forecast.showers key shower.starts {
-          (from, to) = (x_of(shower.starts), x_of(shower.ends))
+        for spell in playback.forecast.spells() key spell.starts {
+          (from, to) = (x_of(spell.starts), x_of(spell.ends))
           <rect class="rain" x={from} y="-6" width={to - from} height="108"/>
         }
         for (thickness, points) in @strips key thickness {

@@ -10,12 +10,12 @@ fn all_rays(ray: Str) -> Design { star(ray + "-{ray}".repeat(5)) }
 
 // The sac after a trial in dry air, with one shower on the second afternoon.
 fn after_shower(design: Design, minutes: Int, ground: Ground = Ground {}) -> Sac {
-  weather = Weather { sun: 0, dew: 0, showers: [Shower.at(2, 12, minutes)] }
+  weather = Weather { sun: 0, dews: [0; 5], showers: [Shower.at(2, 12, minutes)] }
   run(design, weather, ground)[last_step].sac
 }
 
 test "dew opens the star, but releases nothing" {
-  frames = run(all_rays(thin), Weather { sun: 0, dew: soaked, showers: [] }, Ground {})
+  frames = run(all_rays(thin), Weather { sun: 0, dews: [soaked; 5], showers: [] }, Ground {})
   expect frames[0].is_covered and not frames[last_step].is_covered
   expect frames[last_step].sac.held == 1000
 }
@@ -85,7 +85,7 @@ test "puffs land on the ground 18 to 40 mm from the star, and evenly all around 
 test "at the edge of a drift, the puffs on the moss score and the others are lost" {
   // This drift is so wide that its edge runs straight from north to south, through the star.
   drift = heap(-1e6, 1e6)
-  weather = Weather { sun: 0, dew: 0, showers: [Shower.at(2, 12, day)] }
+  weather = Weather { sun: 0, dews: [0; 5], showers: [Shower.at(2, 12, day)] }
   frames = run(all_rays("t1s"), weather, drift)
   to_the_east = frames.count(frame => frame.puff is some(puff) and puff.lands.x > 0.0)
   expect 24 <= to_the_east <= 26

@@ -12,13 +12,40 @@ pub fn Shower.at(day_number: Int, from_hour: Int, minutes: Int) -> Shower {
   Shower { starts, ends: starts + minutes }
 }
 
-// `sun` and `dew` are the air's moisture in the afternoon and before dawn.
-pub data Weather { sun: Moisture, dew: Moisture, showers: List<Shower> }
+pub const night_count = 5
+
+// `sun` is the air's moisture in the afternoon, and `dews` has it before each night's dawn. The
+// showers are in any order, and may overlap.
+pub data Weather { sun: Moisture, dews: [Moisture; night_count], showers: List<Shower> }
+
+// A night's share of the time runs from noon to noon, when there's no dew. The first and the last
+// have all the time before and after them too.
+pub fn Weather.nights_dew(self, minute: Int) -> Moisture {
+  claim every night, dew in @dews {
+    if 12 * hour <= minute - night * day < 36 * hour { result == dew }
+  }
+
+  @dews[(minute - 12 * hour).floor_div(day).clamp(0, night_count - 1)]
+}
 
 pub fn Weather.is_raining(self, minute: Int) -> Bool {
   claim result == any shower in @showers { minute >= shower.starts and minute < shower.ends }
 
   @showers.any(shower => shower.starts <= minute < shower.ends)
+}
+
+// The unbroken spells of rain, in order. Showers that overlap or touch are one spell.
+pub fn Weather.spells(self) -> List<Shower> {
+  var spells = List<Shower>()
+  for shower in @showers.sorted_by(it => it.starts) {
+    if spells.last() is some(last) and shower.starts <= last.ends {
+      spells[spells.size - 1].ends = max(last.ends, shower.ends)
+    } else {
+      spells.push(shower)
+    }
+  }
+
+  spells
 }
 
 // How heavy the dew is at each hour of the day, from 0 to 100.
@@ -39,12 +66,12 @@ pub fn Weather.air(self, minute: Int) -> Moisture {
   claim if @is_raining(minute) {
     result == soaked
   } else {
-    min(@sun, @dew) <= result <= max(@sun, @dew)
+    min(@sun, @nights_dew(minute)) <= result <= max(@sun, @nights_dew(minute))
   }
 
   if @is_raining(minute) { return soaked }
   dew = dew_at(minute)
-  (@sun * (100 - dew) + @dew * dew) / 100
+  (@sun * (100 - dew) + @nights_dew(minute) * dew) / 100
 }
 
 // Such as "Day 2, 06:30".
@@ -58,6 +85,11 @@ pub fn Weather.describe(self, minute: Int) -> Str {
     7..=8 => "Drying"
     9..=18 => "Sunshine"
     19..=20 => "Dusk"
-    else => if @dew < 95 * percent { "Light dew" } else { "Dew" }
+    else => describe_night(@nights_dew(minute))
   }
+}
+
+pub fn describe_night(dew: Moisture) -> Str {
+  if dew <= 40 * percent { return "Dry night" }
+  if dew < 95 * percent { "Light dew" } else { "Dew" }
 }

@@ -36,7 +36,7 @@ pub fn Sky.at(forecast: Weather, minute: F64) -> Sky {
   overcast = (1.0 - (gaps.min() else 999.0) / 70.0).clamp(0.0, 1.0)
   daytime = ((hour - 5.0) / 15.0 * pi).sin().clamp(0.0, 1.0)
   toward_sun = Point { x: (hour / 24.0 * tau).sin() * 0.7, y: -0.35, z: 0.8 }
-  heaviness = ((F64(forecast.dew / percent) - 85.0) / 15.0).clamp(0.0, 1.0)
+  heaviness = ((F64(forecast.nights_dew(whole_minute) / percent) - 85.0) / 15.0).clamp(0.0, 1.0)
   Sky {
     light: daylight(hour).toward(rain_light, overcast),
     sun: toward_sun.times(1.0 / toward_sun.length()),
