@@ -5,7 +5,10 @@ import ./space { Point }
 import ./strip { percent }
 import ./weather { Shower, Weather, hour, night_count }
 
+// All that a trial is played in and judged by, in one of these glades or in one that was made.
 // `goal` is how many spores have to land beyond the leaves.
+pub data Setting { ground: Ground, weather: Weather, goal: Int }
+
 pub table Glade | title: Str       | goal: Int {
   oak           | "Under the oak"  | 800
   gap           | "The beech gap"  | 900
@@ -21,6 +24,8 @@ pub table brief(glade: Glade) -> Str {
   :showers => "Early showers will waste your spores, unless a ray stays over the center."
   :ring    => "There's one small clearing. Be in it when the rain comes, and not past it."
 }
+
+pub fn Glade.setting(self) -> Setting { Setting { ground: @ground(), weather: @weather(), goal: @goal } }
 
 // The middle of the fairy ring.
 pub const clearing = Point { x: 130.0, y: -40.0 }

@@ -26,6 +26,10 @@ pub fn solution(glade: Glade) -> Text {
 pub const strider =
   "t1st1st1st1st1s-t1st1st1st1st1i-t1st1st1st1st1i-t1st1st1st1st1s-t1st1st1st1st1o-t1st1st1st1st1o"
 
+// It walks 31 cm east under the oak.
+pub const walker =
+  "t1st1st1st1st1i-t1st1st1st1st1s-t1st1st1st1st1s-t1st1st1st1st1o-t1st1st1st1st1s-t1st1st1st1st1s"
+
 fn score(code: Str, glade: Glade) -> Int {
   run(star(code), glade.weather(), glade.ground())[last_step].sac.beyond
 }

@@ -28,7 +28,7 @@ pub view Tally() {
 }
 
 pub view Report() {
-  live verdict = judge(playback.frames, bench.chosen_glade)
+  live verdict = judge(playback.frames, bench.chosen_glade.setting())
   live beyond = playback.frame.sac.beyond
 
   <div class="report" class.won={@verdict == :won}>
@@ -37,7 +37,7 @@ pub view Report() {
         "{@beyond.with_commas()} spores beyond the leaves"
         if @verdict != :won { ", {bench.chosen_glade.goal - @beyond} short of the goal" }
       </h2>
-      <p>{advice(@verdict)}</p>
+      <p>{advice(@verdict, bench.chosen_glade.goal)}</p>
     </div>
     if @verdict == :won and Glade.all.get(Int(bench.chosen_glade) + 1) is some(next) {
       <button on.click={playback.move_to(next)}>"Next: {next.title}"</button>

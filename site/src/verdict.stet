@@ -1,14 +1,16 @@
 // How a trial went, and what the player might try next.
 import ./design { ray_count }
-import ./glade { Glade }
+import ./glade { Setting }
 import ./ground { is_in_leaves }
-import ./sac { spores_at_first }
+import ./sac { spores_at_first, spores_in_a_puff }
 import ./space { Point }
 import ./strip { step_minutes }
-import ./trial { Frame, first_minute, last_step }
+import ./trial { Frame, first_minute, last_step, minute_of }
+import ./weather { Weather }
 
 pub type Verdict =
   | won
+  | too_little_rain
   | stayed_put
   | stalled
   | stayed_shut
@@ -17,53 +19,68 @@ pub type Verdict =
   | fell_short
   | missed_clearing
 
-spec fn is_lost_before_last_rain(frames: [Frame], glade: Glade) -> Bool {
-  glade.weather().showers.last() is some(rain)
+// How many spores all the rain could free, if the center were never covered.
+fn most_freed(weather: Weather) -> Int {
+  spores_in_a_puff
+    * List.filled_by(last_step, i => minute_of(i + 1)).count(it => weather.is_raining(it))
+}
+
+spec fn is_lost_before_the_rain(frames: [Frame], glade: Setting) -> Bool {
+  glade.weather.longest_spell() is some(rain)
     and frames.get((rain.starts - first_minute) / step_minutes - 1) is some(before)
     and before.sac.held + before.sac.beyond < glade.goal
 }
 
-pub fn judge(frames: [Frame], glade: Glade) -> Verdict {
+pub fn judge(frames: [Frame], glade: Setting) -> Verdict {
   require frames.size == last_step + 1
   claim (result == :won) == (frames[last_step].sac.beyond >= glade.goal)
 
-  // A star hardly left the spot just when it loses, and never gets 25 mm from the start.
+  // No star is blamed for losing where there's too little rain for any to win.
+  claim (result == :too_little_rain) == (result != :won and most_freed(glade.weather) < glade.goal)
+  spec is_to_blame = result != :won and result != :too_little_rain
+
+  // Otherwise, a star hardly left the spot just when it loses, and never gets 25 mm from the start.
   spec has_stayed = every frame in frames { frame.pose.position.distance_to(Point {}) < 25.0 }
-  claim (result is :stayed_put | :stalled) == (result != :won and has_stayed)
+  claim (result is :stayed_put | :stalled) == (is_to_blame and has_stayed)
 
   // A lid is blamed just when the spores that it kept in would lose the glade by themselves, unless
   // the star never left the spot.
   spec released = frames[last_step].sac.beyond + frames[last_step].sac.in_leaves
-  claim (result is :stayed_put | :stalled) or (result == :stayed_shut) == (released < glade.goal)
+  claim (result is :too_little_rain | :stayed_put | :stalled)
+    or (result == :stayed_shut) == (released < glade.goal)
 
   // Failing those, early showers are blamed just when they left too few spores to meet the goal.
   claim (result == :opened_early)
-    == (result != :won
+    == (is_to_blame
       and not has_stayed
       and released >= glade.goal
-      and is_lost_before_last_rain(frames, glade))
+      and is_lost_before_the_rain(frames, glade))
 
-  // Getting further from the leaves is no help in the fairy ring, and no other glade has a
+  // Getting further from the leaves is no help on a ground of leaves, and a ground of moss has no
   // clearing.
-  claim if glade == :ring { result != :fell_short } else { result != :missed_clearing }
+  claim if glade.ground.cover == :leaves {
+    result != :fell_short
+  } else {
+    result != :missed_clearing
+  }
 
   sac = frames[last_step].sac
   if sac.beyond >= glade.goal { return :won }
+  if most_freed(glade.weather) < glade.goal { return :too_little_rain }
   if frames.all(frame => frame.pose.position.distance_to(Point {}) < 25.0) {
     return if has_opposed_tips(frames[0]) { :stalled } else { :stayed_put }
   }
 
   spare = spores_at_first - glade.goal
   if sac.held > spare { return :stayed_shut }
-  last_rain = glade.weather().showers.last() else panic("every glade has rain")
-  before_rain = frames[..(last_rain.starts - first_minute) / step_minutes]
+  rain = glade.weather.longest_spell() else panic("there's rain enough for the goal")
+  before_rain = frames[..(rain.starts - first_minute) / step_minutes]
   at_rain = before_rain[before_rain.size - 1]
   if at_rain.sac.in_leaves > spare { return :opened_early }
-  ground = glade.ground()
-  has_been_out = before_rain.any(frame => not is_in_leaves(ground, frame.pose.position))
-  if has_been_out and is_in_leaves(ground, at_rain.pose.position) {
+  has_been_out = before_rain.any(frame => not is_in_leaves(glade.ground, frame.pose.position))
+  if has_been_out and is_in_leaves(glade.ground, at_rain.pose.position) {
     :went_past
-  } else if glade == :ring {
+  } else if glade.ground.cover == :leaves {
     :missed_clearing
   } else {
     :fell_short
@@ -80,13 +97,16 @@ fn has_opposed_tips(frame: Frame) -> Bool {
   false
 }
 
-pub table advice(verdict: Verdict) -> Str {
-  :won             => "The spores are away, and there will be earthstars here next autumn."
-  :stayed_put      => "It hardly left the spot. Try a barb that pulls on one tip, and one that pushes on the tip opposite."
-  :stalled         => "It hardly left the spot. Its rays may be too thick or too short to take a step, or its barbs may be working against one another."
-  :stayed_shut     => "A ray stayed over the center through the rain. Make it thinner or shorter."
-  :opened_early    => "Early showers knocked spores into the leaves. One long, thick ray would keep the center covered."
-  :went_past       => "It reached open moss, but was back among leaves when the rain came. Slow it, or aim it elsewhere."
-  :fell_short      => "It was too near the leaves when the rain came. Thin, long rays take bigger steps, and barbs steer."
-  :missed_clearing => "It wasn't squarely in the clearing when the rain came. Barbs steer, and thin, long rays take bigger steps."
+pub fn advice(verdict: Verdict, goal: Int) -> Text {
+  match verdict {
+    :won => "The spores are away, and there will be earthstars here next autumn."
+    :too_little_rain => "There isn't enough rain here to free {goal.with_commas()} spores."
+    :stayed_put => "It hardly left the spot. Try a barb that pulls on one tip, and one that pushes on the tip opposite."
+    :stalled => "It hardly left the spot. Its rays may be too thick or too short to take a step, or its barbs may be working against one another."
+    :stayed_shut => "A ray stayed over the center through the rain. Make it thinner or shorter."
+    :opened_early => "Early showers knocked spores into the leaves. One long, thick ray would keep the center covered."
+    :went_past => "It reached open moss, but was back among leaves when the rain came. Slow it, or aim it elsewhere."
+    :fell_short => "It was too near the leaves when the rain came. Thin, long rays take bigger steps, and barbs steer."
+    :missed_clearing => "It wasn't squarely in the clearing when the rain came. Barbs steer, and thin, long rays take bigger steps."
+  }
 }

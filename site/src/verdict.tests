@@ -1,11 +1,16 @@
 import ./design { star }
-import ./glade { solution, strider }
+import ./glade { Glade, solution, strider, walker }
+import ./ground { Ground, Patch, patch }
 import ./starters { Starter, code_of }
+import ./strip { percent }
 import ./trial { run }
+import ./weather { Shower }
 
 fn verdict_on(code: Str, glade: Glade) -> Verdict {
-  judge(run(star(code), glade.weather(), glade.ground()), glade)
+  judge(run(star(code), glade.weather(), glade.ground()), glade.setting())
 }
+
+fn advice_on(code: Str, glade: Glade) -> Text { advice(verdict_on(code, glade), glade.goal) }
 
 expect verdict_on(solution(:oak), :oak) == :won
 expect verdict_on("t1s-t1s-t1s-t1s-t1s-t1s", :oak) == :stayed_put
@@ -18,7 +23,7 @@ test "a star that crosses the fairy ring's clearing went past it" {
 }
 
 test "a star that never reaches the clearing is told that it missed it" {
-  expect advice(verdict_on(strider, :ring))
+  expect advice_on(strider, :ring)
     == "It wasn't squarely in the clearing when the rain came. Barbs steer, and thin, long rays take bigger steps."
 }
 
@@ -26,7 +31,7 @@ test "a star that strides right through the clearing scores nothing, and is told
   code = "t1st1st1st1st1i-t1st1st1st1st1s-t1st1st1st1st1o-t1st1st1st1st1o-t1st1st1st1st1s-t1st1st1st1st1i"
   frames = run(star(code), Glade.ring.weather(), Glade.ring.ground())
   expect frames[last_step].sac.beyond == 0
-  expect advice(judge(frames, :ring)).starts_with("It reached open moss, but was back among leaves")
+  expect advice_on(code, :ring).starts_with("It reached open moss, but was back among leaves")
 }
 
 test "no starter wins as it is" (starter: Starter, glade: Glade) {
@@ -48,8 +53,8 @@ test "a star has left the spot once it has been 25 mm from the start" {
   (near, far) =
     ("t2st2i-t2st2s-t2st2s-t2st2o-t2st2s-t2st2s", "t1st1i-t1st1s-t1st1s-t1st1o-t1st1s-t1st1s")
   expect furthest_under_the_oak(near) == "17.9" and furthest_under_the_oak(far) == "25.1"
-  expect advice(verdict_on(near, :oak)).starts_with("It hardly left the spot.")
-  expect advice(verdict_on(far, :oak)).starts_with("It was too near the leaves")
+  expect advice_on(near, :oak).starts_with("It hardly left the spot.")
+  expect advice_on(far, :oak).starts_with("It was too near the leaves")
 }
 
 test "early showers that lose 120 spores are blamed where 100 can be spared, but not where 200 can" {
@@ -59,8 +64,8 @@ test "early showers that lose 120 spores are blamed where 100 can be spared, but
 
   // The last rain begins at step 1,104 in both.
   expect gap[1103].sac.in_leaves == 120 and oak[1103].sac.in_leaves == 120
-  expect advice(judge(gap, :gap)).starts_with("Early showers knocked spores into the leaves.")
-  expect advice(judge(oak, :oak)).starts_with("It was too near the leaves")
+  expect advice_on(code, :gap).starts_with("Early showers knocked spores into the leaves.")
+  expect advice_on(code, :oak).starts_with("It was too near the leaves")
   expect oak[last_step].sac.beyond == 160
 }
 
@@ -69,11 +74,11 @@ test "a star that stays put isn't told to add the barbs that it has" {
     "t3st3st3st3i-t3st3st3st3s-t3st3st3st3s-t3st3st3st3o-t3st3st3st3s-t3st3st3st3s",
     "t1st1st1st1i-t1st1st1st1o-t1st1st1st1i-t1st1st1st1o-t1st1st1st1i-t1st1st1st1o",
   )
-  expect advice(verdict_on(code, :oak))
+  expect advice_on(code, :oak)
     == "It hardly left the spot. Its rays may be too thick or too short to take a step, or its barbs may be working against one another."
 }
 
-expect advice(verdict_on(code_of(:bud), :oak)).contains("Try a barb that pulls on one tip")
+expect advice_on(code_of(:bud), :oak).contains("Try a barb that pulls on one tip")
 
 test "of every choice of tip barbs, those with no pull opposite a push are asked for one" {
   set_time_limit(120s)
@@ -83,8 +88,82 @@ test "of every choice of tip barbs, those with no pull opposite a push are asked
     // These rays are too thick to step. Their inner barbs are opposed, but aren't at the tips.
     code = List.filled_by(6, ray => "{["t5i", "", "", "t5o", "", ""][ray]}t5{tips[ray]}").join("-")
     pairs = ["{tips[0]}{tips[3]}", "{tips[1]}{tips[4]}", "{tips[2]}{tips[5]}"]
-    told = advice(verdict_on(code, :oak))
+    told = advice_on(code, :oak)
     expect told.starts_with("It hardly left the spot.")
     expect told.contains("Try a barb") == not (pairs.has("io") or pairs.has("oi"))
   }
+}
+
+fn oak_with(showers: List<Shower>, goal: Int = 800) -> Setting {
+  Setting { ground: Glade.oak.ground(), weather: Weather { ..Glade.oak.weather(), showers }, goal }
+}
+
+// The score, the spores that are still held, the centimeters from the start, and the advice.
+fn outcome(code: Str, glade: Setting) -> (Int, Int, Text, Text) {
+  frames = run(star(code), glade.weather, glade.ground)
+  last = frames[last_step]
+  centimeters = (last.pose.position.distance_to(Point {}) / 10.0).to_fixed(1)
+  (last.sac.beyond, last.sac.held, centimeters, advice(judge(frames, glade), glade.goal))
+}
+
+test "a ground of leaves gets the fairy ring's words, and its newest patch decides the score" {
+  (moss, leaves) = (patch(:moss, 220.0, 0.0, 80.0), patch(:leaves, 220.0, 0.0, 30.0))
+  (patches, score, words) = each<(List<Patch>, Int, Str)>(
+    ([], 0, "It wasn't squarely in the clearing"),
+    ([moss], 960, "The spores are away"),
+    ([moss, leaves], 400, "It reached open moss, but was back among leaves"),
+    ([leaves, moss], 960, "The spores are away"),
+  )
+  (beyond, _, _, told) =
+    outcome(walker, Setting { ..Glade.oak.setting(), ground: Ground { cover: :leaves, patches } })
+  expect beyond == score and told.starts_with(words)
+}
+
+test "dry nights shorten a walk" {
+  (fifth, centimeters) = each((100, "20.3"), (70, "15.4"))
+  var glade = Glade.oak.setting()
+  glade.weather.dews = [100 * percent, 5 * percent, 5 * percent, 100 * percent, fifth * percent]
+  (beyond, _, distance, told) = outcome(walker, glade)
+  expect beyond == 820 and distance == centimeters and told.starts_with("The spores are away")
+}
+
+test "two showers that overlap are three hours of rain, which could free 720 spores" {
+  (goal, words) = each(
+    (740, "There isn't enough rain here to free 740 spores."),
+    (720, "A ray stayed over the center"),
+    (640, "The spores are away"),
+  )
+  (beyond, held, _, told) =
+    outcome(walker, oak_with([Shower.at(5, 14, 120), Shower.at(5, 13, 120)], goal: goal))
+  expect (beyond, held) == (640, 360) and told.starts_with(words)
+}
+
+test "with no rain, that's the advice for a star that walks and for one that stays put" {
+  words = "There isn't enough rain here to free 1,000 spores."
+  expect outcome(walker, oak_with([], goal: 1000)) == (0, 1000, "25.5", words)
+  expect outcome(code_of(:bud), oak_with([], goal: 1000)).3 == words
+}
+
+test "the first and the last five minutes that rain can fall in both count" {
+  edges: List<Shower> = [
+    Shower.at(1, 18, 5),
+    Shower { starts: minute_of(last_step - 1), ends: minute_of(last_step) },
+  ]
+  open = "t1s-t1s-t1s-t1s-t1s-t1s"
+  expect outcome(open, Setting { ..oak_with(edges, goal: 40), ground: Ground {} }).0 == 40
+  expect outcome(open, oak_with(edges, goal: 40)).3.starts_with("It hardly left the spot")
+  expect outcome(open, oak_with(edges, goal: 60)).3.starts_with("There isn't enough rain")
+}
+
+test "a short shower after the long rain doesn't make that an early one" {
+  (beyond, _, _, told) =
+    outcome(code_of(:inchling), oak_with(Glade.oak.weather().showers + [Shower.at(6, 5, 10)]))
+  expect beyond == 580 and told.starts_with("It was too near the leaves")
+}
+
+test "of two spells that are as long, the later is the rain, even if it's made of two showers" {
+  later = [Shower.at(5, 14, 60), Shower.at(5, 13, 60)]
+  (minutes, words) = each((120, "Early showers"), (125, "It was too near the leaves"))
+  glade = oak_with(later[..] + [Shower.at(2, 1, minutes)], goal: 800)
+  expect outcome(walker, glade).3.starts_with(words)
 }

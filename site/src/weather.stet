@@ -12,6 +12,8 @@ pub fn Shower.at(day_number: Int, from_hour: Int, minutes: Int) -> Shower {
   Shower { starts, ends: starts + minutes }
 }
 
+pub fn Shower.minutes(self) -> Int { @ends - @starts }
+
 pub const night_count = 5
 
 // `sun` is the air's moisture in the afternoon, and `dews` has it before each night's dawn. The
@@ -46,6 +48,19 @@ pub fn Weather.spells(self) -> List<Shower> {
   }
 
   spells
+}
+
+// What the advice calls "the rain". In a tie, it's the latest.
+pub fn Weather.longest_spell(self) -> Shower? {
+  claim (result is none) == @spells().is_empty()
+  claim if result is some(rain) {
+    @spells().has(rain) and every other in @spells() {
+      other.minutes() < rain.minutes()
+        or (other.minutes() == rain.minutes() and other.starts <= rain.starts)
+    }
+  }
+
+  @spells().max_by(spell => (spell.minutes(), spell.starts))
 }
 
 // How heavy the dew is at each hour of the day, from 0 to 100.
