@@ -71,6 +71,9 @@ fn ring_of_drifts() -> List<Patch> {
   })
 }
 
+// The air's moisture on any glade's afternoons.
+pub const sun = 5 * percent
+
 pub fn Glade.weather(self) -> Weather {
   long_rain = Shower.at(5, 13, 6 * hour)
   showers: List<Shower> = match self {
@@ -82,7 +85,7 @@ pub fn Glade.weather(self) -> Weather {
   }
 
   Weather {
-    sun: 5 * percent,
+    sun,
     dews: [if self == :drought { 91 * percent } else { 100 * percent }; night_count],
     showers,
   }

@@ -1,6 +1,7 @@
 import ./design { Ray, star }
 import ./glade { Glade }
 import ./ground { patch }
+import ./plan { drawn_plan, setting_of }
 import ./strip { Barb, soaked }
 import ./weather { Shower }
 
@@ -191,8 +192,8 @@ fn expect_drags_to_cancel(stride: Stride, touching: [Contact]) {
 }
 
 // Checks every step of a star's trial, and returns the longest of them.
-fn check_each_step(design: Design, glade: Glade) -> F64 {
-  frames = run(design, glade.weather(), Ground {})
+fn check_each_step(design: Design, weather: Weather) -> F64 {
+  frames = run(design, weather, Ground {})
   var longest = 0.0
   for step, frame in frames {
     lines = skeleton(frame.rays)
@@ -217,13 +218,18 @@ test "any star stays upright on the ground, and goes only where its feet take it
   glade: Glade,
 ) {
   set_time_limit(120s)
-  _ = check_each_step(Design { rays }, glade)
+  _ = check_each_step(Design { rays }, glade.weather())
+}
+
+test "so does any star in any weather that a player can make" (rays: [Ray; 6], seed: u32) {
+  set_time_limit(120s)
+  _ = check_each_step(Design { rays }, setting_of(drawn_plan(seed)).weather)
 }
 
 test "thin legs take a long stride as they dry, when the long rain stops" {
   code =
     "t1st1st1st1st1s-t1st1st1st1st1i-t1st1st1st1st1o-t3st3st3st3s-t1st1st1st1st1o-t1st1st1st1st1i"
-  expect check_each_step(star(code), :gap).is_near(34.8, 0.05)
+  expect check_each_step(star(code), Glade.gap.weather()).is_near(34.8, 0.05)
 }
 
 // Of 4,000 random stars, these took the longest step, sank deepest, leaned furthest and tipped
@@ -241,7 +247,7 @@ test "the most awkward stars stay upright on the ground, and go only where their
       Glade.drought,
     ),
   )
-  _ = check_each_step(star(code), glade)
+  _ = check_each_step(star(code), glade.weather())
 }
 
 test "a star whose rays curl under it unevenly doesn't fall on its side" {

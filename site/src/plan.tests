@@ -1,0 +1,130 @@
+import random
+import ./design { Design, Ray, star }
+import ./glade { solution, walker }
+import ./starters { code_of }
+import ./trial { last_step, run }
+import ./verdict { judge }
+
+// One from `low` to `high`, which is often at one end.
+fn draw(edit rng: random.Rng, low: Int, high: Int) -> Int {
+  [low, high].get(rng.below(6)) else (low + rng.below(high - low + 1))
+}
+
+// Any glade that can be made.
+pub fn drawn_plan(seed: u32) -> Plan {
+  var rng = random.new(seed)
+  var draft: Draft = copy_of(:oak)
+  draft.cover = Cover.all[rng.below(2)]
+  draft.goal = 20 * draw(edit rng, 1, 50)
+  for edit dew in draft.dews { dew = draw(edit rng, 5, 100) }
+  draft.patches = List.filled_by(draw(edit rng, 0, 12), _ => Circle {
+    cover: Cover.all[rng.below(2)],
+    east: draw(edit rng, -500, 500),
+    north: draw(edit rng, -500, 500),
+    radius: draw(edit rng, 20, 300),
+  })
+
+  draft.showers = List.filled_by(draw(edit rng, 0, 6), _ => {
+    from = draw(edit rng, 216, 1523)
+    steps = draw(edit rng, 1, min(1524 - from, [12, 80, 1308][rng.below(3)]))
+    Rainfall { starts: 5 * from, minutes: 5 * steps }
+  })
+
+  draft
+}
+
+// The oak's copy, with this ground.
+pub fn plan_with(cover: Cover, patches: List<Circle>) -> Plan {
+  Draft { ..copy_of(:oak), cover, patches }
+}
+
+pub fn circle(cover: Cover, east: Int, north: Int, radius: Int) -> Circle {
+  Circle { cover, east, north, radius }
+}
+
+test "a copy of any glade but the fairy ring is just the same" {
+  glade = each(Glade.oak, Glade.gap, Glade.drought, Glade.showers)
+  expect setting_of(copy_of(glade)) == glade.setting()
+}
+
+test "a copy of the fairy ring is rounded to whole millimeters, and is won by the same star" {
+  ring = copy_of(:ring)
+  expect ring.cover == :leaves and ring.patches[0] == circle(:moss, 130, -40, 60)
+  expect ring.patches[1..].map(it => (it.cover, it.radius)) == List.filled(9, (Cover.leaves, 88))
+  expect ring.patches.has(circle(:leaves, 0, 0, 88))
+    and ring.patches.has(circle(:leaves, 5, -93, 88))
+  glade = setting_of(ring)
+  expect run(star(solution(:ring)), glade.weather, glade.ground)[last_step].sac.beyond == 1000
+}
+
+fn limit_after(change: fn(edit Draft)) -> Limit? {
+  var draft: Draft = copy_of(:oak)
+  change(edit draft)
+  draft.broken_limit()
+}
+
+test "a change that goes just past a limit is given that limit's reason" {
+  (least, most) = (Int.min_value(), Int.max_value())
+  for n in [least, -501, 501, most] {
+    expect limit_after(it => it.patches[1].east = n) == :patch_middle
+    expect limit_after(it => it.patches[1].north = n) == :patch_middle
+  }
+
+  expect [least, 19, 301].all(n => limit_after(it => it.patches[2].radius = n) == :patch_radius)
+  expect [4, 101, most].all(n => limit_after(it => it.dews[4] = n) == :dew)
+  expect [0, 810, 1020].all(n => limit_after(it => it.goal = n) == :goal)
+  expect [least, 1075, 7595, most].all(
+    n => limit_after(it => it.showers[0].starts = n) == :shower_time
+  )
+  expect [1085, most].all(n => limit_after(it => it.showers[1].minutes = n) == :shower_time)
+  expect [least, 0, 7].all(n => limit_after(it => it.showers[0].minutes = n) == :shower_steps)
+  expect limit_after(it => it.showers[0].starts += 1) == :shower_steps
+  expect limit_after(it => it.patches = List.filled(13, it.patches[0])) == :patch_count
+  expect limit_after(it => it.showers = List.filled(7, it.showers[0])) == :shower_count
+}
+
+// Saved glades and shared links rely on this staying as it is.
+const oak_code = "goal.800_dew.100.100.100.100.100_rain.3780.30_rain.6540.360_leaves.0.0.95_leaves.-70.45.70_leaves.-35.-60.60_on.moss"
+
+expect copy_of(:oak).code() == oak_code
+
+test "any glade is read back from its code, but not from one that's cut short" (seed: u32) {
+  plan = drawn_plan(seed)
+  code = plan.code()
+  expect from_code(code) == plan
+  for size in 0..code.size { expect from_code(code.first_bytes(size)) is none }
+}
+
+test "a code that's garbled, or breaks a limit, isn't read" {
+  (part, damaged) = each(
+    ("goal.800", "goal.810"),
+    ("goal.800_", ""),
+    ("goal.800", "goal.0800"),
+    ("goal.800", "goal.800_goal.800"),
+    ("dew.100.", "dew."),
+    ("dew.100", "dew.99999999999999999999"),
+    (".360", ".9223372036854775805"),
+    ("0.0.95", "0.0.95.x"),
+    ("0.0.95", "0.0.301"),
+    ("leaves.0", "sand.0"),
+    ("on.moss", "on.moss_"),
+    ("on.moss", "on.mössen"),
+  )
+  expect oak_code.contains(part) and from_code(oak_code.replace(part, damaged)) is none
+}
+
+test "any star's trial in any glade has a verdict, and is never won with too little rain" (
+  rays: [Ray; 6],
+  seed: u32,
+) {
+  set_time_limit(120s)
+  plan = drawn_plan(seed)
+  glade = setting_of(plan)
+  frames = run(Design { rays }, glade.weather, glade.ground)
+  wet_minutes = List
+    .filled_by(6 * day, minute => minute)
+    .count(minute => { plan.showers.any(it => 0 <= minute - it.starts < it.minutes) })
+
+  expect 1000 - frames[last_step].sac.held <= 4 * wet_minutes
+  expect (judge(frames, glade) == :too_little_rain) == (4 * wet_minutes < plan.goal)
+}
