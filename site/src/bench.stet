@@ -4,40 +4,55 @@ import storage
 import extra/undo
 import widgets/toasts
 import ./design { Bearing, Design }
-import ./glade { Glade }
+import ./glade { Glade, Setting }
+import ./place { Place }
+import ./plan { Plan, copy_of, from_code, setting_of }
 import ./stars { Stars }
 import ./starters { Starter }
 import ./strip { Segment }
 
 live saved_star = storage.slot("dew.star", "", on.outside_change: follow_other_tab())
 live saved_glade = storage.slot("dew.glade", "")
+live saved_plan = storage.slot("dew.yours", "")
 
 // What Undo steps through. `turns` counts those made in this tab, for the ray in hand to follow.
-data Version { stars: Stars, turns: Int = 0 }
+data Version { stars: Stars, plan: Plan, turns: Int = 0 }
 
 var version = Version {
   stars: Stars(Design.from_code(@saved_star.value) else Starter.inchling.design()),
+  plan: read_plan(),
 }
 
 pub var selected = Bearing.east
-pub var chosen_glade = Glade.from_name(@saved_glade.value) else Glade.oak
+pub var place = Place.from_key(@saved_glade.value) else Place.given(:oak)
 
 var history = undo.History<Version>.new()
 
 pub live design = @version.stars.shown()
 pub live is_own = @version.stars.friends is none
+pub live own_plan = @version.plan
+pub live setting = setting_in(@place)
 pub live ray = @design.ray(@selected)
 pub live can_undo = @history.can_undo()
 pub live can_redo = @history.can_redo()
 
-pub live link_query = "?star={@design.code()}&glade={@chosen_glade.name}"
+pub live link_query = "?star={@design.code()}&glade={@place.key()}"
+
+fn read_plan() -> Plan { from_code(@saved_plan.value) else copy_of(:oak) }
+
+pub fn setting_in(some_place: Place) -> Setting {
+  match some_place {
+    :given(glade) => glade.setting()
+    :yours => setting_of(@own_plan)
+  }
+}
 
 // A star from a link isn't saved until it's changed, so that looking doesn't cost one's own.
 task open_link {
   code = router.query("star") else return
   if Design.from_code(code) is some(shared) {
     @history.change(edit @version, it => it.stars.look_at(shared))
-    @chosen_glade = Glade.from_name(router.query("glade") else "") else @chosen_glade
+    if Glade.from_name(router.query("glade") else "") is some(glade) { @place = :given(glade) }
   } else {
     toasts.show("That link's star couldn't be read.", kind: :error)
   }
@@ -59,7 +74,7 @@ fn follow_other_tab() {
 
 fn save() {
   @saved_star.set(@version.stars.own.code())
-  @saved_glade.set(@chosen_glade.name)
+  @saved_glade.set(@place.key())
 
   // A reload would otherwise bring back the link's star.
   if router.query("star") is not none { router.replace("/") }
@@ -67,9 +82,9 @@ fn save() {
 
 pub fn select(bearing: Bearing) { @selected = bearing }
 
-pub fn choose_glade(glade: Glade) {
-  @chosen_glade = glade
-  @saved_glade.set(glade.name)
+pub fn choose_glade(chosen: Place) {
+  @place = chosen
+  @saved_glade.set(chosen.key())
 }
 
 // Every change to the design goes through here, so that each is saved and can be undone.

@@ -1,6 +1,7 @@
 // The view of the glade, which looks north and down. It keeps no state, so a moment looks the
 // same whether it was played to or wound back to.
-import ./glade { Glade, clearing }
+import ./glade { clearing }
+import ./place { Place }
 import ./scene { step_at, track }
 import ./space { Point, mix }
 import ./trial { Frame, last_step }
@@ -34,7 +35,7 @@ pub data Overlays { top: F64 = 0.0, bottom: F64 = 0.0 }
 
 pub fn Camera.at(
   frames: [Frame],
-  glade: Glade,
+  place: Place,
   playhead: F64,
   width: F64,
   height: F64,
@@ -49,7 +50,7 @@ pub fn Camera.at(
 
   progress = (1.0 - (F64(last_step) - playhead) / closing_steps).clamp(0.0, 1.0)
   if progress == 0.0 { return close }
-  wide = closing_shot(frames, glade, width, height, overlays)
+  wide = closing_shot(frames, place, width, height, overlays)
   eased = progress * progress * (3.0 - 2.0 * progress)
   Camera {
     ..close,
@@ -87,13 +88,13 @@ const star_reach = 60.0
 
 fn closing_shot(
   frames: [Frame],
-  glade: Glade,
+  place: Place,
   width: F64,
   height: F64,
   overlays: Overlays,
 ) -> Camera {
   places = track(frames, last_step)
-  if glade == :ring { return showing(places + [clearing], width, height, overlays) }
+  if place == :given(:ring) { return showing(places + [clearing], width, height, overlays) }
 
   // Aiming a little low is usually enough to keep the star clear of the report.
   usual = showing(places, width, height, Overlays { bottom: 0.14 })

@@ -16,11 +16,11 @@ test "the star is always in the picture, and at the end so are its track and spo
   (width, height) = each((900.0, 450.0), (360.0, 400.0))
   frames = run(star(solution(glade)), glade.weather(), glade.ground())
   for step in 0..=last_step by 10 {
-    camera = Camera.at(frames, glade, F64(step), width, height, Overlays {})
+    camera = Camera.at(frames, :given(glade), F64(step), width, height, Overlays {})
     expect is_in_picture(camera, frames[step].pose.position)
   }
 
-  closing = Camera.at(frames, glade, F64(last_step), width, height, Overlays {})
+  closing = Camera.at(frames, :given(glade), F64(last_step), width, height, Overlays {})
   landings = frames.filter_map(frame => frame.puff?.lands)
   expect (track(frames, last_step) + landings).all(point => is_in_picture(closing, point))
 }
@@ -38,7 +38,8 @@ test "any star ends up above the report, and so does all of the clearing" (
   }
 
   for bottom in [0.0, 0.2, 0.35, 0.6] {
-    camera = Camera.at(frames, glade, F64(last_step), 600.0, 300.0, Overlays { top: 0.25, bottom })
+    camera =
+      Camera.at(frames, :given(glade), F64(last_step), 600.0, 300.0, Overlays { top: 0.25, bottom })
     for (x, y) in sights.map(point => camera.project(point)) {
       expect 0.0 < x < 600.0 and 0.0 < y < 300.0 * (1.0 - bottom)
     }

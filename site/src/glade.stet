@@ -25,7 +25,9 @@ pub table brief(glade: Glade) -> Str {
   :ring    => "There's one small clearing. Be in it when the rain comes, and not past it."
 }
 
-pub fn Glade.setting(self) -> Setting { Setting { ground: @ground(), weather: @weather(), goal: @goal } }
+pub fn Glade.setting(self) -> Setting {
+  Setting { ground: @ground(), weather: @weather(), goal: @goal }
+}
 
 // The middle of the fairy ring.
 pub const clearing = Point { x: 130.0, y: -40.0 }

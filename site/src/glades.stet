@@ -3,7 +3,7 @@ import icons { Icon }
 import widgets/tabs
 import ./bench
 import ./camera { bounds }
-import ./glade { Glade, brief }
+import ./place { places }
 import ./playback
 import ./records
 import ./scene { track }
@@ -14,13 +14,13 @@ pub view GladeTabs() {
     id="glades"
     class="glades"
     aria-label="Glades"
-    items={Glade.all}
-    selected={bench.chosen_glade}
+    items={places}
+    selected={bench.place}
     on.select={playback.move_to(value)}
   >
-    view label(glade) {
-      {glade.title}
-      if records.has_won(glade) {
+    view label(place) {
+      {place.title()}
+      if records.has_won(place) {
         <Icon name={icons.sparkles} class="won"/>
         <span class="sr-only">" (won)"</span>
       }
@@ -30,12 +30,10 @@ pub view GladeTabs() {
 
 pub view Brief() {
   <p class="brief">
-    <span>{brief(bench.chosen_glade)}</span>
+    <span>{bench.place.brief()}</span>
     <span class="goal">
-      "Goal: {bench.chosen_glade.goal} spores beyond the leaves"
-      if records.best_in(bench.chosen_glade) is some(best) {
-        " · Best: {best.spores.with_commas()}"
-      }
+      "Goal: {bench.setting.goal.with_commas()} spores beyond the leaves"
+      if records.best_in(bench.place) is some(best) { " · Best: {best.spores.with_commas()}" }
     </span>
   </p>
 }
@@ -50,8 +48,8 @@ fn corners_of_patches() -> List<Point> {
 
 // The whole glade from above, with north at the top. It grows if the star crawls off its edge.
 pub view GladeMap() {
-  live places = track(playback.frames, playback.step)
-  live box = bounds(corners_of_patches() + @places, 40.0)
+  live trail = track(playback.frames, playback.step)
+  live box = bounds(corners_of_patches() + @trail, 40.0)
   live size = @box.1.minus(@box.0)
   live here = playback.frame.pose.position
 
@@ -72,7 +70,7 @@ pub view GladeMap() {
         }
         <polyline
           class="track"
-          points={@places.map(place => "{place.x.round()},{place.y.round()}").join(" ")}
+          points={@trail.map(place => "{place.x.round()},{place.y.round()}").join(" ")}
         />
         <circle
           class="here"

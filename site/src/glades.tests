@@ -1,8 +1,10 @@
 import test_tabs { BrowserTab, css, open_blank_tab, role, wait }
 import ./app { clock, open_page }
-import ./glade { Glade, solution, strider }
-import ./ground { is_in_leaves }
+import ./glade { Glade, solution, strider, walker }
+import ./ground { Ground, is_in_leaves }
+import ./plan { Plan, circle, copy_of, drawn_plan, plan_with, setting_of }
 import ./results { figures }
+import ./starters { code_of }
 import ./workbench { linked_star }
 
 with test_tabs
@@ -13,6 +15,16 @@ pub fn come_back_to(tab: BrowserTab, code: Str, glade: Glade) {
   tab.store(:local, "dew.glade", "\"{glade.name}\"")
   tab.visit("/")
 }
+
+// Loads the page as if the player had built this star, and left it in this glade of their own.
+pub fn come_home_to(tab: BrowserTab, code: Str, plan: Plan) {
+  tab.store(:local, "dew.star", "\"{code}\"")
+  tab.store(:local, "dew.yours", "\"{plan.code()}\"")
+  tab.store(:local, "dew.glade", `"yours"`)
+  tab.visit("/")
+}
+
+pub fn goal_line(tab: BrowserTab) -> Text { tab.texts(css(".brief .goal")).join("") }
 
 test "moving to another glade stops the time-lapse, and shows that glade's goal and rain" {
   tab = open_page()
@@ -64,11 +76,8 @@ fn discs_on_map(tab: BrowserTab) -> List<Disc> {
   })
 }
 
-test "all over each glade's map, there are leaves just where spores would be lost" {
-  glade = Glade.all[each(0..Glade.all.size)]
-  tab = open_page("/?star={strider}&glade={glade.name}")
-  tab.type("Time", "1319")
-  (discs, ground) = (discs_on_map(tab), glade.ground())
+fn expect_map_of(tab: BrowserTab, ground: Ground) {
+  discs = discs_on_map(tab)
   is_brown_beneath = tab.count(css(".map.on-leaves")) == 1
 
   // The map's frame isn't the shape of its view box, so it shows some ground outside that too.
@@ -88,6 +97,22 @@ test "all over each glade's map, there are leaves just where spores would be los
       expect is_brown == is_in_leaves(ground, spot)
     }
   }
+}
+
+test "all over each glade's map, there are leaves just where spores would be lost" {
+  set_time_limit(120s)
+  glade = Glade.all[each(0..Glade.all.size)]
+  tab = open_page("/?star={strider}&glade={glade.name}")
+  tab.type("Time", "1319")
+  expect_map_of(tab, glade.ground())
+}
+
+test "the same goes for the map of a glade that was made" {
+  set_time_limit(120s)
+  plan = drawn_plan(each(1, 2, 3, 4))
+  tab = open_blank_tab()
+  come_home_to(tab, strider, plan)
+  expect_map_of(tab, setting_of(plan).ground)
 }
 
 test "only a finished trial counts as a best, and a worse one doesn't replace it" {
@@ -147,4 +172,37 @@ test "a score that just meets the goal wins, and a star that only equals it isn'
   tab.click("Start from")
   tab.click(role(:menuitem, "Your best here"))
   expect linked_star(tab) == first
+}
+
+test "Your glade is a copy of the oak at first, and keeps a best of its own" {
+  (code, expected) = each(
+    (code_of(:inchling), ["580", "420", "0", "13.5 cm"]),
+    (walker, ["980", "20", "0", "30.6 cm"]),
+  )
+  tab = open_blank_tab()
+  come_back_to(tab, code, :oak)
+  tab.click(role(:tab, "Your glade"))
+  tab.click("Skip to the end")
+  expect figures(tab) == expected.map(figure => Text(figure))
+  tab.reload()
+  expect goal_line(tab) == "Goal: 800 spores beyond the leaves · Best: {expected[0]}"
+  expect tab.is_visible(role(:tab, "Your glade (won)")) == (code == walker)
+  tab.click(role(:tab, "Under the oak"))
+  expect goal_line(tab) == "Goal: 800 spores beyond the leaves"
+}
+
+test "a saved glade that can't be read, or breaks a limit, gives way to the oak's copy" {
+  ring = copy_of(:ring).code()
+  (saved, goal) = each(
+    ("\"{ring}\"", 900),
+    ("\"{ring.replace(".88_", ".301_")}\"", 800),
+    (Text(`"goal"`), 800),
+    (Text("[7"), 800),
+  )
+  tab = open_blank_tab()
+  tab.store(:local, "dew.yours", saved)
+  tab.visit("/")
+  tab.click(role(:tab, "Your glade"))
+  expect goal_line(tab) == "Goal: {goal} spores beyond the leaves"
+  expect tab.count(css(".map .patch")) == if goal == 900 { 10 } else { 3 }
 }

@@ -1,4 +1,5 @@
 // What covers a glade's floor. Spores score on moss, and are lost in fallen leaves.
+import math { tau }
 import ./space { Point }
 
 pub table Cover | label: Str {
@@ -36,4 +37,16 @@ pub fn is_in_leaves(ground: Ground, point: Point) -> Bool {
 
   newest = ground.patches.find_last_where(patch => patch.has(point))
   if newest is some(at) { ground.patches[at].cover == :leaves } else { ground.cover == :leaves }
+}
+
+// Points about 5 mm apart, all along the line where leaves meet moss.
+pub fn Ground.edge(self) -> List<Point> {
+  @patches.flat_map(patch => {
+    count = (tau * patch.radius / 5.0).to_int_clamped(1, 999)
+    List.filled_by(count, i => tau * F64(i) / F64(count)).filter_map(angle => {
+      inner = patch.center.plus(Point.polar(patch.radius - 0.01, angle))
+      outer = patch.center.plus(Point.polar(patch.radius + 0.01, angle))
+      if is_in_leaves(self, inner) == is_in_leaves(self, outer) { none } else { outer }
+    })
+  })
 }

@@ -18,3 +18,15 @@ test "where patches overlap the newest decides, and outside them the ground does
   expect spots.map(spot => is_in_leaves(Ground { cover, patches: [narrow, wide] }, spot))
     == [false, false, cover == :leaves]
 }
+
+test "the edge follows a patch only where it changes the cover" {
+  (wide, narrow) = (patch(:moss, 0.0, 0.0, 80.0), patch(:leaves, 0.0, 0.0, 30.0))
+  (cover, patches, radii) = each<(Cover, List<Patch>, List<F64>)>(
+    (:leaves, [wide, narrow], [80.0, 30.0]),
+    (:leaves, [narrow, wide], [80.0]),
+    (:moss, [wide, narrow], [30.0]),
+    (:moss, [narrow, wide], []),
+  )
+  found = Ground { cover, patches }.edge().map(spot => spot.length().round())
+  expect found.all(it => radii.has(it)) and radii.all(it => found.has(it))
+}

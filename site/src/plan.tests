@@ -1,7 +1,6 @@
 import random
 import ./design { Design, Ray, star }
 import ./glade { solution, walker }
-import ./starters { code_of }
 import ./trial { last_step, run }
 import ./verdict { judge }
 

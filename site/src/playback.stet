@@ -1,14 +1,14 @@
 // The time-lapse of the star that's on the bench. A change to the star shows at once, at the same
 // moment of the trial.
 import ./bench
-import ./glade { Glade }
+import ./place { Place }
 import ./records
 import ./scene { step_at }
 import ./trial { last_step, minute_of }
 import ./weather { Weather, dew_at }
 
-pub live forecast = bench.chosen_glade.weather()
-pub live ground = bench.chosen_glade.ground()
+pub live forecast = bench.setting.weather
+pub live ground = bench.setting.ground
 pub live frames = trial.run(bench.design, @forecast, @ground)
 
 // A waiting time-lapse shows its first dawn, when the star is open, but plays from the start.
@@ -37,9 +37,9 @@ pub fn wind_to(to: Int) {
   @phase = :paused
 }
 
-pub fn move_to(glade: Glade) {
-  if glade == bench.chosen_glade { return }
-  bench.choose_glade(glade)
+pub fn move_to(place: Place) {
+  if place == bench.place { return }
+  bench.choose_glade(place)
   @playhead = first_dawn
   @phase = :waiting
 }
@@ -75,5 +75,5 @@ task keep_score {
   run while @is_over and bench.is_own
   restart on bench.design
 
-  records.record(bench.chosen_glade, bench.design, @frame.sac.beyond)
+  records.record(bench.place, bench.design, @frame.sac.beyond)
 }

@@ -1,8 +1,10 @@
 // The best star so far in each glade, which is kept in the browser.
 import json { Json }
 import storage
+import ./bench
 import ./design { Design }
-import ./glade { Glade }
+import ./glade { Setting }
+import ./place { Place }
 import ./scored { Scored }
 
 // A best as it's saved. `star` is a design's code. The rules may have changed since it scored
@@ -23,42 +25,48 @@ fn read_each(text: Str) -> Map<Text, Best>? {
   readable
 }
 
-fn scored_again(entry: Best?, glade: Glade) -> Scored? {
+fn scored_again(entry: Best?, glade: Setting) -> Scored? {
   Scored.of(try Design.from_code(try entry?.star), glade)
 }
 
-// Scoring takes a whole trial, so each glade has its own, which runs only when its entry changes.
-helper scoring(glade: Glade) {
-  live entry: Best? = @saved.value.get(glade.name)
-  pub live best = scored_again(@entry, glade)
+// Scoring takes a whole trial, so each glade has its own, which runs only when the glade or its
+// entry changes.
+helper scoring(place: Place) {
+  live entry: Best? = @saved.value.get(place.key())
+  pub live best = scored_again(@entry, bench.setting_in(place))
 }
 
-live oak = scoring(:oak)
-live gap = scoring(:gap)
-live drought = scoring(:drought)
-live showers = scoring(:showers)
-live ring = scoring(:ring)
+live oak = scoring(:given(:oak))
+live gap = scoring(:given(:gap))
+live drought = scoring(:given(:drought))
+live showers = scoring(:given(:showers))
+live ring = scoring(:given(:ring))
+live yours = scoring(:yours)
 
-pub fn best_in(glade: Glade) -> Scored? {
-  match glade {
-    :oak => @oak.best
-    :gap => @gap.best
-    :drought => @drought.best
-    :showers => @showers.best
-    :ring => @ring.best
+pub fn best_in(place: Place) -> Scored? {
+  match place {
+    :given(:oak) => @oak.best
+    :given(:gap) => @gap.best
+    :given(:drought) => @drought.best
+    :given(:showers) => @showers.best
+    :given(:ring) => @ring.best
+    :yours => @yours.best
   }
 }
 
-pub fn has_won(glade: Glade) -> Bool { best_in(glade) is some(best) and best.spores >= glade.goal }
+pub fn has_won(place: Place) -> Bool {
+  best_in(place) is some(best) and best.spores >= bench.setting_in(place).goal
+}
 
 fn beats(spores: Int, best: Scored?) -> Bool { spores > (best?.spores else 0) }
 
-pub fn record(glade: Glade, design: Design, spores: Int) {
-  if not beats(spores, best_in(glade)) { return }
+pub fn record(place: Place, design: Design, spores: Int) {
+  if not beats(spores, best_in(place)) { return }
+  glade = bench.setting_in(place)
   @saved.change(it => {
     // Another tab may have just saved a better one.
-    if beats(spores, scored_again(it.get(glade.name), glade)) {
-      it[glade.name] = Best { spores, star: design.code() }
+    if beats(spores, scored_again(it.get(place.key()), glade)) {
+      it[place.key()] = Best { spores, star: design.code() }
     }
   })
 }

@@ -1,6 +1,6 @@
 import test_tabs { BrowserTab, css, open_blank_tab, role }
 import ./design { star }
-import ./glade { solution, strider }
+import ./glade { Glade, solution, strider }
 import ./glades { come_back_to }
 import ./results { figures }
 import ./starters { code_of }
@@ -81,7 +81,7 @@ test "whatever is saved, each glade's figure, menu and mark go by what its star 
       expected: List<Text> = if figure == "0" { [] } else { ["Best: {figure}", "{figure} spores"] }
       expect best_shown(tab) == expected
       expect tab.texts(css(`.glades [role="tab"]`)).map(label => label.ends_with("(won)"))
-        == Glade.all.map(it => examples[Int(it)].1 >= it.goal)
+        == Glade.all.map(it => examples[Int(it)].1 >= it.goal) + [false]
     }
   }
 }

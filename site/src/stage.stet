@@ -5,8 +5,9 @@ import ./camera { Camera, Overlays }
 import ./glades { GladeMap }
 import ./paint/color { Color }
 import ./paint/earthstar { paint_ray_name, paint_shadow, paint_star }
-import ./paint/leaves { Litter }
+import ./paint/leaves { Litter, oak_leaf_tile }
 import ./paint/moss { moss_tile }
+import ./paint/patches { paint_patches }
 import ./paint/pen { Pen, badge_zoom }
 import ./paint/sky { Sky }
 import ./paint/tile { lay_tiles }
@@ -23,8 +24,21 @@ var density = 1.0
 var overlays = Overlays {}
 
 // All that the picture depends on. It's painted again only when this changes.
-live subject =
-  (playback.playhead, bench.design, bench.chosen_glade, bench.selected, @size, @density, @overlays)
+live subject = (
+  playback.playhead,
+  bench.design,
+  bench.place,
+  bench.setting,
+  bench.selected,
+  @size,
+  @density,
+  @overlays,
+)
+
+live edge = playback.ground.edge()
+
+// What's painted once for a glade's leaves.
+type Leaves = strewn(Litter) | tiled(HTMLCanvasElement)
 
 fn measure(canvas: HTMLCanvasElement) {
   @density = min(window.device_pixel_ratio, 2.0)
@@ -46,7 +60,7 @@ fn measure(canvas: HTMLCanvasElement) {
 }
 
 fn camera_for(width: F64, height: F64) -> Camera {
-  Camera.at(playback.frames, bench.chosen_glade, playback.playhead, width, height, @overlays)
+  Camera.at(playback.frames, bench.place, playback.playhead, width, height, @overlays)
 }
 
 fn keep_painted(canvas: HTMLCanvasElement) {
@@ -57,17 +71,22 @@ fn keep_painted(canvas: HTMLCanvasElement) {
   observer.observe(document.element("div.ending"))
   moss = moss_tile()
   loop {
-    glade = bench.chosen_glade
-    litter = Litter(glade)
-    while bench.chosen_glade == glade {
+    place = bench.place
+    leaves: Leaves = if place is :given(glade) {
+      :strewn(Litter(glade))
+    } else {
+      :tiled(oak_leaf_tile())
+    }
+
+    while bench.place == place {
       painted = @subject
-      paint(pen, moss, litter)
+      paint(pen, moss, leaves)
       await until @subject != painted
     }
   }
 }
 
-fn paint(pen: Pen, moss: HTMLCanvasElement, litter: Litter) {
+fn paint(pen: Pen, moss: HTMLCanvasElement, leaves: Leaves) {
   (width, height) = @size
   if pen.canvas.width != width { pen.canvas.width = width }
   if pen.canvas.height != height { pen.canvas.height = height }
@@ -77,7 +96,11 @@ fn paint(pen: Pen, moss: HTMLCanvasElement, litter: Litter) {
   zoom = badge_zoom(camera, @density)
 
   lay_tiles(pen, camera, moss)
-  litter.paint(pen, camera)
+  match leaves {
+    :strewn(litter) => litter.paint(pen, camera)
+    :tiled(tile) => paint_patches(pen, camera, playback.ground, @edge, moss, tile)
+  }
+
   sky.light_the_ground(pen, camera)
   paint_shadow(pen, camera, scene, sky.sun)
   paint_fallen_spores(pen, camera, playback.frames, playback.playhead)

@@ -1,10 +1,13 @@
 import math { tau }
-import test_tabs { BoundingBox, BrowserTab, TestColor, css, role }
+import test_tabs { BoundingBox, BrowserTab, TestColor, css, open_blank_tab, role }
 import ./app { open_page }
 import ./camera { ground_squash }
 import ./design { Bearing, star }
-import ./glade { Glade, clearing, strider }
+import ./glade { Glade, Setting, clearing, strider }
+import ./glades { come_home_to }
 import ./ground { Ground, is_in_leaves }
+import ./place { Place }
+import ./plan { Plan, circle, copy_of, plan_with, setting_of }
 import ./shape { pore }
 import ./space { Point }
 import ./starters { Starter }
@@ -16,7 +19,7 @@ fn first_trial() -> List<Frame> {
   run(Starter.inchling.design(), Glade.oak.weather(), Glade.oak.ground())
 }
 
-fn camera_of(tab: BrowserTab, frames: [Frame], glade: Glade) -> Camera {
+fn camera_of(tab: BrowserTab, frames: [Frame], place: Place) -> Camera {
   box = tab.bounding_box(css("canvas"))
   step = tab.value("Time").to_float() else panic("no time")
   (cover, ending) = (tab.bounding_box(css(".cover")), tab.bounding_box(css(".ending")))
@@ -25,12 +28,12 @@ fn camera_of(tab: BrowserTab, frames: [Frame], glade: Glade) -> Camera {
     bottom: (box.y + box.height - ending.y) / box.height,
   }
 
-  Camera.at(frames, glade, step, box.width, box.height, covered)
+  Camera.at(frames, place, step, box.width, box.height, covered)
 }
 
 // Where a point of the glade is on the canvas, in the trial that the page opens with.
 fn on_canvas(tab: BrowserTab, point: Point) -> (F64, F64) {
-  camera_of(tab, first_trial(), :oak).project(point)
+  camera_of(tab, first_trial(), :given(:oak)).project(point)
 }
 
 fn color_of(tab: BrowserTab, point: Point) -> TestColor {
@@ -73,15 +76,12 @@ fn spots_across(camera: Camera) -> List<Point> {
   })
 }
 
-test "all over each glade's picture, there are leaves just where spores would be lost" {
-  set_time_limit(120s)
-  glade = Glade.all[each(0..Glade.all.size)]
-  ground = glade.ground()
-  frames = run(star(strider), glade.weather(), ground)
-  tab = open_page("/?star={strider}&glade={glade.name}")
+fn expect_picture_of(tab: BrowserTab, place: Place, glade: Setting) {
+  ground = glade.ground
+  frames = run(star(strider), glade.weather, ground)
   for step in [1100, last_step] {
     tab.type("Time", "{step}")
-    camera = camera_of(tab, frames, glade)
+    camera = camera_of(tab, frames, place)
     here = frames[step].pose.position
     spots = spots_across(camera) + if step == last_step { [clearing][..] } else { [] }
 
@@ -97,6 +97,31 @@ test "all over each glade's picture, there are leaves just where spores would be
       expect looks_like_leaves(tab, camera, spot) == is_in_leaves(ground, spot)
     }
   }
+}
+
+test "all over each glade's picture, there are leaves just where spores would be lost" {
+  set_time_limit(120s)
+  glade = Glade.all[each(0..Glade.all.size)]
+  expect_picture_of(
+    open_page("/?star={strider}&glade={glade.name}"),
+    :given(glade),
+    glade.setting(),
+  )
+}
+
+test "the same goes for a glade that was made, however its patches lie over one another" {
+  set_time_limit(120s)
+  (west, east) = (circle(:moss, -220, 150, 150), circle(:leaves, 250, 250, 200))
+  layers = [west, east, circle(:leaves, -220, 150, 70), circle(:moss, 250, 200, 110)]
+  plan = each(
+    copy_of(:ring),
+    plan_with(:moss, layers),
+    plan_with(:leaves, layers),
+    plan_with(:leaves, layers.reversed()),
+  )
+  tab = open_blank_tab()
+  come_home_to(tab, strider, plan)
+  expect_picture_of(tab, :yours, setting_of(plan))
 }
 
 // Whether these points are all in the picture, with none of the `overlays` in front of them.
@@ -125,7 +150,7 @@ test "a star that walks far from the clearing can be seen with all of it, beside
   expect tab.texts(css(".tally dd")) == ["0", "1,000", "0", "39.3 cm"]
   for (width, height) in [(1366, 800), (390, 800), (740, 360)] {
     tab.resize(width, height)
-    camera = camera_of(tab, frames, :ring)
+    camera = camera_of(tab, frames, :given(:ring))
     expect are_in_sight(tab, camera, around_the_clearing(54.0, 36), ".report, .clock, .cover")
     expect are_in_sight(tab, camera, star_at_the_end(frames), ".report, .clock, .cover")
 
@@ -152,7 +177,7 @@ test "whichever way a star walks, in any window, the report hides neither it nor
       + if glade == :ring { around_the_clearing(54.0, 36) } else { [] }
     for (width, height) in windows {
       tab.resize(width, height)
-      expect are_in_sight(tab, camera_of(tab, frames, glade), sights, ".report")
+      expect are_in_sight(tab, camera_of(tab, frames, :given(glade)), sights, ".report")
     }
 
     tab.click("Turn the star")
@@ -219,7 +244,7 @@ test "a damp ray whose underside swells shows its pale backing on top" {
   frames = run(star(code), Glade.oak.weather(), Ground {})
   scene = Scene.at(frames, 163.0)
   middle = scene.pose.place(scene.lines[Int(Bearing.northeast)][5])
-  (x, y) = camera_of(tab, frames, :oak).project(middle)
+  (x, y) = camera_of(tab, frames, :given(:oak)).project(middle)
   color = tab.color_at(css("canvas"), x, y)
   expect color.r > color.b > 110
 }
@@ -250,7 +275,7 @@ test "at the end of a long walk, the day marks can be read on any screen" {
   tab = open_page("/?star={strider}&glade=gap")
   tab.resize(width, 740, pixel_ratio: pixel_ratio)
   tab.click("Skip to the end")
-  camera = camera_of(tab, run(star(strider), Glade.gap.weather(), Ground {}), :gap)
+  camera = camera_of(tab, run(star(strider), Glade.gap.weather(), Ground {}), :given(:gap))
   (x, y) = camera.project(Point {})
   expect [-7.0, 7.0].all(right => is_chalk(tab.color_at(css("canvas"), x + right, y)))
   expect 8 <= height_of_first_mark(tab, camera) <= 10

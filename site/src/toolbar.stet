@@ -62,7 +62,7 @@ view StartFrom() {
         <small class="muted end">{starter.about}</small>
       </menus.MenuItem>
     }
-    if records.best_in(bench.chosen_glade) is some(best) {
+    if records.best_in(bench.place) is some(best) {
       <menus.MenuItem aria-label="Your best here" on.click={bench.start_from(best.design)}>
         "Your best here"
         <small class="muted end">"{best.spores.with_commas()} spores"</small>

@@ -1,4 +1,4 @@
-// The fallen leaves, which are painted once for each glade.
+// The fallen leaves, which are painted once for each of the five glades.
 import browser
 import math { pi, tau }
 import random
@@ -28,7 +28,7 @@ pub fn Litter.new(glade: Glade) -> Litter {
   ground = glade.ground()
   heaps = ground.patches.filter(patch => patch.cover == :leaves)
   hole = ground.patches.first_where(patch => patch.cover == :moss)
-  rim = edge_of(heaps)
+  rim = Ground { patches: heaps }.edge()
   edge = rim.filter(spot => not is_in_leaves(ground, spot))
   (low, high) = bounds(rim, 25.0)
   size = high.minus(low).times(pixels_a_millimeter)
@@ -43,12 +43,7 @@ pub fn Litter.new(glade: Glade) -> Litter {
 
   outline = leaf_outline(is_oak: glade != :gap)
   strew_leaves(pen, heaps, low, high, outline)
-
-  // Leaves are ragged, so a dotted line shows just where they stop counting.
-  pen.fill_style = "rgb(255 240 205 / 0.75)"
-  pen.begin_path()
-  for spot in edge { add_circle(pen, spot.x, spot.y, 0.65) }
-  pen.fill()
+  paint_edge(pen, edge)
   if glade == :ring { paint_fairy_ring(pen, clearing) }
   Litter { sheet: pen.canvas, low, high, endless: hole.map(moss => (moss, leaf_tile(outline))) }
 }
@@ -79,13 +74,12 @@ fn paint_soil(pen: Pen, heaps: [Patch], hole: Patch?) {
   pen.restore()
 }
 
-// Points 5 mm apart, all along the line where these heaps end.
-fn edge_of(drifts: [Patch]) -> List<Point> {
-  drifts.flat_map(drift => {
-    count = (tau * drift.radius / 5.0).to_int_clamped(1, 999)
-    rim = List.filled_by(count, i => Point.polar(drift.radius + 0.01, tau * F64(i) / F64(count)))
-    rim.map(offset => drift.center.plus(offset)).filter(spot => not drifts.any(it => it.has(spot)))
-  })
+// Leaves are ragged, so a dotted line shows just where they stop counting.
+pub fn paint_edge(pen: Pen, edge: [Point]) {
+  pen.fill_style = "rgb(255 240 205 / 0.75)"
+  pen.begin_path()
+  for spot in edge { add_circle(pen, spot.x, spot.y, 0.65) }
+  pen.fill()
 }
 
 fn strew_leaves(pen: Pen, drifts: [Patch], low: Point, high: Point, outline: Path2D) {
@@ -105,6 +99,8 @@ fn strew_leaves(pen: Pen, drifts: [Patch], low: Point, high: Point, outline: Pat
     drop_leaf(pen, outline, middle, half, leaf_color(edit rng, F64(attempt) / F64(tries)))
   }
 }
+
+pub fn oak_leaf_tile() -> HTMLCanvasElement { leaf_tile(leaf_outline(is_oak: true)) }
 
 fn leaf_tile(outline: Path2D) -> HTMLCanvasElement {
   pen = blank_tile(soil)

@@ -33,7 +33,6 @@ pub fn wrapped(spot: Point, reach: F64) -> List<Point> {
 
 // Covers all the ground in view, or all that's outside the patch `around`.
 pub fn lay_tiles(pen: Pen, camera: Camera, tile: HTMLCanvasElement, around: Patch? = none) {
-  pattern = pen.create_pattern(tile, "repeat") else return
   pen.reset_transform()
   pen.begin_path()
   pen.rect(0, 0, camera.width, camera.height)
@@ -41,6 +40,19 @@ pub fn lay_tiles(pen: Pen, camera: Camera, tile: HTMLCanvasElement, around: Patc
   // The path stays where it was traced, while the pattern follows the pen to the ground.
   aim_at_ground(pen, camera)
   if around is some(hole) { add_circle(pen, hole.center.x, hole.center.y, hole.radius) }
+  fill_with(pen, tile)
+}
+
+pub fn lay_patch(pen: Pen, camera: Camera, tile: HTMLCanvasElement, patch: Patch) {
+  aim_at_ground(pen, camera)
+  pen.begin_path()
+  add_circle(pen, patch.center.x, patch.center.y, patch.radius)
+  fill_with(pen, tile)
+}
+
+// The pen has to be aimed at the ground.
+fn fill_with(pen: Pen, tile: HTMLCanvasElement) {
+  pattern = pen.create_pattern(tile, "repeat") else return
   pen.scale(1.0 / pixels_a_millimeter, 1.0 / pixels_a_millimeter)
   pen.fill_style = pattern
   pen.fill(:evenodd)

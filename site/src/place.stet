@@ -1,0 +1,34 @@
+// Where the star can be tried: in one of the five glades that come with the game, or in one that
+// was made.
+import ./glade { Glade, brief }
+
+pub type Place = given(Glade) | yours
+
+pub const places: List<Place> = Glade.all.map(glade => Place.given(glade)) + [Place.yours]
+
+// What it's saved as.
+pub fn Place.key(self) -> Str {
+  match self {
+    :given(glade) => glade.name
+    :yours => "yours"
+  }
+}
+
+pub fn Place.from_key(key: Str) -> Place? { places.first_where(place => place.key() == key) }
+
+pub fn Place.title(self) -> Str {
+  match self {
+    :given(glade) => glade.title
+    :yours => "Your glade"
+  }
+}
+
+pub fn Place.brief(self) -> Str {
+  match self {
+    :given(glade) => brief(glade)
+    :yours => "Choose the leaves and the weather, win it, and challenge a friend."
+  }
+}
+
+// Where a win leads on to.
+pub fn Place.next(self) -> Place? { places.get(try places.find(self) + 1) }
