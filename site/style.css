@@ -42,13 +42,14 @@ body { background: var(--soil); color: var(--paper) }
 .masthead p { color: var(--lichen) }
 
 main { display: grid; grid-template-columns: minmax(0, 1fr) 404px; gap: 16px }
+main.editing { grid-template-columns: minmax(0, 1fr) max(404px, 42%) }
 
 .theater { display: flex; flex-direction: column; gap: 10px; min-height: 0; margin: 0; padding: 0 }
 
 /* On a narrow screen the workbench goes below the glade, and the page scrolls. */
 @media (max-width: 980px) {
   .app { height: auto; grid-template-columns: minmax(0, 1fr); padding-inline: 10px }
-  main { grid-template-columns: minmax(0, 1fr) }
+  main, main.editing { grid-template-columns: minmax(0, 1fr) }
 }
 
 @media (981px <= width <= 1180px) {

@@ -4,6 +4,7 @@ import widgets/toasts
 import widgets/tooltips
 import ./bench
 import ./controls { Controls }
+import ./editor { Editor }
 import ./glades { Brief, GladeTabs }
 import ./stage { Stage }
 import ./timeline { Timeline }
@@ -33,14 +34,14 @@ view Page() {
       <p>"Build an earthstar that walks on nothing but the weather."</p>
       <GladeTabs/>
     </header>
-    <main>
+    <main class.editing={bench.is_editing}>
       <tabs.Panel id="glades" class="theater">
         <Brief/>
         <Stage/>
         <Controls/>
         <Timeline/>
       </tabs.Panel>
-      <Workbench/>
+      if bench.is_editing { <Editor/> } else { <Workbench/> }
     </main>
     <tooltips.Tooltips/>
     <toasts.ToastList/>

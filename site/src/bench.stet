@@ -1,4 +1,5 @@
-// What the player has chosen: the star's design, the ray in hand, and the glade to try it in.
+// What the player has chosen: the star's design, the ray in hand, the plan of their own glade, and
+// the glade to try the star in.
 import router
 import storage
 import extra/undo
@@ -7,6 +8,7 @@ import ./design { Bearing, Design }
 import ./glade { Glade, Setting }
 import ./place { Place }
 import ./plan { Plan, copy_of, from_code, setting_of }
+import ./playback
 import ./stars { Stars }
 import ./starters { Starter }
 import ./strip { Segment }
@@ -26,12 +28,14 @@ var version = Version {
 pub var selected = Bearing.east
 pub var place = Place.from_key(@saved_glade.value) else Place.given(:oak)
 
+var is_editor_open = false
 var history = undo.History<Version>.new()
 
 pub live design = @version.stars.shown()
 pub live is_own = @version.stars.friends is none
 pub live own_plan = @version.plan
 pub live setting = setting_in(@place)
+pub live is_editing = @is_editor_open and @place == :yours
 pub live ray = @design.ray(@selected)
 pub live can_undo = @history.can_undo()
 pub live can_redo = @history.can_redo()
@@ -100,15 +104,31 @@ fn change(make_change: fn(edit Design), turns: Int = 0) {
   save()
 }
 
+pub fn toggle_editor() { @is_editor_open = not @is_editor_open }
+
+// And every change to the player's glade goes through here.
+pub fn change_plan(next: Plan) {
+  if next == @version.plan { return }
+  @history.change(edit @version, it => it.plan = copy next)
+  @saved_plan.set(next.code())
+}
+
 pub fn undo_change() { retrace(() => @history.undo(edit @version)) }
 
 pub fn redo_change() { retrace(() => @history.redo(edit @version)) }
 
 fn retrace(take_step: fn() -> Bool) {
-  turns_before = @version.turns
+  before = copy @version
   if not take_step() { return }
-  follow_ray(@version.turns - turns_before)
-  save()
+
+  // A step changes the star or the glade, and never both.
+  if @version.plan != before.plan {
+    @saved_plan.set(@version.plan.code())
+    playback.move_to(:yours)
+  } else {
+    follow_ray(@version.turns - before.turns)
+    save()
+  }
 }
 
 pub fn start_from(other: Design) { change(it => it = copy other) }

@@ -3,6 +3,7 @@ import icons { Icon }
 import widgets/tabs
 import ./bench
 import ./camera { bounds }
+import ./editor
 import ./place { places }
 import ./playback
 import ./records
@@ -36,6 +37,14 @@ pub view Brief() {
       if records.best_in(bench.place) is some(best) { " · Best: {best.spores.with_commas()}" }
     </span>
   </p>
+  if bench.place == :yours {
+    <div class="making">
+      <button id="edit-glade" class="small" aria-pressed={bench.is_editing} on.click={editor.toggle()}>
+        <Icon name={icons.pencil}/>
+        "Edit the glade"
+      </button>
+    </div>
+  }
 }
 
 fn corners_of_patches() -> List<Point> {

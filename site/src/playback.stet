@@ -70,10 +70,11 @@ task play {
 }
 
 // A trial counts once its ending has been shown. A friend's doesn't, since the best that it would
-// replace may be the only copy of one's own.
+// replace may be the only copy of one's own. Nor does one in the editor, so that undoing an edit
+// brings back the old best.
 task keep_score {
-  run while @is_over and bench.is_own
-  restart on bench.design
+  run while @is_over and bench.is_own and not bench.is_editing
+  restart on bench.design, bench.setting
 
   records.record(bench.place, bench.design, @frame.sac.beyond)
 }

@@ -20,6 +20,11 @@ action share() {
 
 pub view Toolbar() {
   <StartFrom/>
+  <UndoAndShare/>
+}
+
+// The glade's editor has these too.
+pub view UndoAndShare() {
   <button
     class="ghost icon"
     aria-label="Undo"

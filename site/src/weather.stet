@@ -90,8 +90,17 @@ pub fn Weather.air(self, minute: Int) -> Moisture {
 }
 
 // Such as "Day 2, 06:30".
-pub fn clock_text(minute: Int) -> Text {
-  "Day {minute / day + 1}, {(minute % day / hour).zero_pad(2)}:{(minute % hour).zero_pad(2)}"
+pub fn clock_text(minute: Int) -> Text { "Day {minute / day + 1}, {time_text(minute)}" }
+
+pub fn time_text(minute: Int) -> Text {
+  "{(minute % day / hour).zero_pad(2)}:{(minute % hour).zero_pad(2)}"
+}
+
+// The minutes since midnight, from a time such as "6:30".
+pub fn read_time(text: Str) -> Int? {
+  (before, some(after)) = text.trim().cut(':') else return none
+  (hours, minutes) = (try before.parse_digits(10), try after.parse_digits(10))
+  if hours < 24 and minutes < hour and after.size == 2 { hours * hour + minutes } else { none }
 }
 
 pub fn Weather.describe(self, minute: Int) -> Str {

@@ -21,6 +21,8 @@ test "the air stays between sun and dew when it isn't raining" (minute: u32) {
 }
 
 expect clock_text(day + 6 * hour + 5) == "Day 2, 06:05"
+expect read_time(" 6:05") == 365 and read_time("23:59") == day - 1
+expect ["", "14", "24:00", "14:60", "14:5", "-1:00"].all(text => read_time(text) is none)
 
 expect [3, 8, 12, 20, 23].map(at => showery.describe(at * hour))
   == ["Light dew", "Drying", "Sunshine", "Dusk", "Light dew"]

@@ -1,0 +1,186 @@
+import test_tabs { BrowserTab, css, open_blank_tab, role }
+import ./app { clock }
+import ./glade { solution, walker }
+import ./glades { come_home_to, goal_line }
+import ./plan { Plan, Rainfall, circle, copy_of, plan_with }
+import ./results { figures }
+import ./toolbar { start_from }
+
+with test_tabs
+
+// The editor, with the end of this star's trial on show. No trial has counted as a best.
+pub fn open_editor(code: Str = walker, plan: Plan = copy_of(:oak)) -> BrowserTab {
+  tab = open_blank_tab()
+  come_home_to(tab, code, plan)
+  tab.click("Edit the glade")
+  tab.click("Skip to the end")
+  tab
+}
+
+pub fn enter(tab: BrowserTab, field: Str, text: Str) {
+  tab.type(field, text)
+  tab.press("enter")
+}
+
+pub fn has_saved(tab: BrowserTab, plan: Plan) -> Bool {
+  tab.stored(:local, "dew.yours") == "\"{plan.code()}\""
+}
+
+fn report(tab: BrowserTab) -> Text { tab.texts(css(".report p")).join("") }
+
+test "starting from the fairy ring gives its ground, weather and goal, and is one step" {
+  set_time_limit(120s)
+  tab = open_editor(code: solution(:ring))
+  start_from(tab, "The fairy ring")
+  expect tab.value("Ground") == "leaves" and tab.value("Goal") == "900"
+  expect ["cover", "east", "north", "radius"].map(it => tab.value("Patch 1: {it}")).join(" ")
+    == "moss 130 -40 60"
+  expect ["day", "from", "minutes"].map(it => tab.value("Shower 1: {it}")).join(" ")
+    == "5 13:00 360"
+  expect figures(tab)[0] == "1,000" and has_saved(tab, copy_of(:ring))
+  tab.click("Undo")
+  expect has_saved(tab, copy_of(:oak)) and tab.is_disabled("Undo")
+}
+
+test "patches are added, typed in and removed, and each change shows at once" {
+  set_time_limit(120s)
+  tab = open_editor()
+  tab.type("Ground", "leaves")
+  for _ in 0..3 { tab.click("Remove patch 1") }
+  expect figures(tab)[0] == "0" and report(tab).starts_with("It wasn't squarely in the clearing")
+  tab.click("Add a patch")
+  enter(tab, "Patch 1: east", "220")
+  enter(tab, "Patch 1: radius", "80")
+  expect figures(tab)[0] == "960" and report(tab).starts_with("The spores are away")
+  tab.click("Add a patch")
+  tab.type("Patch 2: cover", "leaves")
+  enter(tab, "Patch 2: east", "220")
+  enter(tab, "Patch 2: radius", "30")
+  expect figures(tab)[0] == "400" and report(tab).starts_with("It reached open moss")
+  enter(tab, "Patch 2: north", "-500")
+  tab.click("Remove patch 1")
+  expect has_saved(tab, plan_with(:leaves, [circle(:leaves, 220, -500, 30)]))
+  expect clock(tab) == "Day 6, 07:00 · Drying"
+}
+
+// How many of 400 pixels, in some rows above the star, are bluer than any moss.
+fn dewy_pixels(tab: BrowserTab) -> Int {
+  List
+    .filled_by(
+      400,
+      i => tab.color_at(css("canvas"), 150.0 + F64(i % 100) * 3.0, 20.0 + F64(i / 100) * 17.0),
+    )
+    .count(color => color.b > 90)
+}
+
+test "the picture has dew on a dewy night, and none on the dry one after it" {
+  set_time_limit(120s)
+  tab = open_editor(plan: plan_with(:moss, []))
+  enter(tab, "Night 2: dew", "5")
+  for (step, has_dew) in [("108", true), ("396", false), ("684", true)] {
+    tab.type("Time", step)
+    expect (dewy_pixels(tab) > 0) == has_dew
+  }
+}
+
+test "the clock, the chart and the star all follow a dry night" {
+  set_time_limit(120s)
+  tab = open_editor()
+  expect tab.has_text(css(".editor"), "about 85%")
+  tab.type("Time", "396")
+  expect clock(tab) == "Day 3, 02:00 · Dew"
+  enter(tab, "Night 2: dew", "5")
+  enter(tab, "Night 3: dew", "5")
+  expect clock(tab) == "Day 3, 02:00 · Dry night"
+  expect tab.texts(css(".cover")) == ["Center covered"]
+  air = tab.attribute(css("polygon.air"), "points") else ""
+  expect air.contains(" 108,0.0 ") and air.contains(" 396,95.0 ") and air.contains(" 972,0.0 ")
+  tab.click("Skip to the end")
+  expect figures(tab) == ["820", "180", "0", "20.3 cm"]
+  enter(tab, "Night 5: dew", "70")
+  expect figures(tab) == ["820", "180", "0", "15.4 cm"]
+}
+
+test "showers that overlap are one spell on the chart, and the advice follows the goal" {
+  set_time_limit(120s)
+  tab = open_editor()
+  for _ in 0..2 { tab.click("Remove shower 1") }
+  expect figures(tab) == ["0", "0", "1,000", "25.5 cm"] and tab.count(css("rect.rain")) == 0
+  expect report(tab) == "There isn't enough rain here to free 800 spores."
+  for (number, from) in [(1, "14:00"), (2, "13:00")] {
+    tab.click("Add a shower")
+    tab.type("Shower {number}: day", "5")
+    enter(tab, "Shower {number}: from", from)
+    enter(tab, "Shower {number}: minutes", "120")
+  }
+
+  expect ["x", "width"].map(name => tab.attribute(css("rect.rain"), name) else "").join(" ")
+    == "1104 36"
+  expect figures(tab)[..3] == ["640", "0", "360"]
+  for (goal, words) in [
+    ("740", "There isn't enough rain here to free 740"),
+    ("720", "A ray stayed"),
+    ("640", "The spores are away"),
+  ] {
+    enter(tab, "Goal", goal)
+    expect report(tab).starts_with(words)
+      and goal_line(tab) == "Goal: {goal} spores beyond the leaves"
+  }
+}
+
+test "a change that breaks a limit is refused with the reason, and adds no step to undo" {
+  set_time_limit(120s)
+  var full = plan_with(:moss, List.filled(12, circle(:leaves, 0, 0, 95)))
+  full.showers = List.filled(6, Rainfall { starts: 5 * day + 5 * hour, minutes: 120 })
+  tab = open_editor(plan: full)
+  for (field, typed, reason) in [
+    ("Patch 1: radius", "19", "radius has to be from 20 to 300 mm"),
+    ("Patch 1: radius", "301", "radius has to be from 20 to 300 mm"),
+    ("Patch 12: north", "-501", "within 500 mm of the start"),
+    ("Night 1: dew", "4", "from 5% to 100%"),
+    ("Shower 1: minutes", "125", "between Day 1, 18:00 and Day 6, 07:00"),
+    ("Shower 1: from", "04:58", "steps of five minutes"),
+    ("Shower 1: from", "dawn", "24-hour clock"),
+    ("Goal", "810", "in twenties"),
+  ] {
+    before = tab.value(field)
+    enter(tab, field, typed)
+    expect tab.has_text(css(".refusal"), reason) and tab.value(field) == before
+  }
+
+  tab.type("Shower 2: day", "1")
+  expect tab.value("Shower 2: day") == "6"
+  for (button, reason) in [
+    ("Add a patch", "up to twelve patches"),
+    ("Add a shower", "up to six showers"),
+  ] {
+    tab.click(button)
+    expect tab.has_text(css(".refusal"), reason)
+  }
+
+  expect has_saved(tab, full) and tab.is_disabled("Undo")
+  enter(tab, "Goal", "1000")
+  expect not tab.has_text(css(".editor"), "up to six") and goal_line(tab).starts_with("Goal: 1,000")
+}
+
+test "the best is scored in the glade as it stands, and undoing an edit brings back the old one" {
+  set_time_limit(120s)
+  tab = open_editor()
+  expect goal_line(tab) == "Goal: 800 spores beyond the leaves"
+  tab.click("Done")
+  expect goal_line(tab).ends_with("Best: 980") and tab.is_visible(role(:tab, "Your glade (won)"))
+  tab.click("Edit the glade")
+  enter(tab, "Patch 1: radius", "200")
+  expect goal_line(tab).ends_with("Best: 760") and tab.count(css(".glades .won")) == 0
+  enter(tab, "Patch 1: radius", "300")
+  expect goal_line(tab) == "Goal: 800 spores beyond the leaves"
+  for _ in 0..2 { tab.click("Undo") }
+  expect goal_line(tab).ends_with("Best: 980") and tab.is_visible(role(:tab, "Your glade (won)"))
+}
+
+test "trials in the other glades still count while the editor is left open" {
+  tab = open_editor()
+  tab.click(role(:tab, "Under the oak"))
+  tab.click("Skip to the end")
+  expect goal_line(tab).ends_with("Best: 980") and not tab.is_visible("Edit the glade")
+}
