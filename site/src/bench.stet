@@ -15,7 +15,7 @@ import ./strip { Segment }
 
 live saved_star = storage.slot("dew.star", "", on.outside_change: follow_other_tab())
 live saved_glade = storage.slot("dew.glade", "")
-live saved_plan = storage.slot("dew.yours", "")
+live saved_plan = storage.slot("dew.yours", "", on.outside_change: follow_other_tabs_plan())
 
 // What Undo steps through. `turns` counts those made in this tab, for the ray in hand to follow.
 data Version { stars: Stars, plan: Plan, turns: Int = 0 }
@@ -27,6 +27,9 @@ var version = Version {
 
 pub var selected = Bearing.east
 pub var place = Place.from_key(@saved_glade.value) else Place.given(:oak)
+
+// Whether it was another tab that made the latest change to the star or the glade.
+pub var is_following = false
 
 var is_editor_open = false
 var history = undo.History<Version>.new()
@@ -66,17 +69,35 @@ task open_link {
 // and Undo can still bring back the one that it replaced.
 fn follow_other_tab() {
   newer = Design.from_code(@saved_star.value) else return
+  @is_following = true
 
-  // Looking at a friend's star is always the latest step, so the new one goes in before it.
+  // If looking at a friend's star was the latest step, the new one goes in before it. If the glade
+  // has been changed since, that stays done, and the friend's star is looked at again.
   friends = copy @version.stars.friends
-  if friends is not none { @history.undo(edit @version) }
-  @history.change(edit @version, it => it.stars.change_to(newer))
+  if friends is not none and @history.undo(edit @version) and @version.stars.friends is not none {
+    @history.redo(edit @version)
+  }
+
+  @history.change(edit @version, it => it.stars = Stars(newer))
   if friends is some(linked) {
     @history.change(edit @version, it => it.stars.look_at(linked))
   }
 }
 
+fn follow_other_tabs_plan() {
+  newer = read_plan()
+  @is_following = true
+  @history.change(edit @version, it => it.plan = copy newer)
+}
+
+// The glade is saved apart from the star, so that a change to one can't put back a stale other.
+fn save_plan() {
+  @is_following = false
+  @saved_plan.set(@version.plan.code())
+}
+
 fn save() {
+  @is_following = false
   @saved_star.set(@version.stars.own.code())
   @saved_glade.set(@place.key())
 
@@ -110,7 +131,7 @@ pub fn toggle_editor() { @is_editor_open = not @is_editor_open }
 pub fn change_plan(next: Plan) {
   if next == @version.plan { return }
   @history.change(edit @version, it => it.plan = copy next)
-  @saved_plan.set(next.code())
+  save_plan()
 }
 
 pub fn undo_change() { retrace(() => @history.undo(edit @version)) }
@@ -123,7 +144,7 @@ fn retrace(take_step: fn() -> Bool) {
 
   // A step changes the star or the glade, and never both.
   if @version.plan != before.plan {
-    @saved_plan.set(@version.plan.code())
+    save_plan()
     playback.move_to(:yours)
   } else {
     follow_ray(@version.turns - before.turns)

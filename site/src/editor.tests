@@ -1,10 +1,11 @@
 import test_tabs { BrowserTab, css, open_blank_tab, role }
-import ./app { clock }
+import ./app { clock, open_page }
 import ./glade { solution, walker }
 import ./glades { come_home_to, goal_line }
 import ./plan { Plan, Rainfall, circle, copy_of, plan_with }
 import ./results { figures }
 import ./toolbar { start_from }
+import ./workbench { linked_star, rows }
 
 with test_tabs
 
@@ -183,4 +184,54 @@ test "trials in the other glades still count while the editor is left open" {
   tab.click(role(:tab, "Under the oak"))
   tab.click("Skip to the end")
   expect goal_line(tab).ends_with("Best: 980") and not tab.is_visible("Edit the glade")
+}
+
+fn saved_best(tab: BrowserTab) -> Text? { tab.stored(:local, "dew.bests") }
+
+test "a star that does better in the editor doesn't take the best's place, from any tab" {
+  set_time_limit(120s)
+  tab = open_editor()
+  tab.click("Done")
+  start_from(tab, "Inchling")
+  best = saved_best(tab)
+  other = open_page()
+  other.click("Skip to the end")
+
+  // Only the Inchling's spores land in this moss.
+  tab.click("Edit the glade")
+  tab.type("Ground", "leaves")
+  tab.type("Patch 1: cover", "moss")
+  expect figures(tab) == ["420", "580", "0", "13.5 cm"] and figures(other) == figures(tab)
+  expect goal_line(tab).ends_with("Best: 20") and saved_best(tab) == best
+  for _ in 0..2 { tab.click("Undo") }
+  for it in [tab, other] { expect goal_line(it).ends_with("Best: 980") }
+
+  // Once the editor is shut, it counts.
+  for button in ["Redo", "Redo", "Done"] { tab.click(button) }
+  for it in [tab, other] { expect goal_line(it).ends_with("Best: 420") }
+}
+
+test "two tabs keep each other's changes to the glade, and either can undo the latest" {
+  set_time_limit(120s)
+  (first, second) = (open_editor(), open_page())
+  second.click("Edit the glade")
+  enter(first, "Goal", "500")
+  enter(second, "Night 1: dew", "50")
+  first.click("Undo")
+  for tab in [first, second] {
+    expect (tab.value("Goal"), tab.value("Night 1: dew")) == ("500", "100")
+  }
+}
+
+test "another tab's star doesn't undo a change to the glade that was made behind a friend's star" {
+  set_time_limit(120s)
+  (first, second) = (open_page(), open_page("/?star={walker}"))
+  for target in [role(:tab, "Your glade"), "Edit the glade"] { second.click(target) }
+  enter(second, "Goal", "500")
+  first.click("Segment 1: Under")
+  second.click("Done")
+  expect goal_line(second).starts_with("Goal: 500") and linked_star(second) == walker
+  second.click("Undo")
+  expect goal_line(second).starts_with("Goal: 500") and rows(second) == rows(first)
+  expect rows(first)[0] == "Under 0.4 mm None"
 }

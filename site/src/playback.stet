@@ -69,12 +69,19 @@ task play {
   @phase = :paused
 }
 
+live trial_shown = (bench.design, bench.setting)
+
 // A trial counts once its ending has been shown. A friend's doesn't, since the best that it would
 // replace may be the only copy of one's own. Nor does one in the editor, so that undoing an edit
 // brings back the old best.
 task keep_score {
   run while @is_over and bench.is_own and not bench.is_editing
-  restart on bench.design, bench.setting
 
-  records.record(bench.place, bench.design, @frame.sac.beyond)
+  loop {
+    records.record(bench.place, bench.design, @frame.sac.beyond)
+    counted = @trial_shown
+
+    // A change from another tab may have been made with that tab's editor open.
+    await until @trial_shown != counted and not (bench.is_following and bench.place == :yours)
+  }
 }
