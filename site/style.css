@@ -46,6 +46,10 @@ main.editing { grid-template-columns: minmax(0, 1fr) max(404px, 42%) }
 
 .theater { display: flex; flex-direction: column; gap: 10px; min-height: 0; margin: 0; padding: 0 }
 
+/* The ground and its patches, on both maps. */
+.on-moss { background: #33502a; fill: #33502a }
+.on-leaves { background: #8a5228; fill: #8a5228 }
+
 /* On a narrow screen the workbench goes below the glade, and the page scrolls. */
 @media (max-width: 980px) {
   .app { height: auto; grid-template-columns: minmax(0, 1fr); padding-inline: 10px }

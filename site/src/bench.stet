@@ -32,11 +32,17 @@ pub var place = Place.from_key(@saved_glade.value) else Place.given(:oak)
 pub var is_following = false
 
 var is_editor_open = false
+
+// The glade partway through a drag, which is shown but isn't yet a step or saved. Any other change
+// to the glade calls the drag off, and so does leaving the editor.
+var dragged: Plan? = none
+
 var history = undo.History<Version>.new()
 
 pub live design = @version.stars.shown()
 pub live is_own = @version.stars.friends is none
-pub live own_plan = @version.plan
+pub live own_plan = @dragged else @version.plan
+pub live is_dragging = @dragged is not none
 pub live setting = setting_in(@place)
 pub live is_editing = @is_editor_open and @place == :yours
 pub live ray = @design.ray(@selected)
@@ -86,12 +92,14 @@ fn follow_other_tab() {
 
 fn follow_other_tabs_plan() {
   newer = read_plan()
+  cancel_drag()
   @is_following = true
   @history.change(edit @version, it => it.plan = copy newer)
 }
 
 // The glade is saved apart from the star, so that a change to one can't put back a stale other.
 fn save_plan() {
+  cancel_drag()
   @is_following = false
   @saved_plan.set(@version.plan.code())
 }
@@ -108,6 +116,7 @@ fn save() {
 pub fn select(bearing: Bearing) { @selected = bearing }
 
 pub fn choose_glade(chosen: Place) {
+  cancel_drag()
   @place = chosen
   @saved_glade.set(chosen.key())
 }
@@ -125,13 +134,24 @@ fn change(make_change: fn(edit Design), turns: Int = 0) {
   save()
 }
 
-pub fn toggle_editor() { @is_editor_open = not @is_editor_open }
+pub fn toggle_editor() {
+  cancel_drag()
+  @is_editor_open = not @is_editor_open
+}
 
 // And every change to the player's glade goes through here.
 pub fn change_plan(next: Plan) {
   if next == @version.plan { return }
   @history.change(edit @version, it => it.plan = copy next)
   save_plan()
+}
+
+pub fn drag_to(next: Plan) { @dragged = next }
+
+pub fn cancel_drag() { @dragged = none }
+
+pub fn end_drag() {
+  if @dragged.take() is some(dropped) { change_plan(dropped) }
 }
 
 pub fn undo_change() { retrace(() => @history.undo(edit @version)) }

@@ -23,8 +23,9 @@ input { padding-right: 2px; color: var(--paper); font-size: var(--font-size) }
 
 .rows { display: grid; gap: 4px }
 .rows > div { display: grid; align-items: center; gap: 4px }
-.patches > div { grid-template-columns: 16px minmax(88px, 1fr) repeat(3, minmax(0, 1fr)) 28px }
-.showers > div { grid-template-columns: 16px repeat(3, minmax(0, 1fr)) 28px }
+.rows button { width: 30px; min-width: 0 }
+.patches > div { grid-template-columns: 16px minmax(88px, 1fr) repeat(3, minmax(0, 1fr)) 30px }
+.showers > div { grid-template-columns: 16px repeat(3, minmax(0, 1fr)) 30px }
 .titles, .number, .nights label, .nights small { color: var(--lichen); font-size: 11.5px; font-weight: 400 }
 
 .nights { display: grid; grid-template-columns: repeat(5, minmax(0, 1fr)); gap: 4px }

@@ -5,6 +5,7 @@ import ./bench
 import ./glade { Glade }
 import ./ground { Cover }
 import ./plan { Circle, Draft, Rainfall, copy_of }
+import ./plan_map { PlanMap }
 import ./strip { percent }
 import ./toolbar { UndoAndShare }
 import ./weather { day, describe_night, hour, read_time, time_text }
@@ -41,9 +42,10 @@ pub view Editor() {
       <UndoAndShare/>
       <button class="primary small" on.click={toggle()}>"Done"</button>
     </header>
+    <PlanMap on.refuse={@refusal = value.reason}/>
     <div class="fields">
       <div class="heading">
-        <p class="hint">"No trial counts as a best until you're done."</p>
+        <p class="hint">"Drag a patch to move it. No trial counts as a best until you're done."</p>
         <StartFrom/>
       </div>
       <Patches/>

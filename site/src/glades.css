@@ -23,7 +23,5 @@
 
 .map svg { position: absolute; inset: 0; width: 100%; height: 100% }
 .map span { position: absolute; top: 2px; left: 6px; font-size: 10px }
-.on-moss, .moss { background: #33502a; fill: #33502a }
-.on-leaves, .leaves { background: #8a5228; fill: #8a5228 }
 .track { fill: none; stroke: #fdf6e0; stroke-width: 1.5px; vector-effect: non-scaling-stroke }
 .here { fill: var(--dew) }

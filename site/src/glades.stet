@@ -39,7 +39,12 @@ pub view Brief() {
   </p>
   if bench.place == :yours {
     <div class="making">
-      <button id="edit-glade" class="small" aria-pressed={bench.is_editing} on.click={editor.toggle()}>
+      <button
+        id="edit-glade"
+        class="small"
+        aria-pressed={bench.is_editing}
+        on.click={editor.toggle()}
+      >
         <Icon name={icons.pencil}/>
         "Edit the glade"
       </button>
@@ -47,7 +52,7 @@ pub view Brief() {
   }
 }
 
-fn corners_of_patches() -> List<Point> {
+pub fn corners_of_patches() -> List<Point> {
   playback.ground.patches.flat_map(patch => {
     reach = Point { x: patch.radius, y: patch.radius }
     corners: List<Point> = [patch.center.minus(reach), patch.center.plus(reach)]
@@ -69,18 +74,7 @@ pub view GladeMap() {
       aria-label="A map of the glade"
     >
       <g transform="scale(1 -1)">
-        for at, patch in playback.ground.patches key at {
-          <circle
-            class="patch {patch.cover.name}"
-            cx={patch.center.x}
-            cy={patch.center.y}
-            r={patch.radius}
-          />
-        }
-        <polyline
-          class="track"
-          points={@trail.map(place => "{place.x.round()},{place.y.round()}").join(" ")}
-        />
+        <GroundOnMap trail={@trail}/>
         <circle
           class="here"
           cx={@here.x.round()}
@@ -91,4 +85,20 @@ pub view GladeMap() {
     </svg>
     <span aria-hidden="true">"N ↑"</span>
   </div>
+}
+
+// The patches and the star's track, for a map whose y runs north.
+pub view GroundOnMap(trail: List<Point>) {
+  for at, patch in playback.ground.patches key at {
+    <circle
+      class="patch on-{patch.cover.name}"
+      cx={patch.center.x}
+      cy={patch.center.y}
+      r={patch.radius}
+    />
+  }
+  <polyline
+    class="track"
+    points={trail.map(place => "{place.x.round()},{place.y.round()}").join(" ")}
+  />
 }

@@ -59,7 +59,7 @@ test "the map has north at the top, and shows only the track so far" {
   expect end.x > start.x and end.y < start.y
 }
 
-fn numbers_in(tab: BrowserTab, selector: Str, name: Str) -> List<F64> {
+pub fn numbers_in(tab: BrowserTab, selector: Str, name: Str) -> List<F64> {
   text = tab.attribute(css(selector), name) else panic("{selector} has no {name}")
   text.split(' ').list().map(word => word.to_float() else panic("{word} isn't a number"))
 }
@@ -67,22 +67,22 @@ fn numbers_in(tab: BrowserTab, selector: Str, name: Str) -> List<F64> {
 // A circle on the map. Each is drawn over those before it.
 data Disc { center: Point, radius: F64, is_brown: Bool }
 
-fn discs_on_map(tab: BrowserTab) -> List<Disc> {
-  List.filled_by(tab.count(css(".map .patch")), i => {
-    shape = ".map .patch:nth-child({i + 1})"
+fn discs_on_map(tab: BrowserTab, map: Str) -> List<Disc> {
+  List.filled_by(tab.count(css("{map} .patch")), i => {
+    shape = "{map} .patch:nth-child({i + 1})"
     [x, y, radius] =
       ["cx", "cy", "r"].map(name => numbers_in(tab, shape, name)[0]) else panic("not three")
-    Disc { center: Point { x, y }, radius, is_brown: tab.count(css("{shape}.leaves")) == 1 }
+    Disc { center: Point { x, y }, radius, is_brown: tab.count(css("{shape}.on-leaves")) == 1 }
   })
 }
 
-fn expect_map_of(tab: BrowserTab, ground: Ground) {
-  discs = discs_on_map(tab)
-  is_brown_beneath = tab.count(css(".map.on-leaves")) == 1
+pub fn expect_map_of(tab: BrowserTab, ground: Ground, map: Str = ".map") {
+  discs = discs_on_map(tab, map)
+  is_brown_beneath = tab.count(css("{map}.on-leaves")) == 1
 
   // The map's frame isn't the shape of its view box, so it shows some ground outside that too.
-  [left, top, width, height] = numbers_in(tab, ".map svg", "viewBox") else panic("not a box")
-  frame = tab.bounding_box(css(".map svg"))
+  [left, top, width, height] = numbers_in(tab, "{map} svg", "viewBox") else panic("not a box")
+  frame = tab.bounding_box(css("{map} svg"))
   scale = min(frame.width / width, frame.height / height)
   middle = Point { x: left + width / 2.0, y: -top - height / 2.0 }
   for column in -30..=30 {

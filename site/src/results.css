@@ -1,5 +1,5 @@
 .tally { flex: 1 1 330px; max-width: 400px; margin-left: auto }
-dl { display: flex; justify-content: space-between; gap: 12px; margin: 0 }
+dl { display: flex; justify-content: space-between; gap: 4px; margin: 0 }
 dt { color: var(--lichen); font-size: 11.5px; line-height: 1.2; white-space: nowrap }
 dd { margin: 0; font-size: 18px; line-height: 1.25; font-variant-numeric: tabular-nums }
 .beyond { color: var(--spore) }
