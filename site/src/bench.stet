@@ -33,8 +33,8 @@ pub var is_following = false
 
 var is_editor_open = false
 
-// The glade partway through a drag, which is shown but isn't yet a step or saved. Any other change
-// to the glade calls the drag off, and so does leaving the editor.
+// The glade partway through a drag, which is shown but isn't yet a step, saved or sent. Any other
+// change to the glade calls the drag off, and so does leaving the editor.
 var dragged: Plan? = none
 
 var history = undo.History<Version>.new()
@@ -43,7 +43,7 @@ pub live design = @version.stars.shown()
 pub live is_own = @version.stars.friends is none
 pub live own_plan = @dragged else @version.plan
 pub live is_dragging = @dragged is not none
-pub live setting = setting_in(@place)
+pub live setting = if @dragged is some(plan) { setting_of(plan) } else { setting_in(@place) }
 pub live is_editing = @is_editor_open and @place == :yours
 pub live ray = @design.ray(@selected)
 pub live can_undo = @history.can_undo()
@@ -53,10 +53,11 @@ pub live link_query = "?star={@design.code()}&glade={@place.key()}"
 
 fn read_plan() -> Plan { from_code(@saved_plan.value) else copy_of(:oak) }
 
+// Unlike `setting`, this leaves out a drag that isn't over.
 pub fn setting_in(some_place: Place) -> Setting {
   match some_place {
     :given(glade) => glade.setting()
-    :yours => setting_of(@own_plan)
+    :yours => setting_of(@version.plan)
   }
 }
 

@@ -9,7 +9,14 @@ import ./weather { Weather, dew_at }
 
 pub live forecast = bench.setting.weather
 pub live ground = bench.setting.ground
-pub live frames = trial.run(bench.design, @forecast, @ground)
+
+// A drag has to be quick, so it only lands the spores again.
+live settled_frames = trial.run(bench.design, @forecast, bench.setting_in(bench.place).ground)
+pub live frames = if bench.is_dragging {
+  trial.on_other_ground(@settled_frames, @ground)
+} else {
+  @settled_frames
+}
 
 // A waiting time-lapse shows its first dawn, when the star is open, but plays from the start.
 pub type Phase = waiting | playing | paused

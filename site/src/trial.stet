@@ -148,6 +148,22 @@ pub fn run(design: Design, weather: Weather, ground: Ground) -> List<Frame> {
   frames
 }
 
+// The same trial on other ground, which changes only where spores are lost. It's far quicker than
+// running it again.
+pub fn on_other_ground(take frames: List<Frame>, ground: Ground) -> List<Frame> {
+  var sac = Sac.full()
+  for edit frame in frames {
+    if edit frame.puff is some(puff) {
+      puff.is_in_leaves = is_in_leaves(ground, puff.lands)
+      _ = sac.strike(puff.is_in_leaves)
+    }
+
+    frame.sac = sac
+  }
+
+  frames
+}
+
 fn first_frame(design: Design) -> Frame {
   claim is_built_to(result.rays, design) and is_fresh(result)
   claim knows_its_cover(result)

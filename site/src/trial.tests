@@ -94,6 +94,17 @@ test "at the edge of a drift, the puffs on the moss score and the others are los
   expect frames[last_step].sac.in_leaves == 1000 - 20 * to_the_east
 }
 
+test "a trial that's moved to other ground is just as if it had been run there" (
+  rays: [Ray; 6],
+  seed: u32,
+  other_seed: u32,
+) {
+  set_time_limit(120s)
+  (glade, other) = (setting_of(drawn_plan(seed)), setting_of(drawn_plan(other_seed)).ground)
+  frames = run(Design { rays }, glade.weather, glade.ground)
+  expect on_other_ground(frames, other) == run(Design { rays }, glade.weather, other)
+}
+
 // How many centimeters east a star ends up under the oak, when its rays stand on their fourth
 // segments, and the east one is this.
 fn kneeling_walk(east: Str) -> Text {
