@@ -59,3 +59,8 @@ main.editing { grid-template-columns: minmax(0, 1fr) max(404px, 42%) }
 @media (981px <= width <= 1180px) {
   .masthead p { display: none }
 }
+
+/* Seven glades and their marks can need the room that the tagline has. */
+@media (width > 1180px) {
+  .masthead p { flex: 1 1 0; min-width: 0; overflow: hidden; text-overflow: ellipsis; white-space: nowrap }
+}

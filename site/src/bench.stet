@@ -16,13 +16,14 @@ import ./strip { Segment }
 live saved_star = storage.slot("dew.star", "", on.outside_change: follow_other_tab())
 live saved_glade = storage.slot("dew.glade", "")
 live saved_plan = storage.slot("dew.yours", "", on.outside_change: follow_other_tabs_plan())
+live saved_theirs = storage.slot("dew.theirs", "")
 
 // What Undo steps through. `turns` counts those made in this tab, for the ray in hand to follow.
 data Version { stars: Stars, plan: Plan, turns: Int = 0 }
 
 var version = Version {
   stars: Stars(Design.from_code(@saved_star.value) else Starter.inchling.design()),
-  plan: read_plan(),
+  plan: read_plan(@saved_plan.value),
 }
 
 pub var selected = Bearing.east
@@ -49,26 +50,55 @@ pub live ray = @design.ray(@selected)
 pub live can_undo = @history.can_undo()
 pub live can_redo = @history.can_redo()
 
-pub live link_query = "?star={@design.code()}&glade={@place.key()}"
+// There's none until a link has brought one.
+pub live their_plan: Plan? =
+  if @saved_theirs.value == "" and @place != :theirs { none } else { read_plan(@saved_theirs.value) }
 
-fn read_plan() -> Plan { from_code(@saved_plan.value) else copy_of(:oak) }
+pub live link_query = "?star={@design.code()}&glade={code_for(@place)}"
+pub live challenge_query = "?glade={code_for(:yours)}"
+
+fn read_plan(code: Str) -> Plan { from_code(code) else copy_of(:oak) }
+
+// A link names one of the five glades, and spells out any other.
+fn code_for(some_place: Place) -> Text {
+  match some_place {
+    :given(glade) => glade.name
+    :yours => @version.plan.code()
+    :theirs => read_plan(@saved_theirs.value).code()
+  }
+}
 
 // Unlike `setting`, this leaves out a drag that isn't over.
 pub fn setting_in(some_place: Place) -> Setting {
   match some_place {
     :given(glade) => glade.setting()
     :yours => setting_of(@version.plan)
+    :theirs => setting_of(read_plan(@saved_theirs.value))
   }
 }
 
 // A star from a link isn't saved until it's changed, so that looking doesn't cost one's own.
 task open_link {
-  code = router.query("star") else return
-  if Design.from_code(code) is some(shared) {
-    @history.change(edit @version, it => it.stars.look_at(shared))
-    if Glade.from_name(router.query("glade") else "") is some(glade) { @place = :given(glade) }
-  } else {
-    toasts.show("That link's star couldn't be read.", kind: :error)
+  (star_code, glade_code) = (router.query("star"), router.query("glade"))
+  shared = Design.from_code(star_code else "")
+  (given, made) = (Glade.from_name(glade_code else ""), from_code(glade_code else ""))
+  is_star_unread = star_code is not none and shared is none
+  is_glade_unread = glade_code is not none and given is none and made is none
+  if is_star_unread { toasts.show("That link's star couldn't be read.", kind: :error) }
+  if is_glade_unread { toasts.show("That link's glade couldn't be read.", kind: :error) }
+  if is_star_unread or is_glade_unread { return }
+
+  if shared is some(linked) {
+    @history.change(edit @version, it => it.stars.look_at(linked))
+    if given is some(glade) { @place = :given(glade) }
+  }
+
+  if made is some(plan) {
+    @saved_theirs.set(plan.code())
+    choose_glade(:theirs)
+
+    // Once a challenge is saved, a reload shouldn't put it back over a newer one.
+    if shared is none and not @saved_theirs.has_failed { router.replace("/") }
   }
 }
 
@@ -92,7 +122,7 @@ fn follow_other_tab() {
 }
 
 fn follow_other_tabs_plan() {
-  newer = read_plan()
+  newer = read_plan(@saved_plan.value)
   cancel_drag()
   @is_following = true
   @history.change(edit @version, it => it.plan = copy newer)

@@ -74,6 +74,9 @@ view StartFrom() {
     for glade in Glade.all {
       <menus.MenuItem on.click={change(it => it = copy_of(glade))}>{glade.title}</menus.MenuItem>
     }
+    if bench.their_plan is some(theirs) {
+      <menus.MenuItem on.click={change(it => it = copy theirs)}>"Their glade"</menus.MenuItem>
+    }
   </menus.Menu>
 }
 

@@ -168,15 +168,19 @@ test "the best is scored in the glade as it stands, and undoing an edit brings b
   set_time_limit(120s)
   tab = open_editor()
   expect goal_line(tab) == "Goal: 800 spores beyond the leaves"
+    and tab.is_disabled("Copy a challenge")
   tab.click("Done")
   expect goal_line(tab).ends_with("Best: 980") and tab.is_visible(role(:tab, "Your glade (won)"))
+  expect not tab.is_disabled("Copy a challenge")
   tab.click("Edit the glade")
   enter(tab, "Patch 1: radius", "200")
+  expect tab.is_disabled("Copy a challenge")
   expect goal_line(tab).ends_with("Best: 760") and tab.count(css(".glades .won")) == 0
   enter(tab, "Patch 1: radius", "300")
   expect goal_line(tab) == "Goal: 800 spores beyond the leaves"
   for _ in 0..2 { tab.click("Undo") }
   expect goal_line(tab).ends_with("Best: 980") and tab.is_visible(role(:tab, "Your glade (won)"))
+  expect not tab.is_disabled("Copy a challenge")
 }
 
 test "trials in the other glades still count while the editor is left open" {

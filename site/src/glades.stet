@@ -9,13 +9,14 @@ import ./playback
 import ./records
 import ./scene { track }
 import ./space { Point }
+import ./toolbar
 
 pub view GladeTabs() {
   <tabs.Tabs
     id="glades"
     class="glades"
     aria-label="Glades"
-    items={places}
+    items={places.filter(place => place != :theirs or bench.their_plan is not none)}
     selected={bench.place}
     on.select={playback.move_to(value)}
   >
@@ -48,6 +49,15 @@ pub view Brief() {
         <Icon name={icons.pencil}/>
         "Edit the glade"
       </button>
+      <button
+        class="small"
+        disabled={not records.has_won(:yours)}
+        on.click={toolbar.share(bench.challenge_query, "Copied a challenge, which leaves out your star.")}
+      >
+        <Icon name={icons.send}/>
+        "Copy a challenge"
+      </button>
+      if not records.has_won(:yours) { <small class="muted">"Your best has to win it first."</small> }
     </div>
   }
 }

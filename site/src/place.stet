@@ -1,16 +1,18 @@
 // Where the star can be tried: in one of the five glades that come with the game, or in one that
-// was made.
+// the player or a friend has made.
 import ./glade { Glade, brief }
 
-pub type Place = given(Glade) | yours
+pub type Place = given(Glade) | yours | theirs
 
-pub const places: List<Place> = Glade.all.map(glade => Place.given(glade)) + [Place.yours]
+pub const places: List<Place> =
+  Glade.all.map(glade => Place.given(glade)) + [Place.yours, Place.theirs]
 
 // What it's saved as.
 pub fn Place.key(self) -> Str {
   match self {
     :given(glade) => glade.name
     :yours => "yours"
+    :theirs => "theirs"
   }
 }
 
@@ -20,6 +22,7 @@ pub fn Place.title(self) -> Str {
   match self {
     :given(glade) => glade.title
     :yours => "Your glade"
+    :theirs => "Their glade"
   }
 }
 
@@ -27,8 +30,11 @@ pub fn Place.brief(self) -> Str {
   match self {
     :given(glade) => brief(glade)
     :yours => "Choose the leaves and the weather, win it, and challenge a friend."
+    :theirs => "A friend made this glade. Can you build a star that wins it?"
   }
 }
 
 // Where a win leads on to.
-pub fn Place.next(self) -> Place? { places.get(try places.find(self) + 1) }
+pub fn Place.next(self) -> Place? {
+  if self is :given(glade) { places[Int(glade) + 1] } else { none }
+}

@@ -51,6 +51,7 @@ pub fn best_in(place: Place) -> Scored? {
     :given(:showers) => @showers.best
     :given(:ring) => @ring.best
     :yours => @yours.best
+    :theirs => none
   }
 }
 
@@ -61,7 +62,7 @@ pub fn has_won(place: Place) -> Bool {
 fn beats(spores: Int, best: Scored?) -> Bool { spores > (best?.spores else 0) }
 
 pub fn record(place: Place, design: Design, spores: Int) {
-  if not beats(spores, best_in(place)) { return }
+  if place == :theirs or not beats(spores, best_in(place)) { return }
   glade = bench.setting_in(place)
   @saved.change(it => {
     // Another tab may have just saved a better one.

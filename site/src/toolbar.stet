@@ -7,12 +7,12 @@ import ./bench
 import ./records
 import ./starters { Starter }
 
-action share() {
+pub action share(query: Text, notice: Text) {
   skip if running
 
-  link = "{window.location.origin}{window.location.pathname}{bench.link_query}"
+  link = "{window.location.origin}{window.location.pathname}{query}"
   if await Clipboard.write(link) {
-    toasts.show("Copied a link to this star.", kind: :success)
+    toasts.show(notice, kind: :success)
   } else {
     toasts.show("This browser wouldn't copy the link. It's {link}", kind: :error, duration: 0s)
   }
@@ -25,6 +25,8 @@ pub view Toolbar() {
 
 // The glade's editor has these too.
 pub view UndoAndShare() {
+  subject = if bench.place is :given(_) { "this star" } else { "this star and its glade" }
+
   <button
     class="ghost icon"
     aria-label="Undo"
@@ -48,8 +50,8 @@ pub view UndoAndShare() {
   <button
     class="ghost icon"
     aria-label="Copy a link"
-    data-tip="Copy a link to this star"
-    on.click={share()}
+    data-tip="Copy a link to {subject}"
+    on.click={share(bench.link_query, "Copied a link to {subject}.")}
   >
     <Icon name={icons.link}/>
   </button>

@@ -1,0 +1,145 @@
+import test_tabs { BrowserTab, css, open_blank_tab, role, wait }
+import ./app { open_page }
+import ./editor { has_saved, open_editor }
+import ./glade { solution, walker }
+import ./glades { come_home_to, goal_line }
+import ./plan { circle, copy_of, drawn_plan, plan_with }
+import ./results { figures }
+import ./starters { code_of }
+import ./toolbar { start_from }
+import ./workbench { linked_star }
+
+with test_tabs
+
+const island = plan_with(:leaves, [circle(:moss, 220, 0, 80)])
+
+// The address that this button copies, without its site.
+fn link_from(tab: BrowserTab, button: Str) -> Text {
+  tab.click(button)
+  wait(1s)
+  (_, some(query)) = (tab.copied() else "").cut('?') else panic("no link")
+  "/?{query}"
+}
+
+fn open_glade(tab: BrowserTab) -> Text { tab.texts(css(`.glades [aria-selected="true"]`)).join("") }
+
+// Someone in another browser, with a star, a glade and a best of their own.
+fn friend() -> BrowserTab {
+  tab = open_blank_tab(browser: "friend")
+  come_home_to(tab, solution(:ring), copy_of(:ring))
+  tab.click("Skip to the end")
+  tab
+}
+
+fn belongings(tab: BrowserTab) -> List<Text?> {
+  ["dew.star", "dew.yours", "dew.bests"].map(key => tab.stored(:local, key))
+}
+
+test "a challenge holds no star, and opens as a glade that its maker's star wins" {
+  set_time_limit(120s)
+  maker = open_editor(plan: island)
+  maker.click("Done")
+  link = link_from(maker, "Copy a challenge")
+  tab = friend()
+  before = belongings(tab)
+  expect not link.contains("star")
+    and before.all(it => it is not none)
+    and not tab.is_visible("Their glade")
+  tab.visit(link)
+  expect open_glade(tab) == "Their glade" and tab.texts(css(".workbench h2")) == ["Your star"]
+  expect linked_star(tab) == solution(:ring) and belongings(tab) == before
+  expect not tab.is_visible("Edit the glade") and not tab.is_visible("Copy a challenge")
+
+  // The friend builds the Walker.
+  for ray in ["East", "West", "South-east"] {
+    tab.click(role(:tab, "{ray} ray"))
+    tab.click("Add a segment")
+  }
+
+  tab.click("Segment 5: None")
+  tab.click("Copy to all rays")
+  for _ in 0..2 {
+    tab.click("Skip to the end")
+    expect figures(tab)[0] == "960" and tab.count(css(".report.won")) == 1
+    expect open_glade(tab) == "Their glade"
+      and goal_line(tab) == "Goal: 800 spores beyond the leaves"
+    tab.reload()
+  }
+
+  expect linked_star(tab) == walker and belongings(tab)[1..] == before[1..]
+}
+
+test "the link button carries any glade with its star, and passes on a friend's" {
+  set_time_limit(120s)
+  plan = each(island, drawn_plan(3))
+  maker = open_editor(plan: plan)
+  link = link_from(maker, "Copy a link")
+  tab = friend()
+  before = belongings(tab)
+  tab.visit(link)
+  tab.click("Skip to the end")
+  expect open_glade(tab) == "Their glade" and tab.texts(css(".workbench h2")) == ["Their star"]
+  expect figures(tab) == figures(maker) and link_from(tab, "Copy a link") == link
+  tab.click("Undo")
+  tab.reload()
+  expect open_glade(tab) == "Their glade" and belongings(tab) == before
+
+  // The editor can start from it, and that can be undone.
+  for target in [role(:tab, "Your glade (won)"), "Edit the glade"] { tab.click(target) }
+  start_from(tab, "Their glade")
+  expect has_saved(tab, plan)
+  tab.click("Undo")
+  expect belongings(tab) == before
+}
+
+test "a link whose glade can't be read, or breaks a limit, changes nothing" {
+  set_time_limit(120s)
+  tab = open_page("/?glade={island.code()}")
+  tab.click(role(:tab, "A dry spell"))
+  code = island.code()
+  for damaged in [code.first_bytes(70), code.replace(".220.", ".501."), "%zz", "yours", ""] {
+    for star in ["", "star={walker}&"] {
+      tab.visit("/?{star}glade={damaged}")
+      expect tab.is_visible("That link's glade couldn't be read.")
+        and open_glade(tab) == "A dry spell"
+      expect tab.texts(css(".workbench h2")) == ["Your star"]
+    }
+  }
+
+  tab.click(role(:tab, "Their glade"))
+  expect link_from(tab, "Copy a link").ends_with("&glade={code}")
+}
+
+test "only another link that carries a glade replaces Their glade, and it does so in every tab" {
+  set_time_limit(120s)
+  first = open_page("/?glade={island.code()}")
+  second = open_page("/?star={walker}&glade=gap")
+  expect open_glade(second) == "The beech gap"
+  second.visit("/?star=t9&glade={copy_of(:ring).code()}")
+  expect goal_line(first).starts_with("Goal: 800")
+  second.visit("/?glade={copy_of(:ring).code()}")
+  expect goal_line(first).starts_with("Goal: 900")
+  first.reload()
+  for tab in [first, second] {
+    expect open_glade(tab) == "Their glade" and goal_line(tab).starts_with("Goal: 900")
+  }
+}
+
+test "a challenge opens as itself even when it can't be saved" {
+  set_time_limit(120s)
+  tab = open_page("/?glade={copy_of(:ring).code()}")
+  tab.set_storage_full(true)
+  tab.visit("/?glade={island.code()}")
+  expect open_glade(tab) == "Their glade" and goal_line(tab).starts_with("Goal: 800")
+  tab.reload()
+  expect open_glade(tab) == "Their glade" and goal_line(tab).starts_with("Goal: 800")
+}
+
+test "a friend's saved glade that's damaged gives way to the oak's copy" {
+  tab = open_page("/?glade={island.code()}")
+  tab.store(:local, "dew.theirs", `"goal.7"`)
+  tab.reload()
+  expect link_from(tab, "Copy a link") == "/?star={code_of(:inchling)}&glade={copy_of(:oak).code()}"
+}
+
+expect Place.given(:ring).next() == Place.yours and Place.yours.next() is none
