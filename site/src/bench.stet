@@ -51,8 +51,11 @@ pub live can_undo = @history.can_undo()
 pub live can_redo = @history.can_redo()
 
 // There's none until a link has brought one.
-pub live their_plan: Plan? =
-  if @saved_theirs.value == "" and @place != :theirs { none } else { read_plan(@saved_theirs.value) }
+pub live their_plan: Plan? = if @saved_theirs.value == "" and @place != :theirs {
+  none
+} else {
+  read_plan(@saved_theirs.value)
+}
 
 pub live link_query = "?star={@design.code()}&glade={code_for(@place)}"
 pub live challenge_query = "?glade={code_for(:yours)}"
@@ -84,8 +87,14 @@ task open_link {
   (given, made) = (Glade.from_name(glade_code else ""), from_code(glade_code else ""))
   is_star_unread = star_code is not none and shared is none
   is_glade_unread = glade_code is not none and given is none and made is none
-  if is_star_unread { toasts.show("That link's star couldn't be read.", kind: :error) }
-  if is_glade_unread { toasts.show("That link's glade couldn't be read.", kind: :error) }
+  if is_star_unread {
+    toasts.show("That link's star couldn't be read.", kind: :error)
+  }
+
+  if is_glade_unread {
+    toasts.show("That link's glade couldn't be read.", kind: :error)
+  }
+
   if is_star_unread or is_glade_unread { return }
 
   if shared is some(linked) {

@@ -52,12 +52,17 @@ pub view Brief() {
       <button
         class="small"
         disabled={not records.has_won(:yours)}
-        on.click={toolbar.share(bench.challenge_query, "Copied a challenge, which leaves out your star.")}
+        on.click={toolbar.share(
+          bench.challenge_query,
+          "Copied a challenge, which leaves out your star.",
+        )}
       >
         <Icon name={icons.send}/>
         "Copy a challenge"
       </button>
-      if not records.has_won(:yours) { <small class="muted">"Your best has to win it first."</small> }
+      if not records.has_won(:yours) {
+        <small class="muted">"Your best has to win it first."</small>
+      }
     </div>
   }
 }

@@ -81,6 +81,14 @@ pub fn Circle.patch(self) -> Patch {
 }
 
 pub fn setting_of(plan: Plan) -> Setting {
+  claim result.goal == plan.goal and result.ground.cover == plan.cover
+  claim result.ground.patches.size == plan.patches.size
+  claim every night, dew in plan.dews { result.weather.dews[night] == dew * percent }
+  claim every minute: u16 {
+    result.weather.is_raining(minute)
+      == any it in plan.showers { 0 <= minute - it.starts < it.minutes }
+  }
+
   Setting {
     ground: Ground { cover: plan.cover, patches: plan.patches.map(it => it.patch()) },
     weather: Weather {

@@ -12,6 +12,7 @@ pub live ground = bench.setting.ground
 
 // A drag has to be quick, so it only lands the spores again.
 live settled_frames = trial.run(bench.design, @forecast, bench.setting_in(bench.place).ground)
+
 pub live frames = if bench.is_dragging {
   trial.on_other_ground(@settled_frames, @ground)
 } else {

@@ -36,10 +36,26 @@ pub fn Weather.is_raining(self, minute: Int) -> Bool {
   @showers.any(shower => shower.starts <= minute < shower.ends)
 }
 
+spec fn falls_in(showers: [Shower], minute: Int) -> Bool {
+  any shower in showers { shower.starts <= minute < shower.ends }
+}
+
 // The unbroken spells of rain, in order. Showers that overlap or touch are one spell.
 pub fn Weather.spells(self) -> List<Shower> {
+  claim every at in 1..result.size { result[at - 1].ends < result[at].starts }
+  claim every minute: Int { falls_in(result, minute) == falls_in(@showers, minute) }
+
   var spells = List<Shower>()
-  for shower in @showers.sorted_by(it => it.starts) {
+  in_order = @showers.sorted_by(it => it.starts)
+  for done, shower in in_order {
+    invariant every minute: Int {
+      falls_in(spells, minute) == falls_in(in_order[..done], minute)
+    }
+
+    invariant every spell in spells {
+      every later in in_order[done..] { spell.starts <= later.starts }
+    }
+
     if spells.last() is some(last) and shower.starts <= last.ends {
       spells[spells.size - 1].ends = max(last.ends, shower.ends)
     } else {
