@@ -239,3 +239,8 @@ test "another tab's star doesn't undo a change to the glade that was made behind
   expect goal_line(second).starts_with("Goal: 500") and rows(second) == rows(first)
   expect rows(first)[0] == "Under 0.4 mm None"
 }
+
+test "pressing things at random in the editor breaks nothing" {
+  set_time_limit(240s)
+  open_editor().run_random_steps(40)
+}

@@ -5,6 +5,8 @@ svg { display: block; width: 100%; height: 100%; border-radius: 8px; background:
 
 .air { color: #27504c; fill: currentColor }
 .rain { color: #6d9bf0; fill: currentColor; fill-opacity: 0.6 }
+/* The outline keeps a shower of five minutes in sight. */
+rect.rain { stroke: currentColor; stroke-opacity: 0.6; vector-effect: non-scaling-stroke }
 .strip { fill: none; stroke: currentColor; stroke-width: var(--weight); vector-effect: non-scaling-stroke }
 .sheets-1 { --weight: 1px; color: #fdf6e0 }
 .sheets-2 { --weight: 1.6px; color: #f3cf7a }
