@@ -50,6 +50,9 @@ main.editing { grid-template-columns: minmax(0, 1fr) max(404px, 42%) }
 .on-moss { background: #33502a; fill: #33502a }
 .on-leaves { background: #8a5228; fill: #8a5228 }
 
+/* Your glade has a row of buttons above its picture. */
+.app:has(.making) { min-height: 660px }
+
 /* On a narrow screen the workbench goes below the glade, and the page scrolls. */
 @media (max-width: 980px) {
   .app { height: auto; grid-template-columns: minmax(0, 1fr); padding-inline: 10px }

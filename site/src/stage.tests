@@ -7,11 +7,11 @@ import ./glade { Glade, Setting, clearing, strider }
 import ./glades { come_home_to }
 import ./ground { Ground, is_in_leaves }
 import ./place { Place }
-import ./plan { Plan, circle, copy_of, plan_with, setting_of }
+import ./plan { Rainfall, circle, copy_of, plan_with, setting_of }
 import ./shape { pore }
 import ./space { Point }
 import ./starters { Starter }
-import ./trial { Frame, last_step, run }
+import ./trial { Frame, last_step, minute_of, run }
 
 with test_tabs
 
@@ -199,13 +199,25 @@ test "spores are drawn where they landed, and are gold only beyond the leaves" {
   puffs = first_trial().filter_map(frame => frame.puff)
   free = puffs.filter(puff => puff.lands.x > 100.0).min_by(puff => puff.lands.y.ordered_bits())
   trapped = puffs.min_by(puff => puff.lands.x.ordered_bits())
-  expect gold_around(tab, free?.lands else panic("no puff")) > 0
-  expect gold_around(tab, trapped?.lands else panic("no puff")) == 0
+  expect gold_around(tab, on_canvas(tab, free?.lands else panic("no puff"))) > 0
+  expect gold_around(tab, on_canvas(tab, trapped?.lands else panic("no puff"))) == 0
+}
+
+test "spores from rain in the last five minutes have landed by the end" {
+  var plan = plan_with(:moss, [])
+  plan.showers = [Rainfall { starts: minute_of(last_step - 1), minutes: 5 }]
+  (glade, code) = (setting_of(plan), "t1s-t1s-t1s-t1s-t1s-t1s")
+  frames = run(star(code), glade.weather, glade.ground)
+  tab = open_blank_tab()
+  come_home_to(tab, code, plan)
+  tab.click("Skip to the end")
+  lands = frames[last_step - 1].puff?.lands else panic("no puff")
+  expect gold_around(tab, camera_of(tab, frames, :yours).project(lands)) > 0
 }
 
 // How many of 49 pixels around a spot are the color of free spores.
-fn gold_around(tab: BrowserTab, spot: Point) -> Int {
-  (x, y) = on_canvas(tab, spot)
+fn gold_around(tab: BrowserTab, spot: (F64, F64)) -> Int {
+  (x, y) = spot
   List
     .filled_by(
       49,

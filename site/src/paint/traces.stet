@@ -5,7 +5,7 @@ import ../camera { Camera, flatten }
 import ../scene { Scene, step_at, track }
 import ../shape { pore }
 import ../space { Point }
-import ../trial { Frame, Puff, minute_of }
+import ../trial { Frame, Puff, last_step, minute_of }
 import ../weather { day, hour }
 import ./color { Color }
 import ./pen { Pen, add_circle, aim_upright, glow, paint_badge, scatter, trace_through }
@@ -14,8 +14,8 @@ const chalk = "#fdf6e0"
 const free_spore = Color(0xffd45c)
 const trapped_spore = Color(0xb4a9c4)
 
-// How many steps a puff is drawn in the air for.
-const flight_steps = 12.0
+// How many steps a puff is drawn in the air for. Even the last has landed by the end.
+fn flight_steps(step: Int) -> F64 { F64(min(12, last_step - step)) }
 
 pub fn paint_track(pen: Pen, camera: Camera, frames: [Frame], scene: Scene, badge_zoom: F64) {
   aim_upright(pen, camera)
@@ -47,7 +47,7 @@ fn paint_marker(pen: Pen, place: Point, day_number: Int, zoom: F64) {
 pub fn paint_fallen_spores(pen: Pen, camera: Camera, frames: [Frame], playhead: F64) {
   aim_upright(pen, camera)
   for step, frame in frames[..=step_at(playhead)] {
-    if frame.puff is some(puff) and playhead - F64(step) >= flight_steps {
+    if frame.puff is some(puff) and playhead - F64(step) >= flight_steps(step) {
       paint_spores(pen, puff, step, puff.lands, 5.5, color_on_landing(puff))
     }
   }
@@ -57,8 +57,8 @@ pub fn paint_flying_spores(pen: Pen, camera: Camera, frames: [Frame], playhead: 
   aim_upright(pen, camera)
   for step, frame in frames[..=step_at(playhead)] {
     puff = frame.puff else continue
-    age = (playhead - F64(step)) / flight_steps
-    if age >= 1.0 { continue }
+    if playhead - F64(step) >= flight_steps(step) { continue }
+    age = (playhead - F64(step)) / flight_steps(step)
     mouth = frame.pose.place(pore)
     if age < 0.1 { paint_raindrop(pen, mouth) }
 
