@@ -1,9 +1,8 @@
 // A glade that a player has made. It's all in whole numbers, so that its code loses nothing.
-import arrays
 import ./glade { Glade, Setting, sun }
 import ./ground { Cover, Ground, Patch }
 import ./space { Point }
-import ./strip { percent, step_minutes }
+import ./strip { Moisture, percent, step_minutes }
 import ./weather { Shower, Weather, day, hour, night_count }
 
 // A patch, in millimeters from the start.
@@ -89,11 +88,13 @@ pub fn setting_of(plan: Plan) -> Setting {
       == any it in plan.showers { 0 <= minute - it.starts < it.minutes }
   }
 
+  var dews: [Moisture; night_count] = [0; night_count]
+  for night, dew in plan.dews { dews[night] = dew * percent }
   Setting {
     ground: Ground { cover: plan.cover, patches: plan.patches.map(it => it.patch()) },
     weather: Weather {
       sun,
-      dews: arrays.map(plan.dews, dew => dew * percent),
+      dews,
       showers: plan.showers.map(it => Shower { starts: it.starts, ends: it.starts + it.minutes }),
     },
     goal: plan.goal,
@@ -104,6 +105,8 @@ pub fn whole(millimeters: F64) -> Int { millimeters.round().to_int() else panic(
 
 pub fn copy_of(glade: Glade) -> Plan {
   Setting { ground, weather, goal } = glade.setting()
+  var dews = [0; night_count]
+  for night, dew in weather.dews { dews[night] = dew / percent }
   Draft {
     cover: ground.cover,
     patches: ground.patches.map(it => Circle {
@@ -112,7 +115,7 @@ pub fn copy_of(glade: Glade) -> Plan {
       north: whole(it.center.y),
       radius: whole(it.radius),
     }),
-    dews: arrays.map(weather.dews, dew => dew / percent),
+    dews,
     showers: weather.showers.map(it => Rainfall { starts: it.starts, minutes: it.minutes() }),
     goal,
   }
