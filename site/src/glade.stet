@@ -1,13 +1,17 @@
 // The places where a star can be set down. It always starts at the origin.
 import math { tau }
+import ./design { longest_ray, ray_count }
 import ./ground { Ground, Patch, is_on_moss }
 import ./space { Point }
 import ./strip { percent }
 import ./weather { Shower, Weather, hour, night_count }
 
 // All that a trial is played in and judged by, in one of these glades or in one that was made.
-// `goal` is how many spores have to land beyond the leaves.
-pub data Setting { ground: Ground, weather: Weather, goal: Int }
+// `goal` is how many spores have to land beyond the leaves, from a star of up to `most_segments`.
+pub data Setting { ground: Ground, weather: Weather, goal: Int, most_segments: Int }
+
+// No star can have more segments than this.
+pub const no_segment_limit = ray_count * longest_ray
 
 pub table Glade | title: Str       | goal: Int {
   oak           | "Under the oak"  | 800
@@ -26,7 +30,9 @@ pub table brief(glade: Glade) -> Str {
 }
 
 pub fn Glade.setting(self) -> Setting {
-  Setting { ground: @ground(), weather: @weather(), goal: @goal }
+  claim result.most_segments == 30
+
+  Setting { ground: @ground(), weather: @weather(), goal: @goal, most_segments: no_segment_limit }
 }
 
 // The middle of the fairy ring.

@@ -1,5 +1,6 @@
 // A glade that a player has made. It's all in whole numbers, so that its code loses nothing.
-import ./glade { Glade, Setting, sun }
+import ./design { ray_count }
+import ./glade { Glade, Setting, no_segment_limit, sun }
 import ./ground { Cover, Ground, Patch }
 import ./space { Point }
 import ./strip { Moisture, percent, step_minutes }
@@ -17,6 +18,7 @@ pub data Draft {
   dews: [Int; night_count],
   showers: List<Rainfall>,
   goal: Int,
+  most_segments: Int,
 }
 
 // Only one of these can be played in, saved or sent.
@@ -33,6 +35,7 @@ pub table Limit | reason: Str {
   shower_steps  | "A shower has to start and last in steps of five minutes, and last at least one."
   shower_time   | "A shower has to fall between Day 1, 18:00 and Day 6, 07:00."
   goal          | "The goal has to be from 20 to 1,000, in twenties."
+  most_segments | "Most segments has to be from 6 to 30, where 30 means no limit."
 }
 
 spec fn is_within_limits(draft: Draft) -> Bool {
@@ -49,6 +52,7 @@ spec fn is_within_limits(draft: Draft) -> Bool {
     })
     and 20 <= draft.goal <= 1000
     and draft.goal % 20 == 0
+    and 6 <= draft.most_segments <= 30
 }
 
 pub fn Draft.broken_limit(self) -> Limit? {
@@ -61,6 +65,7 @@ pub fn Draft.broken_limit(self) -> Limit? {
   if @showers.size > 6 { return :shower_count }
   if not @showers.all(is_in_time) { return :shower_time }
   if not @showers.all(is_in_steps) { return :shower_steps }
+  if not (ray_count <= @most_segments <= no_segment_limit) { return :most_segments }
   if 20 <= @goal <= 1000 and @goal % 20 == 0 { none } else { :goal }
 }
 
@@ -81,6 +86,7 @@ pub fn Circle.patch(self) -> Patch {
 
 pub fn setting_of(plan: Plan) -> Setting {
   claim result.goal == plan.goal and result.ground.cover == plan.cover
+  claim result.most_segments == plan.most_segments
   claim result.ground.patches.size == plan.patches.size
   claim every night, dew in plan.dews { result.weather.dews[night] == dew * percent }
   claim every minute: u16 {
@@ -98,13 +104,21 @@ pub fn setting_of(plan: Plan) -> Setting {
       showers: plan.showers.map(it => Shower { starts: it.starts, ends: it.starts + it.minutes }),
     },
     goal: plan.goal,
+    most_segments: plan.most_segments,
   }
+}
+
+// A trial is given only the star, the ground and the weather, so the limit can't change it.
+pub proof fn limit_leaves_trials_alone(plan: Plan, other: Plan) {
+  require identical(other, Draft { ..plan, most_segments: other.most_segments })
+  claim identical(setting_of(other).ground, setting_of(plan).ground)
+  claim identical(setting_of(other).weather, setting_of(plan).weather)
 }
 
 pub fn whole(millimeters: F64) -> Int { millimeters.round().to_int() else panic("not a length") }
 
 pub fn copy_of(glade: Glade) -> Plan {
-  Setting { ground, weather, goal } = glade.setting()
+  Setting { ground, weather, goal, most_segments } = glade.setting()
   var dews = [0; night_count]
   for night, dew in weather.dews { dews[night] = dew / percent }
   Draft {
@@ -118,14 +132,17 @@ pub fn copy_of(glade: Glade) -> Plan {
     dews,
     showers: weather.showers.map(it => Rainfall { starts: it.starts, minutes: it.minutes() }),
     goal,
+    most_segments,
   }
 }
 
 // A glade as text, for links and storage, such as
 // "goal.800_dew.100.5.5.100.70_rain.6540.360_moss.220.0.80_on.leaves". The ground comes last, so
-// that a code that's cut short can't pass for another glade's.
+// that a code that's cut short can't pass for another glade's. A limit on segments is written as
+// "segments.12", and only if there is one, so the codes from before such limits are still right.
 pub fn Draft.code(self) -> Text {
   var parts: List<Text> = ["goal.{@goal}", "dew.{@dews.map(dew => "{dew}").join(".")}"]
+  if @most_segments != no_segment_limit { parts.push("segments.{@most_segments}") }
   for it in @showers { parts.push("rain.{it.starts}.{it.minutes}") }
   for it in @patches {
     parts.push("{it.cover.name}.{it.east}.{it.north}.{it.radius}")
@@ -138,13 +155,22 @@ pub fn Draft.code(self) -> Text {
 pub fn from_code(code: Str) -> Plan? {
   claim if result is some(plan) { plan.code() == code }
 
-  var draft = Draft { cover: :moss, patches: [], dews: [0; night_count], showers: [], goal: 0 }
+  var draft = Draft {
+    cover: :moss,
+    patches: [],
+    dews: [0; night_count],
+    showers: [],
+    goal: 0,
+    most_segments: no_segment_limit,
+  }
+
   for part in code.split('_') {
     (word, some(rest)) = part.cut('.') else return none
     numbers = rest.split('.').list().filter_map(it => it.to_int())
     match (word, numbers[..]) {
       ("goal", [goal]) => draft.goal = goal
       ("dew", [a, b, c, d, e]) => draft.dews = [a, b, c, d, e]
+      ("segments", [most]) => draft.most_segments = most
       ("rain", [starts, minutes]) => draft.showers.push(Rainfall { starts, minutes })
       ("on", []) => draft.cover = try Cover.from_name(rest)
       (_, [east, north, radius]) =>

@@ -29,6 +29,7 @@ pub fn drawn_plan(seed: u32) -> Plan {
     Rainfall { starts: 5 * from, minutes: 5 * steps }
   })
 
+  draft.most_segments = draw(edit rng, 6, 30)
   draft
 }
 
@@ -36,6 +37,9 @@ pub fn drawn_plan(seed: u32) -> Plan {
 pub fn plan_with(cover: Cover, patches: List<Circle>) -> Plan {
   Draft { ..copy_of(:oak), cover, patches }
 }
+
+// The oak's copy, with this limit on segments.
+pub fn limited_to(most_segments: Int) -> Plan { Draft { ..copy_of(:oak), most_segments } }
 
 pub fn circle(cover: Cover, east: Int, north: Int, radius: Int) -> Circle {
   Circle { cover, east, north, radius }
@@ -72,6 +76,7 @@ test "a change that goes just past a limit is given that limit's reason" {
   expect [least, 19, 301].all(n => limit_after(it => it.patches[2].radius = n) == :patch_radius)
   expect [4, 101, most].all(n => limit_after(it => it.dews[4] = n) == :dew)
   expect [0, 810, 1020].all(n => limit_after(it => it.goal = n) == :goal)
+  expect [least, 5, 31, most].all(n => limit_after(it => it.most_segments = n) == :most_segments)
   expect [least, 1075, 7595, most].all(
     n => limit_after(it => it.showers[0].starts = n) == :shower_time
   )
@@ -83,9 +88,23 @@ test "a change that goes just past a limit is given that limit's reason" {
 }
 
 // Saved glades and shared links rely on this staying as it is.
-const oak_code = "goal.800_dew.100.100.100.100.100_rain.3780.30_rain.6540.360_leaves.0.0.95_leaves.-70.45.70_leaves.-35.-60.60_on.moss"
+pub const oak_code = "goal.800_dew.100.100.100.100.100_rain.3780.30_rain.6540.360_leaves.0.0.95_leaves.-70.45.70_leaves.-35.-60.60_on.moss"
 
 expect copy_of(:oak).code() == oak_code
+expect from_code(oak_code)?.most_segments == 30
+expect limited_to(12).code() == oak_code.replace("_rain.3780", "_segments.12_rain.3780")
+expect Glade.all.all(glade => copy_of(glade).most_segments == 30)
+
+test "any glade's code from before there were limits on segments is read as it, with no limit" (
+  seed: u32,
+) {
+  plan = drawn_plan(seed)
+  dews = plan.dews.map(it => ".{it}").join("")
+  showers = plan.showers.map(it => "_rain.{it.starts}.{it.minutes}").join("")
+  patches = plan.patches.map(it => "_{it.cover.name}.{it.east}.{it.north}.{it.radius}").join("")
+  read_back = from_code("goal.{plan.goal}_dew{dews}{showers}{patches}_on.{plan.cover.name}")
+  expect read_back == Plan.of(Draft { ..plan, most_segments: 30 }) and read_back is not none
+}
 
 test "any glade is read back from its code, but not from one that's cut short" (seed: u32) {
   plan = drawn_plan(seed)
@@ -102,6 +121,10 @@ test "a code that's garbled, or breaks a limit, isn't read" {
     ("goal.800", "goal.800_goal.800"),
     ("dew.100.", "dew."),
     ("dew.100", "dew.99999999999999999999"),
+    ("_rain.3780", "_segments.5_rain.3780"),
+    ("_rain.3780", "_segments.31_rain.3780"),
+    ("_rain.3780", "_segments._rain.3780"),
+    ("_rain.3780", "_segments.12_segments.12_rain.3780"),
     (".360", ".9223372036854775805"),
     ("0.0.95", "0.0.95.x"),
     ("0.0.95", "0.0.301"),

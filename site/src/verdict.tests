@@ -95,7 +95,7 @@ test "of every choice of tip barbs, those with no pull opposite a push are asked
 }
 
 fn oak_with(showers: List<Shower>, goal: Int = 800) -> Setting {
-  Setting { ground: Glade.oak.ground(), weather: Weather { ..Glade.oak.weather(), showers }, goal }
+  Setting { ..Glade.oak.setting(), weather: Weather { ..Glade.oak.weather(), showers }, goal }
 }
 
 // The score, the spores that are still held, the centimeters from the start, and the advice.
