@@ -30,6 +30,12 @@ pub const strider =
 pub const walker =
   "t1st1st1st1st1i-t1st1st1st1st1s-t1st1st1st1st1s-t1st1st1st1st1o-t1st1st1st1st1s-t1st1st1st1st1s"
 
+// It has 12 segments, and wins under the oak.
+pub const stilt = "t1st1st1st1st1i-t1s-t1s-t1st1st1o-t1s-t1s"
+
+// The same, with a thirteenth on its west ray.
+pub const long_stilt = "t1st1st1st1st1i-t1s-t1s-t1st1st1st1o-t1s-t1s"
+
 fn score(code: Str, glade: Glade) -> Int {
   run(star(code), glade.weather(), glade.ground())[last_step].sac.beyond
 }

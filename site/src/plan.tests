@@ -150,3 +150,24 @@ test "any star's trial in any glade has a verdict, and is never won with too lit
   expect 1000 - frames[last_step].sac.held <= 4 * wet_minutes
   expect (judge(frames, glade) == :too_little_rain) == (4 * wet_minutes < plan.goal)
 }
+
+test "a limit on segments changes no trial, and no verdict but on a star that's over it" (
+  rays: [Ray; 6],
+  seed: u32,
+) {
+  set_time_limit(120s)
+  (design, plan) = (Design { rays }, drawn_plan(seed))
+  (glade, free) = (setting_of(plan), setting_of(Draft { ..plan, most_segments: 30 }))
+  frames = run(design, free.weather, free.ground)
+  expect run(design, glade.weather, glade.ground) == frames
+
+  // A segment is three letters of a star's code.
+  count = design.code().replace("-", "").size / 3
+  usual = judge(frames, free)
+  expect usual is not :too_many_segments(_, _)
+  if count <= plan.most_segments or usual == :too_little_rain {
+    expect judge(frames, glade) == usual
+  } else {
+    expect judge(frames, glade) == :too_many_segments(plan.most_segments, count)
+  }
+}

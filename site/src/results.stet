@@ -34,7 +34,7 @@ pub view Report() {
     <div>
       <h2>
         "{@beyond.with_commas()} spores beyond the leaves"
-        if @verdict != :won {
+        if @beyond < bench.setting.goal {
           ", {(bench.setting.goal - @beyond).with_commas()} short of the goal"
         }
       </h2>

@@ -1,5 +1,8 @@
 import test_tabs { BrowserTab, css }
 import ./app { open_page }
+import ./glade { long_stilt, stilt }
+import ./plan { limited_to }
+import ./starters { code_of }
 
 with test_tabs
 
@@ -31,4 +34,26 @@ test "the bar shows the same shares as the figures, and marks the goal" {
   expect (tab.bounding_box(css(".bar .beyond")).width / bar.width).is_near(0.58, 0.005)
   expect (tab.bounding_box(css(".bar .trapped")).width / bar.width).is_near(0.42, 0.005)
   expect ((tab.bounding_box(css(".bar .goal")).x - bar.x) / bar.width).is_near(0.8, 0.005)
+}
+
+test "a star that's over the limit doesn't win, and is short of the goal only if its spores are" {
+  set_time_limit(120s)
+  (code, heading, words) = each<(Str, Str, Str)>(
+    (stilt, "960 spores beyond the leaves", "The spores are away"),
+    (
+      long_stilt,
+      "980 spores beyond the leaves",
+      "This glade allows 12 segments, and this star has 13.",
+    ),
+    (
+      code_of(:inchling),
+      "580 spores beyond the leaves, 220 short of the goal",
+      "This glade allows 12 segments, and this star has 24.",
+    ),
+  )
+  tab = open_page("/?star={code}&glade={limited_to(12).code()}")
+  tab.click("Skip to the end")
+  expect tab.texts(css(".report h2")) == [heading]
+    and tab.texts(css(".report p"))[0].starts_with(words)
+  expect tab.count(css(".report.won")) == if code == stilt { 1 } else { 0 }
 }

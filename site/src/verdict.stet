@@ -11,6 +11,7 @@ import ./weather { Weather }
 pub type Verdict =
   | won
   | too_little_rain
+  | too_many_segments(allowed: Int, used: Int)
   | stayed_put
   | stalled
   | stayed_shut
@@ -33,11 +34,22 @@ spec fn is_lost_before_the_rain(frames: [Frame], glade: Setting) -> Bool {
 
 pub fn judge(frames: [Frame], glade: Setting) -> Verdict {
   require frames.size == last_step + 1
-  claim (result == :won) == (frames[last_step].sac.beyond >= glade.goal)
+  spec has_met_goal = frames[last_step].sac.beyond >= glade.goal
+  spec segments = frames[0].rays.sum(strips => strips.size)
+  claim (result == :won) == (has_met_goal and segments <= glade.most_segments)
 
   // No star is blamed for losing where there's too little rain for any to win.
-  claim (result == :too_little_rain) == (result != :won and most_freed(glade.weather) < glade.goal)
-  spec is_to_blame = result != :won and result != :too_little_rain
+  claim (result == :too_little_rain)
+    == (not has_met_goal and most_freed(glade.weather) < glade.goal)
+
+  // Anywhere else, a star that's over the limit is told so, with the right numbers.
+  claim (result is :too_many_segments(_, _))
+    == (result != :too_little_rain and segments > glade.most_segments)
+  claim if result is :too_many_segments(most, count) {
+    most == glade.most_segments and count == segments
+  }
+
+  spec is_to_blame = result is not :won | :too_little_rain | :too_many_segments(_, _)
 
   // Otherwise, a star hardly left the spot just when it loses, and never gets 25 mm from the start.
   spec has_stayed = every frame in frames { frame.pose.position.distance_to(Point {}) < 25.0 }
@@ -46,7 +58,7 @@ pub fn judge(frames: [Frame], glade: Setting) -> Verdict {
   // A lid is blamed just when the spores that it kept in would lose the glade by themselves, unless
   // the star never left the spot.
   spec released = frames[last_step].sac.beyond + frames[last_step].sac.in_leaves
-  claim (result is :too_little_rain | :stayed_put | :stalled)
+  claim (result is :too_little_rain | :too_many_segments(_, _) | :stayed_put | :stalled)
     or (result == :stayed_shut) == (released < glade.goal)
 
   // Failing those, early showers are blamed just when they left too few spores to meet the goal.
@@ -65,8 +77,10 @@ pub fn judge(frames: [Frame], glade: Setting) -> Verdict {
   }
 
   sac = frames[last_step].sac
+  if sac.beyond < glade.goal and most_freed(glade.weather) < glade.goal { return :too_little_rain }
+  used = frames[0].rays.sum(strips => strips.size)
+  if used > glade.most_segments { return :too_many_segments(glade.most_segments, used) }
   if sac.beyond >= glade.goal { return :won }
-  if most_freed(glade.weather) < glade.goal { return :too_little_rain }
   if frames.all(frame => frame.pose.position.distance_to(Point {}) < 25.0) {
     return if has_opposed_tips(frames[0]) { :stalled } else { :stayed_put }
   }
@@ -101,6 +115,8 @@ pub fn advice(verdict: Verdict, goal: Int) -> Text {
   match verdict {
     :won => "The spores are away, and there will be earthstars here next autumn."
     :too_little_rain => "There isn't enough rain here to free {goal.with_commas()} spores."
+    :too_many_segments(allowed, used) =>
+      "This glade allows {allowed} segments, and this star has {used}."
     :stayed_put => "It hardly left the spot. Try a barb that pulls on one tip, and one that pushes on the tip opposite."
     :stalled => "It hardly left the spot. Its rays may be too thick or too short to take a step, or its barbs may be working against one another."
     :stayed_shut => "A ray stayed over the center through the rain. Make it thinner or shorter."

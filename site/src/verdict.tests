@@ -1,5 +1,5 @@
 import ./design { star }
-import ./glade { Glade, solution, strider, walker }
+import ./glade { Glade, long_stilt, solution, stilt, strider, walker }
 import ./ground { Ground, Patch, patch }
 import ./starters { Starter, code_of }
 import ./strip { percent }
@@ -166,4 +166,26 @@ test "of two spells that are as long, the later is the rain, even if it's made o
   (minutes, words) = each((120, "Early showers"), (125, "It was too near the leaves"))
   glade = oak_with(later[..] + [Shower.at(2, 1, minutes)], goal: 800)
   expect outcome(walker, glade).3.starts_with(words)
+}
+
+fn oak_allowing(most_segments: Int) -> Setting { Setting { ..Glade.oak.setting(), most_segments } }
+
+test "a star at the limit is judged as ever, and one that's over it is told just that" {
+  (code, most, score, words) = each<(Str, Int, Int, Str)>(
+    (stilt, 12, 960, "The spores are away"),
+    (long_stilt, 12, 980, "This glade allows 12 segments, and this star has 13."),
+    (code_of(:inchling), 12, 580, "This glade allows 12 segments, and this star has 24."),
+    (code_of(:inchling), 24, 580, "It was too near the leaves"),
+    (code_of(:bud), 23, 0, "This glade allows 23 segments, and this star has 24."),
+    ("t5s-t5s-t5s-t5s-t5s-t5s", 6, 0, "It hardly left the spot"),
+    (walker, 29, 980, "This glade allows 29 segments, and this star has 30."),
+    (walker, 30, 980, "The spores are away"),
+  )
+  (beyond, _, _, told) = outcome(code, oak_allowing(most))
+  expect beyond == score and told.starts_with(words)
+}
+
+test "too little rain comes before too many segments" {
+  glade = Setting { ..oak_with([]), most_segments: 12 }
+  expect outcome(code_of(:inchling), glade).3 == "There isn't enough rain here to free 800 spores."
 }
