@@ -23,6 +23,13 @@ pub fn Design.of_ray(ray: Ray) -> Design { Design { rays: List.filled(ray_count,
 
 pub fn Design.ray(self, bearing: Bearing) -> read Ray { @rays[Int(bearing)] }
 
+pub fn Design.segment_count(self) -> Int {
+  // A limit of 30 turns no star away, and some star is within a limit of 6.
+  claim 6 <= result <= 30
+
+  @rays.sum(ray => ray.size)
+}
+
 spec fn differs_only_at(before: Design, after: Design, bearing: Bearing) -> Bool {
   every ray in 0..ray_count { ray == Int(bearing) or after.rays[ray] == before.rays[ray] }
 }

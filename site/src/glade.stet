@@ -1,6 +1,6 @@
 // The places where a star can be set down. It always starts at the origin.
 import math { tau }
-import ./design { longest_ray, ray_count }
+import ./design { Design, longest_ray, ray_count }
 import ./ground { Ground, Patch, is_on_moss }
 import ./space { Point }
 import ./strip { percent }
@@ -12,6 +12,8 @@ pub data Setting { ground: Ground, weather: Weather, goal: Int, most_segments: I
 
 // No star can have more segments than this.
 pub const no_segment_limit = ray_count * longest_ray
+
+pub fn Setting.allows(self, design: Design) -> Bool { design.segment_count() <= @most_segments }
 
 pub table Glade | title: Str       | goal: Int {
   oak           | "Under the oak"  | 800

@@ -5,7 +5,7 @@ import ./bench
 import ./design { Design }
 import ./glade { Setting }
 import ./place { Place }
-import ./scored { Scored }
+import ./scored { Scored, beats }
 
 // A best as it's saved. `star` is a design's code. The rules may have changed since it scored
 // `spores`, so that's never used, but an older version of the page can't read a best without it.
@@ -55,18 +55,14 @@ pub fn best_in(place: Place) -> Scored? {
   }
 }
 
-pub fn has_won(place: Place) -> Bool {
-  best_in(place) is some(best) and best.spores >= bench.setting_in(place).goal
-}
-
-fn beats(spores: Int, best: Scored?) -> Bool { spores > (best?.spores else 0) }
+pub fn has_won(place: Place) -> Bool { best_in(place) is some(best) and best.is_win() }
 
 pub fn record(place: Place, design: Design, spores: Int) {
-  if place == :theirs or not beats(spores, best_in(place)) { return }
+  if place == :theirs or not beats(design, spores, best_in(place)) { return }
   glade = bench.setting_in(place)
   @saved.change(it => {
     // Another tab may have just saved a better one.
-    if beats(spores, scored_again(it.get(place.key()), glade)) {
+    if beats(design, spores, scored_again(it.get(place.key()), glade)) {
       it[place.key()] = Best { spores, star: design.code() }
     }
   })

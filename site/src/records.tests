@@ -1,7 +1,8 @@
 import test_tabs { BrowserTab, css, open_blank_tab, role }
 import ./design { star }
-import ./glade { Glade, solution, strider }
-import ./glades { come_back_to }
+import ./glade { Glade, long_stilt, solution, stilt, strider, walker }
+import ./glades { come_back_to, come_home_to }
+import ./plan { limited_to }
 import ./results { figures }
 import ./starters { code_of }
 import ./toolbar { start_from }
@@ -97,4 +98,25 @@ test "the score to beat is the saved star's, even if this tab didn't hear anothe
   tab.click("Skip to the end")
   tab.reload()
   expect best_shown(tab) == ["Best: {best}", "{best} spores"]
+}
+
+test "only a best within the limit wins, and no score from over the limit keeps one out" {
+  set_time_limit(120s)
+  tab = open_blank_tab()
+  for (code, most, best, is_won) in [
+    (walker, 30, "980", true),
+    (code_of(:inchling), 12, "980", false),
+    ("t1s-t1s-t1s-t1s-t1s-t1s", 12, "980", false),
+    ("t1st1st1st1i-t1s-t1s-t1st1st1o-t1s-t1s", 12, "720", false),
+    (long_stilt, 12, "720", false),
+    (stilt, 12, "960", true),
+    (long_stilt, 12, "960", true),
+    (long_stilt, 13, "980", true),
+  ] {
+    come_home_to(tab, code, limited_to(most))
+    tab.click("Skip to the end")
+    expect best_shown(tab) == ["Best: {best}", "{best} spores"]
+    expect tab.is_visible(role(:tab, "Your glade (won)")) == is_won
+    expect tab.is_disabled("Copy a challenge") == not is_won
+  }
 }

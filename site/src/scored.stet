@@ -2,6 +2,7 @@
 import ./design { Design }
 import ./glade { Setting }
 import ./trial { last_step, run }
+import ./verdict { judge }
 
 fn score(design: Design, glade: Setting) -> Int {
   run(design, glade.weather, glade.ground)[last_step].sac.beyond
@@ -17,4 +18,31 @@ pub fn Scored.of(design: Design, glade: Setting) -> Scored? {
 
   spores = score(design, glade)
   if spores == 0 { none } else { Scored { glade, design, spores } }
+}
+
+pub fn Scored.is_win(self) -> Bool {
+  // The mark of a win, and a challenge, agree with the report on this star's trial.
+  claim result == (judge(run(@design, @glade.weather, @glade.ground), @glade) == :won)
+
+  @spores >= @glade.goal and @glade.allows(@design)
+}
+
+// Whether a star that scores `spores` in the best's glade takes its place.
+pub fn beats(design: Design, spores: Int, best: Scored?) -> Bool {
+  claim if best is some(it) and it.glade.allows(design) == it.glade.allows(it.design) {
+    result == (spores > it.spores)
+  }
+
+  claim if best is some(it) and it.glade.allows(design) != it.glade.allows(it.design) {
+    result == (spores > 0 and it.glade.allows(design))
+  }
+
+  // A win is never kept out by a best that doesn't win, and never lost to a star that doesn't.
+  claim if best is some(it) {
+    is_win = spores >= it.glade.goal and spores > 0 and it.glade.allows(design)
+    is_win == it.is_win() or result == is_win
+  }
+
+  held = best else return spores > 0
+  spores > 0 and (held.glade.allows(design), spores) > (held.glade.allows(held.design), held.spores)
 }
