@@ -60,6 +60,14 @@ pub view Editor() {
           on.change={change(it => it.goal = value)}
         />
       </div>
+      <div class="heading">
+        <h3>"Most segments" <small>"30 is no limit"</small></h3>
+        <Number
+          label="Most segments"
+          number={bench.own_plan.most_segments}
+          on.change={change(it => it.most_segments = value)}
+        />
+      </div>
     </div>
     <p class="refusal" role="alert">{@refusal}</p>
   </section>

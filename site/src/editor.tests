@@ -1,11 +1,12 @@
 import test_tabs { BrowserTab, css, open_blank_tab, role }
 import ./app { clock, open_page }
-import ./glade { solution, walker }
+import ./glade { solution, stilt, walker }
 import ./glades { come_home_to, goal_line }
-import ./plan { Plan, Rainfall, circle, copy_of, plan_with }
+import ./plan { Plan, Rainfall, circle, copy_of, limited_to, plan_with }
 import ./results { figures }
+import ./starters { code_of }
 import ./toolbar { start_from }
-import ./workbench { linked_star, rows }
+import ./workbench { count_shown, linked_star, rows }
 
 with test_tabs
 
@@ -238,6 +239,75 @@ test "another tab's star doesn't undo a change to the glade that was made behind
   second.click("Undo")
   expect goal_line(second).starts_with("Goal: 500") and rows(second) == rows(first)
   expect rows(first)[0] == "Under 0.4 mm None"
+}
+
+test "a limit on segments is set, refused, undone and saved like the goal" {
+  set_time_limit(120s)
+  tab = open_page()
+  tab.click(role(:tab, "Your glade"))
+  expect goal_line(tab) == "Goal: 800 spores beyond the leaves" and count_shown(tab).0 == ""
+  tab.click("Edit the glade")
+  expect tab.value("Most segments") == "30"
+  enter(tab, "Most segments", "12")
+  expect goal_line(tab) == "Goal: 800 spores beyond the leaves, with at most 12 segments"
+  for typed in ["5", "31"] {
+    enter(tab, "Most segments", typed)
+    expect tab.has_text(css(".refusal"), "from 6 to 30") and tab.value("Most segments") == "12"
+  }
+
+  tab.click("Undo")
+  expect tab.value("Most segments") == "30" and tab.is_disabled("Undo")
+  tab.click("Redo")
+  enter(tab, "Most segments", "6")
+  expect goal_line(tab).ends_with("at most 6 segments")
+  tab.click("Undo")
+  expect tab.value("Most segments") == "12"
+  tab.reload()
+  expect has_saved(tab, limited_to(12)) and count_shown(tab) == ("24 of 12 segments", true)
+  tab.click("Edit the glade")
+  expect tab.value("Most segments") == "12"
+  start_from(tab, "The beech gap")
+  expect tab.value("Most segments") == "30"
+    and goal_line(tab) == "Goal: 900 spores beyond the leaves"
+}
+
+test "a star that's at the limit or under it has no warning, and is judged as ever" {
+  set_time_limit(120s)
+  tab = open_editor(code: stilt, plan: limited_to(12))
+  tab.click("Done")
+  expect count_shown(tab) == ("12 of 12 segments", false)
+  expect figures(tab) == ["960", "40", "0", "22.9 cm"] and tab.count(css(".report.won")) == 1
+  tab.click("Remove a segment")
+  expect count_shown(tab) == ("11 of 12 segments", false)
+  expect figures(tab)[0] == "720" and report(tab).starts_with("It was too near the leaves")
+}
+
+test "the report follows the limit at once, and too little rain comes before it" {
+  set_time_limit(120s)
+  tab = open_editor(code: code_of(:inchling), plan: limited_to(24))
+  expect report(tab).starts_with("It was too near the leaves")
+  enter(tab, "Most segments", "12")
+  expect report(tab) == "This glade allows 12 segments, and this star has 24."
+  for _ in 0..2 { tab.click("Remove shower 1") }
+  expect report(tab) == "There isn't enough rain here to free 800 spores."
+}
+
+test "lowering the limit past the best takes away its win in every tab, until that's undone" {
+  set_time_limit(120s)
+  tab = open_editor()
+  for button in ["Done", "Edit the glade"] { tab.click(button) }
+  other = open_page()
+  enter(tab, "Most segments", "29")
+  expect count_shown(other) == ("30 of 29 segments", true)
+  for it in [tab, other] {
+    expect goal_line(it).ends_with("with at most 29 segments · Best: 980")
+    expect it.is_disabled("Copy a challenge") and it.count(css(".glades .won")) == 0
+  }
+
+  tab.click("Undo")
+  for it in [tab, other] {
+    expect not it.is_disabled("Copy a challenge") and it.count(css(".glades .won")) == 1
+  }
 }
 
 test "pressing things at random in the editor breaks nothing" {

@@ -13,6 +13,8 @@ pub data Setting { ground: Ground, weather: Weather, goal: Int, most_segments: I
 // No star can have more segments than this.
 pub const no_segment_limit = ray_count * longest_ray
 
+pub fn Setting.limits_segments(self) -> Bool { @most_segments < no_segment_limit }
+
 pub fn Setting.allows(self, design: Design) -> Bool { design.segment_count() <= @most_segments }
 
 pub table Glade | title: Str       | goal: Int {

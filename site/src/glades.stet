@@ -35,6 +35,7 @@ pub view Brief() {
     <span>{bench.place.brief()}</span>
     <span class="goal">
       "Goal: {bench.setting.goal.with_commas()} spores beyond the leaves"
+      if bench.setting.limits_segments() { ", with at most {bench.setting.most_segments} segments" }
       if records.best_in(bench.place) is some(best) { " · Best: {best.spores.with_commas()}" }
     </span>
   </p>

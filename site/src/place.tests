@@ -1,13 +1,13 @@
 import test_tabs { BrowserTab, css, open_blank_tab, role, wait }
 import ./app { open_page }
 import ./editor { has_saved, open_editor }
-import ./glade { solution, walker }
+import ./glade { solution, stilt, walker }
 import ./glades { come_home_to, goal_line }
-import ./plan { circle, copy_of, drawn_plan, plan_with }
+import ./plan { circle, copy_of, drawn_plan, limited_to, oak_code, plan_with }
 import ./results { figures }
 import ./starters { code_of }
 import ./toolbar { start_from }
-import ./workbench { linked_star }
+import ./workbench { count_shown, linked_star }
 
 with test_tabs
 
@@ -92,12 +92,43 @@ test "the link button carries any glade with its star, and passes on a friend's"
   expect belongings(tab) == before
 }
 
+test "either link carries the limit on segments, which holds only in that glade" {
+  set_time_limit(120s)
+  maker = open_editor(code: stilt, plan: limited_to(12))
+  maker.click("Done")
+  tab = open_blank_tab(browser: "friend")
+  come_home_to(tab, stilt, copy_of(:oak))
+  tab.visit(link_from(maker, each("Copy a link", "Copy a challenge")))
+  tab.click("Skip to the end")
+  expect open_glade(tab) == "Their glade"
+    and goal_line(tab) == "Goal: 800 spores beyond the leaves, with at most 12 segments"
+  expect figures(tab)[0] == "960" and tab.count(css(".report.won")) == 1
+  for target in [role(:tab, "West ray"), "Add a segment"] { tab.click(target) }
+  expect count_shown(tab) == ("13 of 12 segments", true) and figures(tab)[3] == "30.1 cm"
+  expect tab.texts(css(".report:not(.won) :is(h2, p)"))
+    == ["980 spores beyond the leaves", "This glade allows 12 segments, and this star has 13."]
+  for target in [role(:tab, "Under the oak"), "Skip to the end"] { tab.click(target) }
+  expect tab.texts(css(".report.won h2")) == ["980 spores beyond the leaves"]
+  expect count_shown(tab).0 == ""
+}
+
+test "a link from before there were limits on segments has none" {
+  tab = open_page("/?glade={oak_code}")
+  tab.store(:local, "dew.star", "\"{walker}\"")
+  tab.click("Skip to the end")
+  expect open_glade(tab) == "Their glade" and goal_line(tab) == "Goal: 800 spores beyond the leaves"
+  expect tab.texts(css(".report.won h2")) == ["980 spores beyond the leaves"]
+  expect count_shown(tab).0 == ""
+}
+
 test "a link whose glade can't be read, or breaks a limit, changes nothing" {
   set_time_limit(120s)
   tab = open_page("/?glade={island.code()}")
   tab.click(role(:tab, "A dry spell"))
   code = island.code()
-  for damaged in [code.first_bytes(70), code.replace(".220.", ".501."), "%zz", "yours", ""] {
+  limited = [5, 31].map(most => limited_to(12).code().replace("segments.12", "segments.{most}"))
+  for damaged in limited
+      + [code.first_bytes(70), code.replace(".220.", ".501."), "%zz", "yours", ""] {
     for star in ["", "star={walker}&"] {
       tab.visit("/?{star}glade={damaged}")
       expect tab.is_visible("That link's glade couldn't be read.")

@@ -13,6 +13,9 @@ h2 { margin: 0 auto 0 0; font: italic 500 20px var(--font-heading); white-space:
 h3 { margin: 0; font-size: 15px }
 h3 small { margin-left: 8px; color: var(--lichen); font-size: 12px; font-weight: 400 }
 
+.segment-count { margin: -10px 0 -4px; color: var(--lichen); font-size: 13px; font-variant-numeric: tabular-nums }
+.over { color: var(--sun); font-weight: 600 }
+
 .diagrams { display: flex; gap: 10px }
 .ray { display: grid; gap: 8px; margin: 0; padding: 0 }
 .segments { display: grid; gap: 5px }

@@ -15,6 +15,11 @@ pub fn rows(tab: BrowserTab) -> List<Text> {
   })
 }
 
+// The count of the star's segments, if it shows, and whether it's a warning.
+pub fn count_shown(tab: BrowserTab) -> (Text, Bool) {
+  (tab.texts(css(".segment-count")).join(""), tab.count(css(".segment-count.over")) == 1)
+}
+
 test "each choice changes one segment of one ray" {
   tab = open_page()
   tab.click("Segment 2: Under")
