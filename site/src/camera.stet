@@ -30,8 +30,8 @@ pub fn Camera.project(self, point: Point) -> (F64, F64) {
 const closing_steps = 110.0
 
 // The shares of the picture's height that the clock lies over at the top, and the report at the
-// bottom.
-pub data Overlays { top: F64 = 0.0, bottom: F64 = 0.0 }
+// bottom, and the shares of its width and height that the map takes up in the top right corner.
+pub data Overlays { top: F64 = 0.0, bottom: F64 = 0.0, map_width: F64 = 0.0, map_height: F64 = 0.0 }
 
 pub fn Camera.at(
   frames: [Frame],
@@ -94,16 +94,32 @@ fn closing_shot(
   overlays: Overlays,
 ) -> Camera {
   places = track(frames, last_step)
-  if place == :given(:ring) { return showing(places + [clearing], width, height, overlays) }
+  without_map = Overlays { top: overlays.top, bottom: overlays.bottom }
+  if place == :given(:ring) {
+    return showing(places + [clearing], width, height, without_map)
+  }
 
   // Aiming a little low is usually enough to keep the star clear of the report.
   usual = showing(places, width, height, Overlays { bottom: 0.14 })
-  (_, lowest) = usual.project(places[places.size - 1].minus(Point { y: star_reach }))
-  if lowest <= height * (1.0 - overlays.bottom) {
+  end = places[places.size - 1]
+  (_, lowest) = usual.project(end.minus(Point { y: star_reach }))
+  shot = if lowest <= height * (1.0 - overlays.bottom) {
     usual
   } else {
-    showing(places, width, height, overlays)
+    showing(places, width, height, without_map)
   }
+
+  if place.keeps_map() and is_behind_map(end, shot, overlays) {
+    showing(places, width, height, overlays)
+  } else {
+    shot
+  }
+}
+
+// Whether the map could hide any of a star that stands on this spot.
+fn is_behind_map(spot: Point, camera: Camera, overlays: Overlays) -> Bool {
+  (right, top) = camera.project(spot.plus(Point { x: star_reach, y: star_reach, z: star_reach }))
+  right > camera.width * (1.0 - overlays.map_width) and top < camera.height * overlays.map_height
 }
 
 // The margin leaves room for a star or the clearing around each point.
@@ -111,7 +127,8 @@ fn showing(points: [Point], width: F64, height: F64, overlays: Overlays) -> Came
   (low, high) = bounds(points, 90.0)
   size = high.minus(low)
   (above, below) = (height * overlays.top, height * overlays.bottom)
-  scale = min(width / size.x, (height - above - below) / (size.y * ground_squash))
-  focus = low.toward(high, 0.5).plus(Point { y: (above - below) / 2.0 / scale / ground_squash })
-  Camera { focus, scale, width, height }
+  beside = width * overlays.map_width
+  scale = min((width - beside) / size.x, (height - above - below) / (size.y * ground_squash))
+  shift = Point { x: beside / 2.0 / scale, y: (above - below) / 2.0 / scale / ground_squash }
+  Camera { focus: low.toward(high, 0.5).plus(shift), scale, width, height }
 }

@@ -1,6 +1,7 @@
 import ./design { Design, Ray, star }
 import ./glade { Glade, solution }
 import ./ground { Ground }
+import ./plan { drawn_plan, setting_of }
 import ./scene { Scene }
 import ./trial { run }
 
@@ -44,6 +45,30 @@ test "any star ends up above the report, and so does all of the clearing" (
       expect 0.0 < x < 600.0 and 0.0 < y < 300.0 * (1.0 - bottom)
     }
   }
+}
+
+test "in a glade that was made, any star ends up clear of the map too" (rays: [Ray; 6], seed: u32) {
+  set_time_limit(120s)
+  glade = setting_of(drawn_plan(seed))
+  frames = run(Design { rays }, glade.weather, glade.ground)
+  scene = Scene.at(frames, F64(last_step))
+  sights = scene.lines.flat_map(line => line.map(point => scene.pose.place(point)))
+  for (width, bottom) in [(300.0, 0.0), (600.0, 0.35), (1400.0, 0.35)] {
+    overlays = Overlays { top: 0.25, bottom, map_width: 0.4, map_height: 0.55 }
+    camera = Camera.at(frames, :yours, F64(last_step), width, 300.0, overlays)
+    for (x, y) in sights.map(point => camera.project(point)) {
+      expect 0.0 < x < width and 0.0 < y < 300.0 * (1.0 - bottom)
+      expect x < 0.6 * width or y > 0.55 * 300.0
+    }
+  }
+}
+
+test "the five glades have no map at the end, so the camera makes no room for one" (glade: Glade) {
+  frames = run(star(solution(glade)), glade.weather(), glade.ground())
+  overlays = Overlays { top: 0.25, bottom: each(0.0, 0.6) }
+  with_map = Overlays { ..overlays, map_width: 0.5, map_height: 1.0 }
+  expect Camera.at(frames, :given(glade), F64(last_step), 600.0, 300.0, with_map)
+    == Camera.at(frames, :given(glade), F64(last_step), 600.0, 300.0, overlays)
 }
 
 fn is_in_picture(camera: Camera, point: Point) -> Bool {

@@ -11,11 +11,7 @@
 
 .map {
   position: absolute;
-  z-index: 1;
-  top: 12px;
-  right: 12px;
-  width: clamp(92px, 19%, 190px);
-  aspect-ratio: 5 / 4;
+  inset: 0;
   border-radius: 10px;
   overflow: hidden;
   box-shadow: 0 0 0 2px var(--glass), 0 4px 14px rgb(0 0 0 / 0.5);

@@ -34,6 +34,10 @@ pub fn Place.brief(self) -> Str {
   }
 }
 
+// Whether the small map stays on show at the end of a trial. A glade that was made can have its
+// moss far from anywhere that the star has been.
+pub fn Place.keeps_map(self) -> Bool { self is not :given(_) }
+
 // Where a win leads on to.
 pub fn Place.next(self) -> Place? {
   if self is :given(glade) { places[Int(glade) + 1] } else { none }

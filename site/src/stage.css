@@ -26,9 +26,12 @@ canvas { position: absolute; inset: 0; width: 100%; height: 100% }
 .clock span { color: var(--dew) }
 .cover { top: 49px; padding: 3px 12px; color: var(--lichen); font-size: 12px }
 
+/* The map's place, which can be measured whether or not the map is on show. */
+.corner { position: absolute; z-index: 1; top: 12px; right: 12px; width: clamp(92px, 19%, 190px); aspect-ratio: 5 / 4; pointer-events: none }
+
 /* The camera keeps clear of this. It has room for the report beforehand, so that nothing jumps. */
 .ending { position: absolute; z-index: 1; inset: auto 12px 12px; display: grid; align-items: end; min-height: 88px; pointer-events: none }
-.ending > :global(*) { pointer-events: auto }
+.corner > :global(*), .ending > :global(*) { pointer-events: auto }
 
 @media (max-width: 980px) {
   .stage { flex: none; height: min(96vw, 62svh) }

@@ -40,6 +40,9 @@ live edge = playback.ground.edge()
 // What's painted once for a glade's leaves.
 type Leaves = strewn(Litter) | tiled(HTMLCanvasElement)
 
+// The pixels around the map that the star keeps out of too, which leaves room for a ray's name.
+const map_margin = 28.0
+
 fn measure(canvas: HTMLCanvasElement) {
   @density = min(window.device_pixel_ratio, 2.0)
   @size = (
@@ -51,9 +54,15 @@ fn measure(canvas: HTMLCanvasElement) {
   above = document.element("p.cover").get_bounding_client_rect().bottom - picture.top
   below = picture.bottom - document.element("div.ending").get_bounding_client_rect().top
 
-  // A window can be so low that they leave none of the picture to aim for.
-  @overlays = if above + below < picture.height {
-    Overlays { top: above / picture.height, bottom: below / picture.height }
+  corner = document.element("div.corner").get_bounding_client_rect()
+  map = Overlays {
+    map_width: (picture.right - corner.left + map_margin) / picture.width,
+    map_height: (corner.bottom - picture.top + map_margin) / picture.height,
+  }
+
+  // A window can be so small that they leave none of the picture to aim for.
+  @overlays = if above + below < picture.height and map.map_width < 1.0 {
+    Overlays { ..map, top: above / picture.height, bottom: below / picture.height }
   } else {
     Overlays {}
   }
@@ -134,7 +143,9 @@ pub view Stage() {
     <p class="cover">
       if playback.frame.is_covered { "Center covered" } else { "Center open" }
     </p>
-    if not playback.is_over { <GladeMap/> }
+    <div class="corner">
+      if not playback.is_over or bench.place.keeps_map() { <GladeMap/> }
+    </div>
     <div class="ending" role="status">
       if playback.is_over { <Report/> }
     </div>

@@ -3,8 +3,8 @@ import test_tabs { BoundingBox, BrowserTab, TestColor, css, open_blank_tab, role
 import ./app { open_page }
 import ./camera { ground_squash }
 import ./design { Bearing, star }
-import ./glade { Glade, Setting, clearing, strider }
-import ./glades { come_home_to }
+import ./glade { Glade, Setting, clearing, strider, walker }
+import ./glades { come_home_to, expect_map_of }
 import ./ground { Ground, is_in_leaves }
 import ./place { Place }
 import ./plan { Rainfall, circle, copy_of, plan_with, setting_of }
@@ -23,7 +23,10 @@ fn camera_of(tab: BrowserTab, frames: [Frame], place: Place) -> Camera {
   box = tab.bounding_box(css("canvas"))
   step = tab.value("Time").to_float() else panic("no time")
   (cover, ending) = (tab.bounding_box(css(".cover")), tab.bounding_box(css(".ending")))
+  corner = tab.bounding_box(css(".corner"))
   covered = Overlays {
+    map_width: (box.x + box.width - corner.x + map_margin) / box.width,
+    map_height: (corner.y + corner.height - box.y + map_margin) / box.height,
     top: (cover.y + cover.height - box.y) / box.height,
     bottom: (box.y + box.height - ending.y) / box.height,
   }
@@ -178,6 +181,65 @@ test "whichever way a star walks, in any window, the report hides neither it nor
     for (width, height) in windows {
       tab.resize(width, height)
       expect are_in_sight(tab, camera_of(tab, frames, :given(glade)), sights, ".report")
+    }
+
+    tab.click("Turn the star")
+    design = design.turned()
+  }
+}
+
+const far_clearing = plan_with(:leaves, [circle(:moss, 0, 400, 80)])
+
+fn is_within(inner: BoundingBox, outer: BoundingBox) -> Bool {
+  outer.x <= inner.x
+    and inner.x + inner.width <= outer.x + outer.width
+    and outer.y <= inner.y
+    and inner.y + inner.height <= outer.y + outer.height
+}
+
+test "in a glade that was made, the map stays at the end, with a far clearing and the whole track" {
+  set_time_limit(120s)
+  tab = open_blank_tab()
+  come_home_to(tab, walker, far_clearing)
+  if each(false, true) { tab.visit("/?glade={far_clearing.code()}") }
+  tab.click("Skip to the end")
+  expect tab.texts(css(".tally dd")) == ["0", "1,000", "0", "30.6 cm"]
+  expect (tab.attribute(css(".map .track"), "points") else "").ends_with(" 306,0")
+  for (width, height) in [(1366, 800), (390, 800)] {
+    tab.resize(width, height)
+    expect_map_of(tab, setting_of(far_clearing).ground)
+    map = tab.bounding_box(css(".map"))
+    expect is_within(map, tab.bounding_box(css("canvas")))
+    expect [".patch.on-moss", ".track"].all(
+      it => is_within(tab.bounding_box(css(".map {it}")), map)
+    )
+  }
+
+  // In the five glades, it goes.
+  tab.click(role(:tab, "The fairy ring"))
+  expect tab.count(css(".map")) == 1
+  tab.click("Skip to the end")
+  expect tab.count(css(".map")) == 0
+}
+
+test "whichever way a star walks, in any window, the map at the end hides neither it nor the report" {
+  set_time_limit(240s)
+  glade = setting_of(far_clearing)
+  code = each(strider, walker)
+  var design = star(code)
+  tab = open_page("/?star={code}&glade={far_clearing.code()}")
+  tab.click("Skip to the end")
+  for _ in Bearing.all {
+    frames = run(design, glade.weather, glade.ground)
+    for (width, height) in windows {
+      tab.resize(width, height)
+      camera = camera_of(tab, frames, :theirs)
+      expect are_in_sight(tab, camera, star_at_the_end(frames), ".map, .report")
+      expect not tab.bounding_box(css(".map")).overlaps(tab.bounding_box(css(".report")))
+
+      // The page has painted the start's day mark where this camera sees it.
+      (x, y) = camera.project(Point {})
+      expect [-7.0, 7.0].all(right => is_chalk(tab.color_at(css("canvas"), x + right, y)))
     }
 
     tab.click("Turn the star")
