@@ -61,7 +61,7 @@ pub view Editor() {
         />
       </div>
       <div class="heading">
-        <h3>"Most segments" <small>"30 is no limit"</small></h3>
+        <h3>"Most segments" <small>"in all six rays. 30 is no limit."</small></h3>
         <Number
           label="Most segments"
           number={bench.own_plan.most_segments}

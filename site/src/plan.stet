@@ -35,7 +35,7 @@ pub table Limit | reason: Str {
   shower_steps  | "A shower has to start and last in steps of five minutes, and last at least one."
   shower_time   | "A shower has to fall between Day 1, 18:00 and Day 6, 07:00."
   goal          | "The goal has to be from 20 to 1,000, in twenties."
-  most_segments | "Most segments has to be from 6 to 30, where 30 means no limit."
+  most_segments | "Most segments has to be from 6 to 30."
 }
 
 spec fn is_within_limits(draft: Draft) -> Bool {
@@ -84,10 +84,13 @@ pub fn Circle.patch(self) -> Patch {
   Patch { cover: @cover, center: Point { x: F64(@east), y: F64(@north) }, radius: F64(@radius) }
 }
 
+fn Rainfall.shower(self) -> Shower { Shower { starts: @starts, ends: @starts + @minutes } }
+
 pub fn setting_of(plan: Plan) -> Setting {
   claim result.goal == plan.goal and result.ground.cover == plan.cover
   claim result.most_segments == plan.most_segments
-  claim result.ground.patches.size == plan.patches.size
+  claim identical(result.ground.patches, plan.patches.map(it => it.patch()))
+  claim result.weather.sun == sun and result.weather.showers == plan.showers.map(it => it.shower())
   claim every night, dew in plan.dews { result.weather.dews[night] == dew * percent }
   claim every minute: u16 {
     result.weather.is_raining(minute)
@@ -98,11 +101,7 @@ pub fn setting_of(plan: Plan) -> Setting {
   for night, dew in plan.dews { dews[night] = dew * percent }
   Setting {
     ground: Ground { cover: plan.cover, patches: plan.patches.map(it => it.patch()) },
-    weather: Weather {
-      sun,
-      dews,
-      showers: plan.showers.map(it => Shower { starts: it.starts, ends: it.starts + it.minutes }),
-    },
+    weather: Weather { sun, dews, showers: plan.showers.map(it => it.shower()) },
     goal: plan.goal,
     most_segments: plan.most_segments,
   }

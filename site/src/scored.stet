@@ -22,8 +22,14 @@ pub fn Scored.of(design: Design, glade: Setting) -> Scored? {
 
 pub fn Scored.is_win(self) -> Bool {
   // The mark of a win, and a challenge, agree with the report on this star's trial.
-  claim result == (judge(run(@design, @glade.weather, @glade.ground), @glade) == :won)
+  claim if judge(run(@design, @glade.weather, @glade.ground), @glade) returns verdict {
+    result == (verdict == :won)
+  }
 
+  spec frames = run(@design, @glade.weather, @glade.ground)
+  prove frames[0].rays.size == 6 and @design.rays.size == 6
+  prove every ray in 0..6 { frames[0].rays[ray].size == @design.rays[ray].size }
+  prove frames[0].rays.sum(strips => strips.size) == @design.segment_count()
   @spores >= @glade.goal and @glade.allows(@design)
 }
 
