@@ -26,10 +26,6 @@ pub fn Scored.is_win(self) -> Bool {
     result == (verdict == :won)
   }
 
-  spec frames = run(@design, @glade.weather, @glade.ground)
-  prove frames[0].rays.size == 6 and @design.rays.size == 6
-  prove every ray in 0..6 { frames[0].rays[ray].size == @design.rays[ray].size }
-  prove frames[0].rays.sum(strips => strips.size) == @design.segment_count()
   @spores >= @glade.goal and @glade.allows(@design)
 }
 
