@@ -1,12 +1,14 @@
 import test_tabs { BrowserTab, css, open_blank_tab, role }
 import ./design { star }
+import ./editor { enter }
 import ./glade { Glade, long_stilt, solution, stilt, strider, walker }
 import ./glades { come_back_to, come_home_to }
-import ./plan { limited_to }
+import ./plan { copy_of, limited_to }
 import ./results { figures }
 import ./starters { code_of }
 import ./toolbar { start_from }
 import ./trial { last_step, run }
+import ./workbench { linked_star }
 
 with test_tabs
 
@@ -119,4 +121,43 @@ test "only a best within the limit wins, and no score from over the limit keeps 
     expect tab.is_visible(role(:tab, "Your glade (won)")) == is_won
     expect tab.is_disabled("Copy a challenge") == not is_won
   }
+}
+
+// The Walker is Your glade's best, and the editor is open with the Inchling's ending on show.
+fn edit_after_a_win() -> BrowserTab {
+  tab = open_blank_tab()
+  come_home_to(tab, walker, copy_of(:oak))
+  tab.click("Skip to the end")
+  start_from(tab, "Inchling")
+  tab.click("Edit the glade")
+  tab
+}
+
+fn expect_the_walkers_win(tab: BrowserTab) {
+  for is_reloaded in [false, true] {
+    if is_reloaded { tab.reload() }
+    expect best_shown(tab) == ["Best: 980", "980 spores"] and tab.is_enabled("Copy a challenge")
+  }
+
+  start_from(tab, "Your best here")
+  expect linked_star(tab) == walker
+}
+
+test "stepping through a glade where another star does better doesn't lose the win" {
+  set_time_limit(120s)
+  tab = edit_after_a_win()
+  enter(tab, "Patch 2: east", "220")
+  enter(tab, "Patch 2: north", "300")
+  for button in ["Done", "Undo", each("Redo", "Undo")] { tab.click(button) }
+  expect_the_walkers_win(tab)
+}
+
+test "undoing a limit on segments brings back the win that it took away" {
+  set_time_limit(120s)
+  tab = edit_after_a_win()
+  enter(tab, "Most segments", "24")
+  tab.click("Done")
+  expect best_shown(tab) == ["Best: 580", "580 spores"]
+  tab.click("Undo")
+  expect_the_walkers_win(tab)
 }
