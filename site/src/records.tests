@@ -1,9 +1,11 @@
+import random
 import test_tabs { BrowserTab, css, open_blank_tab, role }
+import ./app { open_page }
 import ./design { star }
 import ./editor { enter }
 import ./glade { Glade, long_stilt, solution, stilt, strider, walker }
-import ./glades { come_back_to, come_home_to }
-import ./plan { copy_of, limited_to }
+import ./glades { come_back_to, come_home_to, goal_line }
+import ./plan { Plan, copy_of, from_code, limited_to, setting_of }
 import ./results { figures }
 import ./starters { code_of }
 import ./toolbar { start_from }
@@ -160,4 +162,68 @@ test "undoing a limit on segments brings back the win that it took away" {
   expect best_shown(tab) == ["Best: 580", "580 spores"]
   tab.click("Undo")
   expect_the_walkers_win(tab)
+}
+
+fn saved_plan(tab: BrowserTab) -> Plan {
+  from_code(json.decode<Text>(tab.stored(:local, "dew.yours") else "")) else panic("no glade")
+}
+
+// Whether the star that's saved for Your glade scores there within the limit, and what it scores.
+fn saved_standing(tab: BrowserTab) -> (Bool, Int) {
+  bests = json.decode<Map<Text, Best>>(tab.stored(:local, "dew.bests") else "")
+  (design, glade) = (star(bests.get("yours")?.star else ""), setting_of(saved_plan(tab)))
+  spores = run(design, glade.weather, glade.ground)[last_step].sac.beyond
+  (spores > 0 and design.segment_count() <= glade.most_segments, spores)
+}
+
+type Press = change_limit | change_star | toggle_editor | undo | redo
+
+test "whatever two tabs press, a glade that's brought back has a best as good as it last had" {
+  set_time_limit(240s)
+  var rng = random.new(each(1, 2, 3))
+  first = open_blank_tab()
+  come_home_to(first, long_stilt, copy_of(:oak))
+  tabs = [first, open_page()]
+  for tab in tabs {
+    for target in [role(:tab, "West ray"), "Skip to the end"] { tab.click(target) }
+  }
+
+  // A thirteenth segment scores more, so neither star is the better in both of these glades.
+  presses = Press.all[..] + [Press.change_limit, :change_star, :undo, :undo, :redo]
+  var last_had = Map<Text, (Bool, Int)>(), stars_brought_back = 0
+  for count in 0..100 {
+    if count >= 25 and stars_brought_back >= 2 { break }
+    (tab, press) = (tabs[rng.below(2)], presses[rng.below(presses.size)])
+    (plan_before, bests_before) = (saved_plan(tab), tab.stored(:local, "dew.bests"))
+    last_had[plan_before.code()] = saved_standing(tab)
+    is_editing = tab.is_visible("Done")
+    match press {
+      :change_limit => {
+        if not is_editing { tab.click("Edit the glade") }
+        enter(tab, "Most segments", if plan_before.most_segments == 12 { "30" } else { "12" })
+      }
+      :change_star => {
+        if is_editing { tab.click("Done") }
+        tab.click(
+          if tab.count(css(".segment")) == 3 { "Add a segment" } else { "Remove a segment" }
+        )
+      }
+      :toggle_editor => tab.click("Edit the glade")
+      :undo => if tab.is_enabled("Undo") { tab.click("Undo") }
+      :redo => if tab.is_enabled("Redo") { tab.click("Redo") }
+    }
+
+    (plan, standing) = (saved_plan(tab), saved_standing(tab))
+    if press is :undo | :redo and plan != plan_before {
+      expect standing >= (last_had.get(plan.code()) else panic("a glade that never stood"))
+      if tab.stored(:local, "dew.bests") != bests_before { stars_brought_back += 1 }
+    }
+
+    for it in tabs {
+      expect goal_line(it).ends_with("Best: {standing.1}")
+      expect it.is_enabled("Copy a challenge") == (standing >= (true, plan.goal))
+    }
+  }
+
+  expect stars_brought_back >= 2
 }
