@@ -9,6 +9,7 @@ import ./glade { Glade, Setting }
 import ./place { Place }
 import ./plan { Plan, copy_of, from_code, setting_of }
 import ./playback
+import ./records
 import ./stars { Stars }
 import ./starters { Starter }
 import ./strip { Segment }
@@ -43,6 +44,7 @@ var history = undo.History<Version>.new()
 pub live design = @version.stars.shown()
 pub live is_own = @version.stars.friends is none
 pub live own_plan = @dragged else @version.plan
+pub live own_code = @version.plan.code()
 pub live is_dragging = @dragged is not none
 pub live setting = if @dragged is some(plan) { setting_of(plan) } else { setting_in(@place) }
 pub live is_editing = @is_editor_open and @place == :yours
@@ -66,7 +68,7 @@ fn read_plan(code: Str) -> Plan { from_code(code) else copy_of(:oak) }
 fn code_for(some_place: Place) -> Text {
   match some_place {
     :given(glade) => glade.name
-    :yours => @version.plan.code()
+    :yours => @own_code
     :theirs => read_plan(@saved_theirs.value).code()
   }
 }
@@ -141,7 +143,7 @@ fn follow_other_tabs_plan() {
 fn save_plan() {
   cancel_drag()
   @is_following = false
-  @saved_plan.set(@version.plan.code())
+  @saved_plan.set(@own_code)
 }
 
 fn save() {
@@ -205,6 +207,7 @@ fn retrace(take_step: fn() -> Bool) {
   // A step changes the star or the glade, and never both.
   if @version.plan != before.plan {
     save_plan()
+    records.bring_back_best()
     playback.move_to(:yours)
   } else {
     follow_ray(@version.turns - before.turns)

@@ -80,8 +80,8 @@ task play {
 live trial_shown = (bench.design, bench.setting)
 
 // A trial counts once its ending has been shown. A friend's doesn't, since the best that it would
-// replace may be the only copy of one's own. Nor does one in the editor, so that undoing an edit
-// brings back the old best.
+// replace may be the only copy of one's own. Nor does one in the editor, where the glade may be
+// only half made.
 task keep_score {
   run while @is_over and bench.is_own and not bench.is_editing
 

@@ -67,3 +67,22 @@ pub fn record(place: Place, design: Design, spores: Int) {
     }
   })
 }
+
+// Only one star is saved for Your glade, and an edit can let another take its place. So this has
+// the best of each way that the glade has stood since the page was loaded, by the glade's code.
+var earlier_bests = Map<Text, Scored>()
+
+task remember_best {
+  restart on @yours.best
+
+  best = @yours.best else return
+  if beats(best.design, best.spores, @earlier_bests.get(bench.own_code)) {
+    @earlier_bests[bench.own_code] = best
+  }
+}
+
+// For when Undo or Redo has brought back a glade.
+pub fn bring_back_best() {
+  best = @earlier_bests.get(bench.own_code) else return
+  record(:yours, best.design, best.spores)
+}

@@ -189,7 +189,7 @@ test "whatever two tabs press, a glade that's brought back has a best as good as
   }
 
   // A thirteenth segment scores more, so neither star is the better in both of these glades.
-  presses = Press.all[..] + [Press.change_limit, :change_star, :undo, :undo, :redo]
+  presses = Press.all[..] + [Press.change_limit, :change_limit, :undo, :undo, :redo]
   var last_had = Map<Text, (Bool, Int)>(), stars_brought_back = 0
   for count in 0..100 {
     if count >= 25 and stars_brought_back >= 2 { break }
@@ -201,6 +201,7 @@ test "whatever two tabs press, a glade that's brought back has a best as good as
       :change_limit => {
         if not is_editing { tab.click("Edit the glade") }
         enter(tab, "Most segments", if plan_before.most_segments == 12 { "30" } else { "12" })
+        if rng.below(3) > 0 { tab.click("Done") }
       }
       :change_star => {
         if is_editing { tab.click("Done") }
