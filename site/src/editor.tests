@@ -314,3 +314,23 @@ test "pressing things at random in the editor breaks nothing" {
   set_time_limit(240s)
   open_editor().run_random_steps(40)
 }
+
+test "in a field, Ctrl+Z takes back the latest change, or else just what's being typed" {
+  set_time_limit(120s)
+  tab = open_editor()
+  enter(tab, "Patch 1: radius", "120")
+  tab.click("Most segments")
+  for (key, most) in [("down", "29"), ("ctrl+z", "30"), ("ctrl+shift+z", "29")] {
+    tab.press(key)
+    expect (tab.value("Most segments"), tab.value("Patch 1: radius")) == (most, "120")
+    expect goal_line(tab).ends_with("at most 29 segments") == (most == "29")
+  }
+
+  enter(tab, "Goal", "600")
+  for is_typing in [false, true] {
+    if is_typing { tab.type("Goal", "400") }
+    tab.press("ctrl+z")
+    expect tab.value("Goal") == "800" and tab.is_enabled("Redo")
+    expect goal_line(tab) == "Goal: 800 spores beyond the leaves, with at most 29 segments"
+  }
+}
