@@ -1,3 +1,4 @@
+import random
 import test_tabs { BrowserTab, css, open_blank_tab, role }
 import ./app { clock, open_page }
 import ./glade { solution, stilt, walker }
@@ -332,5 +333,92 @@ test "in a field, Ctrl+Z takes back the latest change, or else just what's being
     tab.press("ctrl+z")
     expect tab.value("Goal") == "800" and tab.is_enabled("Redo")
     expect goal_line(tab) == "Goal: 800 spores beyond the leaves, with at most 29 segments"
+  }
+}
+
+// Each kind of field, with what it shows for this glade.
+fn fields_of(plan: Plan) -> List<(Text, Text)> {
+  [
+    ("Patch 1: east", "{plan.patches[0].east}"),
+    ("Patch 1: radius", "{plan.patches[0].radius}"),
+    ("Night 2: dew", "{plan.dews[1]}"),
+    ("Shower 1: from", time_text(plan.showers[0].starts)),
+    ("Shower 1: minutes", "{plan.showers[0].minutes}"),
+    ("Goal", "{plan.goal}"),
+    ("Most segments", "{plan.most_segments}"),
+  ]
+}
+
+// The glade with another value in that field, which is within its limits.
+fn altered(plan: Plan, field: Size) -> Plan {
+  var draft: Draft = copy plan
+  match field {
+    0 => draft.patches[0].east -= 7
+    1 => draft.patches[0].radius += 1
+    2 => draft.dews[1] -= 1
+    3 => draft.showers[0].starts += 5
+    4 => draft.showers[0].minutes += 5
+    5 => draft.goal -= 20
+    else => draft.most_segments -= 1
+  }
+
+  draft
+}
+
+type Stroke = type_new | type_same | enter | move_focus | undo | redo
+
+test "wherever the focus is, the keys step as Undo and Redo do, and the fields show the glade" {
+  set_time_limit(240s)
+  var rng = random.new(each(1, 2, 3))
+  var plan = copy_of(:oak), past = List<Plan>(), future = List<Plan>()
+  tab = open_editor()
+  controls = fields_of(plan).map(it => it.0) + ["Ground", "Add a patch", "Start from", "Time"]
+
+  // The field that has typing in it, and the glade that entering it would give.
+  var typing: (Size, Plan)? = none, focused = 0
+  tab.focus(controls[focused])
+  strokes = Stroke.all[..] + [Stroke.type_new, :type_new, :enter, :move_focus, :undo]
+  for _ in 0..50 {
+    (stroke, is_in_field) = (strokes[rng.below(strokes.size)], focused < fields_of(plan).size)
+    match stroke {
+      :type_new | :type_same => if is_in_field {
+        next = if stroke == :type_new { altered(plan, focused) } else { copy plan }
+        tab.type(controls[focused], fields_of(next)[focused].1)
+        typing = (focused, next)
+      }
+      :enter | :move_focus => {
+        if stroke == :enter and is_in_field {
+          tab.press("enter")
+        } else {
+          focused = (focused + 1 + rng.below(controls.size - 1)) % controls.size
+          tab.focus(controls[focused])
+        }
+
+        if typing.take() is some((_, next)) and next != plan {
+          past.push(replace(edit plan, next))
+          future.clear()
+        }
+      }
+      :undo => {
+        tab.press("ctrl+z")
+        if typing.take() is none and past.pop() is some(earlier) {
+          future.push(replace(edit plan, earlier))
+        }
+      }
+      :redo => {
+        tab.press("ctrl+shift+z")
+        if future.pop() is some(later) {
+          past.push(replace(edit plan, later))
+          typing = none
+        }
+      }
+    }
+
+    expect has_saved(tab, plan) and tab.is_focused(controls[focused])
+    expect (tab.is_disabled("Undo"), tab.is_disabled("Redo"))
+      == (past.is_empty(), future.is_empty())
+    for (field, shown) in fields_of(if typing is some((_, next)) { next } else { plan }) {
+      expect tab.value(field) == shown
+    }
   }
 }
