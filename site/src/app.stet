@@ -21,7 +21,8 @@ view Page() {
   var listener = shortcuts.Listener()
 
   fn press(event: KeyEvent) {
-    shortcut = @listener.press(event, commands) else return
+    // These work in a field too, where the browser's own undo knows nothing of the glade.
+    shortcut = @listener.press(KeyEvent { ..event, in_text_field: false }, commands) else return
     match shortcut {
       :undo => bench.undo_change()
       :redo => bench.redo_change()

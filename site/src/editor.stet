@@ -1,6 +1,7 @@
 // The panel where Your glade is laid out. It takes the workbench's place while it's open.
 import icons { Icon }
 import widgets/menus
+import widgets/shortcuts
 import ./bench
 import ./glade { Glade }
 import ./ground { Cover }
@@ -202,11 +203,7 @@ view Showers() {
         >
           for number in 1..=6 { <option value="{number}">"Day {number}"</option> }
         </select>
-        <input
-          aria-label="{name}: from"
-          value={time_text(shower.starts)}
-          on.change={set_time(at, value)}
-        />
+        <Field label="{name}: from" text={time_text(shower.starts)} on.enter={set_time(at, value)}/>
         <Number
           label="{name}: minutes"
           number={shower.minutes}
@@ -225,9 +222,54 @@ view Showers() {
   </div>
 }
 
-// A number that's refused gives way to the one that was there.
+// It shows `text`, which is what the glade has, except while there's typing that isn't yet entered.
+view Field(label: Str, text: Text, on.enter: Text, ...input) {
+  var typing: Text? = none
+
+  task follow_glade {
+    restart on text
+
+    @typing = none
+  }
+
+  fn enter() {
+    if @typing.take() is some(typed) { on.enter(typed) }
+  }
+
+  fn press(event: KeyEvent) {
+    if @typing is none { return }
+    match shortcuts.keys_of(event) else "" {
+      "enter" => enter()
+      "mod+z" => {
+        @typing = none
+        event.prevent_default()
+        event.stop_propagation()
+      }
+      "mod+shift+z" if bench.can_redo => @typing = none
+      else => {}
+    }
+  }
+
+  // The browser sends no change for typing that ends as it began, so Enter and blur are heard too.
+  <input
+    aria-label={label}
+    value={@typing else text}
+    on.input={@typing = value}
+    on.change={enter()}
+    on.blur={enter()}
+    on.keydown={press(event)}
+    ...
+  />
+}
+
 view Number(label: Str, number: Int, step: Int = 1, on.change: Int) {
-  <input type="number" aria-label={label} step={step} value={number} on.change={on.change(value)}/>
+  <Field
+    type="number"
+    label={label}
+    step={step}
+    text="{number}"
+    on.enter={if value.to_int() is some(typed) { on.change(typed) }}
+  />
 }
 
 view CoverChoice(label: Str, cover: Cover, on.change: Cover) {
