@@ -1,5 +1,5 @@
 import random
-import test_tabs { BrowserTab, css, open_blank_tab, role }
+import test_tabs { BrowserTab, css, open_blank_tab, role, wait }
 import ./app { clock, open_page }
 import ./glade { solution, stilt, walker }
 import ./glades { come_home_to, goal_line }
@@ -136,7 +136,7 @@ test "a change that breaks a limit is refused with the reason, and adds no step 
   var full = plan_with(:moss, List.filled(12, circle(:leaves, 0, 0, 95)))
   full.showers = List.filled(6, Rainfall { starts: 5 * day + 5 * hour, minutes: 120 })
   tab = open_editor(plan: full)
-  for (field, typed, reason) in [
+  for (field, typed, words) in [
     ("Patch 1: radius", "19", "radius has to be from 20 to 300 mm"),
     ("Patch 1: radius", "301", "radius has to be from 20 to 300 mm"),
     ("Patch 12: north", "-501", "within 500 mm of the start"),
@@ -148,17 +148,17 @@ test "a change that breaks a limit is refused with the reason, and adds no step 
   ] {
     before = tab.value(field)
     enter(tab, field, typed)
-    expect tab.has_text(css(".refusal"), reason) and tab.value(field) == before
+    expect tab.has_text(css(".refusal"), words) and tab.value(field) == before
   }
 
   tab.type("Shower 2: day", "1")
   expect tab.value("Shower 2: day") == "6"
-  for (button, reason) in [
+  for (button, words) in [
     ("Add a patch", "up to twelve patches"),
     ("Add a shower", "up to six showers"),
   ] {
     tab.click(button)
-    expect tab.has_text(css(".refusal"), reason)
+    expect tab.has_text(css(".refusal"), words)
   }
 
   expect has_saved(tab, full) and tab.is_disabled("Undo")
@@ -420,5 +420,53 @@ test "wherever the focus is, the keys step as Undo and Redo do, and the fields s
     for (field, shown) in fields_of(if typing is some((_, next)) { next } else { plan }) {
       expect tab.value(field) == shown
     }
+  }
+}
+
+fn reason(tab: BrowserTab) -> Text { tab.texts(css(".refusal")).join("") }
+
+test "a click on Done that enters a refused goal leaves the editor open, and the next shuts it" {
+  set_time_limit(120s)
+  tab = open_editor()
+  tab.type("Goal", "750")
+  tab.click("Done")
+  expect reason(tab) == "The goal has to be from 20 to 1,000, in twenties."
+  expect tab.value("Goal") == "800"
+  goal = each("760", "800")
+  if goal == "760" { tab.type("Goal", goal) }
+  tab.click("Done")
+  expect not tab.is_visible("Done") and goal_line(tab).starts_with("Goal: {goal} ")
+}
+
+// Whether the field and the reason are both whole in the window, and neither hides the other.
+fn is_reason_in_view(tab: BrowserTab, field: Str, window_height: Int) -> Bool {
+  [box, line, rows] =
+    [field, css(".refusal"), css(".fields")].map(it => tab.bounding_box(it)) else panic("not three")
+  not box.overlaps(line)
+    and [box, line].all(it => it.y >= 0.0 and it.y + it.height <= F64(window_height))
+    and rows.y <= box.y
+    and box.y + box.height <= rows.y + rows.height
+}
+
+test "a fraction, a blank or too much is refused on Enter, with the reason and the field in view" {
+  set_time_limit(120s)
+  (width, height) = each((1366, 800), (390, 844))
+  tab = open_editor()
+  tab.resize(width, height)
+  for (field, typed, words) in [
+    (
+      "Patch 1: radius",
+      "62.5",
+      "Write a whole number. A patch's radius has to be from 20 to 300 mm.",
+    ),
+    ("Night 1: dew", "87.5", "Write a whole number. A night's dew has to be from 5% to 100%."),
+    ("Patch 1: radius", "", "Write a whole number. A patch's radius has to be from 20 to 300 mm."),
+    ("Most segments", "31", "Most segments has to be from 6 to 30."),
+  ] {
+    before = tab.value(field)
+    enter(tab, field, typed)
+    wait(100ms)
+    expect reason(tab) == words and tab.value(field) == before and tab.is_disabled("Undo")
+    expect is_reason_in_view(tab, field, height)
   }
 }
