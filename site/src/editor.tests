@@ -470,3 +470,43 @@ test "a fraction, a blank or too much is refused on Enter, with the reason and t
     expect is_reason_in_view(tab, field, height)
   }
 }
+
+// Enter and Tab are keys, and the rest are clicked or tapped.
+const ways_to_enter: List<Text> = [
+  "enter", "tab", "Done", "Edit the glade", role(:tab, "The beech gap"), "Add a patch",
+  "Patch 2: north", css(".plan-map svg"), "Faster",
+]
+
+test "however anything but a number within the limits is entered, it's refused in plain view" {
+  set_time_limit(240s)
+  (width, height, is_touch) = each((1366, 800, false), (390, 844, false), (390, 844, true))
+  var rng = random.new(u32(width) + if is_touch { 1 } else { 0 })
+  tab = open_blank_tab()
+  if is_touch { tab.add_touch_screen() }
+  tab.resize(width, height)
+  come_home_to(tab, walker, copy_of(:oak))
+  fields = fields_of(copy_of(:oak))
+  for way in ways_to_enter + ways_to_enter {
+    tab.click("Edit the glade")
+    (field, shown) = fields[rng.below(fields.size)]
+    wrong: List<Text> = ["", "-", "1e", "{shown}.5", "-501", "99999", "9".repeat(20)]
+    tab.type(field, wrong[rng.below(wrong.size)])
+    if way is "enter" | "tab" {
+      tab.press(way)
+    } else if is_touch {
+      tab.tap(way)
+    } else {
+      tab.click(way)
+    }
+
+    wait(100ms)
+    expect reason(tab) != "" and is_reason_in_view(tab, field, height)
+    expect tab.value(field) == shown
+
+    // A click that doesn't hide the editor still does its own job, and nothing else has changed.
+    expect tab.is_enabled("Undo") == (way == "Add a patch")
+    if way == "Add a patch" { tab.click("Undo") }
+    if is_touch { tab.tap("Done") } else { tab.click("Done") }
+    expect not tab.is_visible("Done") and has_saved(tab, copy_of(:oak))
+  }
+}
