@@ -18,6 +18,8 @@ h3 small { margin-left: 8px; color: var(--lichen); font-size: 12px; font-weight:
 
 input, select { width: 100%; min-width: 0; height: 30px; min-height: 0; padding-block: 0; padding-left: 8px; background-color: var(--soil); font-variant-numeric: tabular-nums }
 input { padding-right: 2px; color: var(--paper); font-size: var(--font-size) }
+/* A field that's scrolled into view leaves room below it for a reason of three lines. */
+input, select { scroll-margin-block: 8px 96px }
 .refusal { position: sticky; bottom: 8px; max-width: none; margin: 0 0 8px; padding: 8px 12px; border-radius: 8px; background: var(--sun); color: var(--soil); pointer-events: none }
 .refusal:empty { margin: -8px 0 0; padding: 0 }
 

@@ -5,26 +5,18 @@ import widgets/shortcuts
 import ./bench
 import ./glade { Glade }
 import ./ground { Cover }
-import ./plan { Circle, Draft, Rainfall, copy_of }
+import ./plan { Circle, Draft, Limit, Rainfall, copy_of, read_whole_number }
 import ./plan_map { PlanMap }
+import ./refusal
 import ./strip { percent }
 import ./toolbar { UndoAndShare }
 import ./weather { day, describe_night, hour, read_time, time_text }
-
-// Why the latest change was refused. It isn't a toast, which would lie over the fields.
-var refusal = ""
-
-task forget_refusal {
-  restart on bench.own_plan, bench.is_editing
-
-  @refusal = ""
-}
 
 fn change(make_change: fn(edit Draft)) {
   var draft: Draft = copy bench.own_plan
   make_change(edit draft)
   if draft.broken_limit() is some(limit) {
-    @refusal = limit.reason
+    refusal.give(limit.reason)
   } else {
     bench.change_plan(draft)
   }
@@ -32,6 +24,7 @@ fn change(make_change: fn(edit Draft)) {
 
 // On a narrow screen the editor is far below its button, and the focus brings each into view.
 pub fn toggle() {
+  if refusal.holds_editor() { return }
   bench.toggle_editor()
   Window.focus(if bench.is_editing { "editor" } else { "edit-glade" })
 }
@@ -43,7 +36,7 @@ pub view Editor() {
       <UndoAndShare/>
       <button class="primary small" on.click={toggle()}>"Done"</button>
     </header>
-    <PlanMap on.refuse={@refusal = value.reason}/>
+    <PlanMap on.refuse={refusal.give(value.reason)}/>
     <div class="fields">
       <div class="heading">
         <p class="hint">"Drag a patch to move it. No trial counts as a best until you're done."</p>
@@ -57,6 +50,7 @@ pub view Editor() {
         <Number
           label="Goal"
           number={bench.own_plan.goal}
+          limit={:goal}
           step={20}
           on.change={change(it => it.goal = value)}
         />
@@ -66,11 +60,12 @@ pub view Editor() {
         <Number
           label="Most segments"
           number={bench.own_plan.most_segments}
+          limit={:most_segments}
           on.change={change(it => it.most_segments = value)}
         />
       </div>
     </div>
-    <p class="refusal" role="alert">{@refusal}</p>
+    <p class="refusal" role="alert">{refusal.reason}</p>
   </section>
 }
 
@@ -127,16 +122,19 @@ view Patches() {
         <Number
           label="{name}: east"
           number={patch.east}
+          limit={:patch_middle}
           on.change={change(it => it.patches[at].east = value)}
         />
         <Number
           label="{name}: north"
           number={patch.north}
+          limit={:patch_middle}
           on.change={change(it => it.patches[at].north = value)}
         />
         <Number
           label="{name}: radius"
           number={patch.radius}
+          limit={:patch_radius}
           on.change={change(it => it.patches[at].radius = value)}
         />
         <Remove label="Remove patch {at + 1}" on.click={change(it => _ = it.patches.remove(at))}/>
@@ -158,6 +156,7 @@ view Nights() {
         <Number
           label="Night {night + 1}: dew"
           number={dew}
+          limit={:dew}
           on.change={change(it => it.dews[night] = value)}
         />
         <small>{describe_night(dew * percent)}</small>
@@ -171,13 +170,14 @@ const new_shower = Rainfall { starts: 3 * day + 5 * hour, minutes: hour }
 
 fn set_day(at: Size, number: Int) {
   change(it => it.showers[at].starts = (number - 1) * day + it.showers[at].starts % day)
+  refusal.keep_in_view("day-{at}")
 }
 
 fn set_time(at: Size, typed: Str) {
   if read_time(typed) is some(time) {
     change(it => it.showers[at].starts += time - it.showers[at].starts % day)
   } else {
-    @refusal = "Write a time by the 24-hour clock, as in 14:05."
+    refusal.give("Write a time by the 24-hour clock, as in 14:05.")
   }
 }
 
@@ -197,6 +197,7 @@ view Showers() {
       <div role="group" aria-label={name}>
         <span class="number">"{at + 1}"</span>
         <select
+          id="day-{at}"
           aria-label="{name}: day"
           value={shower.starts / day + 1}
           on.change={set_day(at, value)}
@@ -207,6 +208,7 @@ view Showers() {
         <Number
           label="{name}: minutes"
           number={shower.minutes}
+          limit={:shower_steps}
           step={5}
           on.change={change(it => it.showers[at].minutes = value)}
         />
@@ -225,6 +227,7 @@ view Showers() {
 // It shows `text`, which is what the glade has, except while there's typing that isn't yet entered.
 view Field(label: Str, text: Text, on.enter: Text, ...input) {
   var typing: Text? = none
+  live id: HtmlName = "field-{label}"
 
   task follow_glade {
     restart on text
@@ -233,7 +236,9 @@ view Field(label: Str, text: Text, on.enter: Text, ...input) {
   }
 
   fn enter() {
-    if @typing.take() is some(typed) { on.enter(typed) }
+    typed = @typing.take() else return
+    on.enter(typed)
+    refusal.keep_in_view(@id)
   }
 
   fn press(event: KeyEvent) {
@@ -252,6 +257,7 @@ view Field(label: Str, text: Text, on.enter: Text, ...input) {
 
   // The browser sends no change for typing that ends as it began, so Enter and blur are heard too.
   <input
+    id={@id}
     aria-label={label}
     value={@typing else text}
     on.input={@typing = value}
@@ -262,14 +268,16 @@ view Field(label: Str, text: Text, on.enter: Text, ...input) {
   />
 }
 
-view Number(label: Str, number: Int, step: Int = 1, on.change: Int) {
-  <Field
-    type="number"
-    label={label}
-    step={step}
-    text="{number}"
-    on.enter={if value.to_int() is some(typed) { on.change(typed) }}
-  />
+view Number(label: Str, number: Int, limit: Limit, step: Int = 1, on.change: Int) {
+  fn enter(typed: Str) {
+    if read_whole_number(typed) is some(whole) {
+      on.change(whole)
+    } else {
+      refusal.give("Write a whole number. {limit.reason}")
+    }
+  }
+
+  <Field type="number" label={label} step={step} text="{number}" on.enter={enter(value)}/>
 }
 
 view CoverChoice(label: Str, cover: Cover, on.change: Cover) {

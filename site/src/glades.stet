@@ -7,6 +7,7 @@ import ./editor
 import ./place { places }
 import ./playback
 import ./records
+import ./refusal
 import ./scene { track }
 import ./space { Point }
 import ./toolbar
@@ -18,7 +19,7 @@ pub view GladeTabs() {
     aria-label="Glades"
     items={places.filter(place => place != :theirs or bench.their_plan is not none)}
     selected={bench.place}
-    on.select={playback.move_to(value)}
+    on.select={if not refusal.holds_editor() { playback.move_to(value) }}
   >
     view label(place) {
       {place.title()}

@@ -87,6 +87,9 @@ test "a change that goes just past a limit is given that limit's reason" {
   expect limit_after(it => it.showers = List.filled(7, it.showers[0])) == :shower_count
 }
 
+expect ["95", "-70", "12.0", "007"].map(it => read_whole_number(it)) == [95, -70, 12, 7]
+expect ["", "-", ".0", "62.5", "62.05", "1.0e1", "1e-1"].all(it => read_whole_number(it) is none)
+
 // Saved glades and shared links rely on this staying as it is.
 pub const oak_code = "goal.800_dew.100.100.100.100.100_rain.3780.30_rain.6540.360_leaves.0.0.95_leaves.-70.45.70_leaves.-35.-60.60_on.moss"
 
