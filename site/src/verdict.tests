@@ -1,6 +1,7 @@
 import ./design { star }
 import ./glade { Glade, long_stilt, solution, stilt, strider, walker }
 import ./ground { Ground, Patch, patch }
+import ./plan { from_code, setting_of }
 import ./starters { Starter, code_of }
 import ./strip { percent }
 import ./trial { run }
@@ -188,4 +189,36 @@ test "a star at the limit is judged as ever, and one that's over it is told just
 test "too little rain comes before too many segments" {
   glade = Setting { ..oak_with([]), most_segments: 12 }
   expect outcome(code_of(:inchling), glade).3 == "There isn't enough rain here to free 800 spores."
+}
+
+// A glade with full dews, and these showers and this ground, as a link gives them.
+fn glade_with(goal: Int, rest: Str) -> Setting {
+  setting_of(from_code("goal.{goal}_dew.100.100.100.100.100_{rest}") else panic("not a glade"))
+}
+
+test "a ray that kept spores in is blamed for its minutes in all the showers" {
+  glade = glade_with(800, "rain.1680.120_rain.3720.40_rain.5160.40_on.moss")
+  (beyond, _, _, told) = outcome(walker, glade)
+  expect beyond == 640
+  expect told
+    == "A ray covered the center for 40 of the 200 minutes that it rained. Make it thinner or shorter."
+
+  lidded = walker.replace("i-t1st1st1st1st1s", "i-t5st5st5st5st5s")
+  expect outcome(lidded, Glade.drought.setting()).0 == 0
+  expect advice_on(lidded, :drought)
+    == "A ray covered the center for 180 of the 280 minutes that it rained. Make it thinner or shorter."
+}
+
+test "a star that loses its spores after the longest spell is told of later showers" {
+  glade = glade_with(600, "rain.3240.100_rain.6120.90_rain.7320.90_moss.100.0.70_on.leaves")
+  (beyond, _, _, told) = outcome(walker, glade)
+  expect beyond == 520
+  expect told
+    == "Later showers knocked spores into the leaves. It needs to be on moss for those too."
+}
+
+test "a star that loses spores only before the longest spell is told of early showers" {
+  (beyond, _, _, told) =
+    outcome(walker, glade_with(800, "rain.1680.40_rain.6120.180_leaves.0.0.95_on.moss"))
+  expect beyond == 720 and told.starts_with("Early showers knocked spores into the leaves.")
 }
