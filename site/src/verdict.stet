@@ -6,7 +6,7 @@ import ./sac { spores_at_first, spores_in_a_puff }
 import ./space { Point }
 import ./strip { step_minutes }
 import ./trial { Frame, first_minute, last_step, minute_of }
-import ./weather { Weather }
+import ./weather { Shower, Weather }
 
 pub type Verdict =
   | won
@@ -30,6 +30,11 @@ spec fn is_lost_before_the_rain(frames: [Frame], glade: Setting) -> Bool {
   glade.weather.longest_spell() is some(rain)
     and frames.get((rain.starts - first_minute) / step_minutes - 1) is some(before)
     and before.sac.held + before.sac.beyond < glade.goal
+}
+
+// How many spores were lost in leaves at the steps before this minute.
+spec fn lost_before(frames: [Frame], minute: Int) -> Int {
+  frames.get((minute - first_minute) / step_minutes - 1)?.sac.in_leaves else 0
 }
 
 pub fn judge(frames: [Frame], glade: Setting) -> Verdict {
@@ -67,6 +72,17 @@ pub fn judge(frames: [Frame], glade: Setting) -> Verdict {
       and not has_stayed
       and released >= glade.goal
       and is_lost_before_the_rain(frames, glade))
+
+  // No rain is blamed in which nothing was lost, and the longest spell isn't blamed for less than
+  // was lost after it.
+  spec spell = glade.weather.longest_spell() else Shower { starts: 0, ends: 0 }
+  spec lost_early = lost_before(frames, spell.starts)
+  spec lost_in_spell = lost_before(frames, spell.ends) - lost_early
+  spec lost_later = frames[last_step].sac.in_leaves - lost_before(frames, spell.ends)
+  claim if result == :opened_early { lost_early > 0 }
+  claim if result is :went_past | :fell_short | :missed_clearing {
+    lost_in_spell != 0 and lost_in_spell >= lost_later
+  }
 
   // Getting further from the leaves is no help on a ground of leaves, and a ground of moss has no
   // clearing.

@@ -1,6 +1,7 @@
+import random
 import ./design { star }
 import ./glade { Glade, long_stilt, solution, stilt, strider, walker }
-import ./ground { Ground, Patch, patch }
+import ./ground { Cover, Ground, Patch, patch }
 import ./plan { from_code, setting_of }
 import ./starters { Starter, code_of }
 import ./strip { percent }
@@ -221,4 +222,64 @@ test "a star that loses spores only before the longest spell is told of early sh
   (beyond, _, _, told) =
     outcome(walker, glade_with(800, "rain.1680.40_rain.6120.180_leaves.0.0.95_on.moss"))
   expect beyond == 720 and told.starts_with("Early showers knocked spores into the leaves.")
+}
+
+// A few short showers, and a few patches that a star can reach.
+fn showery_glade(edit rng: random.Rng) -> Setting {
+  showers = List.filled_by(2 + rng.below(3), _ => {
+    Shower.at(2 + rng.below(4), rng.below(24), 20 * (1 + rng.below(9)))
+  })
+
+  cover = Cover.all[rng.below(2)]
+  patches = List.filled_by(1 + rng.below(2), _ => {
+    other: Cover = if cover == :moss { :leaves } else { :moss }
+    patch(other, F64(rng.below(250)), F64(rng.below(80) - 40), F64(40 + rng.below(80)))
+  })
+
+  Setting {
+    ..oak_with(showers, goal: 20 * (20 + rng.below(31))),
+    ground: Ground { cover, patches },
+  }
+}
+
+test "in glades with several showers, what the advice says happened did happen" {
+  set_time_limit(120s)
+  var rng = random.new(1), openings = Set<Text>()
+  for _ in 0..300 {
+    glade = showery_glade(edit rng)
+    code = [walker, stilt, code_of(:inchling), solution(:showers)[..]][rng.below(4)]
+    frames = run(star(code), glade.weather, glade.ground)
+    spell = glade.weather.longest_spell() else panic("no rain")
+
+    // This goes by the puffs, and by the minute that each fell in.
+    var early = 0, during = 0, later = 0, rainy = 0, covered = 0
+    for step, frame in frames {
+      minute = minute_of(step)
+      if not glade.weather.is_raining(minute) { continue }
+      rainy += 5
+      if frame.is_covered { covered += 5 }
+      lost = if frame.puff is some(puff) and puff.is_in_leaves { puff.count } else { 0 }
+      if minute < spell.starts {
+        early += lost
+      } else if minute < spell.ends {
+        during += lost
+      } else {
+        later += lost
+      }
+    }
+
+    told = advice(judge(frames, glade), glade.goal)
+    if told.contains("when the rain came") { expect during > 0 and during >= later }
+    if told.starts_with("Early showers") { expect early > 0 }
+    if told.starts_with("Later showers") { expect later > during }
+    if told.starts_with("A ray") {
+      expect covered > 0 and told.contains(" {covered} of the {rainy} minutes that it rained.")
+    }
+
+    _ = openings.add(told.first_bytes(8))
+  }
+
+  for words in ["A ray co", "Early sh", "Later sh", "It reach", "It was t", "It wasn'"] {
+    expect openings.has(words)
+  }
 }
