@@ -122,7 +122,7 @@ test "showers that overlap are one spell on the chart, and the advice follows th
   expect figures(tab)[..3] == ["640", "0", "360"]
   for (goal, words) in [
     ("740", "There isn't enough rain here to free 740"),
-    ("720", "A ray stayed"),
+    ("720", "A ray covered the center for 20 of the 180 minutes"),
     ("640", "The spores are away"),
   ] {
     enter(tab, "Goal", goal)

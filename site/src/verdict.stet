@@ -5,7 +5,7 @@ import ./ground { is_in_leaves }
 import ./sac { spores_at_first, spores_in_a_puff }
 import ./space { Point }
 import ./strip { step_minutes }
-import ./trial { Frame, first_minute, last_step, minute_of }
+import ./trial { Frame, Step, first_minute, last_step, minute_of }
 import ./weather { Shower, Weather }
 
 pub type Verdict =
@@ -14,23 +14,19 @@ pub type Verdict =
   | too_many_segments(allowed: Int, used: Int)
   | stayed_put
   | stalled
-  | stayed_shut
+  | stayed_shut(covered_minutes: Int, rainy_minutes: Int)
   | opened_early
+  | lost_later
   | went_past
   | fell_short
   | missed_clearing
 
-// How many spores all the rain could free, if the center were never covered.
-fn most_freed(weather: Weather) -> Int {
-  spores_in_a_puff
-    * List.filled_by(last_step, i => minute_of(i + 1)).count(it => weather.is_raining(it))
+fn rainy_steps(weather: Weather) -> List<Step> {
+  List.filled_by<Step>(last_step, i => i + 1).filter(step => weather.is_raining(minute_of(step)))
 }
 
-spec fn is_lost_before_the_rain(frames: [Frame], glade: Setting) -> Bool {
-  glade.weather.longest_spell() is some(rain)
-    and frames.get((rain.starts - first_minute) / step_minutes - 1) is some(before)
-    and before.sac.held + before.sac.beyond < glade.goal
-}
+// How many spores all the rain could free, if the center were never covered.
+fn most_freed(weather: Weather) -> Int { spores_in_a_puff * rainy_steps(weather).size }
 
 // How many spores were lost in leaves at the steps before this minute.
 spec fn lost_before(frames: [Frame], minute: Int) -> Int {
@@ -64,21 +60,24 @@ pub fn judge(frames: [Frame], glade: Setting) -> Verdict {
   // the star never left the spot.
   spec released = frames[last_step].sac.beyond + frames[last_step].sac.in_leaves
   claim (result is :too_little_rain | :too_many_segments(_, _) | :stayed_put | :stalled)
-    or (result == :stayed_shut) == (released < glade.goal)
+    or (result is :stayed_shut(_, _)) == (released < glade.goal)
 
-  // Failing those, early showers are blamed just when they left too few spores to meet the goal.
-  claim (result == :opened_early)
-    == (is_to_blame
-      and not has_stayed
-      and released >= glade.goal
-      and is_lost_before_the_rain(frames, glade))
-
-  // No rain is blamed in which nothing was lost, and the longest spell isn't blamed for less than
-  // was lost after it.
   spec spell = glade.weather.longest_spell() else Shower { starts: 0, ends: 0 }
   spec lost_early = lost_before(frames, spell.starts)
   spec lost_in_spell = lost_before(frames, spell.ends) - lost_early
   spec lost_later = frames[last_step].sac.in_leaves - lost_before(frames, spell.ends)
+
+  // Failing those, early showers are blamed when they left too few spores to meet the goal. Next,
+  // later ones are when they lost more than the longest spell, and else early ones if it lost none.
+  spec has_lost_them = is_to_blame and not has_stayed and released >= glade.goal
+  spec is_lost_early = spores_at_first - lost_early < glade.goal
+  claim (result == :lost_later)
+    == (has_lost_them and not is_lost_early and lost_later > lost_in_spell)
+  claim (result == :opened_early)
+    == (has_lost_them and (is_lost_early or lost_later <= lost_in_spell == 0))
+
+  // No rain is blamed in which nothing was lost, and the longest spell isn't blamed for less than
+  // was lost after it.
   claim if result == :opened_early { lost_early > 0 }
   claim if result is :went_past | :fell_short | :missed_clearing {
     lost_in_spell != 0 and lost_in_spell >= lost_later
@@ -102,11 +101,20 @@ pub fn judge(frames: [Frame], glade: Setting) -> Verdict {
   }
 
   spare = spores_at_first - glade.goal
-  if sac.held > spare { return :stayed_shut }
+  if sac.held > spare {
+    rainy = rainy_steps(glade.weather)
+    covered = rainy.count(step => frames[step].is_covered)
+    return :stayed_shut(covered * step_minutes, rainy.size * step_minutes)
+  }
+
   rain = glade.weather.longest_spell() else panic("there's rain enough for the goal")
   before_rain = frames[..(rain.starts - first_minute) / step_minutes]
   at_rain = before_rain[before_rain.size - 1]
   if at_rain.sac.in_leaves > spare { return :opened_early }
+  after_rain = frames[(rain.ends - first_minute) / step_minutes - 1]
+  lost_in_rain = after_rain.sac.in_leaves - at_rain.sac.in_leaves
+  if sac.in_leaves - after_rain.sac.in_leaves > lost_in_rain { return :lost_later }
+  if lost_in_rain == 0 { return :opened_early }
   has_been_out = before_rain.any(frame => not is_in_leaves(glade.ground, frame.pose.position))
   if has_been_out and is_in_leaves(glade.ground, at_rain.pose.position) {
     :went_past
@@ -135,8 +143,10 @@ pub fn advice(verdict: Verdict, goal: Int) -> Text {
       "This glade allows {allowed} segments, and this star has {used}."
     :stayed_put => "It hardly left the spot. Try a barb that pulls on one tip, and one that pushes on the tip opposite."
     :stalled => "It hardly left the spot. Its rays may be too thick or too short to take a step, or its barbs may be working against one another."
-    :stayed_shut => "A ray stayed over the center through the rain. Make it thinner or shorter."
+    :stayed_shut(covered, rainy) => "A ray covered the center for {covered.with_commas()} of the {rainy.with_commas()} minutes that it rained. Make it thinner or shorter."
     :opened_early => "Early showers knocked spores into the leaves. One long, thick ray would keep the center covered."
+    :lost_later =>
+      "Later showers knocked spores into the leaves. It needs to be on moss for those too."
     :went_past => "It reached open moss, but was back among leaves when the rain came. Slow it, or aim it elsewhere."
     :fell_short => "It was too near the leaves when the rain came. Thin, long rays take bigger steps, and barbs steer."
     :missed_clearing => "It wasn't squarely in the clearing when the rain came. Barbs steer, and thin, long rays take bigger steps."

@@ -42,7 +42,7 @@ test "no starter wins as it is" (starter: Starter, glade: Glade) {
 
 test "a lid that lifts too late for the dry spell's rain stayed shut" {
   legs = "t1st1st1st1st1i-t1st1st1st1st1i-t1st1st1st1st1s-t1st1st1st1st1o-t1st1st1st1st1o"
-  expect verdict_on("t4st4st4st4st4s-{legs}", :drought) == :stayed_shut
+  expect verdict_on("t4st4st4st4st4s-{legs}", :drought) is :stayed_shut(_, 280)
 }
 
 fn furthest_under_the_oak(code: Str) -> Text {
@@ -132,7 +132,7 @@ test "dry nights shorten a walk" {
 test "two showers that overlap are three hours of rain, which could free 720 spores" {
   (goal, words) = each(
     (740, "There isn't enough rain here to free 740 spores."),
-    (720, "A ray stayed over the center"),
+    (720, "A ray covered the center for 20 of the 180 minutes"),
     (640, "The spores are away"),
   )
   (beyond, held, _, told) =
