@@ -46,7 +46,8 @@ main.editing { grid-template-columns: minmax(0, 1fr) max(404px, 42%) }
 
 .theater { display: flex; flex-direction: column; gap: 10px; min-height: 0; margin: 0; padding: 0 }
 
-/* The ground and its patches, on both maps. */
+/* The ground and its patches, on both maps. They keep their colors in high contrast too. */
+.on-moss, .on-leaves { forced-color-adjust: none }
 .on-moss { background: #33502a; fill: #33502a }
 .on-leaves { background: #8a5228; fill: #8a5228 }
 

@@ -9,6 +9,14 @@ CHOICES = "Top Under 0.2 0.4 0.6 0.8 1.0 None Pull Push".split()
 MOSS, LEAVES = rgb(0x33, 0x50, 0x2A), rgb(0x8A, 0x52, 0x28)
 
 
+def is_legible(picture, box):
+    """Whether a control's words stand out from its background, and aren't lost in a block of ink."""
+    left, top, right, bottom = box
+    behind = picture.at((left + right) // 2, top + 3)
+    inside = picture.within(left + 3, top + 4, right - 3, bottom - 4)
+    return 0 < sum(contrast(it, behind) >= 3 for it in inside) < len(inside) / 2
+
+
 def marked_choices(tab, picture, row):
     """Those that stand out from the workbench. Each choice has to be legible, marked or not."""
     left, top, _, _ = tab.boxes(".segments")[0]
@@ -21,12 +29,11 @@ def marked_choices(tab, picture, row):
         if contrast(behind, bench) >= 3:
             marked.append(name)
 
-        inside = picture.within(left + 3, top + 4, right - 3, bottom - 4)
-        ink = sum(contrast(it, behind) >= 3 for it in inside)
-        assert 0 < ink < len(inside) / 2, f"segment {row}'s {name} can't be read"
         if name[0].isdigit():
             column = picture.within(middle, top + 4, middle + 1, bottom - 4)
             bars.append(sum(contrast(it, behind) >= 3 for it in column))
+        else:
+            assert is_legible(picture, box), f"segment {row}'s {name} can't be read"
 
     assert bars == [2, 4, 6, 8, 10], f"segment {row}'s thicknesses are {bars} pixels high"
     return " ".join(marked)
@@ -41,11 +48,21 @@ def check_workbench(tab):
     assert marked_choices(tab, tab.picture(), 1) == "Under 0.4 None"
 
 
+def check_pressed_buttons(tab):
+    tab.visit()
+    for name in ["Faster", "Your glade", "Edit the glade"]:
+        tab.click(name)
+
+    picture = tab.picture()
+    pressed = tab.boxes("[aria-pressed=true]")
+    assert [is_legible(picture, box) for box in pressed] == [True, True], "a button can't be read"
+
+
 def check_legend(tab):
     tab.visit("?star=t1st2st3st4st5s-t1s-t1s-t1s-t1s-t1s")
     picture = tab.picture()
     for kind in ["air", "rain"] + [f"sheets-{count}" for count in range(1, 6)]:
-        style = "selector => getComputedStyle(document.querySelector(selector)).color"
+        style = "selector => getComputedStyle(document.querySelector(selector)).stroke"
         color = rgb(*map(int, tab.run(style, f".chart .{kind}")[4:-1].split(",")))
         left, top, _, bottom = tab.boxes(f".legend .{kind}")[0]
         swatch = picture.within(left + 6, top, left + 7, bottom)
@@ -67,5 +84,5 @@ def check_map(tab):
 with Tab() as tab:
     for theme in ["light", "dark"]:
         tab.set_theme(theme)
-        for check in [check_workbench, check_legend, check_map]:
+        for check in [check_workbench, check_pressed_buttons, check_legend, check_map]:
             check(tab)

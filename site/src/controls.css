@@ -7,3 +7,7 @@
   .play { flex: 1 0 100% }
   .ghost { flex: 1 }
 }
+
+@media (forced-colors: active) {
+  [aria-pressed="true"] { color: HighlightText; background: Highlight }
+}

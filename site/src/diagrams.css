@@ -58,3 +58,8 @@
 figcaption { display: flex; flex-wrap: wrap; justify-content: center; gap: 0 12px; padding-bottom: 4px; margin: 0; color: var(--paper); font-size: 11.5px }
 figcaption span::before { content: ""; display: inline-block; width: 10px; margin-right: 4px; border-top: 3px solid; vertical-align: middle }
 figcaption :is(.dry, .soaked)::before { border-top: 1.5px dashed }
+
+/* These are pictures, whose colors need their dark ground. */
+@media (forced-colors: active) {
+  .ray-picker, .side-view { forced-color-adjust: none; border-radius: 10px; background: var(--soil) }
+}

@@ -44,3 +44,7 @@ input, select { scroll-margin-block: 8px 96px }
   input[type="number"] { appearance: textfield }
   input::-webkit-inner-spin-button { display: none }
 }
+
+@media (forced-colors: active) {
+  .refusal:not(:empty) { border: 2px solid }
+}

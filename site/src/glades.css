@@ -21,3 +21,7 @@
 .map span { position: absolute; top: 2px; left: 6px; font-size: 10px }
 .track { fill: none; stroke: #fdf6e0; stroke-width: 1.5px; vector-effect: non-scaling-stroke }
 .here { fill: var(--dew) }
+
+@media (forced-colors: active) {
+  .making button[aria-pressed="true"]:enabled { color: HighlightText; background: Highlight }
+}

@@ -25,3 +25,8 @@ dd { margin: 0; font-size: 18px; line-height: 1.25; font-variant-numeric: tabula
 .won h2 { color: var(--spore) }
 .report button { background: var(--spore); color: var(--soil) }
 .report > div { flex: 1 1 260px }
+
+@media (forced-colors: active) {
+  .bar { forced-color-adjust: none; outline: 1px solid var(--soil) }
+  .bar .goal { color: CanvasText }
+}

@@ -32,3 +32,13 @@ input { position: absolute; inset: 0 -8px; width: calc(100% + 16px); max-width: 
   .chart { flex: none }
   .legend { display: flex; flex-wrap: wrap; justify-content: center }
 }
+
+/* The chart keeps its colors and its dark ground, so each of the legend's samples does too. */
+@media (forced-colors: active) {
+  svg, .playhead, .legend li::before { forced-color-adjust: none }
+  .playhead, .playhead::before { box-shadow: 0 0 0 1px var(--soil) }
+  .legend li::before { margin-inline: 3px; box-shadow: 0 0 0 3px var(--bark) }
+  polygon.air { stroke: #5fa79f; stroke-width: 1.5px; vector-effect: non-scaling-stroke }
+  rect.rain { stroke-opacity: 1 }
+  .chart:has(:focus-visible) svg { outline-color: CanvasText }
+}

@@ -82,3 +82,11 @@ h3 small { margin-left: 8px; color: var(--lichen); font-size: 12px; font-weight:
   .headings, .choices label { font-size: 11px }
   .actions button { padding-inline: 6px }
 }
+
+/* High contrast paints over backgrounds, which are all that show a thickness or a choice. */
+@media (forced-colors: active) {
+  .choices { outline: 1px solid CanvasText; outline-offset: -1px }
+  .choices label, .choices label:hover { forced-color-adjust: none; background: none; color: CanvasText }
+  .choices label:has(:checked) { background: Highlight; color: HighlightText }
+  .choices label:has(:focus-visible) { outline-color: CanvasText }
+}
