@@ -66,6 +66,18 @@ test "patches are added, typed in and removed, and each change shows at once" {
   expect clock(tab) == "Day 6, 07:00 · Drying"
 }
 
+test "a new shower is an hour early on day 4, and a new patch is of leaves, east of the start" {
+  set_time_limit(120s)
+  tab = open_page()
+  for target in [role(:tab, "Your glade"), "Edit the glade", "Add a shower", "Add a patch"] {
+    tab.click(target)
+  }
+
+  expect ["day", "from", "minutes"].map(it => tab.value("Shower 3: {it}")).join(" ") == "4 05:00 60"
+  expect ["cover", "east", "north", "radius"].map(it => tab.value("Patch 4: {it}")).join(" ")
+    == "leaves 200 0 60"
+}
+
 // How many of 400 pixels, in some rows above the star, are bluer than any moss.
 fn dewy_pixels(tab: BrowserTab) -> Int {
   List
@@ -436,6 +448,18 @@ test "a click on Done that enters a refused goal leaves the editor open, and the
   if goal == "760" { tab.type("Goal", goal) }
   tab.click("Done")
   expect not tab.is_visible("Done") and goal_line(tab).starts_with("Goal: {goal} ")
+}
+
+test "after a refusal on Enter, one click on Done shuts the editor, and the reason is forgotten" {
+  set_time_limit(120s)
+  tab = open_page()
+  for target in [role(:tab, "Your glade"), "Edit the glade"] { tab.click(target) }
+  enter(tab, "Goal", "750")
+  expect reason(tab) == "The goal has to be from 20 to 1,000, in twenties."
+  tab.click("Done")
+  expect not tab.is_visible("Done")
+  tab.click("Edit the glade")
+  expect tab.is_visible("Done") and reason(tab) == ""
 }
 
 // Whether the field and the reason are both whole in the window, and neither hides the other.

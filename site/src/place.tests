@@ -7,7 +7,7 @@ import ./plan { circle, copy_of, drawn_plan, limited_to, oak_code, plan_with }
 import ./results { figures }
 import ./starters { code_of }
 import ./toolbar { start_from }
-import ./workbench { count_shown, linked_star }
+import ./workbench { build_the_walker, count_shown, linked_star }
 
 with test_tabs
 
@@ -154,6 +154,31 @@ test "only another link that carries a glade replaces Their glade, and it does s
   for tab in [first, second] {
     expect open_glade(tab) == "Their glade" and goal_line(tab).starts_with("Goal: 900")
   }
+}
+
+test "reloading a link with a star opens it again, over a newer Their glade" {
+  set_time_limit(120s)
+  first = open_page("/?star={walker}&glade={oak_code.replace("goal.800", "goal.600")}")
+  expect goal_line(first) == "Goal: 600 spores beyond the leaves"
+  second = open_page("/?glade={oak_code.replace("goal.800", "goal.400")}")
+  expect goal_line(first) == "Goal: 400 spores beyond the leaves"
+  first.reload()
+  for tab in [first, second] {
+    expect goal_line(tab) == "Goal: 600 spores beyond the leaves"
+  }
+}
+
+test "a win in Your glade leads on to no other, and each link says what it carries" {
+  set_time_limit(120s)
+  tab = open_page()
+  tab.click(role(:tab, "Your glade"))
+  build_the_walker(tab)
+  tab.click("Skip to the end")
+  expect tab.count(css(".report.won")) == 1 and tab.count(css(".report button")) == 0
+  expect link_from(tab, "Copy a challenge") == "/?glade={oak_code}"
+  expect tab.is_visible("Copied a challenge, which leaves out your star.")
+  expect link_from(tab, "Copy a link") == "/?star={walker}&glade={oak_code}"
+  expect tab.is_visible("Copied a link to this star and its glade.")
 }
 
 test "a challenge opens as itself even when it can't be saved" {

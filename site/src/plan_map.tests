@@ -127,6 +127,34 @@ test "a drag is called off when its patch is taken away" {
   expect has_saved(tab, copy_of(:oak)) and tab.count(css(".handle")) == 3
 }
 
+test "a drag is called off when the editor is shut or left, or another tab saves the same glade" {
+  set_time_limit(120s)
+  tab = open_page()
+  for target in [role(:tab, "Your glade"), "Edit the glade"] { tab.click(target) }
+  point_to(tab, -70, 45)
+  tab.pointer_down()
+  point_to(tab, 100, 0)
+  expect middle_of(tab, 2) == (100, 0)
+  match each("shut", "left", "saved") {
+    "shut" => {
+      tab.press_in("Done", "enter")
+      tab.pointer_up()
+      tab.click("Edit the glade")
+    }
+    "left" => {
+      tab.press_in(role(:tab, "The beech gap"), "enter")
+      tab.pointer_up()
+      tab.click(role(:tab, "Your glade"))
+    }
+    else => {
+      tab.store(:local, "dew.yours", "\"{copy_of(:oak).code()}\"")
+      tab.pointer_up()
+    }
+  }
+
+  expect middle_of(tab, 2) == (-70, 45) and tab.is_disabled("Undo")
+}
+
 test "on a phone the editor fits and comes into view, and a finger drags the smallest patch" {
   set_time_limit(120s)
   tab = open_blank_tab()

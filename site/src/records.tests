@@ -10,7 +10,7 @@ import ./results { figures }
 import ./starters { code_of }
 import ./toolbar { start_from }
 import ./trial { last_step, run }
-import ./workbench { linked_star }
+import ./workbench { build_the_walker, linked_star }
 
 with test_tabs
 
@@ -227,4 +227,44 @@ test "whatever two tabs press, a glade that's brought back has a best as good as
   }
 
   expect stars_brought_back >= 2
+}
+
+test "typing a limit away again brings back no star, but undoing both edits does" {
+  set_time_limit(120s)
+  tab = open_page()
+  tab.click(role(:tab, "Your glade"))
+  build_the_walker(tab)
+  tab.click("Skip to the end")
+  start_from(tab, "Inchling")
+  for most in ["24", "30"] {
+    tab.click("Edit the glade")
+    tab.type("Most segments", most)
+    tab.click("Done")
+  }
+
+  expect goal_line(tab) == "Goal: 800 spores beyond the leaves · Best: 580"
+  expect tab.is_disabled("Copy a challenge") and tab.is_visible("Your best has to win it first.")
+  tab.click("Undo")
+  expect goal_line(tab)
+    == "Goal: 800 spores beyond the leaves, with at most 24 segments · Best: 580"
+  tab.click("Undo")
+  expect goal_line(tab) == "Goal: 800 spores beyond the leaves · Best: 980"
+}
+
+test "another tab's star counts at once under the oak, but in Your glade only at its next ending" {
+  set_time_limit(120s)
+  (title, best) = each(("Your glade", 580), ("Under the oak", 900))
+  first = open_page()
+  for target in [role(:tab, title), "Skip to the end"] { first.click(target) }
+  expect goal_line(first).ends_with("Best: 580")
+  second = open_page()
+  for button in ["Segment 1: 0.2 mm", "Segment 2: 0.2 mm", "Copy to all rays"] {
+    second.click(button)
+  }
+
+  expect first.texts(css(".report h2")) == ["900 spores beyond the leaves"]
+  expect goal_line(first).ends_with("Best: {best}")
+  first.type("Time", "{last_step - 1}")
+  first.click("Skip to the end")
+  expect goal_line(first).ends_with("Best: 900")
 }

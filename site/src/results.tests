@@ -1,6 +1,6 @@
 import test_tabs { BrowserTab, css }
 import ./app { open_page }
-import ./glade { long_stilt, stilt }
+import ./glade { long_stilt, stilt, walker }
 import ./plan { limited_to }
 import ./starters { code_of }
 
@@ -56,4 +56,14 @@ test "a star that's over the limit doesn't win, and is short of the goal only if
   expect tab.texts(css(".report h2")) == [heading]
     and tab.texts(css(".report p"))[0].starts_with(words)
   expect tab.count(css(".report.won")) == if code == stilt { 1 } else { 0 }
+}
+
+test "a star that starts on moss and walks into leaves is told that it reached open moss" {
+  code = "goal.800_dew.100.100.100.100.100_rain.6540.360_leaves.220.0.120_on.moss"
+  tab = open_page("/?star={walker}&glade={code}")
+  tab.click("Skip to the end")
+  expect figures(tab)[0] == "0"
+  expect tab.texts(css(".report p")) == [
+    "It reached open moss, but was back among leaves when the rain came. Slow it, or aim it elsewhere.",
+  ]
 }

@@ -173,3 +173,10 @@ test "the keyboard can find out a thickness and its lag too" {
   wait(1s)
   expect tab.is_visible("0.6 mm, which lags the air by about 6 hours")
 }
+
+// Turns the Inchling into the Walker.
+pub fn build_the_walker(tab: BrowserTab) {
+  for button in ["Segment 1: 0.2 mm", "Segment 2: 0.2 mm", "Add a segment", "Copy to all rays"] {
+    tab.click(button)
+  }
+}
