@@ -8,6 +8,7 @@ import ./editor { Editor }
 import ./glades { Brief, GladeTabs }
 import ./stage { Stage }
 import ./timeline { Timeline }
+import ./undo_redo
 import ./workbench { Workbench }
 
 type Shortcut = undo | redo
@@ -24,8 +25,8 @@ view Page() {
     // These work in a field too, where the browser's own undo knows nothing of the glade.
     shortcut = @listener.press(KeyEvent { ..event, in_text_field: false }, commands) else return
     match shortcut {
-      :undo => bench.undo_change()
-      :redo => bench.redo_change()
+      :undo => undo_redo.undo()
+      :redo => undo_redo.redo()
     }
   }
 

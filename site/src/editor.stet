@@ -5,6 +5,7 @@ import widgets/shortcuts
 import ./bench
 import ./glade { Glade }
 import ./ground { Cover }
+import ./history
 import ./plan { Circle, Draft, Limit, Rainfall, copy_of, read_whole_number }
 import ./plan_map { PlanMap }
 import ./refusal
@@ -18,7 +19,7 @@ fn change(make_change: fn(edit Draft)) {
   if draft.broken_limit() is some(limit) {
     refusal.give(limit.reason)
   } else {
-    bench.change_plan(draft)
+    history.change_plan(draft)
   }
 }
 
@@ -250,7 +251,7 @@ view Field(label: Str, text: Text, on.enter: Text, ...input) {
         event.prevent_default()
         event.stop_propagation()
       }
-      "mod+shift+z" if bench.can_redo => @typing = none
+      "mod+shift+z" if history.can_redo => @typing = none
       else => {}
     }
   }

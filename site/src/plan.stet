@@ -187,3 +187,6 @@ pub fn from_code(code: Str) -> Plan? {
   // This turns away a part that's missing, repeated, out of order or oddly spelled.
   if draft.code() == code { Plan.of(draft) } else { none }
 }
+
+// A saved glade that can't be read, or breaks a limit, gives way to the oak's copy.
+pub fn read_saved(code: Str) -> Plan { from_code(code) else copy_of(:oak) }

@@ -1,6 +1,7 @@
 // The time-lapse of the star that's on the bench. A change to the star shows at once, at the same
 // moment of the trial.
 import ./bench
+import ./history
 import ./place { Place }
 import ./records
 import ./scene { step_at }
@@ -90,6 +91,7 @@ task keep_score {
     counted = @trial_shown
 
     // A change from another tab may have been made with that tab's editor open.
-    await until @trial_shown != counted and not (bench.is_following and bench.place == :yours)
+    await until @trial_shown != counted
+      and not (history.author == :other_tab and bench.place == :yours)
   }
 }

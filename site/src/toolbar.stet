@@ -4,8 +4,10 @@ import icons { Icon }
 import widgets/menus
 import widgets/toasts
 import ./bench
+import ./history
 import ./records
 import ./starters { Starter }
+import ./undo_redo
 
 pub action share(query: Text, notice: Text) {
   skip if running
@@ -32,8 +34,8 @@ pub view UndoAndShare() {
     aria-label="Undo"
     data-tip="Undo"
     data-tip-keys="Ctrl+Z"
-    disabled={not bench.can_undo}
-    on.click={bench.undo_change()}
+    disabled={not history.can_undo}
+    on.click={undo_redo.undo()}
   >
     <Icon name={icons.undo_2}/>
   </button>
@@ -42,8 +44,8 @@ pub view UndoAndShare() {
     aria-label="Redo"
     data-tip="Redo"
     data-tip-keys="Ctrl+Shift+Z"
-    disabled={not bench.can_redo}
-    on.click={bench.redo_change()}
+    disabled={not history.can_redo}
+    on.click={undo_redo.redo()}
   >
     <Icon name={icons.redo_2}/>
   </button>

@@ -1,0 +1,22 @@
+// Undo and Redo, and what follows from a step that they take.
+import ./bench
+import ./history { Changed }
+import ./playback
+import ./records
+
+pub fn undo() { follow(history.step_back()) }
+
+pub fn redo() { follow(history.step_forward()) }
+
+fn follow(changed: Changed?) {
+  match changed else return {
+    :star(turns) => {
+      bench.follow_ray(turns)
+      bench.leave_link()
+    }
+    :plan => {
+      records.bring_back_best()
+      playback.move_to(:yours)
+    }
+  }
+}
