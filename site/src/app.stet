@@ -2,8 +2,8 @@ import widgets/shortcuts { Command }
 import widgets/tabs
 import widgets/toasts
 import widgets/tooltips
-import ./bench
 import ./controls { Controls }
+import ./editing
 import ./editor { Editor }
 import ./glades { Brief, GladeTabs }
 import ./stage { Stage }
@@ -36,14 +36,14 @@ view Page() {
       <p>"Build an earthstar that walks on nothing but the weather."</p>
       <GladeTabs/>
     </header>
-    <main class.editing={bench.is_editing}>
+    <main class.editing={editing.is_open}>
       <tabs.Panel id="glades" class="theater">
         <Brief/>
         <Stage/>
         <Controls/>
         <Timeline/>
       </tabs.Panel>
-      if bench.is_editing { <Editor/> } else { <Workbench/> }
+      if editing.is_open { <Editor/> } else { <Workbench/> }
     </main>
     <tooltips.Tooltips/>
     <toasts.ToastList/>

@@ -2,7 +2,7 @@
 import icons { Icon }
 import widgets/menus
 import widgets/shortcuts
-import ./bench
+import ./editing
 import ./glade { Glade }
 import ./ground { Cover }
 import ./history
@@ -10,11 +10,12 @@ import ./plan { Circle, Draft, Limit, Rainfall, copy_of, read_whole_number }
 import ./plan_map { PlanMap }
 import ./refusal
 import ./strip { percent }
+import ./their_glade
 import ./toolbar { UndoAndShare }
 import ./weather { day, describe_night, hour, read_time, time_text }
 
 fn change(make_change: fn(edit Draft)) {
-  var draft: Draft = copy bench.own_plan
+  var draft: Draft = copy editing.plan
   make_change(edit draft)
   if draft.broken_limit() is some(limit) {
     refusal.give(limit.reason)
@@ -26,8 +27,8 @@ fn change(make_change: fn(edit Draft)) {
 // On a narrow screen the editor is far below its button, and the focus brings each into view.
 pub fn toggle() {
   if refusal.holds_editor() { return }
-  bench.toggle_editor()
-  Window.focus(if bench.is_editing { "editor" } else { "edit-glade" })
+  editing.toggle()
+  Window.focus(if editing.is_open { "editor" } else { "edit-glade" })
 }
 
 pub view Editor() {
@@ -50,7 +51,7 @@ pub view Editor() {
         <h3>"Goal" <small>"spores beyond the leaves"</small></h3>
         <Number
           label="Goal"
-          number={bench.own_plan.goal}
+          number={editing.plan.goal}
           limit={:goal}
           step={20}
           on.change={change(it => it.goal = value)}
@@ -60,7 +61,7 @@ pub view Editor() {
         <h3>"Most segments" <small>"in all six rays. 30 is no limit."</small></h3>
         <Number
           label="Most segments"
-          number={bench.own_plan.most_segments}
+          number={editing.plan.most_segments}
           limit={:most_segments}
           on.change={change(it => it.most_segments = value)}
         />
@@ -79,8 +80,10 @@ view StartFrom() {
     for glade in Glade.all {
       <menus.MenuItem on.click={change(it => it = copy_of(glade))}>{glade.title}</menus.MenuItem>
     }
-    if bench.their_plan is some(theirs) {
-      <menus.MenuItem on.click={change(it => it = copy theirs)}>"Their glade"</menus.MenuItem>
+    if their_glade.has_arrived {
+      <menus.MenuItem on.click={change(it => it = copy their_glade.plan)}>
+        "Their glade"
+      </menus.MenuItem>
     }
   </menus.Menu>
 }
@@ -97,12 +100,12 @@ view Patches() {
     <h3>"Ground" <small>"under the patches"</small></h3>
     <CoverChoice
       label="Ground"
-      cover={bench.own_plan.cover}
+      cover={editing.plan.cover}
       on.change={change(it => it.cover = value)}
     />
   </div>
   <div class="rows patches">
-    if not bench.own_plan.patches.is_empty() {
+    if not editing.plan.patches.is_empty() {
       <div class="titles" aria-hidden="true">
         <span></span>
         <span>"Patch"</span>
@@ -111,7 +114,7 @@ view Patches() {
         <span>"Radius"</span>
       </div>
     }
-    for at, patch in bench.own_plan.patches key at {
+    for at, patch in editing.plan.patches key at {
       name = "Patch {at + 1}"
       <div role="group" aria-label={name}>
         <span class="number">"{at + 1}"</span>
@@ -151,7 +154,7 @@ view Patches() {
 view Nights() {
   <h3>"Dew" <small>"in percent. Most stars need about 85% to step."</small></h3>
   <div class="nights">
-    for night, dew in bench.own_plan.dews key night {
+    for night, dew in editing.plan.dews key night {
       <label>
         "Night {night + 1}"
         <Number
@@ -185,7 +188,7 @@ fn set_time(at: Size, typed: Str) {
 view Showers() {
   <h3>"Showers" <small>"Each five minutes of rain can free 20 spores."</small></h3>
   <div class="rows showers">
-    if not bench.own_plan.showers.is_empty() {
+    if not editing.plan.showers.is_empty() {
       <div class="titles" aria-hidden="true">
         <span></span>
         <span>"Day"</span>
@@ -193,7 +196,7 @@ view Showers() {
         <span>"Minutes"</span>
       </div>
     }
-    for at, shower in bench.own_plan.showers key at {
+    for at, shower in editing.plan.showers key at {
       name = "Shower {at + 1}"
       <div role="group" aria-label={name}>
         <span class="number">"{at + 1}"</span>

@@ -1,24 +1,24 @@
 // Choosing a glade, and what it asks for.
 import icons { Icon }
 import widgets/tabs
-import ./bench
 import ./camera { bounds }
+import ./chosen
+import ./editing
 import ./editor
-import ./place { places }
+import ./links
 import ./playback
 import ./records
 import ./refusal
 import ./scene { track }
 import ./space { Point }
-import ./toolbar
 
 pub view GladeTabs() {
   <tabs.Tabs
     id="glades"
     class="glades"
     aria-label="Glades"
-    items={places.filter(place => place != :theirs or bench.their_plan is not none)}
-    selected={bench.place}
+    items={chosen.listed_places}
+    selected={chosen.place}
     on.select={if not refusal.holds_editor() { playback.move_to(value) }}
   >
     view label(place) {
@@ -33,19 +33,21 @@ pub view GladeTabs() {
 
 pub view Brief() {
   <p class="brief">
-    <span>{bench.place.brief()}</span>
+    <span>{chosen.place.brief()}</span>
     <span class="goal">
-      "Goal: {bench.setting.goal.with_commas()} spores beyond the leaves"
-      if bench.setting.limits_segments() { ", with at most {bench.setting.most_segments} segments" }
-      if records.best_in(bench.place) is some(best) { " · Best: {best.spores.with_commas()}" }
+      "Goal: {playback.setting.goal.with_commas()} spores beyond the leaves"
+      if playback.setting.limits_segments() {
+        ", with at most {playback.setting.most_segments} segments"
+      }
+      if records.best_in(chosen.place) is some(best) { " · Best: {best.spores.with_commas()}" }
     </span>
   </p>
-  if bench.place == :yours {
+  if chosen.place == :yours {
     <div class="making">
       <button
         id="edit-glade"
         class="small"
-        aria-pressed={bench.is_editing}
+        aria-pressed={editing.is_open}
         on.click={editor.toggle()}
       >
         <Icon name={icons.pencil}/>
@@ -54,10 +56,7 @@ pub view Brief() {
       <button
         class="small"
         disabled={not records.has_won(:yours)}
-        on.click={toolbar.share(
-          bench.challenge_query,
-          "Copied a challenge, which leaves out your star.",
-        )}
+        on.click={links.copy_challenge()}
       >
         <Icon name={icons.send}/>
         "Copy a challenge"

@@ -1,6 +1,6 @@
 // The editor's large map, where patches are dragged. It shows the whole trial at any moment.
-import ./bench
 import ./camera { bounds }
+import ./editing
 import ./glades { GroundOnMap, corners_of_patches }
 import ./ground { Ground }
 import ./plan { Draft, Limit, furthest, whole }
@@ -62,7 +62,7 @@ data Grip {
 
 pub view PlanMap(on.refuse: Limit) {
   var latest_grip: Grip? = none
-  live grip: Grip? = if bench.is_dragging { @latest_grip } else { none }
+  live grip: Grip? = if editing.is_dragging { @latest_grip } else { none }
   live trail = track(playback.frames, last_step)
   live puffs = playback.frames.filter_map(frame => frame.puff)
   live extent =
@@ -74,7 +74,7 @@ pub view PlanMap(on.refuse: Limit) {
     at = patch_at(playback.ground, spot, 20.0 * scale) else return
     offset = playback.ground.patches[at].center.minus(in_window(event, scale))
     @latest_grip = Grip { pointer: event.id, at, scale, offset, extent: @extent }
-    bench.drag_to(bench.own_plan)
+    editing.drag_to(editing.plan)
   }
 
   fn move(event: PointerEvent) {
@@ -82,18 +82,18 @@ pub view PlanMap(on.refuse: Limit) {
     if event.id != held.pointer { return }
     middle = in_window(event, held.scale).plus(held.offset)
     (east, north) = (whole(middle.x), whole(middle.y))
-    var draft: Draft = copy bench.own_plan
+    var draft: Draft = copy editing.plan
     draft.patches[held.at].east = east.clamp(-furthest, furthest)
     draft.patches[held.at].north = north.clamp(-furthest, furthest)
     @latest_grip = Grip { ..held, is_at_limit: max(east.abs(), north.abs()) > furthest }
-    bench.drag_to(draft)
+    editing.drag_to(draft)
   }
 
   fn put_down(event: PointerEvent) {
     held = @grip else return
     if event.id != held.pointer { return }
     if held.is_at_limit { on.refuse(:patch_middle) }
-    bench.end_drag()
+    editing.end_drag()
   }
 
   unit = @extent.width / 100.0
@@ -108,7 +108,7 @@ pub view PlanMap(on.refuse: Limit) {
       on.pointerdown={pick_up(event)}
       on.pointermove={move(event)}
       on.pointerup={put_down(event)}
-      on.pointercancel={if @grip?.pointer == event.id { bench.cancel_drag() }}
+      on.pointercancel={if @grip?.pointer == event.id { editing.cancel_drag() }}
     >
       <g transform="scale(1 -1)">
         <GroundOnMap trail={@trail}/>

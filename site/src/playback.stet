@@ -1,20 +1,30 @@
 // The time-lapse of the star that's on the bench. A change to the star shows at once, at the same
 // moment of the trial.
 import ./bench
+import ./chosen
+import ./editing
 import ./history
 import ./place { Place }
+import ./plan { setting_of }
 import ./records
 import ./scene { step_at }
 import ./trial { last_step, minute_of }
 import ./weather { Weather, dew_at }
 
-pub live forecast = bench.setting.weather
-pub live ground = bench.setting.ground
+// The glade that's on show, with any patch that's being dragged.
+pub live setting = if editing.is_dragging {
+  setting_of(editing.plan)
+} else {
+  chosen.setting_in(chosen.place)
+}
+
+pub live forecast = @setting.weather
+pub live ground = @setting.ground
 
 // A drag has to be quick, so it only lands the spores again.
-live settled_frames = trial.run(bench.design, @forecast, bench.setting_in(bench.place).ground)
+live settled_frames = trial.run(bench.design, @forecast, chosen.setting_in(chosen.place).ground)
 
-pub live frames = if bench.is_dragging {
+pub live frames = if editing.is_dragging {
   trial.on_other_ground(@settled_frames, @ground)
 } else {
   @settled_frames
@@ -47,8 +57,8 @@ pub fn wind_to(to: Int) {
 }
 
 pub fn move_to(place: Place) {
-  if place == bench.place { return }
-  bench.choose_glade(place)
+  if place == chosen.place { return }
+  chosen.choose(place)
   @playhead = first_dawn
   @phase = :waiting
 }
@@ -78,20 +88,20 @@ task play {
   @phase = :paused
 }
 
-live trial_shown = (bench.design, bench.setting)
+live trial_shown = (bench.design, @setting)
 
 // A trial counts once its ending has been shown. A friend's doesn't, since the best that it would
 // replace may be the only copy of one's own. Nor does one in the editor, where the glade may be
 // only half made.
 task keep_score {
-  run while @is_over and bench.is_own and not bench.is_editing
+  run while @is_over and bench.is_own and not editing.is_open
 
   loop {
-    records.record(bench.place, bench.design, @frame.sac.beyond)
+    records.record(chosen.place, bench.design, @frame.sac.beyond)
     counted = @trial_shown
 
     // A change from another tab may have been made with that tab's editor open.
     await until @trial_shown != counted
-      and not (history.author == :other_tab and bench.place == :yours)
+      and not (history.author == :other_tab and chosen.place == :yours)
   }
 }

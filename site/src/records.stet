@@ -1,9 +1,10 @@
 // The best star so far in each glade, which is kept in the browser.
 import json { Json }
 import storage
-import ./bench
+import ./chosen
 import ./design { Design }
 import ./glade { Setting }
+import ./history
 import ./place { Place }
 import ./scored { Scored, beats }
 
@@ -33,7 +34,7 @@ fn scored_again(entry: Best?, glade: Setting) -> Scored? {
 // entry changes.
 helper scoring(place: Place) {
   live entry: Best? = @saved.value.get(place.key())
-  pub live best = scored_again(@entry, bench.setting_in(place))
+  pub live best = scored_again(@entry, chosen.setting_in(place))
 }
 
 live oak = scoring(:given(:oak))
@@ -59,7 +60,7 @@ pub fn has_won(place: Place) -> Bool { best_in(place) is some(best) and best.is_
 
 pub fn record(place: Place, design: Design, spores: Int) {
   if place == :theirs or not beats(design, spores, best_in(place)) { return }
-  glade = bench.setting_in(place)
+  glade = chosen.setting_in(place)
   @saved.change(it => {
     // Another tab may have just saved a better one.
     if beats(design, spores, scored_again(it.get(place.key()), glade)) {
@@ -76,13 +77,13 @@ task remember_best {
   restart on @yours.best
 
   best = @yours.best else return
-  if beats(best.design, best.spores, @earlier_bests.get(bench.own_code)) {
-    @earlier_bests[bench.own_code] = best
+  if beats(best.design, best.spores, @earlier_bests.get(history.your_plan.code())) {
+    @earlier_bests[history.your_plan.code()] = best
   }
 }
 
 // For when Undo or Redo has brought back a glade.
 pub fn bring_back_best() {
-  best = @earlier_bests.get(bench.own_code) else return
+  best = @earlier_bests.get(history.your_plan.code()) else return
   record(:yours, best.design, best.spores)
 }

@@ -1,6 +1,6 @@
 // Why the editor refused the latest change. It isn't a toast, which would lie over the fields.
 import browser
-import ./bench
+import ./editing
 
 pub var reason = ""
 
@@ -12,17 +12,17 @@ var is_pointer_down = false
 
 // These capture, since they have to hear of a press before the field that it leaves does.
 task hear_presses {
-  run while bench.is_editing
+  run while editing.is_open
 
   window.on_keydown(_ => (@is_unread, @is_pointer_down) = (false, false), capture: true)
   window.on_pointerdown(_ => (@is_unread, @is_pointer_down) = (false, true), capture: true)
   window.on_pointerup(_ => @is_pointer_down = false, capture: true)
   window.on_pointercancel(_ => @is_pointer_down = false, capture: true)
-  await until not bench.is_editing
+  await until not editing.is_open
 }
 
 task forget {
-  restart on bench.own_plan, bench.is_editing
+  restart on editing.plan, editing.is_open
 
   if not @is_unread { @reason = "" }
 }

@@ -1,5 +1,5 @@
 // The running count of spores, and the report at the end of a trial.
-import ./bench
+import ./chosen
 import ./playback
 import ./sac { spores_at_first }
 import ./space { Point }
@@ -21,26 +21,26 @@ pub view Tally() {
     <div class="bar" aria-hidden="true">
       <div class="beyond" style.width="{percent_of_sac(@sac.beyond)}%"></div>
       <div class="trapped" style.width="{percent_of_sac(@sac.in_leaves)}%"></div>
-      <div class="goal" style.left="{percent_of_sac(bench.setting.goal)}%"></div>
+      <div class="goal" style.left="{percent_of_sac(playback.setting.goal)}%"></div>
     </div>
   </div>
 }
 
 pub view Report() {
-  live verdict = judge(playback.frames, bench.setting)
+  live verdict = judge(playback.frames, playback.setting)
   live beyond = playback.frame.sac.beyond
 
   <div class="report" class.won={@verdict == :won}>
     <div>
       <h2>
         "{@beyond.with_commas()} spores beyond the leaves"
-        if @beyond < bench.setting.goal {
-          ", {(bench.setting.goal - @beyond).with_commas()} short of the goal"
+        if @beyond < playback.setting.goal {
+          ", {(playback.setting.goal - @beyond).with_commas()} short of the goal"
         }
       </h2>
-      <p>{advice(@verdict, bench.setting.goal)}</p>
+      <p>{advice(@verdict, playback.setting.goal)}</p>
     </div>
-    if @verdict == :won and bench.place.next() is some(next) {
+    if @verdict == :won and chosen.place.next() is some(next) {
       <button on.click={playback.move_to(next)}>"Next: {next.title()}"</button>
     }
   </div>

@@ -2,6 +2,7 @@
 import browser
 import ./bench
 import ./camera { Camera, Overlays }
+import ./chosen
 import ./glades { GladeMap }
 import ./paint/color { Color }
 import ./paint/earthstar { paint_ray_name, paint_shadow, paint_star }
@@ -27,8 +28,8 @@ var overlays = Overlays {}
 live subject = (
   playback.playhead,
   bench.design,
-  bench.place,
-  bench.setting,
+  chosen.place,
+  playback.setting,
   bench.selected,
   @size,
   @density,
@@ -69,7 +70,7 @@ fn measure(canvas: HTMLCanvasElement) {
 }
 
 fn camera_for(width: F64, height: F64) -> Camera {
-  Camera.at(playback.frames, bench.place, playback.playhead, width, height, @overlays)
+  Camera.at(playback.frames, chosen.place, playback.playhead, width, height, @overlays)
 }
 
 fn keep_painted(canvas: HTMLCanvasElement) {
@@ -80,14 +81,14 @@ fn keep_painted(canvas: HTMLCanvasElement) {
   observer.observe(document.element("div.ending"))
   moss = moss_tile()
   loop {
-    place = bench.place
+    place = chosen.place
     leaves: Leaves = if place is :given(glade) {
       :strewn(Litter(glade))
     } else {
       :tiled(oak_leaf_tile())
     }
 
-    while bench.place == place {
+    while chosen.place == place {
       painted = @subject
       paint(pen, moss, leaves)
       await until @subject != painted
@@ -144,7 +145,7 @@ pub view Stage() {
       if playback.frame.is_covered { "Center covered" } else { "Center open" }
     </p>
     <div class="corner">
-      if not playback.is_over or bench.place.keeps_map() { <GladeMap/> }
+      if not playback.is_over or chosen.place.keeps_map() { <GladeMap/> }
     </div>
     <div class="ending" role="status">
       if playback.is_over { <Report/> }

@@ -1,24 +1,13 @@
 // The buttons at the top of the workbench, which act on the star as a whole.
-import browser
 import icons { Icon }
 import widgets/menus
-import widgets/toasts
 import ./bench
+import ./chosen
 import ./history
+import ./links
 import ./records
 import ./starters { Starter }
 import ./undo_redo
-
-pub action share(query: Text, notice: Text) {
-  skip if running
-
-  link = "{window.location.origin}{window.location.pathname}{query}"
-  if await Clipboard.write(link) {
-    toasts.show(notice, kind: :success)
-  } else {
-    toasts.show("This browser wouldn't copy the link. It's {link}", kind: :error, duration: 0s)
-  }
-}
 
 pub view Toolbar() {
   <StartFrom/>
@@ -27,8 +16,6 @@ pub view Toolbar() {
 
 // The glade's editor has these too.
 pub view UndoAndShare() {
-  subject = if bench.place is :given(_) { "this star" } else { "this star and its glade" }
-
   <button
     class="ghost icon"
     aria-label="Undo"
@@ -52,8 +39,8 @@ pub view UndoAndShare() {
   <button
     class="ghost icon"
     aria-label="Copy a link"
-    data-tip="Copy a link to {subject}"
-    on.click={share(bench.link_query, "Copied a link to {subject}.")}
+    data-tip="Copy a link to {links.subject}"
+    on.click={links.copy_link()}
   >
     <Icon name={icons.link}/>
   </button>
@@ -71,7 +58,7 @@ view StartFrom() {
         <small class="muted end">{starter.about}</small>
       </menus.MenuItem>
     }
-    if records.best_in(bench.place) is some(best) {
+    if records.best_in(chosen.place) is some(best) {
       <menus.MenuItem aria-label="Your best here" on.click={bench.start_from(best.design)}>
         "Your best here"
         <small class="muted end">"{best.spores.with_commas()} spores"</small>

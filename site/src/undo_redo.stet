@@ -1,6 +1,7 @@
 // Undo and Redo, and what follows from a step that they take.
 import ./bench
 import ./history { Changed }
+import ./links
 import ./playback
 import ./records
 
@@ -12,7 +13,7 @@ fn follow(changed: Changed?) {
   match changed else return {
     :star(turns) => {
       bench.follow_ray(turns)
-      bench.leave_link()
+      links.leave_link()
     }
     :plan => {
       records.bring_back_best()

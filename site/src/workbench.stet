@@ -18,9 +18,9 @@ pub view Workbench() {
       </h2>
       <Toolbar/>
     </header>
-    if bench.setting.limits_segments() {
-      <p class="segment-count" class.over={not bench.setting.allows(bench.design)} role="status">
-        "{bench.design.segment_count()} of {bench.setting.most_segments} segments"
+    if playback.setting.limits_segments() {
+      <p class="segment-count" class.over={not playback.setting.allows(bench.design)} role="status">
+        "{bench.design.segment_count()} of {playback.setting.most_segments} segments"
       </p>
     }
     <div class="diagrams"><RayPicker/><SideView/></div>
