@@ -11,7 +11,8 @@ live saved_place = storage.slot("dew.glade", "")
 pub var place = Place.from_key(@saved_place.value) else Place.given(:oak)
 
 // Their glade has no tab until a link has brought one.
-pub live listed_places = places.filter(it => it != :theirs or their_glade.has_arrived or it == @place)
+pub live listed_places =
+  places.filter(it => it != :theirs or their_glade.has_arrived or it == @place)
 
 pub fn setting_in(some_place: Place) -> Setting {
   match some_place {

@@ -1,13 +1,13 @@
 // Choosing a glade, and what it asks for.
 import icons { Icon }
 import widgets/tabs
+import ./bests
 import ./camera { bounds }
 import ./chosen
 import ./editing
 import ./editor
 import ./links
 import ./playback
-import ./records
 import ./refusal
 import ./scene { track }
 import ./space { Point }
@@ -23,7 +23,7 @@ pub view GladeTabs() {
   >
     view label(place) {
       {place.title()}
-      if records.has_won(place) {
+      if bests.has_won(place) {
         <Icon name={icons.sparkles} class="won"/>
         <span class="sr-only">" (won)"</span>
       }
@@ -39,7 +39,7 @@ pub view Brief() {
       if playback.setting.limits_segments() {
         ", with at most {playback.setting.most_segments} segments"
       }
-      if records.best_in(chosen.place) is some(best) { " · Best: {best.spores.with_commas()}" }
+      if bests.best_in(chosen.place) is some(best) { " · Best: {best.spores.with_commas()}" }
     </span>
   </p>
   if chosen.place == :yours {
@@ -53,15 +53,11 @@ pub view Brief() {
         <Icon name={icons.pencil}/>
         "Edit the glade"
       </button>
-      <button
-        class="small"
-        disabled={not records.has_won(:yours)}
-        on.click={links.copy_challenge()}
-      >
+      <button class="small" disabled={not bests.has_won(:yours)} on.click={links.copy_challenge()}>
         <Icon name={icons.send}/>
         "Copy a challenge"
       </button>
-      if not records.has_won(:yours) {
+      if not bests.has_won(:yours) {
         <small class="muted">"Your best has to win it first."</small>
       }
     </div>

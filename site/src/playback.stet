@@ -3,10 +3,8 @@
 import ./bench
 import ./chosen
 import ./editing
-import ./history
 import ./place { Place }
 import ./plan { setting_of }
-import ./records
 import ./scene { step_at }
 import ./trial { last_step, minute_of }
 import ./weather { Weather, dew_at }
@@ -86,22 +84,4 @@ task play {
   }
 
   @phase = :paused
-}
-
-live trial_shown = (bench.design, @setting)
-
-// A trial counts once its ending has been shown. A friend's doesn't, since the best that it would
-// replace may be the only copy of one's own. Nor does one in the editor, where the glade may be
-// only half made.
-task keep_score {
-  run while @is_over and bench.is_own and not editing.is_open
-
-  loop {
-    records.record(chosen.place, bench.design, @frame.sac.beyond)
-    counted = @trial_shown
-
-    // A change from another tab may have been made with that tab's editor open.
-    await until @trial_shown != counted
-      and not (history.author == :other_tab and chosen.place == :yours)
-  }
 }

@@ -2,10 +2,10 @@
 import icons { Icon }
 import widgets/menus
 import ./bench
+import ./bests
 import ./chosen
 import ./history
 import ./links
-import ./records
 import ./starters { Starter }
 import ./undo_redo
 
@@ -58,7 +58,7 @@ view StartFrom() {
         <small class="muted end">{starter.about}</small>
       </menus.MenuItem>
     }
-    if records.best_in(chosen.place) is some(best) {
+    if bests.best_in(chosen.place) is some(best) {
       <menus.MenuItem aria-label="Your best here" on.click={bench.start_from(best.design)}>
         "Your best here"
         <small class="muted end">"{best.spores.with_commas()} spores"</small>

@@ -1,9 +1,9 @@
 // Undo and Redo, and what follows from a step that they take.
 import ./bench
+import ./bests
 import ./history { Changed }
 import ./links
 import ./playback
-import ./records
 
 pub fn undo() { follow(history.step_back()) }
 
@@ -16,7 +16,7 @@ fn follow(changed: Changed?) {
       links.leave_link()
     }
     :plan => {
-      records.bring_back_best()
+      bests.offer_earlier_best()
       playback.move_to(:yours)
     }
   }

@@ -170,8 +170,8 @@ fn saved_plan(tab: BrowserTab) -> Plan {
 
 // Whether the star that's saved for Your glade scores there within the limit, and what it scores.
 fn saved_standing(tab: BrowserTab) -> (Bool, Int) {
-  bests = json.decode<Map<Text, Best>>(tab.stored(:local, "dew.bests") else "")
-  (design, glade) = (star(bests.get("yours")?.star else ""), setting_of(saved_plan(tab)))
+  saved_bests = json.decode<Map<Text, SavedBest>>(tab.stored(:local, "dew.bests") else "")
+  (design, glade) = (star(saved_bests.get("yours")?.star else ""), setting_of(saved_plan(tab)))
   spores = run(design, glade.weather, glade.ground)[last_step].sac.beyond
   (spores > 0 and design.segment_count() <= glade.most_segments, spores)
 }
