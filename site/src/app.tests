@@ -1,5 +1,5 @@
 import test_tabs { BrowserTab, css, open_tab, wait }
-import ./glade { solution }
+import ./helpers/sample_stars { solution }
 
 with test_tabs
 

@@ -1,6 +1,6 @@
 import random
 import test_tabs { BrowserTab, open_blank_tab, role }
-import ./design { star }
+import ./helpers/sample_stars { star }
 import ./results { figures }
 import ./strip { Side, Thickness, millimeters }
 import ./workbench { has_in_hand, linked_star }

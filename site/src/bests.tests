@@ -1,15 +1,17 @@
 import random
 import test_tabs { BrowserTab, css, open_blank_tab, role }
 import ./app { open_page }
-import ./design { star }
 import ./editor { enter }
-import ./glade { Glade, long_stilt, solution, stilt, strider, walker }
+import ./glade { Glade }
 import ./glades { come_back_to, come_home_to, goal_line }
-import ./plan { Plan, copy_of, from_code, limited_to, setting_of }
+import ./helpers/sample_glades { limited_to }
+import ./helpers/sample_stars { long_stilt, solution, star, stilt, strider, walker }
+import ./helpers/trials { frames_of, outcome }
+import ./plan { Plan, copy_of, from_code, setting_of }
 import ./results { figures }
 import ./starters { code_of }
 import ./toolbar { start_from }
-import ./trial { last_step, run }
+import ./trial { last_step }
 import ./workbench { build_the_walker, linked_star }
 
 with test_tabs
@@ -59,7 +61,7 @@ type Kind = too_high | too_low | out_of_range | scores_nothing | not_a_star | no
 // What might be saved for a glade, and the best that it should count as, where 0 is none.
 fn example_of(kind: Kind, glade: Glade) -> (Text, Int) {
   code = if kind == :too_high { code_of(:inchling) } else { solution(glade) }
-  spores = run(star(code), glade.weather(), glade.ground())[last_step].sac.beyond
+  spores = outcome(code, glade.setting()).score
   match kind {
     :too_high => (saved_as(glade, 1000, code), spores)
     :too_low => (saved_as(glade, 20, code), spores)
@@ -172,7 +174,7 @@ fn saved_plan(tab: BrowserTab) -> Plan {
 fn saved_standing(tab: BrowserTab) -> (Bool, Int) {
   saved_bests = json.decode<Map<Text, SavedBest>>(tab.stored(:local, "dew.bests") else "")
   (design, glade) = (star(saved_bests.get("yours")?.star else ""), setting_of(saved_plan(tab)))
-  spores = run(design, glade.weather, glade.ground)[last_step].sac.beyond
+  spores = frames_of(design, glade)[last_step].sac.beyond
   (spores > 0 and design.segment_count() <= glade.most_segments, spores)
 }
 

@@ -1,9 +1,10 @@
-import ./design { Design, Ray, star }
-import ./glade { Glade, solution }
-import ./ground { Ground }
-import ./plan { drawn_plan, setting_of }
+import ./design { Design, Ray }
+import ./glade { Glade }
+import ./helpers/sample_glades { drawn_plan, open_moss }
+import ./helpers/sample_stars { solution, star }
+import ./helpers/trials { frames_of }
+import ./plan { setting_of }
 import ./scene { Scene }
-import ./trial { run }
 
 test "north and height both go up the picture" {
   camera = Camera { focus: Point { x: 10.0 }, scale: 2.0, width: 800.0, height: 600.0 }
@@ -15,7 +16,7 @@ test "the star is always in the picture, and at the end so are its track and spo
   glade: Glade,
 ) {
   (width, height) = each((900.0, 450.0), (360.0, 400.0))
-  frames = run(star(solution(glade)), glade.weather(), glade.ground())
+  frames = frames_of(star(solution(glade)), glade.setting())
   for step in 0..=last_step by 10 {
     camera = Camera.at(frames, :given(glade), F64(step), width, height, Overlays {})
     expect is_in_picture(camera, frames[step].pose.position)
@@ -31,7 +32,7 @@ test "any star ends up above the report, and so does all of the clearing" (
   glade: Glade,
 ) {
   set_time_limit(120s)
-  frames = run(Design { rays }, glade.weather(), glade.ground())
+  frames = frames_of(Design { rays }, glade.setting())
   scene = Scene.at(frames, F64(last_step))
   var sights = scene.lines.flat_map(line => line.map(point => scene.pose.place(point)))
   if glade == :ring {
@@ -50,7 +51,7 @@ test "any star ends up above the report, and so does all of the clearing" (
 test "in a glade that was made, any star ends up clear of the map too" (rays: [Ray; 6], seed: u32) {
   set_time_limit(120s)
   glade = setting_of(drawn_plan(seed))
-  frames = run(Design { rays }, glade.weather, glade.ground)
+  frames = frames_of(Design { rays }, glade)
   scene = Scene.at(frames, F64(last_step))
   sights = scene.lines.flat_map(line => line.map(point => scene.pose.place(point)))
   for (width, bottom) in [(300.0, 0.0), (600.0, 0.35), (1400.0, 0.35)] {
@@ -64,7 +65,7 @@ test "in a glade that was made, any star ends up clear of the map too" (rays: [R
 }
 
 test "the five glades have no map at the end, so the camera makes no room for one" (glade: Glade) {
-  frames = run(star(solution(glade)), glade.weather(), glade.ground())
+  frames = frames_of(star(solution(glade)), glade.setting())
   overlays = Overlays { top: 0.25, bottom: each(0.0, 0.6) }
   with_map = Overlays { ..overlays, map_width: 0.5, map_height: 1.0 }
   expect Camera.at(frames, :given(glade), F64(last_step), 600.0, 300.0, with_map)
@@ -77,7 +78,7 @@ fn is_in_picture(camera: Camera, point: Point) -> Bool {
 }
 
 test "a scene between two frames is between them" {
-  frames = run(star(solution(:oak)), Glade.oak.weather(), Ground {})
+  frames = frames_of(star(solution(:oak)), open_moss(Glade.oak.weather()))
   scene = Scene.at(frames, 60.5)
   expect frames[60].rays[0][0].moisture < scene.rays[0][0].moisture < frames[61].rays[0][0].moisture
   expect scene.minute == 22.0 * 60.0 + 2.5
@@ -85,7 +86,7 @@ test "a scene between two frames is between them" {
 }
 
 test "a scene never runs ahead of the frame that the tally shows" {
-  frames = run(star(solution(:oak)), Glade.oak.weather(), Ground {})
+  frames = frames_of(star(solution(:oak)), open_moss(Glade.oak.weather()))
   share = each(0.0, 0.25, 0.75)
   expect Scene.at(frames, 60.0 + share).pose == frames[60].pose.toward(frames[61].pose, share)
 }

@@ -1,4 +1,5 @@
-import ./design { Design, star }
+import ./design { Design }
+import ./helpers/sample_stars { all_rays, pulls, pushes, star, thin }
 import ./shape { skeleton }
 import ./strip { Moisture, Segment, soak, soaked }
 
@@ -21,33 +22,29 @@ fn after(design: Design, airs: [Moisture]) -> Pose {
   pose
 }
 
-const plain = "t1st1st1st1s"
-const pulling = "t1st1st1st1i"
-const pushing = "t1st1st1st1o"
-
-fn with_east(ray: Str) -> Design { star(ray + "-{plain}".repeat(5)) }
+fn with_east(ray: Str) -> Design { star(ray + "-{thin}".repeat(5)) }
 
 test "a star stands on its tips when it's soaked, and lies down again when it's dry" {
   // The tips reach 28.1 mm down, and each of the six sinks by 0.28 mm.
-  expect after(with_east(plain), [soaked]).position.z.is_near(27.87, 0.05)
-  expect after(with_east(plain), [soaked, 0]).position.z.abs() < 0.5
+  expect after(with_east(thin), [soaked]).position.z.is_near(27.87, 0.05)
+  expect after(with_east(thin), [soaked, 0]).position.z.abs() < 0.5
 }
 
 test "a star whose rays are all alike goes nowhere" {
-  ray = each(plain, pulling, pushing, "t1iu3ot2s")
-  pose = after(star(ray + "-{ray}".repeat(5)), [soaked, 0])
+  ray = each(thin, pulls, pushes, "t1iu3ot2s")
+  pose = after(star(all_rays(ray)), [soaked, 0])
   expect pose.position.distance_to(Point {}) < 0.01 and pose.heading.abs() < 0.001
 }
 
 test "a barb that pulls moves the star toward it as it stands, and lets go as it lies down" {
-  standing = after(with_east(pulling), [soaked]).position
+  standing = after(with_east(pulls), [soaked]).position
   expect 10.0 < standing.x < 21.0 and standing.y.abs() < 0.01
-  expect after(with_east(pulling), [soaked, 0]).position.x.is_near(standing.x, 0.5)
+  expect after(with_east(pulls), [soaked, 0]).position.x.is_near(standing.x, 0.5)
 }
 
 test "a barb that pushes slides as the star stands, and moves it away as it lies down" {
-  expect after(with_east(pushing), [soaked]).position.x.abs() < 0.5
-  expect -21.0 < after(with_east(pushing), [soaked, 0]).position.x < -10.0
+  expect after(with_east(pushes), [soaked]).position.x.abs() < 0.5
+  expect -21.0 < after(with_east(pushes), [soaked, 0]).position.x < -10.0
 }
 
 test "a barb is on the three points of the segment that it was put on, and on no others" {
@@ -69,20 +66,20 @@ test "a barb that never touches the ground does nothing" {
 }
 
 test "thin and thick segments make a slow crawl, even with no barbs" {
-  design = star("t2st2st1st1s-{plain}-{plain}-t1st1st2st2s-{plain}-{plain}")
+  design = star("t2st2st1st1s-{thin}-{thin}-t1st1st2st2s-{thin}-{thin}")
   once = after(design, [soaked, 0]).position.x
   twice = after(design, [soaked, 0, soaked, 0]).position.x
   expect once.abs() > 1.0 and (twice / once).is_near(2.0, 0.2)
 }
 
 test "turning a design turns its track" {
-  east = after(with_east(pulling), [soaked, 0]).position
-  turned = after(with_east(pulling).turned(), [soaked, 0]).position
+  east = after(with_east(pulls), [soaked, 0]).position
+  turned = after(with_east(pulls).turned(), [soaked, 0]).position
   expect turned.distance_to(east.turned(60.0.to_radians())) < 0.01
 }
 
 test "a star with one long leg tips away from it" {
-  expect after(star("{plain}-t1s-t1s-t1s-t1s-t1s"), [soaked]).tilt.x > 0.3
+  expect after(star("{thin}-t1s-t1s-t1s-t1s-t1s"), [soaked]).tilt.x > 0.3
 }
 
 test "a pose tips a point, turns it counterclockwise, and then moves it" {

@@ -1,5 +1,4 @@
-// Reads a code that a test has written out.
-pub fn star(code: Str) -> Design { Design.from_code(code) else panic("{code} isn't a design") }
+import ./helpers/sample_stars { star }
 
 test "a code says each segment's side, thickness and barb" {
   design = star("t1su5i-t2s-t2s-t3o-t2s-t2s")

@@ -1,9 +1,10 @@
 import random
 import test_tabs { BrowserTab, css, open_blank_tab, role, wait }
 import ./app { clock, open_page }
-import ./glade { solution, stilt, walker }
 import ./glades { come_home_to, goal_line }
-import ./plan { Plan, Rainfall, circle, copy_of, limited_to, plan_with }
+import ./helpers/sample_glades { circle, limited_to, plan_with }
+import ./helpers/sample_stars { solution, stilt, walker }
+import ./plan { Plan }
 import ./results { figures }
 import ./starters { code_of }
 import ./toolbar { start_from }

@@ -1,48 +1,11 @@
-import ./design { star }
 import ./ground { is_in_leaves }
-import ./trial { last_step, run }
-
-const still = "t1st1st1st1s"
-const pulls = "t1st1st1st1i"
-const pushes = "t1st1st1st1o"
-const long_pulls = "t1st1st1st1st1i"
-const long_pushes = "t1st1st1st1st1o"
-const lid = "t4st4st4st4st4s"
-
-// One way to win each glade.
-pub fn solution(glade: Glade) -> Text {
-  rays = match glade {
-    :oak => [pulls, still, still, pushes, still, still]
-    :gap => [still, pulls, pulls, still, pushes, pushes]
-    :drought => [long_pushes, long_pushes, long_pulls, long_pulls, long_pulls, long_pushes]
-    :showers => [pushes, lid, pulls, pulls, still, pushes]
-    :ring => [pulls, still, still, pushes, still, pulls]
-  }
-
-  rays.join("-")
-}
-
-// It walks 39 cm north, which is nowhere near the fairy ring's clearing.
-pub const strider =
-  "t1st1st1st1st1s-t1st1st1st1st1i-t1st1st1st1st1i-t1st1st1st1st1s-t1st1st1st1st1o-t1st1st1st1st1o"
-
-// It walks 31 cm east under the oak.
-pub const walker =
-  "t1st1st1st1st1i-t1st1st1st1st1s-t1st1st1st1st1s-t1st1st1st1st1o-t1st1st1st1st1s-t1st1st1st1st1s"
-
-// It has 12 segments, and wins under the oak.
-pub const stilt = "t1st1st1st1st1i-t1s-t1s-t1st1st1o-t1s-t1s"
-
-// The same, with a thirteenth on its west ray.
-pub const long_stilt = "t1st1st1st1st1i-t1s-t1s-t1st1st1st1o-t1s-t1s"
-
-fn score(code: Str, glade: Glade) -> Int {
-  run(star(code), glade.weather(), glade.ground())[last_step].sac.beyond
-}
+import ./helpers/sample_stars { all_rays, solution, star, strider, thin }
+import ./helpers/trials { frames_of, outcome }
+import ./trial { last_step }
 
 test "every glade can be won, but not by staying put" (glade: Glade) {
-  expect score(solution(glade), glade) >= glade.goal
-  expect score(List.filled(6, still).join("-"), glade) == 0
+  expect outcome(solution(glade), glade.setting()).score >= glade.goal
+  expect outcome(all_rays(thin), glade.setting()).score == 0
 }
 
 // Saved bests and shared links rely on these staying as they are, so they were recorded from the
@@ -55,12 +18,12 @@ test "the same star always does the same thing in the same glade" {
     (Glade.showers, 1000, Point { x: -198.98, y: 119.62 }),
     (Glade.ring, 1000, Point { x: 184.58, y: -56.54 }),
   )
-  last = run(star(solution(glade)), glade.weather(), glade.ground())[last_step]
+  last = frames_of(star(solution(glade)), glade.setting())[last_step]
   expect last.sac.beyond == beyond and last.pose.position.distance_to(place) < 0.01
 }
 
 test "speed alone doesn't beat the April showers" {
-  expect score(solution(:drought), :showers) < Glade.showers.goal
+  expect outcome(solution(:drought), Glade.showers.setting()).score < Glade.showers.goal
 }
 
 test "the fairy ring has a clearing, with leaves all around it" {
@@ -74,9 +37,9 @@ test "the clearing is the only open moss near the start of the fairy ring" {
 }
 
 test "walking far from the clearing loses the fairy ring, though it wins the beech gap" {
-  sac = run(star(strider), Glade.ring.weather(), Glade.ring.ground())[last_step].sac
-  expect (sac.beyond, sac.in_leaves) == (0, 1000)
-  expect score(strider, :gap) == 960
+  ring = outcome(strider, Glade.ring.setting())
+  expect (ring.score, ring.lost) == (0, 1000)
+  expect outcome(strider, Glade.gap.setting()).score == 960
 }
 
 test "whichever way one leaves the clearing, the leaves begin at its edge and never end" {

@@ -1,8 +1,10 @@
 import test_tabs { BrowserTab, css, open_blank_tab, role, wait }
 import ./app { clock, open_page }
-import ./glade { Glade, solution, strider, walker }
+import ./glade { Glade }
 import ./ground { Ground, is_in_leaves }
-import ./plan { Plan, circle, copy_of, drawn_plan, plan_with, setting_of }
+import ./helpers/sample_glades { drawn_plan }
+import ./helpers/sample_stars { solution, strider, walker }
+import ./plan { Plan, copy_of, setting_of }
 import ./results { figures }
 import ./starters { code_of }
 import ./workbench { linked_star }

@@ -1,6 +1,4 @@
-pub fn patch(cover: Cover, x: F64, y: F64, radius: F64) -> Patch {
-  Patch { cover, center: Point { x, y }, radius }
-}
+import ./helpers/sample_glades { patch }
 
 test "a patch is round, and has leaves up to its edge at any height" {
   ground = Ground { patches: [patch(:leaves, -90.0, 0.0, 1.0), patch(:leaves, 10.0, 20.0, 5.0)] }

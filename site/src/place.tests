@@ -1,9 +1,10 @@
 import test_tabs { BrowserTab, css, open_blank_tab, role, wait }
 import ./app { open_page }
 import ./editor { has_saved, open_editor }
-import ./glade { solution, stilt, walker }
 import ./glades { come_home_to, goal_line }
-import ./plan { circle, copy_of, drawn_plan, limited_to, oak_code, plan_with }
+import ./helpers/sample_glades { circle, drawn_plan, limited_to, oak_code, plan_with }
+import ./helpers/sample_stars { solution, stilt, walker }
+import ./plan { copy_of }
 import ./results { figures }
 import ./starters { code_of }
 import ./toolbar { start_from }

@@ -1,49 +1,9 @@
-import random
-import ./design { Design, Ray, star }
-import ./glade { solution, walker }
-import ./trial { last_step, run }
+import ./design { Design, Ray }
+import ./helpers/sample_glades { circle, drawn_plan, limited_to, oak_code }
+import ./helpers/sample_stars { solution }
+import ./helpers/trials { frames_of, outcome }
+import ./trial { last_step }
 import ./verdict { judge }
-
-// One from `low` to `high`, which is often at one end.
-fn draw(edit rng: random.Rng, low: Int, high: Int) -> Int {
-  [low, high].get(rng.below(6)) else (low + rng.below(high - low + 1))
-}
-
-// Any glade that can be made.
-pub fn drawn_plan(seed: u32) -> Plan {
-  var rng = random.new(seed)
-  var draft: Draft = copy_of(:oak)
-  draft.cover = Cover.all[rng.below(2)]
-  draft.goal = 20 * draw(edit rng, 1, 50)
-  for edit dew in draft.dews { dew = draw(edit rng, 5, 100) }
-  draft.patches = List.filled_by(draw(edit rng, 0, 12), _ => Circle {
-    cover: Cover.all[rng.below(2)],
-    east: draw(edit rng, -500, 500),
-    north: draw(edit rng, -500, 500),
-    radius: draw(edit rng, 20, 300),
-  })
-
-  draft.showers = List.filled_by(draw(edit rng, 0, 6), _ => {
-    from = draw(edit rng, 216, 1523)
-    steps = draw(edit rng, 1, min(1524 - from, [12, 80, 1308][rng.below(3)]))
-    Rainfall { starts: 5 * from, minutes: 5 * steps }
-  })
-
-  draft.most_segments = draw(edit rng, 6, 30)
-  draft
-}
-
-// The oak's copy, with this ground.
-pub fn plan_with(cover: Cover, patches: List<Circle>) -> Plan {
-  Draft { ..copy_of(:oak), cover, patches }
-}
-
-// The oak's copy, with this limit on segments.
-pub fn limited_to(most_segments: Int) -> Plan { Draft { ..copy_of(:oak), most_segments } }
-
-pub fn circle(cover: Cover, east: Int, north: Int, radius: Int) -> Circle {
-  Circle { cover, east, north, radius }
-}
 
 test "a copy of any glade but the fairy ring is just the same" {
   glade = each(Glade.oak, Glade.gap, Glade.drought, Glade.showers)
@@ -57,7 +17,7 @@ test "a copy of the fairy ring is rounded to whole millimeters, and is won by th
   expect ring.patches.has(circle(:leaves, 0, 0, 88))
     and ring.patches.has(circle(:leaves, 5, -93, 88))
   glade = setting_of(ring)
-  expect run(star(solution(:ring)), glade.weather, glade.ground)[last_step].sac.beyond == 1000
+  expect outcome(solution(:ring), glade).score == 1000
 }
 
 fn limit_after(change: fn(edit Draft)) -> Limit? {
@@ -89,9 +49,6 @@ test "a change that goes just past a limit is given that limit's reason" {
 
 expect ["95", "-70", "12.0", "007"].map(it => read_whole_number(it)) == [95, -70, 12, 7]
 expect ["", "-", ".0", "62.5", "62.05", "1.0e1", "1e-1"].all(it => read_whole_number(it) is none)
-
-// Saved glades and shared links rely on this staying as it is.
-pub const oak_code = "goal.800_dew.100.100.100.100.100_rain.3780.30_rain.6540.360_leaves.0.0.95_leaves.-70.45.70_leaves.-35.-60.60_on.moss"
 
 expect copy_of(:oak).code() == oak_code
 expect from_code(oak_code)?.most_segments == 30
@@ -145,7 +102,7 @@ test "any star's trial in any glade has a verdict, and is never won with too lit
   set_time_limit(120s)
   plan = drawn_plan(seed)
   glade = setting_of(plan)
-  frames = run(Design { rays }, glade.weather, glade.ground)
+  frames = frames_of(Design { rays }, glade)
   wet_minutes = List
     .filled_by(6 * day, minute => minute)
     .count(minute => { plan.showers.any(it => 0 <= minute - it.starts < it.minutes) })
@@ -161,8 +118,8 @@ test "a limit on segments changes no trial, and no verdict but on a star that's 
   set_time_limit(120s)
   (design, plan) = (Design { rays }, drawn_plan(seed))
   (glade, free) = (setting_of(plan), setting_of(Draft { ..plan, most_segments: 30 }))
-  frames = run(design, free.weather, free.ground)
-  expect run(design, glade.weather, glade.ground) == frames
+  frames = frames_of(design, free)
+  expect frames_of(design, glade) == frames
 
   // A segment is three letters of a star's code.
   count = design.code().replace("-", "").size / 3

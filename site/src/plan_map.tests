@@ -1,13 +1,12 @@
 import test_tabs { BrowserTab, css, open_blank_tab, role }
 import ./app { open_page }
-import ./design { star }
-import ./editor { enter, has_saved, open_editor }
-import ./glade { walker }
-import ./glades { come_home_to, expect_map_of, numbers_in }
-import ./ground { Cover, patch }
-import ./plan { Rainfall, circle, copy_of, drawn_plan, plan_with, setting_of }
+import ./editor { has_saved, open_editor }
+import ./glades { come_home_to, expect_map_of }
+import ./helpers/sample_glades { circle, drawn_plan, patch, plan_with }
+import ./helpers/sample_stars { star, walker }
+import ./helpers/trials { frames_of }
+import ./plan { copy_of, setting_of }
 import ./results { figures }
-import ./trial { run }
 
 with test_tabs
 
@@ -40,7 +39,7 @@ test "the map shows the whole track and every puff from the first, with leaves w
   set_time_limit(120s)
   plan = each(copy_of(:oak), copy_of(:ring), drawn_plan(5))
   glade = setting_of(plan)
-  frames = run(star(walker), glade.weather, glade.ground)
+  frames = frames_of(star(walker), glade)
   tab = open_editor(plan: plan)
   tab.type("Time", "0")
   expect_map_of(tab, glade.ground, map: ".plan-map")

@@ -1,7 +1,7 @@
 import test_tabs { BrowserTab, css }
 import ./app { open_page }
-import ./glade { long_stilt, stilt, walker }
-import ./plan { limited_to }
+import ./helpers/sample_glades { limited_to }
+import ./helpers/sample_stars { long_stilt, stilt, walker }
 import ./starters { code_of }
 
 with test_tabs

@@ -2,22 +2,23 @@ import math { tau }
 import test_tabs { BoundingBox, BrowserTab, TestColor, css, open_blank_tab, role }
 import ./app { open_page }
 import ./camera { ground_squash }
-import ./design { Bearing, star }
-import ./glade { Glade, Setting, clearing, strider, walker }
+import ./design { Bearing }
+import ./glade { Glade, Setting, clearing }
 import ./glades { come_home_to, expect_map_of }
-import ./ground { Ground, is_in_leaves }
+import ./ground { is_in_leaves }
+import ./helpers/sample_glades { circle, open_moss, plan_with }
+import ./helpers/sample_stars { all_rays, star, strider, walker }
+import ./helpers/trials { frames_of }
 import ./place { Place }
-import ./plan { Rainfall, circle, copy_of, plan_with, setting_of }
+import ./plan { Rainfall, copy_of, setting_of }
 import ./shape { pore }
 import ./space { Point }
 import ./starters { Starter }
-import ./trial { Frame, last_step, minute_of, run }
+import ./trial { Frame, last_step, minute_of }
 
 with test_tabs
 
-fn first_trial() -> List<Frame> {
-  run(Starter.inchling.design(), Glade.oak.weather(), Glade.oak.ground())
-}
+fn first_trial() -> List<Frame> { frames_of(Starter.inchling.design(), Glade.oak.setting()) }
 
 fn camera_of(tab: BrowserTab, frames: [Frame], place: Place) -> Camera {
   box = tab.bounding_box(css("canvas"))
@@ -81,7 +82,7 @@ fn spots_across(camera: Camera) -> List<Point> {
 
 fn expect_picture_of(tab: BrowserTab, place: Place, glade: Setting) {
   ground = glade.ground
-  frames = run(star(strider), glade.weather, ground)
+  frames = frames_of(star(strider), glade)
   for step in [1100, last_step] {
     tab.type("Time", "{step}")
     camera = camera_of(tab, frames, place)
@@ -147,7 +148,7 @@ fn around_the_clearing(radius: F64, count: Size) -> List<Point> {
 }
 
 test "a star that walks far from the clearing can be seen with all of it, beside the report" {
-  frames = run(star(strider), Glade.ring.weather(), Glade.ring.ground())
+  frames = frames_of(star(strider), Glade.ring.setting())
   tab = open_page("/?star={strider}&glade=ring")
   tab.click("Skip to the end")
   expect tab.texts(css(".tally dd")) == ["0", "1,000", "0", "39.3 cm"]
@@ -175,7 +176,7 @@ test "whichever way a star walks, in any window, the report hides neither it nor
   tab = open_page("/?star={strider}&glade={glade.name}")
   tab.click("Skip to the end")
   for _ in Bearing.all {
-    frames = run(design, glade.weather(), glade.ground())
+    frames = frames_of(design, glade.setting())
     sights = star_at_the_end(frames)
       + if glade == :ring { around_the_clearing(54.0, 36) } else { [] }
     for (width, height) in windows {
@@ -230,7 +231,7 @@ test "whichever way a star walks, in any window, the map at the end hides neithe
   tab = open_page("/?star={code}&glade={far_clearing.code()}")
   tab.click("Skip to the end")
   for _ in Bearing.all {
-    frames = run(design, glade.weather, glade.ground)
+    frames = frames_of(design, glade)
     for (width, height) in windows {
       tab.resize(width, height)
       camera = camera_of(tab, frames, :theirs)
@@ -268,8 +269,8 @@ test "spores are drawn where they landed, and are gold only beyond the leaves" {
 test "spores from rain in the last five minutes have landed by the end" {
   var plan = plan_with(:moss, [])
   plan.showers = [Rainfall { starts: minute_of(last_step - 1), minutes: 5 }]
-  (glade, code) = (setting_of(plan), "t1s-t1s-t1s-t1s-t1s-t1s")
-  frames = run(star(code), glade.weather, glade.ground)
+  (glade, code) = (setting_of(plan), all_rays("t1s"))
+  frames = frames_of(star(code), glade)
   tab = open_blank_tab()
   come_home_to(tab, code, plan)
   tab.click("Skip to the end")
@@ -315,7 +316,7 @@ test "the stage says whether the center is covered, and no spore leaves while it
 test "a damp ray whose underside swells shows its pale backing on top" {
   code = "t1s-u1su1s-t1s-t1s-t1s-t1s"
   tab = open_page("/?star={code}")
-  frames = run(star(code), Glade.oak.weather(), Ground {})
+  frames = frames_of(star(code), open_moss(Glade.oak.weather()))
   scene = Scene.at(frames, 163.0)
   middle = scene.pose.place(scene.lines[Int(Bearing.northeast)][5])
   (x, y) = camera_of(tab, frames, :given(:oak)).project(middle)
@@ -349,7 +350,7 @@ test "at the end of a long walk, the day marks can be read on any screen" {
   tab = open_page("/?star={strider}&glade=gap")
   tab.resize(width, 740, pixel_ratio: pixel_ratio)
   tab.click("Skip to the end")
-  camera = camera_of(tab, run(star(strider), Glade.gap.weather(), Ground {}), :given(:gap))
+  camera = camera_of(tab, frames_of(star(strider), open_moss(Glade.gap.weather())), :given(:gap))
   (x, y) = camera.project(Point {})
   expect [-7.0, 7.0].all(right => is_chalk(tab.color_at(css("canvas"), x + right, y)))
   expect 8 <= height_of_first_mark(tab, camera) <= 10

@@ -1,6 +1,6 @@
 import test_tabs { BrowserTab, css, role, wait }
 import ./app { open_page }
-import ./glade { solution }
+import ./helpers/sample_stars { solution }
 import ./results { figures }
 import ./workbench { rows }
 

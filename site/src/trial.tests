@@ -1,22 +1,25 @@
-import ./design { Ray, star }
-import ./glade { Glade }
-import ./ground { patch }
-import ./plan { drawn_plan, setting_of }
+import ./design { Ray }
+import ./glade { Glade, Setting }
+import ./helpers/sample_glades { drawn_plan, oak_with, open_moss, patch }
+import ./helpers/sample_stars { all_rays, star, thin }
+import ./helpers/trials { frames_of }
+import ./plan { setting_of }
 import ./strip { Barb, soaked }
 import ./weather { Shower }
 
-const thin = "t1st1st1st1s"
-
-fn all_rays(ray: Str) -> Design { star(ray + "-{ray}".repeat(5)) }
-
-// The sac after a trial in dry air, with one shower on the second afternoon.
-fn after_shower(design: Design, minutes: Int, ground: Ground = Ground {}) -> Sac {
+// Dry air, with one shower on the second afternoon.
+fn one_shower(minutes: Int, ground: Ground) -> Setting {
   weather = Weather { sun: 0, dews: [0; 5], showers: [Shower.at(2, 12, minutes)] }
-  run(design, weather, ground)[last_step].sac
+  Setting { ..oak_with(ground: ground), weather }
+}
+
+fn after_shower(code: Str, minutes: Int, ground: Ground = Ground {}) -> Sac {
+  frames_of(star(code), one_shower(minutes, ground))[last_step].sac
 }
 
 test "dew opens the star, but releases nothing" {
-  frames = run(all_rays(thin), Weather { sun: 0, dews: [soaked; 5], showers: [] }, Ground {})
+  frames =
+    frames_of(star(all_rays(thin)), open_moss(Weather { sun: 0, dews: [soaked; 5], showers: [] }))
   expect frames[0].is_covered and not frames[last_step].is_covered
   expect frames[last_step].sac.held == 1000
 }
@@ -28,13 +31,13 @@ test "rain releases nothing until the rays have opened" {
 }
 
 test "one thick ray keeps a shower off, while the others are wide open" {
-  expect after_shower(star("t4st4st4st4st4s" + "-{thin}".repeat(5)), 3 * hour).held == 1000
+  expect after_shower("t4st4st4st4st4s" + "-{thin}".repeat(5), 3 * hour).held == 1000
 }
 
 test "a thick ray holds every spore through the April showers, whichever ray it is" {
   var design = star("{thin}-{thin}-{thin}-t4st4st4st4st4s-{thin}-{thin}")
   for _ in 0..each(0..6) { design = design.turned() }
-  frames = run(design, Glade.showers.weather(), Glade.showers.ground())
+  frames = frames_of(design, Glade.showers.setting())
   end_of_day_4 = (4 * day - first_minute) / step_minutes
   expect frames[end_of_day_4].sac.held == 1000
 
@@ -53,7 +56,7 @@ test "rain doesn't pass through a ray that a leaning star holds straight above i
   code = "t4it4it4it4it4i-t3it3it3it3i-t2it2it2it2i-t1st1st1st1st1s-t5ot5ot5ot5ot5o-t1ot1ot1ot1ot1o"
 
   // It's raining at 16:00 on day 5, and the east ray is half open, but the star leans under it.
-  frame = run(star(code), Glade.oak.weather(), Ground {})[1140]
+  frame = frames_of(star(code), open_moss(Glade.oak.weather()))[1140]
   expect Glade.oak.weather().is_raining(minute_of(1140)) and frame.sac.held > 0
   expect has_ray_overhead(frame) and not covers_pore(skeleton(frame.rays))
   expect frame.puff is none and frame.is_covered
@@ -86,8 +89,7 @@ test "puffs land on the ground 18 to 40 mm from the star, and evenly all around 
 test "at the edge of a drift, the puffs on the moss score and the others are lost" {
   // This drift is so wide that its edge runs straight from north to south, through the star.
   drift = heap(-1e6, 1e6)
-  weather = Weather { sun: 0, dews: [0; 5], showers: [Shower.at(2, 12, day)] }
-  frames = run(all_rays("t1s"), weather, drift)
+  frames = frames_of(star(all_rays("t1s")), one_shower(day, drift))
   to_the_east = frames.count(frame => frame.puff is some(puff) and puff.lands.x > 0.0)
   expect 24 <= to_the_east <= 26
   expect frames[last_step].sac.beyond == 20 * to_the_east
@@ -101,15 +103,16 @@ test "a trial that's moved to other ground is just as if it had been run there" 
 ) {
   set_time_limit(120s)
   (glade, other) = (setting_of(drawn_plan(seed)), setting_of(drawn_plan(other_seed)).ground)
-  frames = run(Design { rays }, glade.weather, glade.ground)
-  expect on_other_ground(frames, other) == run(Design { rays }, glade.weather, other)
+  frames = frames_of(Design { rays }, glade)
+  expect on_other_ground(frames, other)
+    == frames_of(Design { rays }, Setting { ..glade, ground: other })
 }
 
 // How many centimeters east a star ends up under the oak, when its rays stand on their fourth
 // segments, and the east one is this.
 fn kneeling_walk(east: Str) -> Text {
   design = star(east + "-u1su1st1st1st1s".repeat(5))
-  (run(design, Glade.oak.weather(), Ground {})[last_step].pose.position.x / 10.0).to_fixed(1)
+  (frames_of(design, open_moss(Glade.oak.weather()))[last_step].pose.position.x / 10.0).to_fixed(1)
 }
 
 test "a barb that isn't at a tip walks the star, if its segment bears on the ground" {
@@ -204,7 +207,7 @@ fn expect_drags_to_cancel(stride: Stride, touching: [Contact]) {
 
 // Checks every step of a star's trial, and returns the longest of them.
 fn check_each_step(design: Design, weather: Weather) -> F64 {
-  frames = run(design, weather, Ground {})
+  frames = frames_of(design, open_moss(weather))
   var longest = 0.0
   for step, frame in frames {
     lines = skeleton(frame.rays)
@@ -265,12 +268,13 @@ test "a star whose rays curl under it unevenly doesn't fall on its side" {
   design = star(
     each("u1ou1ou1ou3o-t2i-u2ou1s-u1ou1ou1o-t2i-u2ou1s", "t1s-u1i-t1i-u2ou2iu2iu1iu1i-u1i-t1i")
   )
-  expect run(design, Glade.showers.weather(), Ground {})
+  expect frames_of(design, open_moss(Glade.showers.weather()))
     .all(frame => frame.pose.tilt.length() < 1.0)
 }
 
 test "a star that vaults over one long leg comes down gradually" {
-  frames = run(star("t1s-u1i-t1i-u3ou3iu3iu2iu1i-u1i-t1i"), Glade.showers.weather(), Ground {})
+  frames =
+    frames_of(star("t1s-u1i-t1i-u3ou3iu3iu2iu1i-u1i-t1i"), open_moss(Glade.showers.weather()))
   for step in 1..=last_step {
     expect frames[step].pose.position.distance_to(frames[step - 1].pose.position) < 6.0
   }
@@ -279,7 +283,7 @@ test "a star that vaults over one long leg comes down gradually" {
 test "a star that spins half way around stays over the feet that it spins on" {
   design =
     star("u1su1ou1su1iu1i-t1ot1st1ot1ot1s-u1ou1iu1iu1ou1i-u4o-t5st5ot5st5it5s-u2iu2ou2ou2ou2i")
-  frames = run(design, Glade.showers.weather(), Ground {})
+  frames = frames_of(design, open_moss(Glade.showers.weather()))
   var spins = 0
   for at in 1..=last_step {
     (before, after) = (frames[at - 1], frames[at])

@@ -1,52 +1,45 @@
 import random
-import ./design { star }
-import ./glade { Glade, long_stilt, solution, stilt, strider, walker }
-import ./ground { Cover, Ground, Patch, patch }
+import ./glade { Glade }
+import ./ground { Cover, Ground, Patch }
+import ./helpers/sample_glades { oak_with, patch }
+import ./helpers/sample_stars { all_rays, long_stilt, solution, star, stilt, strider, walker }
+import ./helpers/trials { frames_of, outcome }
 import ./plan { from_code, setting_of }
 import ./starters { Starter, code_of }
 import ./strip { percent }
-import ./trial { run }
-import ./weather { Shower }
 
-fn verdict_on(code: Str, glade: Glade) -> Verdict {
-  judge(run(star(code), glade.weather(), glade.ground()), glade.setting())
-}
-
-fn advice_on(code: Str, glade: Glade) -> Text { advice(verdict_on(code, glade), glade.goal) }
-
-expect verdict_on(solution(:oak), :oak) == :won
-expect verdict_on("t1s-t1s-t1s-t1s-t1s-t1s", :oak) == :stayed_put
-expect verdict_on(solution(:oak), :showers) == :opened_early
-expect verdict_on(code_of(:inchling), :oak) == :fell_short
+expect outcome(solution(:oak), Glade.oak.setting()).verdict == :won
+expect outcome(all_rays("t1s"), Glade.oak.setting()).verdict == :stayed_put
+expect outcome(solution(:oak), Glade.showers.setting()).verdict == :opened_early
+expect outcome(code_of(:inchling), Glade.oak.setting()).verdict == :fell_short
 
 test "a star that crosses the fairy ring's clearing went past it" {
   code = "t1st1st1st1st1i-t1st1st1st1s-t1st1st1st1st1o-t1st1st1st1st1o-t1st1st1st1s-t1st1st1st1st1i"
-  expect verdict_on(code, :ring) == :went_past
+  expect outcome(code, Glade.ring.setting()).verdict == :went_past
 }
 
 test "a star that never reaches the clearing is told that it missed it" {
-  expect advice_on(strider, :ring)
+  expect outcome(strider, Glade.ring.setting()).told
     == "It wasn't squarely in the clearing when the rain came. Barbs steer, and thin, long rays take bigger steps."
 }
 
 test "a star that strides right through the clearing scores nothing, and is told that it reached moss" {
   code = "t1st1st1st1st1i-t1st1st1st1st1s-t1st1st1st1st1o-t1st1st1st1st1o-t1st1st1st1st1s-t1st1st1st1st1i"
-  frames = run(star(code), Glade.ring.weather(), Glade.ring.ground())
-  expect frames[last_step].sac.beyond == 0
-  expect advice_on(code, :ring).starts_with("It reached open moss, but was back among leaves")
+  end = outcome(code, Glade.ring.setting())
+  expect end.score == 0 and end.told.starts_with("It reached open moss, but was back among leaves")
 }
 
 test "no starter wins as it is" (starter: Starter, glade: Glade) {
-  expect verdict_on(code_of(starter), glade) != :won
+  expect outcome(code_of(starter), glade.setting()).verdict != :won
 }
 
 test "a lid that lifts too late for the dry spell's rain stayed shut" {
   legs = "t1st1st1st1st1i-t1st1st1st1st1i-t1st1st1st1st1s-t1st1st1st1st1o-t1st1st1st1st1o"
-  expect verdict_on("t4st4st4st4st4s-{legs}", :drought) is :stayed_shut(_, 280)
+  expect outcome("t4st4st4st4st4s-{legs}", Glade.drought.setting()).verdict is :stayed_shut(_, 280)
 }
 
 fn furthest_under_the_oak(code: Str) -> Text {
-  frames = run(star(code), Glade.oak.weather(), Glade.oak.ground())
+  frames = frames_of(star(code), Glade.oak.setting())
   distances = frames.map(frame => frame.pose.position.distance_to(Point {}))
   (distances.max() else panic("no frames")).to_fixed(1)
 }
@@ -55,19 +48,20 @@ test "a star has left the spot once it has been 25 mm from the start" {
   (near, far) =
     ("t2st2i-t2st2s-t2st2s-t2st2o-t2st2s-t2st2s", "t1st1i-t1st1s-t1st1s-t1st1o-t1st1s-t1st1s")
   expect furthest_under_the_oak(near) == "17.9" and furthest_under_the_oak(far) == "25.1"
-  expect advice_on(near, :oak).starts_with("It hardly left the spot.")
-  expect advice_on(far, :oak).starts_with("It was too near the leaves")
+  expect outcome(near, Glade.oak.setting()).told.starts_with("It hardly left the spot.")
+  expect outcome(far, Glade.oak.setting()).told.starts_with("It was too near the leaves")
 }
 
 test "early showers that lose 120 spores are blamed where 100 can be spared, but not where 200 can" {
   code = "t1st1st1i-t1st1st1i-t1st1st1s-t1st1st1o-t1st1st1o-t1st1st1s"
   [gap, oak] =
-    [Glade.gap, :oak].map(it => run(star(code), it.weather(), it.ground())) else panic("not two")
+    [Glade.gap, :oak].map(it => frames_of(star(code), it.setting())) else panic("not two")
 
   // The last rain begins at step 1,104 in both.
   expect gap[1103].sac.in_leaves == 120 and oak[1103].sac.in_leaves == 120
-  expect advice_on(code, :gap).starts_with("Early showers knocked spores into the leaves.")
-  expect advice_on(code, :oak).starts_with("It was too near the leaves")
+  expect outcome(code, Glade.gap.setting()).told
+    .starts_with("Early showers knocked spores into the leaves.")
+  expect outcome(code, Glade.oak.setting()).told.starts_with("It was too near the leaves")
   expect oak[last_step].sac.beyond == 160
 }
 
@@ -76,11 +70,11 @@ test "a star that stays put isn't told to add the barbs that it has" {
     "t3st3st3st3i-t3st3st3st3s-t3st3st3st3s-t3st3st3st3o-t3st3st3st3s-t3st3st3st3s",
     "t1st1st1st1i-t1st1st1st1o-t1st1st1st1i-t1st1st1st1o-t1st1st1st1i-t1st1st1st1o",
   )
-  expect advice_on(code, :oak)
+  expect outcome(code, Glade.oak.setting()).told
     == "It hardly left the spot. Its rays may be too thick or too short to take a step, or its barbs may be working against one another."
 }
 
-expect advice_on(code_of(:bud), :oak).contains("Try a barb that pulls on one tip")
+expect outcome(code_of(:bud), Glade.oak.setting()).told.contains("Try a barb that pulls on one tip")
 
 test "of every choice of tip barbs, those with no pull opposite a push are asked for one" {
   set_time_limit(120s)
@@ -90,22 +84,10 @@ test "of every choice of tip barbs, those with no pull opposite a push are asked
     // These rays are too thick to step. Their inner barbs are opposed, but aren't at the tips.
     code = List.filled_by(6, ray => "{["t5i", "", "", "t5o", "", ""][ray]}t5{tips[ray]}").join("-")
     pairs = ["{tips[0]}{tips[3]}", "{tips[1]}{tips[4]}", "{tips[2]}{tips[5]}"]
-    told = advice_on(code, :oak)
+    told = outcome(code, Glade.oak.setting()).told
     expect told.starts_with("It hardly left the spot.")
     expect told.contains("Try a barb") == not (pairs.has("io") or pairs.has("oi"))
   }
-}
-
-fn oak_with(showers: List<Shower>, goal: Int = 800) -> Setting {
-  Setting { ..Glade.oak.setting(), weather: Weather { ..Glade.oak.weather(), showers }, goal }
-}
-
-// The score, the spores that are still held, the centimeters from the start, and the advice.
-fn outcome(code: Str, glade: Setting) -> (Int, Int, Text, Text) {
-  frames = run(star(code), glade.weather, glade.ground)
-  last = frames[last_step]
-  centimeters = (last.pose.position.distance_to(Point {}) / 10.0).to_fixed(1)
-  (last.sac.beyond, last.sac.held, centimeters, advice(judge(frames, glade), glade.goal))
 }
 
 test "a ground of leaves gets the fairy ring's words, and its newest patch decides the score" {
@@ -116,17 +98,18 @@ test "a ground of leaves gets the fairy ring's words, and its newest patch decid
     ([moss, leaves], 400, "It reached open moss, but was back among leaves"),
     ([leaves, moss], 960, "The spores are away"),
   )
-  (beyond, _, _, told) =
-    outcome(walker, Setting { ..Glade.oak.setting(), ground: Ground { cover: :leaves, patches } })
-  expect beyond == score and told.starts_with(words)
+  end = outcome(walker, oak_with(ground: Ground { cover: :leaves, patches }))
+  expect end.score == score and end.told.starts_with(words)
 }
 
 test "dry nights shorten a walk" {
   (fifth, centimeters) = each((100, "20.3"), (70, "15.4"))
   var glade = Glade.oak.setting()
   glade.weather.dews = [100 * percent, 5 * percent, 5 * percent, 100 * percent, fifth * percent]
-  (beyond, _, distance, told) = outcome(walker, glade)
-  expect beyond == 820 and distance == centimeters and told.starts_with("The spores are away")
+  end = outcome(walker, glade)
+  expect end.score == 820
+    and end.centimeters == centimeters
+    and end.told.starts_with("The spores are away")
 }
 
 test "two showers that overlap are three hours of rain, which could free 720 spores" {
@@ -135,15 +118,18 @@ test "two showers that overlap are three hours of rain, which could free 720 spo
     (720, "A ray covered the center for 20 of the 180 minutes"),
     (640, "The spores are away"),
   )
-  (beyond, held, _, told) =
-    outcome(walker, oak_with([Shower.at(5, 14, 120), Shower.at(5, 13, 120)], goal: goal))
-  expect (beyond, held) == (640, 360) and told.starts_with(words)
+  end = outcome(
+    walker,
+    oak_with(showers: [Shower.at(5, 14, 120), Shower.at(5, 13, 120)], goal: goal),
+  )
+  expect (end.score, end.held) == (640, 360) and end.told.starts_with(words)
 }
 
 test "with no rain, that's the advice for a star that walks and for one that stays put" {
   words = "There isn't enough rain here to free 1,000 spores."
-  expect outcome(walker, oak_with([], goal: 1000)) == (0, 1000, "25.5", words)
-  expect outcome(code_of(:bud), oak_with([], goal: 1000)).3 == words
+  end = outcome(walker, oak_with(showers: [], goal: 1000))
+  expect (end.score, end.held, end.centimeters, end.told) == (0, 1000, "25.5", words)
+  expect outcome(code_of(:bud), oak_with(showers: [], goal: 1000)).told == words
 }
 
 test "the first and the last five minutes that rain can fall in both count" {
@@ -151,26 +137,28 @@ test "the first and the last five minutes that rain can fall in both count" {
     Shower.at(1, 18, 5),
     Shower { starts: minute_of(last_step - 1), ends: minute_of(last_step) },
   ]
-  open = "t1s-t1s-t1s-t1s-t1s-t1s"
-  expect outcome(open, Setting { ..oak_with(edges, goal: 40), ground: Ground {} }).0 == 40
-  expect outcome(open, oak_with(edges, goal: 40)).3.starts_with("It hardly left the spot")
-  expect outcome(open, oak_with(edges, goal: 60)).3.starts_with("There isn't enough rain")
+  open = all_rays("t1s")
+  expect outcome(open, oak_with(ground: Ground {}, showers: edges, goal: 40)).score == 40
+  expect outcome(open, oak_with(showers: edges, goal: 40)).told
+    .starts_with("It hardly left the spot")
+  expect outcome(open, oak_with(showers: edges, goal: 60)).told
+    .starts_with("There isn't enough rain")
 }
 
 test "a short shower after the long rain doesn't make that an early one" {
-  (beyond, _, _, told) =
-    outcome(code_of(:inchling), oak_with(Glade.oak.weather().showers + [Shower.at(6, 5, 10)]))
-  expect beyond == 580 and told.starts_with("It was too near the leaves")
+  end = outcome(
+    code_of(:inchling),
+    oak_with(showers: Glade.oak.weather().showers + [Shower.at(6, 5, 10)]),
+  )
+  expect end.score == 580 and end.told.starts_with("It was too near the leaves")
 }
 
 test "of two spells that are as long, the later is the rain, even if it's made of two showers" {
   later = [Shower.at(5, 14, 60), Shower.at(5, 13, 60)]
   (minutes, words) = each((120, "Early showers"), (125, "It was too near the leaves"))
-  glade = oak_with(later[..] + [Shower.at(2, 1, minutes)], goal: 800)
-  expect outcome(walker, glade).3.starts_with(words)
+  glade = oak_with(showers: later[..] + [Shower.at(2, 1, minutes)], goal: 800)
+  expect outcome(walker, glade).told.starts_with(words)
 }
-
-fn oak_allowing(most_segments: Int) -> Setting { Setting { ..Glade.oak.setting(), most_segments } }
 
 test "a star at the limit is judged as ever, and one that's over it is told just that" {
   (code, most, score, words) = each<(Str, Int, Int, Str)>(
@@ -183,13 +171,14 @@ test "a star at the limit is judged as ever, and one that's over it is told just
     (walker, 29, 980, "This glade allows 29 segments, and this star has 30."),
     (walker, 30, 980, "The spores are away"),
   )
-  (beyond, _, _, told) = outcome(code, oak_allowing(most))
-  expect beyond == score and told.starts_with(words)
+  end = outcome(code, oak_with(most_segments: most))
+  expect end.score == score and end.told.starts_with(words)
 }
 
 test "too little rain comes before too many segments" {
-  glade = Setting { ..oak_with([]), most_segments: 12 }
-  expect outcome(code_of(:inchling), glade).3 == "There isn't enough rain here to free 800 spores."
+  glade = oak_with(showers: [], most_segments: 12)
+  expect outcome(code_of(:inchling), glade).told
+    == "There isn't enough rain here to free 800 spores."
 }
 
 // A glade with full dews, and these showers and this ground, as a link gives them.
@@ -199,29 +188,29 @@ fn glade_with(goal: Int, rest: Str) -> Setting {
 
 test "a ray that kept spores in is blamed for its minutes in all the showers" {
   glade = glade_with(800, "rain.1680.120_rain.3720.40_rain.5160.40_on.moss")
-  (beyond, _, _, told) = outcome(walker, glade)
-  expect beyond == 640
-  expect told
+  end = outcome(walker, glade)
+  expect end.score == 640
+  expect end.told
     == "A ray covered the center for 40 of the 200 minutes that it rained. Make it thinner or shorter."
 
   lidded = walker.replace("i-t1st1st1st1st1s", "i-t5st5st5st5st5s")
-  expect outcome(lidded, Glade.drought.setting()).0 == 0
-  expect advice_on(lidded, :drought)
+  lidded_end = outcome(lidded, Glade.drought.setting())
+  expect lidded_end.score == 0
+  expect lidded_end.told
     == "A ray covered the center for 180 of the 280 minutes that it rained. Make it thinner or shorter."
 }
 
 test "a star that loses its spores after the longest spell is told of later showers" {
   glade = glade_with(600, "rain.3240.100_rain.6120.90_rain.7320.90_moss.100.0.70_on.leaves")
-  (beyond, _, _, told) = outcome(walker, glade)
-  expect beyond == 520
-  expect told
+  end = outcome(walker, glade)
+  expect end.score == 520
+  expect end.told
     == "Later showers knocked spores into the leaves. It needs to be on moss for those too."
 }
 
 test "a star that loses spores only before the longest spell is told of early showers" {
-  (beyond, _, _, told) =
-    outcome(walker, glade_with(800, "rain.1680.40_rain.6120.180_leaves.0.0.95_on.moss"))
-  expect beyond == 720 and told.starts_with("Early showers knocked spores into the leaves.")
+  end = outcome(walker, glade_with(800, "rain.1680.40_rain.6120.180_leaves.0.0.95_on.moss"))
+  expect end.score == 720 and end.told.starts_with("Early showers knocked spores into the leaves.")
 }
 
 // A few short showers, and a few patches that a star can reach.
@@ -236,10 +225,7 @@ fn showery_glade(edit rng: random.Rng) -> Setting {
     patch(other, F64(rng.below(250)), F64(rng.below(80) - 40), F64(40 + rng.below(80)))
   })
 
-  Setting {
-    ..oak_with(showers, goal: 20 * (20 + rng.below(31))),
-    ground: Ground { cover, patches },
-  }
+  oak_with(ground: Ground { cover, patches }, showers: showers, goal: 20 * (20 + rng.below(31)))
 }
 
 test "in glades with several showers, what the advice says happened did happen" {
@@ -248,7 +234,7 @@ test "in glades with several showers, what the advice says happened did happen" 
   for _ in 0..300 {
     glade = showery_glade(edit rng)
     code = [walker, stilt, code_of(:inchling), solution(:showers)[..]][rng.below(4)]
-    frames = run(star(code), glade.weather, glade.ground)
+    frames = frames_of(star(code), glade)
     spell = glade.weather.longest_spell() else panic("no rain")
 
     // This goes by the puffs, and by the minute that each fell in.
