@@ -1,16 +1,8 @@
-import test_tabs { BrowserTab, css, open_tab, wait }
+import test_tabs { css, wait }
+import ./helpers/page { clock, open_page }
 import ./helpers/sample_stars { solution }
 
 with test_tabs
-
-// Painting is slow without a GPU, so these tests ask for few frames.
-pub fn open_page(address: Str = "/") -> BrowserTab {
-  tab = open_tab(address)
-  tab.set_frame_rate(4)
-  tab
-}
-
-pub fn clock(tab: BrowserTab) -> Text { tab.texts(css(".clock > *")).join(" · ") }
 
 test "the star waits at its first dawn, and then plays from the evening before" {
   tab = open_page()

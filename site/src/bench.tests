@@ -1,9 +1,9 @@
 import random
 import test_tabs { BrowserTab, open_blank_tab, role }
+import ./helpers/page { figures, has_in_hand, linked_star }
 import ./helpers/sample_stars { star }
-import ./results { figures }
+import ./helpers/saved { quoted, saved_bests, star_key, store_star }
 import ./strip { Side, Thickness, millimeters }
-import ./workbench { has_in_hand, linked_star }
 
 with test_tabs
 
@@ -46,7 +46,7 @@ test "whatever is pressed, the saved star and the best are the player's own" {
   var past = List<Moment>(), future = List<Moment>()
   var best_score = 0, bests: Text? = none
   tab = open_blank_tab()
-  tab.store(:local, "dew.star", "\"{now.own.code()}\"")
+  store_star(tab, now.own.code())
   for press in draw_presses(each(1, 2, 3, 4)) {
     match press {
       :change => {
@@ -83,12 +83,12 @@ test "whatever is pressed, the saved star and the best are the player's own" {
           now.shown = friends
         }
 
-        tab.store(:local, "dew.star", "\"{newer.code()}\"")
+        store_star(tab, newer.code())
       }
     }
 
     expect now.shown.is_shown_in(tab)
-    expect tab.stored(:local, "dew.star") == "\"{now.own.code()}\""
+    expect tab.stored(:local, star_key) == quoted(now.own.code())
 
     // Each trial's ending is on show, so the best is the first of the player's own to score most.
     score = figures(tab)[0].replace(",", "").to_int() else panic("no score")
@@ -96,7 +96,7 @@ test "whatever is pressed, the saved star and the best are the player's own" {
       (best_score, bests) = (score, `{"oak":{"spores":` + "{score},\"star\":\"{now.own.code()}\"}}")
     }
 
-    expect tab.stored(:local, "dew.bests") == bests
+    expect saved_bests(tab) == bests
   }
 
   expect best_score > 0
@@ -113,7 +113,7 @@ test "whatever is pressed, the choice of ray moves only by a pick, or with this 
   var shown = star("t1s-t2s-t3s-t4s-t5s-u1s"), in_hand = 0
   var past = List<Change>(), future = List<Change>(), turns_retraced = 0
   tab = open_blank_tab()
-  tab.store(:local, "dew.star", "\"{shown.code()}\"")
+  store_star(tab, shown.code())
   tab.visit("/")
   moves = Move.all[..] + [Move.turn, :turn, :thicken, :undo, :undo, :undo, :redo, :redo]
   for press in 0..300 {
@@ -139,7 +139,7 @@ test "whatever is pressed, the choice of ray moves only by a pick, or with this 
       }
       :turn_elsewhere => {
         shown = shown.turned()
-        tab.store(:local, "dew.star", "\"{shown.code()}\"")
+        store_star(tab, shown.code())
       }
       :undo => {
         if past.pop() is some(undone) {

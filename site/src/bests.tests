@@ -1,18 +1,16 @@
 import random
 import test_tabs { BrowserTab, css, open_blank_tab, role }
-import ./app { open_page }
-import ./editor { enter }
 import ./glade { Glade }
-import ./glades { come_back_to, come_home_to, goal_line }
+import ./helpers/page {
+  build_the_walker, enter, figures, goal_line, linked_star, open_page, start_from,
+}
 import ./helpers/sample_glades { limited_to }
 import ./helpers/sample_stars { long_stilt, solution, star, stilt, strider, walker }
+import ./helpers/saved { bests_key, come_back_to, saved_bests, your_plan_key }
 import ./helpers/trials { frames_of, outcome }
 import ./plan { Plan, copy_of, from_code, setting_of }
-import ./results { figures }
 import ./starters { code_of }
-import ./toolbar { start_from }
 import ./trial { last_step }
-import ./workbench { build_the_walker, linked_star }
 
 with test_tabs
 
@@ -22,7 +20,7 @@ fn saved_as(glade: Glade, spores: Int, code: Str) -> Text {
 }
 
 fn store_bests(tab: BrowserTab, members: [Text], is_heard: Bool = true) {
-  tab.store(:local, "dew.bests", "\{{members.join(",")}}", is_heard: is_heard)
+  tab.store(:local, bests_key, "\{{members.join(",")}}", is_heard: is_heard)
 }
 
 // What's said of the open glade's best, beside the goal and in the menu.
@@ -30,7 +28,7 @@ fn best_shown(tab: BrowserTab) -> List<Text> {
   tab.click("Start from")
   offers = tab.texts(css(`[aria-label="Your best here"] small`))
   tab.press("escape")
-  tab.texts(css(".brief .goal")).filter_map(goal => Text(try goal.cut_text(" · ").1)) + offers
+  goal_line(tab).split_text(" · ").list()[1..].map(it => Text(it)) + offers
 }
 
 test "a best that was saved under older rules shows what its star scores now" {
@@ -47,7 +45,7 @@ test "a saved win whose star now scores nothing is no best, and any score takes 
   set_time_limit(120s)
   tab = open_blank_tab()
   store_bests(tab, [saved_as(:gap, 960, strider), saved_as(:ring, 940, strider)])
-  come_back_to(tab, code_of(:inchling), :ring)
+  come_back_to(tab, code_of(:inchling), :given(:ring))
   expect best_shown(tab) == [] and tab.count(css(".glades .won")) == 1
   tab.click("Skip to the end")
   scored = figures(tab)[0]
@@ -119,7 +117,7 @@ test "only a best within the limit wins, and no score from over the limit keeps 
     (long_stilt, 12, "960", true),
     (long_stilt, 13, "980", true),
   ] {
-    come_home_to(tab, code, limited_to(most))
+    come_back_to(tab, code, :yours, plan: limited_to(most))
     tab.click("Skip to the end")
     expect best_shown(tab) == ["Best: {best}", "{best} spores"]
     expect tab.is_visible(role(:tab, "Your glade (won)")) == is_won
@@ -130,7 +128,7 @@ test "only a best within the limit wins, and no score from over the limit keeps 
 // The Walker is Your glade's best, and the editor is open with the Inchling's ending on show.
 fn edit_after_a_win() -> BrowserTab {
   tab = open_blank_tab()
-  come_home_to(tab, walker, copy_of(:oak))
+  come_back_to(tab, walker, :yours, plan: copy_of(:oak))
   tab.click("Skip to the end")
   start_from(tab, "Inchling")
   tab.click("Edit the glade")
@@ -167,13 +165,13 @@ test "undoing a limit on segments brings back the win that it took away" {
 }
 
 fn saved_plan(tab: BrowserTab) -> Plan {
-  from_code(json.decode<Text>(tab.stored(:local, "dew.yours") else "")) else panic("no glade")
+  from_code(json.decode<Text>(tab.stored(:local, your_plan_key) else "")) else panic("no glade")
 }
 
 // Whether the star that's saved for Your glade scores there within the limit, and what it scores.
 fn saved_standing(tab: BrowserTab) -> (Bool, Int) {
-  saved_bests = json.decode<Map<Text, SavedBest>>(tab.stored(:local, "dew.bests") else "")
-  (design, glade) = (star(saved_bests.get("yours")?.star else ""), setting_of(saved_plan(tab)))
+  entries = json.decode<Map<Text, SavedBest>>(saved_bests(tab) else "")
+  (design, glade) = (star(entries.get("yours")?.star else ""), setting_of(saved_plan(tab)))
   spores = frames_of(design, glade)[last_step].sac.beyond
   (spores > 0 and design.segment_count() <= glade.most_segments, spores)
 }
@@ -184,7 +182,7 @@ test "whatever two tabs press, a glade that's brought back has a best as good as
   set_time_limit(240s)
   var rng = random.new(each(1, 2, 3))
   first = open_blank_tab()
-  come_home_to(first, long_stilt, copy_of(:oak))
+  come_back_to(first, long_stilt, :yours, plan: copy_of(:oak))
   tabs = [first, open_page()]
   for tab in tabs {
     for target in [role(:tab, "West ray"), "Skip to the end"] { tab.click(target) }
@@ -196,7 +194,7 @@ test "whatever two tabs press, a glade that's brought back has a best as good as
   for count in 0..100 {
     if count >= 25 and stars_brought_back >= 2 { break }
     (tab, press) = (tabs[rng.below(2)], presses[rng.below(presses.size)])
-    (plan_before, bests_before) = (saved_plan(tab), tab.stored(:local, "dew.bests"))
+    (plan_before, bests_before) = (saved_plan(tab), saved_bests(tab))
     last_had[plan_before.code()] = saved_standing(tab)
     is_editing = tab.is_visible("Done")
     match press {
@@ -219,7 +217,7 @@ test "whatever two tabs press, a glade that's brought back has a best as good as
     (plan, standing) = (saved_plan(tab), saved_standing(tab))
     if press is :undo | :redo and plan != plan_before {
       expect standing >= (last_had.get(plan.code()) else panic("a glade that never stood"))
-      if tab.stored(:local, "dew.bests") != bests_before { stars_brought_back += 1 }
+      if saved_bests(tab) != bests_before { stars_brought_back += 1 }
     }
 
     for it in tabs {

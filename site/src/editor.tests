@@ -1,34 +1,16 @@
 import random
 import test_tabs { BrowserTab, css, open_blank_tab, role, wait }
-import ./app { clock, open_page }
-import ./glades { come_home_to, goal_line }
+import ./helpers/page {
+  clock, count_shown, edit_your_glade, enter, figures, goal_line, linked_star, open_editor,
+  open_page, rows, start_from,
+}
 import ./helpers/sample_glades { circle, limited_to, plan_with }
 import ./helpers/sample_stars { solution, stilt, walker }
+import ./helpers/saved { come_back_to, has_saved, saved_bests }
 import ./plan { Plan }
-import ./results { figures }
 import ./starters { code_of }
-import ./toolbar { start_from }
-import ./workbench { count_shown, linked_star, rows }
 
 with test_tabs
-
-// The editor, with the end of this star's trial on show. No trial has counted as a best.
-pub fn open_editor(code: Str = walker, plan: Plan = copy_of(:oak)) -> BrowserTab {
-  tab = open_blank_tab()
-  come_home_to(tab, code, plan)
-  tab.click("Edit the glade")
-  tab.click("Skip to the end")
-  tab
-}
-
-pub fn enter(tab: BrowserTab, field: Str, text: Str) {
-  tab.type(field, text)
-  tab.press("enter")
-}
-
-pub fn has_saved(tab: BrowserTab, plan: Plan) -> Bool {
-  tab.stored(:local, "dew.yours") == "\"{plan.code()}\""
-}
 
 fn report(tab: BrowserTab) -> Text { tab.texts(css(".report p")).join("") }
 
@@ -70,10 +52,8 @@ test "patches are added, typed in and removed, and each change shows at once" {
 test "a new shower is an hour early on day 4, and a new patch is of leaves, east of the start" {
   set_time_limit(120s)
   tab = open_page()
-  for target in [role(:tab, "Your glade"), "Edit the glade", "Add a shower", "Add a patch"] {
-    tab.click(target)
-  }
-
+  edit_your_glade(tab)
+  for button in ["Add a shower", "Add a patch"] { tab.click(button) }
   expect ["day", "from", "minutes"].map(it => tab.value("Shower 3: {it}")).join(" ") == "4 05:00 60"
   expect ["cover", "east", "north", "radius"].map(it => tab.value("Patch 4: {it}")).join(" ")
     == "leaves 200 0 60"
@@ -205,14 +185,12 @@ test "trials in the other glades still count while the editor is left open" {
   expect goal_line(tab).ends_with("Best: 980") and not tab.is_visible("Edit the glade")
 }
 
-fn saved_best(tab: BrowserTab) -> Text? { tab.stored(:local, "dew.bests") }
-
 test "a star that does better in the editor doesn't take the best's place, from any tab" {
   set_time_limit(120s)
   tab = open_editor()
   tab.click("Done")
   start_from(tab, "Inchling")
-  best = saved_best(tab)
+  best = saved_bests(tab)
   other = open_page()
   other.click("Skip to the end")
 
@@ -221,7 +199,7 @@ test "a star that does better in the editor doesn't take the best's place, from 
   tab.type("Ground", "leaves")
   tab.type("Patch 1: cover", "moss")
   expect figures(tab) == ["420", "580", "0", "13.5 cm"] and figures(other) == figures(tab)
-  expect goal_line(tab).ends_with("Best: 20") and saved_best(tab) == best
+  expect goal_line(tab).ends_with("Best: 20") and saved_bests(tab) == best
   for _ in 0..2 { tab.click("Undo") }
   for it in [tab, other] { expect goal_line(it).ends_with("Best: 980") }
 
@@ -245,7 +223,7 @@ test "two tabs keep each other's changes to the glade, and either can undo the l
 test "another tab's star doesn't undo a change to the glade that was made behind a friend's star" {
   set_time_limit(120s)
   (first, second) = (open_page(), open_page("/?star={walker}"))
-  for target in [role(:tab, "Your glade"), "Edit the glade"] { second.click(target) }
+  edit_your_glade(second)
   enter(second, "Goal", "500")
   first.click("Segment 1: Under")
   second.click("Done")
@@ -454,7 +432,7 @@ test "a click on Done that enters a refused goal leaves the editor open, and the
 test "after a refusal on Enter, one click on Done shuts the editor, and the reason is forgotten" {
   set_time_limit(120s)
   tab = open_page()
-  for target in [role(:tab, "Your glade"), "Edit the glade"] { tab.click(target) }
+  edit_your_glade(tab)
   enter(tab, "Goal", "750")
   expect reason(tab) == "The goal has to be from 20 to 1,000, in twenties."
   tab.click("Done")
@@ -509,7 +487,7 @@ test "however anything but a number within the limits is entered, it's refused i
   tab = open_blank_tab()
   if is_touch { tab.add_touch_screen() }
   tab.resize(width, height)
-  come_home_to(tab, walker, copy_of(:oak))
+  come_back_to(tab, walker, :yours, plan: copy_of(:oak))
   fields = fields_of(copy_of(:oak))
   for way in ways_to_enter + ways_to_enter {
     tab.click("Edit the glade")

@@ -1,32 +1,14 @@
-import test_tabs { BrowserTab, css, open_blank_tab, role, wait }
-import ./app { clock, open_page }
+import test_tabs { css, open_blank_tab, role, wait }
 import ./glade { Glade }
-import ./ground { Ground, is_in_leaves }
+import ./helpers/maps { expect_map_of }
+import ./helpers/page { clock, figures, goal_line, linked_star, open_page, start_from }
 import ./helpers/sample_glades { drawn_plan }
 import ./helpers/sample_stars { solution, strider, walker }
-import ./plan { Plan, copy_of, setting_of }
-import ./results { figures }
+import ./helpers/saved { come_back_to, quoted, your_plan_key }
+import ./plan { copy_of, setting_of }
 import ./starters { code_of }
-import ./workbench { linked_star }
 
 with test_tabs
-
-// Loads the page as if the player had built this star, and left it in this glade.
-pub fn come_back_to(tab: BrowserTab, code: Str, glade: Glade) {
-  tab.store(:local, "dew.star", "\"{code}\"")
-  tab.store(:local, "dew.glade", "\"{glade.name}\"")
-  tab.visit("/")
-}
-
-// Loads the page as if the player had built this star, and left it in this glade of their own.
-pub fn come_home_to(tab: BrowserTab, code: Str, plan: Plan) {
-  tab.store(:local, "dew.star", "\"{code}\"")
-  tab.store(:local, "dew.yours", "\"{plan.code()}\"")
-  tab.store(:local, "dew.glade", `"yours"`)
-  tab.visit("/")
-}
-
-pub fn goal_line(tab: BrowserTab) -> Text { tab.texts(css(".brief .goal")).join("") }
 
 test "moving to another glade stops the time-lapse, and shows that glade's goal and rain" {
   tab = open_page()
@@ -35,7 +17,7 @@ test "moving to another glade stops the time-lapse, and shows that glade's goal 
   tab.click(role(:tab, "April showers"))
   wait(1s)
   expect clock(tab) == "Day 2, 06:35 · Dew" and tab.is_visible("Run the time-lapse")
-  expect tab.texts(css(".brief .goal")) == ["Goal: 900 spores beyond the leaves"]
+  expect goal_line(tab) == "Goal: 900 spores beyond the leaves"
   expect tab.count(css("rect.rain")) == 4
 }
 
@@ -61,46 +43,6 @@ test "the map has north at the top, and shows only the track so far" {
   expect end.x > start.x and end.y < start.y
 }
 
-pub fn numbers_in(tab: BrowserTab, selector: Str, name: Str) -> List<F64> {
-  text = tab.attribute(css(selector), name) else panic("{selector} has no {name}")
-  text.split(' ').list().map(word => word.to_float() else panic("{word} isn't a number"))
-}
-
-// A circle on the map. Each is drawn over those before it.
-data Disc { center: Point, radius: F64, is_brown: Bool }
-
-fn discs_on_map(tab: BrowserTab, map: Str) -> List<Disc> {
-  List.filled_by(tab.count(css("{map} .patch")), i => {
-    shape = "{map} .patch:nth-child({i + 1})"
-    [x, y, radius] =
-      ["cx", "cy", "r"].map(name => numbers_in(tab, shape, name)[0]) else panic("not three")
-    Disc { center: Point { x, y }, radius, is_brown: tab.count(css("{shape}.on-leaves")) == 1 }
-  })
-}
-
-pub fn expect_map_of(tab: BrowserTab, ground: Ground, map: Str = ".map") {
-  discs = discs_on_map(tab, map)
-  is_brown_beneath = tab.count(css("{map}.on-leaves")) == 1
-
-  // The map's frame isn't the shape of its view box, so it shows some ground outside that too.
-  [left, top, width, height] = numbers_in(tab, "{map} svg", "viewBox") else panic("not a box")
-  frame = tab.bounding_box(css("{map} svg"))
-  scale = min(frame.width / width, frame.height / height)
-  middle = Point { x: left + width / 2.0, y: -top - height / 2.0 }
-  for column in -30..=30 {
-    for row in -30..=30 {
-      pixel = Point { x: frame.width * F64(column) / 60.0, y: frame.height * F64(row) / 60.0 }
-      spot = middle.plus(pixel.times(1.0 / scale))
-      var is_brown = is_brown_beneath
-      for disc in discs {
-        if disc.center.distance_to(spot) < disc.radius { is_brown = disc.is_brown }
-      }
-
-      expect is_brown == is_in_leaves(ground, spot)
-    }
-  }
-}
-
 test "all over each glade's map, there are leaves just where spores would be lost" {
   set_time_limit(120s)
   glade = Glade.all[each(0..Glade.all.size)]
@@ -113,19 +55,18 @@ test "the same goes for the map of a glade that was made" {
   set_time_limit(120s)
   plan = drawn_plan(each(1, 2, 3, 4))
   tab = open_blank_tab()
-  come_home_to(tab, strider, plan)
+  come_back_to(tab, strider, :yours, plan: plan)
   expect_map_of(tab, setting_of(plan).ground)
 }
 
 test "only a finished trial counts as a best, and a worse one doesn't replace it" {
   tab = open_page()
-  goal = css(".brief .goal")
   tab.type("Time", "1319")
-  expect tab.texts(goal) == ["Goal: 800 spores beyond the leaves"]
+  expect goal_line(tab) == "Goal: 800 spores beyond the leaves"
   tab.click("Skip to the end")
   tab.click("Segment 4: None")
   tab.reload()
-  expect tab.texts(goal) == ["Goal: 800 spores beyond the leaves · Best: 580"]
+  expect goal_line(tab) == "Goal: 800 spores beyond the leaves · Best: 580"
   expect tab.count(css(".glades .won")) == 0
 }
 
@@ -138,7 +79,7 @@ test "a win marks its glade and offers the next, which doesn't inherit the score
   tab.click("Copy to all rays")
   tab.click("Next: The beech gap")
   expect tab.is_visible(role(:tab, "Under the oak (won)")) and tab.count(css(".glades .won")) == 1
-  expect tab.texts(css(".brief .goal")) == ["Goal: 900 spores beyond the leaves"]
+  expect goal_line(tab) == "Goal: 900 spores beyond the leaves"
 }
 
 test "each glade is played in its own weather and leaves, and keeps the score as its best" {
@@ -151,11 +92,11 @@ test "each glade is played in its own weather and leaves, and keeps the score as
     (Glade.ring, ["0", "1,000", "0", "23.2 cm"]),
   )
   tab = open_blank_tab()
-  come_back_to(tab, solution(:showers), glade)
+  come_back_to(tab, solution(:showers), :given(glade))
   tab.click("Skip to the end")
   expect figures(tab) == expected.map(figure => Text(figure))
   best = if expected[0] == "0" { "" } else { " · Best: {expected[0]}" }
-  expect tab.texts(css(".brief .goal")) == ["Goal: {glade.goal} spores beyond the leaves{best}"]
+  expect goal_line(tab) == "Goal: {glade.goal} spores beyond the leaves{best}"
   expect tab.count(css(".glades .won")) == if glade == :showers { 1 } else { 0 }
 }
 
@@ -165,14 +106,13 @@ test "a score that just meets the goal wins, and a star that only equals it isn'
   second = "t1st1st1st1i-t1st1st1st1i-t1st1st1st1o-t1st1st1st1i-t1st1st1st1o-t1st1st1st1s"
   tab = open_page()
   for code in [first, second] {
-    come_back_to(tab, code, :oak)
+    come_back_to(tab, code, :given(:oak))
     tab.click("Skip to the end")
     expect tab.texts(css(".report h2")) == ["800 spores beyond the leaves"]
     expect tab.is_visible(role(:tab, "Under the oak (won)"))
   }
 
-  tab.click("Start from")
-  tab.click(role(:menuitem, "Your best here"))
+  start_from(tab, "Your best here")
   expect linked_star(tab) == first
 }
 
@@ -182,7 +122,7 @@ test "Your glade is a copy of the oak at first, and keeps a best of its own" {
     (walker, ["980", "20", "0", "30.6 cm"]),
   )
   tab = open_blank_tab()
-  come_back_to(tab, code, :oak)
+  come_back_to(tab, code, :given(:oak))
   tab.click(role(:tab, "Your glade"))
   tab.click("Skip to the end")
   expect figures(tab) == expected.map(figure => Text(figure))
@@ -196,13 +136,13 @@ test "Your glade is a copy of the oak at first, and keeps a best of its own" {
 test "a saved glade that can't be read, or breaks a limit, gives way to the oak's copy" {
   ring = copy_of(:ring).code()
   (saved, goal) = each(
-    ("\"{ring}\"", 900),
-    ("\"{ring.replace(".88_", ".301_")}\"", 800),
+    (quoted(ring), 900),
+    (quoted(ring.replace(".88_", ".301_")), 800),
     (Text(`"goal"`), 800),
     (Text("[7"), 800),
   )
   tab = open_blank_tab()
-  tab.store(:local, "dew.yours", saved)
+  tab.store(:local, your_plan_key, saved)
   tab.visit("/")
   tab.click(role(:tab, "Your glade"))
   expect goal_line(tab) == "Goal: {goal} spores beyond the leaves"

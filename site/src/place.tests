@@ -1,39 +1,32 @@
-import test_tabs { BrowserTab, css, open_blank_tab, role, wait }
-import ./app { open_page }
-import ./editor { has_saved, open_editor }
-import ./glades { come_home_to, goal_line }
+import test_tabs { BrowserTab, css, open_blank_tab, role }
+import ./helpers/page {
+  build_the_walker, count_shown, figures, goal_line, link_from, linked_star, open_editor, open_page,
+  start_from,
+}
 import ./helpers/sample_glades { circle, drawn_plan, limited_to, oak_code, plan_with }
 import ./helpers/sample_stars { solution, stilt, walker }
+import ./helpers/saved {
+  bests_key, come_back_to, has_saved, star_key, store_star, their_plan_key, your_plan_key,
+}
 import ./plan { copy_of }
-import ./results { figures }
 import ./starters { code_of }
-import ./toolbar { start_from }
-import ./workbench { build_the_walker, count_shown, linked_star }
 
 with test_tabs
 
 const island = plan_with(:leaves, [circle(:moss, 220, 0, 80)])
-
-// The address that this button copies, without its site.
-fn link_from(tab: BrowserTab, button: Str) -> Text {
-  tab.click(button)
-  wait(1s)
-  (_, some(query)) = (tab.copied() else "").cut('?') else panic("no link")
-  "/?{query}"
-}
 
 fn open_glade(tab: BrowserTab) -> Text { tab.texts(css(`.glades [aria-selected="true"]`)).join("") }
 
 // Someone in another browser, with a star, a glade and a best of their own.
 fn friend() -> BrowserTab {
   tab = open_blank_tab(browser: "friend")
-  come_home_to(tab, solution(:ring), copy_of(:ring))
+  come_back_to(tab, solution(:ring), :yours, plan: copy_of(:ring))
   tab.click("Skip to the end")
   tab
 }
 
 fn belongings(tab: BrowserTab) -> List<Text?> {
-  ["dew.star", "dew.yours", "dew.bests"].map(key => tab.stored(:local, key))
+  [star_key, your_plan_key, bests_key].map(key => tab.stored(:local, key))
 }
 
 test "a challenge holds no star, and opens as a glade that its maker's star wins" {
@@ -98,7 +91,7 @@ test "either link carries the limit on segments, which holds only in that glade"
   maker = open_editor(code: stilt, plan: limited_to(12))
   maker.click("Done")
   tab = open_blank_tab(browser: "friend")
-  come_home_to(tab, stilt, copy_of(:oak))
+  come_back_to(tab, stilt, :yours, plan: copy_of(:oak))
   tab.visit(link_from(maker, each("Copy a link", "Copy a challenge")))
   tab.click("Skip to the end")
   expect open_glade(tab) == "Their glade"
@@ -115,7 +108,7 @@ test "either link carries the limit on segments, which holds only in that glade"
 
 test "a link from before there were limits on segments has none" {
   tab = open_page("/?glade={oak_code}")
-  tab.store(:local, "dew.star", "\"{walker}\"")
+  store_star(tab, walker)
   tab.click("Skip to the end")
   expect open_glade(tab) == "Their glade" and goal_line(tab) == "Goal: 800 spores beyond the leaves"
   expect tab.texts(css(".report.won h2")) == ["980 spores beyond the leaves"]
@@ -194,9 +187,12 @@ test "a challenge opens as itself even when it can't be saved" {
 
 test "a friend's saved glade that's damaged gives way to the oak's copy" {
   tab = open_page("/?glade={island.code()}")
-  tab.store(:local, "dew.theirs", `"goal.7"`)
+  tab.store(:local, their_plan_key, `"goal.7"`)
   tab.reload()
   expect link_from(tab, "Copy a link") == "/?star={code_of(:inchling)}&glade={copy_of(:oak).code()}"
 }
 
 expect Place.given(:ring).next() == Place.yours and Place.yours.next() is none
+
+// The saved choice of tab and the saved bests rely on these staying as they are.
+expect places.map(it => it.key()).join(" ") == "oak gap drought showers ring yours theirs"

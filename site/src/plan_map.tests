@@ -1,12 +1,11 @@
 import test_tabs { BrowserTab, css, open_blank_tab, role }
-import ./app { open_page }
-import ./editor { has_saved, open_editor }
-import ./glades { come_home_to, expect_map_of }
+import ./helpers/maps { expect_map_of }
+import ./helpers/page { edit_your_glade, figures, open_editor, open_page }
 import ./helpers/sample_glades { circle, drawn_plan, patch, plan_with }
 import ./helpers/sample_stars { star, walker }
+import ./helpers/saved { come_back_to, has_saved, store_plan }
 import ./helpers/trials { frames_of }
 import ./plan { copy_of, setting_of }
-import ./results { figures }
 
 with test_tabs
 
@@ -74,10 +73,8 @@ test "a patch follows the pointer from where it was taken, and the score follows
 test "a drag is one step among the star's, and undoing it brings the glade into view" {
   set_time_limit(120s)
   (tab, other) = (open_page(), open_page())
-  for target in ["Segment 1: 1.0 mm", role(:tab, "Your glade"), "Edit the glade"] {
-    tab.click(target)
-  }
-
+  tab.click("Segment 1: 1.0 mm")
+  edit_your_glade(tab)
   point_to(tab, -70, 45)
   tab.pointer_down()
   for east in [-20, 60, 150] { point_to(tab, east, -100) }
@@ -90,7 +87,7 @@ test "a drag is one step among the star's, and undoing it brings the glade into 
   tab.click(role(:tab, "The beech gap"))
   for _ in 0..2 { tab.click("Redo") }
   expect middle_of(tab, 2) == (150, -100) and other.is_checked("Segment 1: 1.0 mm")
-  for target in [role(:tab, "Your glade"), "Edit the glade"] { other.click(target) }
+  edit_your_glade(other)
   expect middle_of(other, 2) == (150, -100)
 }
 
@@ -115,11 +112,7 @@ test "a drag is called off when its patch is taken away" {
   point_to(tab, 200, 0)
   tab.pointer_down()
   point_to(tab, 200, 50)
-  if each(true, false) {
-    tab.press("ctrl+z")
-  } else {
-    tab.store(:local, "dew.yours", "\"{copy_of(:oak).code()}\"")
-  }
+  if each(true, false) { tab.press("ctrl+z") } else { store_plan(tab, copy_of(:oak)) }
 
   point_to(tab, 100, 50)
   tab.pointer_up()
@@ -129,7 +122,7 @@ test "a drag is called off when its patch is taken away" {
 test "a drag is called off when the editor is shut or left, or another tab saves the same glade" {
   set_time_limit(120s)
   tab = open_page()
-  for target in [role(:tab, "Your glade"), "Edit the glade"] { tab.click(target) }
+  edit_your_glade(tab)
   point_to(tab, -70, 45)
   tab.pointer_down()
   point_to(tab, 100, 0)
@@ -146,7 +139,7 @@ test "a drag is called off when the editor is shut or left, or another tab saves
       tab.click(role(:tab, "Your glade"))
     }
     else => {
-      tab.store(:local, "dew.yours", "\"{copy_of(:oak).code()}\"")
+      store_plan(tab, copy_of(:oak))
       tab.pointer_up()
     }
   }
@@ -159,7 +152,7 @@ test "on a phone the editor fits and comes into view, and a finger drags the sma
   tab = open_blank_tab()
   tab.add_touch_screen()
   tab.resize(each(320, 390), 700)
-  come_home_to(tab, walker, plan_with(:moss, [circle(:leaves, -100, 100, 20)]))
+  come_back_to(tab, walker, :yours, plan: plan_with(:moss, [circle(:leaves, -100, 100, 20)]))
   tab.tap("Edit the glade")
   box = tab.bounding_box(css(map))
   expect box.width >= 280.0 and 0.0 <= box.y and box.y + box.height <= 700.0

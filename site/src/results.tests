@@ -1,12 +1,10 @@
-import test_tabs { BrowserTab, css }
-import ./app { open_page }
+import test_tabs { css }
+import ./helpers/page { figures, open_page }
 import ./helpers/sample_glades { limited_to }
 import ./helpers/sample_stars { long_stilt, stilt, walker }
 import ./starters { code_of }
 
 with test_tabs
-
-pub fn figures(tab: BrowserTab) -> List<Text> { tab.texts(css(".tally dd")) }
 
 test "the sac starts full, and loses nothing before the first rain" {
   tab = open_page()

@@ -1,13 +1,14 @@
 import math { tau }
 import test_tabs { BoundingBox, BrowserTab, TestColor, css, open_blank_tab, role }
-import ./app { open_page }
 import ./camera { ground_squash }
 import ./design { Bearing }
 import ./glade { Glade, Setting, clearing }
-import ./glades { come_home_to, expect_map_of }
 import ./ground { is_in_leaves }
+import ./helpers/maps { expect_map_of }
+import ./helpers/page { figures, open_page }
 import ./helpers/sample_glades { circle, open_moss, plan_with }
 import ./helpers/sample_stars { all_rays, star, strider, walker }
+import ./helpers/saved { come_back_to }
 import ./helpers/trials { frames_of }
 import ./place { Place }
 import ./plan { Rainfall, copy_of, setting_of }
@@ -124,7 +125,7 @@ test "the same goes for a glade that was made, however its patches lie over one 
     plan_with(:leaves, layers.reversed()),
   )
   tab = open_blank_tab()
-  come_home_to(tab, strider, plan)
+  come_back_to(tab, strider, :yours, plan: plan)
   expect_picture_of(tab, :yours, setting_of(plan))
 }
 
@@ -151,7 +152,7 @@ test "a star that walks far from the clearing can be seen with all of it, beside
   frames = frames_of(star(strider), Glade.ring.setting())
   tab = open_page("/?star={strider}&glade=ring")
   tab.click("Skip to the end")
-  expect tab.texts(css(".tally dd")) == ["0", "1,000", "0", "39.3 cm"]
+  expect figures(tab) == ["0", "1,000", "0", "39.3 cm"]
   for (width, height) in [(1366, 800), (390, 800), (740, 360)] {
     tab.resize(width, height)
     camera = camera_of(tab, frames, :given(:ring))
@@ -201,10 +202,10 @@ fn is_within(inner: BoundingBox, outer: BoundingBox) -> Bool {
 test "in a glade that was made, the map stays at the end, with a far clearing and the whole track" {
   set_time_limit(120s)
   tab = open_blank_tab()
-  come_home_to(tab, walker, far_clearing)
+  come_back_to(tab, walker, :yours, plan: far_clearing)
   if each(false, true) { tab.visit("/?glade={far_clearing.code()}") }
   tab.click("Skip to the end")
-  expect tab.texts(css(".tally dd")) == ["0", "1,000", "0", "30.6 cm"]
+  expect figures(tab) == ["0", "1,000", "0", "30.6 cm"]
   expect (tab.attribute(css(".map .track"), "points") else "").ends_with(" 306,0")
   for (width, height) in [(1366, 800), (390, 800)] {
     tab.resize(width, height)
@@ -272,7 +273,7 @@ test "spores from rain in the last five minutes have landed by the end" {
   (glade, code) = (setting_of(plan), all_rays("t1s"))
   frames = frames_of(star(code), glade)
   tab = open_blank_tab()
-  come_home_to(tab, code, plan)
+  come_back_to(tab, code, :yours, plan: plan)
   tab.click("Skip to the end")
   lands = frames[last_step - 1].puff?.lands else panic("no puff")
   expect gold_around(tab, camera_of(tab, frames, :yours).project(lands)) > 0
@@ -309,7 +310,7 @@ test "the stage says whether the center is covered, and no spore leaves while it
   tab = open_page()
   for (step, cover, held) in [("552", "Center covered", "1,000"), ("1150", "Center open", "140")] {
     tab.type("Time", step)
-    expect tab.texts(css(".cover")) == [cover] and tab.texts(css(".tally dd"))[2] == held
+    expect tab.texts(css(".cover")) == [cover] and figures(tab)[2] == held
   }
 }
 

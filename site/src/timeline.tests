@@ -1,5 +1,5 @@
 import test_tabs { BrowserTab, css }
-import ./app { clock, open_page }
+import ./helpers/page { clock, open_page }
 
 with test_tabs
 

@@ -1,8 +1,7 @@
-import test_tabs { BrowserTab, css, role, wait }
-import ./app { open_page }
+import test_tabs { css, role, wait }
+import ./helpers/page { figures, open_page, rows, start_from }
 import ./helpers/sample_stars { solution }
-import ./results { figures }
-import ./workbench { rows }
+import ./helpers/saved { bests_key, place_key, star_key }
 
 with test_tabs
 
@@ -11,11 +10,6 @@ const inchling: List<Text> = [
 ]
 
 const friends_link = "/?star=u3o-t2s-t2s-t2s-t2s-t2s&glade=ring"
-
-pub fn start_from(tab: BrowserTab, name: Str) {
-  tab.click("Start from")
-  tab.click(role(:menuitem, name))
-}
 
 test "the star and the glade are still there after a reload, as an undo left them" {
   tab = open_page()
@@ -119,7 +113,7 @@ test "a change to a friend's star outlasts a reload" {
 
 test "a damaged link says so, and damaged storage is passed over" {
   tab = open_page()
-  for key in ["dew.star", "dew.glade", "dew.bests"] { tab.store(:local, key, `"t9"`) }
+  for key in [star_key, place_key, bests_key] { tab.store(:local, key, `"t9"`) }
   tab.visit("/?star=t2s-t2&glade=moon")
   expect rows(tab) == inchling and tab.is_visible("That link's star couldn't be read.")
   tab.click("Skip to the end")

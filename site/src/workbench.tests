@@ -1,24 +1,8 @@
-import test_tabs { BrowserTab, css, role, wait }
-import ./app { clock, open_page }
+import test_tabs { css, role, wait }
 import ./design { Bearing }
-import ./results { figures }
+import ./helpers/page { clock, figures, has_in_hand, linked_star, open_page, rows }
 
 with test_tabs
-
-// What's chosen for each segment of the ray in hand, such as "Top 0.4 mm None".
-pub fn rows(tab: BrowserTab) -> List<Text> {
-  labels = [
-    "Top", "Under", "0.2 mm", "0.4 mm", "0.6 mm", "0.8 mm", "1.0 mm", "None", "Pull", "Push",
-  ]
-  List.filled_by(tab.count(css(".segment")), at => {
-    labels.filter(label => tab.is_checked("Segment {at + 1}: {label}")).join(" ")
-  })
-}
-
-// The count of the star's segments, if it shows, and whether it's a warning.
-pub fn count_shown(tab: BrowserTab) -> (Text, Bool) {
-  (tab.texts(css(".segment-count")).join(""), tab.count(css(".segment-count.over")) == 1)
-}
 
 test "each choice changes one segment of one ray" {
   tab = open_page()
@@ -28,14 +12,6 @@ test "each choice changes one segment of one ray" {
   expect rows(tab) == ["Top 0.4 mm Push", "Under 0.4 mm None", "Top 1.0 mm None", "Top 0.2 mm Pull"]
   tab.click(role(:tab, "West ray"))
   expect rows(tab) == ["Top 0.4 mm None", "Top 0.4 mm None", "Top 0.2 mm None", "Top 0.2 mm Push"]
-}
-
-// The whole star's code, as a link to it has it.
-pub fn linked_star(tab: BrowserTab) -> Text {
-  tab.click("Copy a link")
-  wait(1s)
-  (_, some(query)) = (tab.copied() else "").cut_text("?star=") else panic("no link")
-  query.cut('&').0
 }
 
 test "each tool works on the ray in hand, whichever that is" {
@@ -121,10 +97,6 @@ test "turning the star keeps the same ray in hand" {
   expect tab.has_text(css("h3"), "North-east ray") and tab.is_checked("Segment 4: Pull")
 }
 
-pub fn has_in_hand(tab: BrowserTab, bearing: Bearing) -> Bool {
-  tab.texts(css("h3"))[0].starts_with("{bearing.label} ray")
-}
-
 test "undoing or redoing a turn keeps the same ray in hand, and undoing a thickness leaves the choice" {
   set_time_limit(120s)
   tab = open_page()
@@ -172,11 +144,4 @@ test "the keyboard can find out a thickness and its lag too" {
   tab.press("right")
   wait(1s)
   expect tab.is_visible("0.6 mm, which lags the air by about 6 hours")
-}
-
-// Turns the Inchling into the Walker.
-pub fn build_the_walker(tab: BrowserTab) {
-  for button in ["Segment 1: 0.2 mm", "Segment 2: 0.2 mm", "Add a segment", "Copy to all rays"] {
-    tab.click(button)
-  }
 }
