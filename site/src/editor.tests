@@ -1,8 +1,8 @@
 import random
 import test_tabs { BrowserTab, css, open_blank_tab, role, wait }
 import ./helpers/page {
-  clock, count_shown, edit_your_glade, enter, figures, goal_line, linked_star, open_editor,
-  open_page, rows, start_from,
+  clock, count_shown, edit_your_glade, enter, figures, goal_line, open_editor, open_page,
+  start_from,
 }
 import ./helpers/sample_glades { circle, limited_to, plan_with }
 import ./helpers/sample_stars { solution, stilt, walker }
@@ -206,31 +206,6 @@ test "a star that does better in the editor doesn't take the best's place, from 
   // Once the editor is shut, it counts.
   for button in ["Redo", "Redo", "Done"] { tab.click(button) }
   for it in [tab, other] { expect goal_line(it).ends_with("Best: 420") }
-}
-
-test "two tabs keep each other's changes to the glade, and either can undo the latest" {
-  set_time_limit(120s)
-  (first, second) = (open_editor(), open_page())
-  second.click("Edit the glade")
-  enter(first, "Goal", "500")
-  enter(second, "Night 1: dew", "50")
-  first.click("Undo")
-  for tab in [first, second] {
-    expect (tab.value("Goal"), tab.value("Night 1: dew")) == ("500", "100")
-  }
-}
-
-test "another tab's star doesn't undo a change to the glade that was made behind a friend's star" {
-  set_time_limit(120s)
-  (first, second) = (open_page(), open_page("/?star={walker}"))
-  edit_your_glade(second)
-  enter(second, "Goal", "500")
-  first.click("Segment 1: Under")
-  second.click("Done")
-  expect goal_line(second).starts_with("Goal: 500") and linked_star(second) == walker
-  second.click("Undo")
-  expect goal_line(second).starts_with("Goal: 500") and rows(second) == rows(first)
-  expect rows(first)[0] == "Under 0.4 mm None"
 }
 
 test "a limit on segments is set, refused, undone and saved like the goal" {

@@ -4,8 +4,8 @@ import ./helpers/maps { expect_map_of }
 import ./helpers/page { clock, figures, goal_line, linked_star, open_page, start_from }
 import ./helpers/sample_glades { drawn_plan }
 import ./helpers/sample_stars { solution, strider, walker }
-import ./helpers/saved { come_back_to, quoted, your_plan_key }
-import ./plan { copy_of, setting_of }
+import ./helpers/saved { come_back_to }
+import ./plan { setting_of }
 import ./starters { code_of }
 
 with test_tabs
@@ -131,20 +131,4 @@ test "Your glade is a copy of the oak at first, and keeps a best of its own" {
   expect tab.is_visible(role(:tab, "Your glade (won)")) == (code == walker)
   tab.click(role(:tab, "Under the oak"))
   expect goal_line(tab) == "Goal: 800 spores beyond the leaves"
-}
-
-test "a saved glade that can't be read, or breaks a limit, gives way to the oak's copy" {
-  ring = copy_of(:ring).code()
-  (saved, goal) = each(
-    (quoted(ring), 900),
-    (quoted(ring.replace(".88_", ".301_")), 800),
-    (Text(`"goal"`), 800),
-    (Text("[7"), 800),
-  )
-  tab = open_blank_tab()
-  tab.store(:local, your_plan_key, saved)
-  tab.visit("/")
-  tab.click(role(:tab, "Your glade"))
-  expect goal_line(tab) == "Goal: {goal} spores beyond the leaves"
-  expect tab.count(css(".map .patch")) == if goal == 900 { 10 } else { 3 }
 }

@@ -60,6 +60,11 @@ pub fn rows(tab: BrowserTab) -> List<Text> {
   })
 }
 
+// Those of the Inchling's east ray, which the page opens with.
+pub const inchling_rows: List<Text> = [
+  "Top 0.4 mm None", "Top 0.4 mm None", "Top 0.2 mm None", "Top 0.2 mm Pull",
+]
+
 // The count of the star's segments, if it shows, and whether it's a warning.
 pub fn count_shown(tab: BrowserTab) -> (Text, Bool) {
   (tab.texts(css(".segment-count")).join(""), tab.count(css(".segment-count.over")) == 1)

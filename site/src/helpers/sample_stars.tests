@@ -41,3 +41,6 @@ pub const stilt = "t1st1st1st1st1i-t1s-t1s-t1st1st1o-t1s-t1s"
 
 // The same, with a thirteenth on its west ray.
 pub const long_stilt = "t1st1st1st1st1i-t1s-t1s-t1st1st1st1o-t1s-t1s"
+
+// A friend's star in the fairy ring. Its east ray is one segment, "Under 0.6 mm Push".
+pub const friends_link = "/?star=u3o-t2s-t2s-t2s-t2s-t2s&glade=ring"
