@@ -2,7 +2,8 @@ import random
 import test_tabs { BrowserTab, css, open_blank_tab, role }
 import ./glade { Glade }
 import ./helpers/page {
-  build_the_walker, enter, figures, goal_line, linked_star, open_page, start_from,
+  build_the_walker, count_shown, enter, figures, goal_line, inchling_rows, linked_star, open_editor,
+  open_page, rows, start_from,
 }
 import ./helpers/sample_glades { limited_to }
 import ./helpers/sample_stars { long_stilt, solution, star, stilt, strider, walker }
@@ -29,6 +30,112 @@ fn best_shown(tab: BrowserTab) -> List<Text> {
   offers = tab.texts(css(`[aria-label="Your best here"] small`))
   tab.press("escape")
   goal_line(tab).split_text(" · ").list()[1..].map(it => Text(it)) + offers
+}
+
+test "only a finished trial counts as a best, and a worse one doesn't replace it" {
+  tab = open_page()
+  tab.type("Time", "1319")
+  expect goal_line(tab) == "Goal: 800 spores beyond the leaves"
+  tab.click("Skip to the end")
+  tab.click("Segment 4: None")
+  tab.reload()
+  expect goal_line(tab) == "Goal: 800 spores beyond the leaves · Best: 580"
+  expect tab.count(css(".glades .won")) == 0
+}
+
+test "a win marks its glade and offers the next, which doesn't inherit the score" {
+  tab = open_page()
+  tab.click("Skip to the end")
+  expect not tab.is_visible("Next: The beech gap")
+  tab.click("Segment 1: 0.2 mm")
+  tab.click("Segment 2: 0.2 mm")
+  tab.click("Copy to all rays")
+  tab.click("Next: The beech gap")
+  expect tab.is_visible(role(:tab, "Under the oak (won)")) and tab.count(css(".glades .won")) == 1
+  expect goal_line(tab) == "Goal: 900 spores beyond the leaves"
+}
+
+test "each glade is played in its own weather and leaves, and keeps the score as its best" {
+  set_time_limit(120s)
+  (glade, expected) = each(
+    (Glade.oak, ["780", "220", "0", "23.2 cm"]),
+    (Glade.gap, ["0", "1,000", "0", "23.2 cm"]),
+    (Glade.drought, ["120", "380", "500", "11.1 cm"]),
+    (Glade.showers, ["1,000", "0", "0", "23.2 cm"]),
+    (Glade.ring, ["0", "1,000", "0", "23.2 cm"]),
+  )
+  tab = open_blank_tab()
+  come_back_to(tab, solution(:showers), :given(glade))
+  tab.click("Skip to the end")
+  expect figures(tab) == expected.map(figure => Text(figure))
+  best = if expected[0] == "0" { "" } else { " · Best: {expected[0]}" }
+  expect goal_line(tab) == "Goal: {glade.goal} spores beyond the leaves{best}"
+  expect tab.count(css(".glades .won")) == if glade == :showers { 1 } else { 0 }
+}
+
+test "a score that just meets the goal wins, and a star that only equals it isn't the new best" {
+  set_time_limit(120s)
+  first = "t1st1st1st1i-t1st1st1st1o-t1st1st1st1o-t1st1st1st1s-t1st1st1st1o-t1st1st1st1s"
+  second = "t1st1st1st1i-t1st1st1st1i-t1st1st1st1o-t1st1st1st1i-t1st1st1st1o-t1st1st1st1s"
+  tab = open_page()
+  for code in [first, second] {
+    come_back_to(tab, code, :given(:oak))
+    tab.click("Skip to the end")
+    expect tab.texts(css(".report h2")) == ["800 spores beyond the leaves"]
+    expect tab.is_visible(role(:tab, "Under the oak (won)"))
+  }
+
+  start_from(tab, "Your best here")
+  expect linked_star(tab) == first
+}
+
+test "Your glade is a copy of the oak at first, and keeps a best of its own" {
+  (code, expected) = each(
+    (code_of(:inchling), ["580", "420", "0", "13.5 cm"]),
+    (walker, ["980", "20", "0", "30.6 cm"]),
+  )
+  tab = open_blank_tab()
+  come_back_to(tab, code, :given(:oak))
+  tab.click(role(:tab, "Your glade"))
+  tab.click("Skip to the end")
+  expect figures(tab) == expected.map(figure => Text(figure))
+  tab.reload()
+  expect goal_line(tab) == "Goal: 800 spores beyond the leaves · Best: {expected[0]}"
+  expect tab.is_visible(role(:tab, "Your glade (won)")) == (code == walker)
+  tab.click(role(:tab, "Under the oak"))
+  expect goal_line(tab) == "Goal: 800 spores beyond the leaves"
+}
+
+test "the best star in a glade can be had back" {
+  tab = open_page()
+  tab.click("Skip to the end")
+  start_from(tab, "Bare bud")
+  expect figures(tab)[0] == "0"
+  start_from(tab, "Your best here")
+  expect figures(tab)[0] == "580"
+}
+
+test "watching a friend's better star doesn't lose one's own best" {
+  tab = open_page()
+  tab.click("Skip to the end")
+  start_from(tab, "Bare bud")
+  tab.visit("/?star={solution(:oak)}&glade=oak")
+  tab.click("Skip to the end")
+  expect figures(tab)[0] == "900" and tab.texts(css(".workbench h2")) == ["Their star"]
+  start_from(tab, "Your best here")
+  expect rows(tab) == inchling_rows and figures(tab)[0] == "580"
+  expect tab.texts(css(".workbench h2")) == ["Your star"]
+}
+
+test "two tabs keep each other's best scores" {
+  (first, second) = (open_page(), open_page())
+  second.click(role(:tab, "April showers"))
+  first.click("Skip to the end")
+  second.click("Skip to the end")
+  first.reload()
+  expect first.has_text(css(".brief"), "Best: 120")
+  first.click(role(:tab, "Under the oak"))
+  expect first.has_text(css(".brief"), "Best: 580")
 }
 
 test "a best that was saved under older rules shows what its star scores now" {
@@ -267,4 +374,71 @@ test "another tab's star counts at once under the oak, but in Your glade only at
   first.type("Time", "{last_step - 1}")
   first.click("Skip to the end")
   expect goal_line(first).ends_with("Best: 900")
+}
+
+test "the best is scored in the glade as it stands, and undoing an edit brings back the old one" {
+  set_time_limit(120s)
+  tab = open_editor()
+  expect goal_line(tab) == "Goal: 800 spores beyond the leaves"
+    and tab.is_disabled("Copy a challenge")
+  tab.click("Done")
+  expect goal_line(tab).ends_with("Best: 980") and tab.is_visible(role(:tab, "Your glade (won)"))
+  expect not tab.is_disabled("Copy a challenge")
+  tab.click("Edit the glade")
+  enter(tab, "Patch 1: radius", "200")
+  expect tab.is_disabled("Copy a challenge")
+  expect goal_line(tab).ends_with("Best: 760") and tab.count(css(".glades .won")) == 0
+  enter(tab, "Patch 1: radius", "300")
+  expect goal_line(tab) == "Goal: 800 spores beyond the leaves"
+  for _ in 0..2 { tab.click("Undo") }
+  expect goal_line(tab).ends_with("Best: 980") and tab.is_visible(role(:tab, "Your glade (won)"))
+  expect not tab.is_disabled("Copy a challenge")
+}
+
+test "trials in the other glades still count while the editor is left open" {
+  tab = open_editor()
+  tab.click(role(:tab, "Under the oak"))
+  tab.click("Skip to the end")
+  expect goal_line(tab).ends_with("Best: 980") and not tab.is_visible("Edit the glade")
+}
+
+test "a star that does better in the editor doesn't take the best's place, from any tab" {
+  set_time_limit(120s)
+  tab = open_editor()
+  tab.click("Done")
+  start_from(tab, "Inchling")
+  best = saved_bests(tab)
+  other = open_page()
+  other.click("Skip to the end")
+
+  // Only the Inchling's spores land in this moss.
+  tab.click("Edit the glade")
+  tab.type("Ground", "leaves")
+  tab.type("Patch 1: cover", "moss")
+  expect figures(tab) == ["420", "580", "0", "13.5 cm"] and figures(other) == figures(tab)
+  expect goal_line(tab).ends_with("Best: 20") and saved_bests(tab) == best
+  for _ in 0..2 { tab.click("Undo") }
+  for it in [tab, other] { expect goal_line(it).ends_with("Best: 980") }
+
+  // Once the editor is shut, it counts.
+  for button in ["Redo", "Redo", "Done"] { tab.click(button) }
+  for it in [tab, other] { expect goal_line(it).ends_with("Best: 420") }
+}
+
+test "lowering the limit past the best takes away its win in every tab, until that's undone" {
+  set_time_limit(120s)
+  tab = open_editor()
+  for button in ["Done", "Edit the glade"] { tab.click(button) }
+  other = open_page()
+  enter(tab, "Most segments", "29")
+  expect count_shown(other) == ("30 of 29 segments", true)
+  for it in [tab, other] {
+    expect goal_line(it).ends_with("with at most 29 segments · Best: 980")
+    expect it.is_disabled("Copy a challenge") and it.count(css(".glades .won")) == 0
+  }
+
+  tab.click("Undo")
+  for it in [tab, other] {
+    expect not it.is_disabled("Copy a challenge") and it.count(css(".glades .won")) == 1
+  }
 }

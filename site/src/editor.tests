@@ -6,7 +6,7 @@ import ./helpers/page {
 }
 import ./helpers/sample_glades { circle, limited_to, plan_with }
 import ./helpers/sample_stars { solution, stilt, walker }
-import ./helpers/saved { come_back_to, has_saved, saved_bests }
+import ./helpers/saved { come_back_to, has_saved }
 import ./plan { Plan }
 import ./starters { code_of }
 
@@ -159,55 +159,6 @@ test "a change that breaks a limit is refused with the reason, and adds no step 
   expect not tab.has_text(css(".editor"), "up to six") and goal_line(tab).starts_with("Goal: 1,000")
 }
 
-test "the best is scored in the glade as it stands, and undoing an edit brings back the old one" {
-  set_time_limit(120s)
-  tab = open_editor()
-  expect goal_line(tab) == "Goal: 800 spores beyond the leaves"
-    and tab.is_disabled("Copy a challenge")
-  tab.click("Done")
-  expect goal_line(tab).ends_with("Best: 980") and tab.is_visible(role(:tab, "Your glade (won)"))
-  expect not tab.is_disabled("Copy a challenge")
-  tab.click("Edit the glade")
-  enter(tab, "Patch 1: radius", "200")
-  expect tab.is_disabled("Copy a challenge")
-  expect goal_line(tab).ends_with("Best: 760") and tab.count(css(".glades .won")) == 0
-  enter(tab, "Patch 1: radius", "300")
-  expect goal_line(tab) == "Goal: 800 spores beyond the leaves"
-  for _ in 0..2 { tab.click("Undo") }
-  expect goal_line(tab).ends_with("Best: 980") and tab.is_visible(role(:tab, "Your glade (won)"))
-  expect not tab.is_disabled("Copy a challenge")
-}
-
-test "trials in the other glades still count while the editor is left open" {
-  tab = open_editor()
-  tab.click(role(:tab, "Under the oak"))
-  tab.click("Skip to the end")
-  expect goal_line(tab).ends_with("Best: 980") and not tab.is_visible("Edit the glade")
-}
-
-test "a star that does better in the editor doesn't take the best's place, from any tab" {
-  set_time_limit(120s)
-  tab = open_editor()
-  tab.click("Done")
-  start_from(tab, "Inchling")
-  best = saved_bests(tab)
-  other = open_page()
-  other.click("Skip to the end")
-
-  // Only the Inchling's spores land in this moss.
-  tab.click("Edit the glade")
-  tab.type("Ground", "leaves")
-  tab.type("Patch 1: cover", "moss")
-  expect figures(tab) == ["420", "580", "0", "13.5 cm"] and figures(other) == figures(tab)
-  expect goal_line(tab).ends_with("Best: 20") and saved_bests(tab) == best
-  for _ in 0..2 { tab.click("Undo") }
-  for it in [tab, other] { expect goal_line(it).ends_with("Best: 980") }
-
-  // Once the editor is shut, it counts.
-  for button in ["Redo", "Redo", "Done"] { tab.click(button) }
-  for it in [tab, other] { expect goal_line(it).ends_with("Best: 420") }
-}
-
 test "a limit on segments is set, refused, undone and saved like the goal" {
   set_time_limit(120s)
   tab = open_page()
@@ -257,24 +208,6 @@ test "the report follows the limit at once, and too little rain comes before it"
   expect report(tab) == "This glade allows 12 segments, and this star has 24."
   for _ in 0..2 { tab.click("Remove shower 1") }
   expect report(tab) == "There isn't enough rain here to free 800 spores."
-}
-
-test "lowering the limit past the best takes away its win in every tab, until that's undone" {
-  set_time_limit(120s)
-  tab = open_editor()
-  for button in ["Done", "Edit the glade"] { tab.click(button) }
-  other = open_page()
-  enter(tab, "Most segments", "29")
-  expect count_shown(other) == ("30 of 29 segments", true)
-  for it in [tab, other] {
-    expect goal_line(it).ends_with("with at most 29 segments · Best: 980")
-    expect it.is_disabled("Copy a challenge") and it.count(css(".glades .won")) == 0
-  }
-
-  tab.click("Undo")
-  for it in [tab, other] {
-    expect not it.is_disabled("Copy a challenge") and it.count(css(".glades .won")) == 1
-  }
 }
 
 test "pressing things at random in the editor breaks nothing" {
