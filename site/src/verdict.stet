@@ -1,25 +1,40 @@
 // How a trial went, and what the player might try next.
 import ./design { ray_count }
 import ./glade { Setting }
-import ./ground { is_in_leaves }
+import ./ground { Ground, is_in_leaves }
 import ./sac { spores_at_first, spores_in_a_puff }
 import ./space { Point }
 import ./strip { step_minutes }
 import ./trial { Frame, Step, first_minute, last_step, minute_of }
 import ./weather { Shower, Weather }
 
+// A loss gets the first of these that applies, as `judge` claims.
 pub type Verdict =
   | won
   | too_little_rain
   | too_many_segments(allowed: Int, used: Int)
-  | stayed_put
-  | stalled
-  | stayed_shut(covered_minutes: Int, rainy_minutes: Int)
-  | opened_early
-  | lost_later
+  // It hardly left the spot. If it has the barbs that a walk needs, it isn't asked for them.
+  | stayed_put(has_opposed_tips: Bool)
+  // A ray was over the center for enough of the rain to lose the glade, which needn't be most of
+  // it.
+  | kept_spores_in(covered_minutes: Int, rainy_minutes: Int)
+  // Its spores were lost before the longest spell of rain, or after it.
+  | early_showers
+  | later_showers
+  // They were lost during that spell.
   | went_past
   | fell_short
   | missed_clearing
+
+// A star has left the spot once it's this many millimeters from the start.
+const spot_radius = 25.0
+
+// The last step before a shower that starts or ends at this minute. The step at the minute itself
+// is already wet if the shower starts then, and dry if it ends, so this is one earlier.
+fn step_before(minute: Int) -> Step { (minute - first_minute) / step_minutes - 1 }
+
+// How many can be lost or still held in a trial that meets the goal.
+fn spare_spores(glade: Setting) -> Int { spores_at_first - glade.goal }
 
 fn rainy_steps(weather: Weather) -> List<Step> {
   List.filled_by<Step>(last_step, i => i + 1).filter(step => weather.is_raining(minute_of(step)))
@@ -28,7 +43,8 @@ fn rainy_steps(weather: Weather) -> List<Step> {
 // How many spores all the rain could free, if the center were never covered.
 fn most_freed(weather: Weather) -> Int { spores_in_a_puff * rainy_steps(weather).size }
 
-// How many spores were lost in leaves at the steps before this minute.
+// How many spores were lost in leaves at the steps before this minute. It has its own arithmetic,
+// so that a slip in `step_before` can't change the claims too.
 spec fn lost_before(frames: [Frame], minute: Int) -> Int {
   frames.get((minute - first_minute) / step_minutes - 1)?.sac.in_leaves else 0
 }
@@ -54,13 +70,13 @@ pub fn judge(frames: [Frame], glade: Setting) -> Verdict {
 
   // Otherwise, a star hardly left the spot just when it loses, and never gets 25 mm from the start.
   spec has_stayed = every frame in frames { frame.pose.position.distance_to(Point {}) < 25.0 }
-  claim (result is :stayed_put | :stalled) == (is_to_blame and has_stayed)
+  claim (result is :stayed_put(_)) == (is_to_blame and has_stayed)
 
   // A lid is blamed just when the spores that it kept in would lose the glade by themselves, unless
   // the star never left the spot.
   spec released = frames[last_step].sac.beyond + frames[last_step].sac.in_leaves
-  claim (result is :too_little_rain | :too_many_segments(_, _) | :stayed_put | :stalled)
-    or (result is :stayed_shut(_, _)) == (released < glade.goal)
+  claim (result is :too_little_rain | :too_many_segments(_, _) | :stayed_put(_))
+    or (result is :kept_spores_in(_, _)) == (released < glade.goal)
 
   spec spell = glade.weather.longest_spell() else Shower { starts: 0, ends: 0 }
   spec lost_early = lost_before(frames, spell.starts)
@@ -71,14 +87,14 @@ pub fn judge(frames: [Frame], glade: Setting) -> Verdict {
   // later ones are when they lost more than the longest spell, and else early ones if it lost none.
   spec has_lost_them = is_to_blame and not has_stayed and released >= glade.goal
   spec is_lost_early = spores_at_first - lost_early < glade.goal
-  claim (result == :lost_later)
+  claim (result == :later_showers)
     == (has_lost_them and not is_lost_early and lost_later > lost_in_spell)
-  claim (result == :opened_early)
+  claim (result == :early_showers)
     == (has_lost_them and (is_lost_early or lost_later <= lost_in_spell == 0))
 
   // No rain is blamed in which nothing was lost, and the longest spell isn't blamed for less than
   // was lost after it.
-  claim if result == :opened_early { lost_early > 0 }
+  claim if result == :early_showers { lost_early > 0 }
   claim if result is :went_past | :fell_short | :missed_clearing {
     lost_in_spell != 0 and lost_in_spell >= lost_later
   }
@@ -96,29 +112,39 @@ pub fn judge(frames: [Frame], glade: Setting) -> Verdict {
   used = frames[0].rays.sum(strips => strips.size)
   if used > glade.most_segments { return :too_many_segments(glade.most_segments, used) }
   if sac.beyond >= glade.goal { return :won }
-  if frames.all(frame => frame.pose.position.distance_to(Point {}) < 25.0) {
-    return if has_opposed_tips(frames[0]) { :stalled } else { :stayed_put }
+  if frames.all(frame => frame.pose.position.distance_to(Point {}) < spot_radius) {
+    return :stayed_put(has_opposed_tips(frames[0]))
   }
 
-  spare = spores_at_first - glade.goal
-  if sac.held > spare {
+  if sac.held > spare_spores(glade) {
     rainy = rainy_steps(glade.weather)
     covered = rainy.count(step => frames[step].is_covered)
-    return :stayed_shut(covered * step_minutes, rainy.size * step_minutes)
+    return :kept_spores_in(covered * step_minutes, rainy.size * step_minutes)
   }
 
-  rain = glade.weather.longest_spell() else panic("there's rain enough for the goal")
-  before_rain = frames[..(rain.starts - first_minute) / step_minutes]
-  at_rain = before_rain[before_rain.size - 1]
-  if at_rain.sac.in_leaves > spare { return :opened_early }
-  after_rain = frames[(rain.ends - first_minute) / step_minutes - 1]
-  lost_in_rain = after_rain.sac.in_leaves - at_rain.sac.in_leaves
-  if sac.in_leaves - after_rain.sac.in_leaves > lost_in_rain { return :lost_later }
-  if lost_in_rain == 0 { return :opened_early }
-  has_been_out = before_rain.any(frame => not is_in_leaves(glade.ground, frame.pose.position))
-  if has_been_out and is_in_leaves(glade.ground, at_rain.pose.position) {
+  blame_lost_spores(frames, glade)
+}
+
+// For a star that released enough spores, but lost too many: which rain they were lost in.
+fn blame_lost_spores(frames: [Frame], glade: Setting) -> Verdict {
+  spell = glade.weather.longest_spell() else panic("there's rain enough for the goal")
+  (before_spell, end_of_spell) = (step_before(spell.starts), step_before(spell.ends))
+  lost_early = frames[before_spell].sac.in_leaves
+  lost_in_spell = frames[end_of_spell].sac.in_leaves - lost_early
+  lost_later = frames[last_step].sac.in_leaves - frames[end_of_spell].sac.in_leaves
+  if lost_early > spare_spores(glade) { return :early_showers }
+  if lost_later > lost_in_spell { return :later_showers }
+  if lost_in_spell == 0 { return :early_showers }
+  blame_the_walk(frames[..=before_spell], glade.ground)
+}
+
+// For a star that lost its spores in the longest spell: where it had got to in the frames before
+// it.
+fn blame_the_walk(walk: [Frame], ground: Ground) -> Verdict {
+  has_been_on_moss = walk.any(frame => not is_in_leaves(ground, frame.pose.position))
+  if has_been_on_moss and is_in_leaves(ground, walk[walk.size - 1].pose.position) {
     :went_past
-  } else if glade.ground.cover == :leaves {
+  } else if ground.cover == :leaves {
     :missed_clearing
   } else {
     :fell_short
@@ -141,11 +167,11 @@ pub fn advice(verdict: Verdict, goal: Int) -> Text {
     :too_little_rain => "There isn't enough rain here to free {goal.with_commas()} spores."
     :too_many_segments(allowed, used) =>
       "This glade allows {allowed} segments, and this star has {used}."
-    :stayed_put => "It hardly left the spot. Try a barb that pulls on one tip, and one that pushes on the tip opposite."
-    :stalled => "It hardly left the spot. Its rays may be too thick or too short to take a step, or its barbs may be working against one another."
-    :stayed_shut(covered, rainy) => "A ray covered the center for {covered.with_commas()} of the {rainy.with_commas()} minutes that it rained. Make it thinner or shorter."
-    :opened_early => "Early showers knocked spores into the leaves. One long, thick ray would keep the center covered."
-    :lost_later =>
+    :stayed_put(false) => "It hardly left the spot. Try a barb that pulls on one tip, and one that pushes on the tip opposite."
+    :stayed_put(true) => "It hardly left the spot. Its rays may be too thick or too short to take a step, or its barbs may be working against one another."
+    :kept_spores_in(covered, rainy) => "A ray covered the center for {covered.with_commas()} of the {rainy.with_commas()} minutes that it rained. Make it thinner or shorter."
+    :early_showers => "Early showers knocked spores into the leaves. One long, thick ray would keep the center covered."
+    :later_showers =>
       "Later showers knocked spores into the leaves. It needs to be on moss for those too."
     :went_past => "It reached open moss, but was back among leaves when the rain came. Slow it, or aim it elsewhere."
     :fell_short => "It was too near the leaves when the rain came. Thin, long rays take bigger steps, and barbs steer."

@@ -9,8 +9,8 @@ import ./starters { Starter, code_of }
 import ./strip { percent }
 
 expect outcome(solution(:oak), Glade.oak.setting()).verdict == :won
-expect outcome(all_rays("t1s"), Glade.oak.setting()).verdict == :stayed_put
-expect outcome(solution(:oak), Glade.showers.setting()).verdict == :opened_early
+expect outcome(all_rays("t1s"), Glade.oak.setting()).verdict == :stayed_put(false)
+expect outcome(solution(:oak), Glade.showers.setting()).verdict == :early_showers
 expect outcome(code_of(:inchling), Glade.oak.setting()).verdict == :fell_short
 
 test "a star that crosses the fairy ring's clearing went past it" {
@@ -33,9 +33,10 @@ test "no starter wins as it is" (starter: Starter, glade: Glade) {
   expect outcome(code_of(starter), glade.setting()).verdict != :won
 }
 
-test "a lid that lifts too late for the dry spell's rain stayed shut" {
+test "a lid that lifts too late for the dry spell's rain keeps its spores in" {
   legs = "t1st1st1st1st1i-t1st1st1st1st1i-t1st1st1st1st1s-t1st1st1st1st1o-t1st1st1st1st1o"
-  expect outcome("t4st4st4st4st4s-{legs}", Glade.drought.setting()).verdict is :stayed_shut(_, 280)
+  expect outcome("t4st4st4st4st4s-{legs}", Glade.drought.setting()).verdict
+    is :kept_spores_in(_, 280)
 }
 
 fn furthest_under_the_oak(code: Str) -> Text {
