@@ -1,4 +1,3 @@
-import widgets/shortcuts { Command }
 import widgets/tabs
 import widgets/toasts
 import widgets/tooltips
@@ -11,26 +10,8 @@ import ./timeline { Timeline }
 import ./undo_redo
 import ./workbench { Workbench }
 
-type Shortcut = undo | redo
-
-const commands = [
-  Command { id: Shortcut.undo, label: "Undo", keys: "mod+z" },
-  Command { id: Shortcut.redo, label: "Redo", keys: "mod+shift+z" },
-]
-
 view Page() {
-  var listener = shortcuts.Listener()
-
-  fn press(event: KeyEvent) {
-    // These work in a field too, where the browser's own undo knows nothing of the glade.
-    shortcut = @listener.press(KeyEvent { ..event, in_text_field: false }, commands) else return
-    match shortcut {
-      :undo => undo_redo.undo()
-      :redo => undo_redo.redo()
-    }
-  }
-
-  <div class="app dark" on.keydown={press(event)}>
+  <div class="app dark" on.keydown={undo_redo.hear_key(event)}>
     <header class="masthead">
       <h1>"Powered by Dew"</h1>
       <p>"Build an earthstar that walks on nothing but the weather."</p>

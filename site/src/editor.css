@@ -11,15 +11,16 @@ h3 small { margin-left: 8px; color: var(--lichen); font-size: 12px; font-weight:
 .fields > h3, .heading:has(h3) { padding-top: 8px; border-top: 1px solid var(--twig) }
 
 .heading { display: flex; align-items: center; justify-content: space-between; gap: 10px; white-space: nowrap }
-.heading > input, .heading > select { width: 104px }
+.heading > :global(:is(input, select)) { width: 104px }
 .hint { margin: 0; color: var(--lichen); font-size: 12px; line-height: 1.3; white-space: normal }
 .add { flex: none; border: 1px solid var(--twig); background: none }
 .add:hover { background: var(--twig) }
 
-input, select { width: 100%; min-width: 0; height: 30px; min-height: 0; padding-block: 0; padding-left: 8px; background-color: var(--soil); font-variant-numeric: tabular-nums }
-input { padding-right: 2px; color: var(--paper); font-size: var(--font-size) }
+/* The inputs come from fields.stet, so they take :global. */
+:where(.fields) :global(:is(input, select)) { width: 100%; min-width: 0; height: 30px; min-height: 0; padding-block: 0; padding-left: 8px; background-color: var(--soil); font-variant-numeric: tabular-nums }
+:where(.fields) :global(input) { padding-right: 2px; color: var(--paper); font-size: var(--font-size) }
 /* A field that's scrolled into view leaves room below it for a reason of three lines. */
-input, select { scroll-margin-block: 8px 96px }
+:where(.fields) :global(:is(input, select)) { scroll-margin-block: 8px 96px }
 .refusal { position: sticky; bottom: 8px; max-width: none; margin: 0 0 8px; padding: 8px 12px; border-radius: 8px; background: var(--sun); color: var(--soil); pointer-events: none }
 .refusal:empty { margin: -8px 0 0; padding: 0 }
 
@@ -34,15 +35,15 @@ input, select { scroll-margin-block: 8px 96px }
 .nights label { gap: 2px; white-space: nowrap }
 
 @media (max-width: 980px) {
-  input, select { height: 36px }
+  :where(.fields) :global(:is(input, select)) { height: 36px }
 }
 
 @media (max-width: 420px) {
   .editor { padding-inline: 8px }
   .rows > div { gap: 3px }
-  input, select { padding-left: 4px }
-  input[type="number"] { appearance: textfield }
-  input::-webkit-inner-spin-button { display: none }
+  :where(.fields) :global(:is(input, select)) { padding-left: 4px }
+  :where(.fields) :global(input[type="number"]) { appearance: textfield }
+  :where(.fields) :global(input)::-webkit-inner-spin-button { display: none }
 }
 
 @media (forced-colors: active) {

@@ -1,12 +1,12 @@
 // The panel where Your glade is laid out. It takes the workbench's place while it's open.
 import icons { Icon }
 import widgets/menus
-import widgets/shortcuts
 import ./editing
+import ./fields { Field, Number }
 import ./glade { Glade }
 import ./ground { Cover }
 import ./history
-import ./plan { Circle, Draft, Limit, Rainfall, copy_of, read_whole_number }
+import ./plan { Circle, Draft, Limit, Rainfall, copy_of }
 import ./plan_map { PlanMap }
 import ./refusal
 import ./strip { percent }
@@ -52,7 +52,7 @@ pub view Editor() {
         <Number
           label="Goal"
           number={editing.plan.goal}
-          limit={:goal}
+          rule={Limit.goal.reason}
           step={20}
           on.change={change(it => it.goal = value)}
         />
@@ -62,7 +62,7 @@ pub view Editor() {
         <Number
           label="Most segments"
           number={editing.plan.most_segments}
-          limit={:most_segments}
+          rule={Limit.most_segments.reason}
           on.change={change(it => it.most_segments = value)}
         />
       </div>
@@ -126,19 +126,19 @@ view Patches() {
         <Number
           label="{name}: east"
           number={patch.east}
-          limit={:patch_middle}
+          rule={Limit.patch_middle.reason}
           on.change={change(it => it.patches[at].east = value)}
         />
         <Number
           label="{name}: north"
           number={patch.north}
-          limit={:patch_middle}
+          rule={Limit.patch_middle.reason}
           on.change={change(it => it.patches[at].north = value)}
         />
         <Number
           label="{name}: radius"
           number={patch.radius}
-          limit={:patch_radius}
+          rule={Limit.patch_radius.reason}
           on.change={change(it => it.patches[at].radius = value)}
         />
         <Remove label="Remove patch {at + 1}" on.click={change(it => _ = it.patches.remove(at))}/>
@@ -160,7 +160,7 @@ view Nights() {
         <Number
           label="Night {night + 1}: dew"
           number={dew}
-          limit={:dew}
+          rule={Limit.dew.reason}
           on.change={change(it => it.dews[night] = value)}
         />
         <small>{describe_night(dew * percent)}</small>
@@ -212,7 +212,7 @@ view Showers() {
         <Number
           label="{name}: minutes"
           number={shower.minutes}
-          limit={:shower_steps}
+          rule={Limit.shower_steps.reason}
           step={5}
           on.change={change(it => it.showers[at].minutes = value)}
         />
@@ -226,62 +226,6 @@ view Showers() {
       <Icon name={icons.plus}/>"Add a shower"
     </button>
   </div>
-}
-
-// It shows `text`, which is what the glade has, except while there's typing that isn't yet entered.
-view Field(label: Str, text: Text, on.enter: Text, ...input) {
-  var typing: Text? = none
-  live id: HtmlName = "field-{label}"
-
-  task follow_glade {
-    restart on text
-
-    @typing = none
-  }
-
-  fn enter() {
-    typed = @typing.take() else return
-    on.enter(typed)
-    refusal.keep_in_view(@id)
-  }
-
-  fn press(event: KeyEvent) {
-    if @typing is none { return }
-    match shortcuts.keys_of(event) else "" {
-      "enter" => enter()
-      "mod+z" => {
-        @typing = none
-        event.prevent_default()
-        event.stop_propagation()
-      }
-      "mod+shift+z" if history.can_redo => @typing = none
-      else => {}
-    }
-  }
-
-  // The browser sends no change for typing that ends as it began, so Enter and blur are heard too.
-  <input
-    id={@id}
-    aria-label={label}
-    value={@typing else text}
-    on.input={@typing = value}
-    on.change={enter()}
-    on.blur={enter()}
-    on.keydown={press(event)}
-    ...
-  />
-}
-
-view Number(label: Str, number: Int, limit: Limit, step: Int = 1, on.change: Int) {
-  fn enter(typed: Str) {
-    if read_whole_number(typed) is some(whole) {
-      on.change(whole)
-    } else {
-      refusal.give("Write a whole number. {limit.reason}")
-    }
-  }
-
-  <Field type="number" label={label} step={step} text="{number}" on.enter={enter(value)}/>
 }
 
 view CoverChoice(label: Str, cover: Cover, on.change: Cover) {

@@ -114,12 +114,6 @@ pub proof fn limit_leaves_trials_alone(plan: Plan, other: Plan) {
   claim identical(setting_of(other).weather, setting_of(plan).weather)
 }
 
-// Such as "-70" or "12.0", but not "62.5".
-pub fn read_whole_number(text: Str) -> Int? {
-  (digits, fraction) = text.cut('.')
-  if (fraction else "").bytes.all(it => it == '0') { digits.to_int() } else { none }
-}
-
 pub fn whole(millimeters: F64) -> Int { millimeters.round().to_int() else panic("not a length") }
 
 pub fn copy_of(glade: Glade) -> Plan {

@@ -47,9 +47,6 @@ test "a change that goes just past a limit is given that limit's reason" {
   expect limit_after(it => it.showers = List.filled(7, it.showers[0])) == :shower_count
 }
 
-expect ["95", "-70", "12.0", "007"].map(it => read_whole_number(it)) == [95, -70, 12, 7]
-expect ["", "-", ".0", "62.5", "62.05", "1.0e1", "1e-1"].all(it => read_whole_number(it) is none)
-
 expect copy_of(:oak).code() == oak_code
 expect from_code(oak_code)?.most_segments == 30
 expect limited_to(12).code() == oak_code.replace("_rain.3780", "_segments.12_rain.3780")

@@ -7,7 +7,7 @@ import ./chosen
 import ./history
 import ./links
 import ./starters { Starter }
-import ./undo_redo
+import ./undo_redo { Shortcut }
 
 pub view Toolbar() {
   <StartFrom/>
@@ -20,7 +20,7 @@ pub view UndoAndShare() {
     class="ghost icon"
     aria-label="Undo"
     data-tip="Undo"
-    data-tip-keys="Ctrl+Z"
+    data-tip-keys={Shortcut.undo.caption}
     disabled={not history.can_undo}
     on.click={undo_redo.undo()}
   >
@@ -30,7 +30,7 @@ pub view UndoAndShare() {
     class="ghost icon"
     aria-label="Redo"
     data-tip="Redo"
-    data-tip-keys="Ctrl+Shift+Z"
+    data-tip-keys={Shortcut.redo.caption}
     disabled={not history.can_redo}
     on.click={undo_redo.redo()}
   >
