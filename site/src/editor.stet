@@ -6,6 +6,7 @@ import ./fields { Field, Number }
 import ./glade { Glade }
 import ./ground { Cover }
 import ./history
+import ./navigation
 import ./plan { Circle, Draft, Limit, Rainfall, copy_of }
 import ./plan_map { PlanMap }
 import ./refusal
@@ -24,19 +25,12 @@ fn change(make_change: fn(edit Draft)) {
   }
 }
 
-// On a narrow screen the editor is far below its button, and the focus brings each into view.
-pub fn toggle() {
-  if refusal.holds_editor() { return }
-  editing.toggle()
-  Window.focus(if editing.is_open { "editor" } else { "edit-glade" })
-}
-
 pub view Editor() {
   <section class="editor" aria-label="Glade editor">
     <header>
       <h2 id="editor" tabindex="-1">"Your glade"</h2>
       <UndoAndShare/>
-      <button class="primary small" on.click={toggle()}>"Done"</button>
+      <button class="primary small" on.click={navigation.toggle_editor()}>"Done"</button>
     </header>
     <PlanMap on.refuse={refusal.give(value.reason)}/>
     <div class="fields">

@@ -5,10 +5,9 @@ import ./bests
 import ./camera { bounds }
 import ./chosen
 import ./editing
-import ./editor
 import ./links
+import ./navigation
 import ./playback
-import ./refusal
 import ./scene { track }
 import ./space { Point }
 
@@ -19,7 +18,7 @@ pub view GladeTabs() {
     aria-label="Glades"
     items={chosen.listed_places}
     selected={chosen.place}
-    on.select={if not refusal.holds_editor() { playback.move_to(value) }}
+    on.select={navigation.go_to(value)}
   >
     view label(place) {
       {place.title()}
@@ -48,7 +47,7 @@ pub view Brief() {
         id="edit-glade"
         class="small"
         aria-pressed={editing.is_open}
-        on.click={editor.toggle()}
+        on.click={navigation.toggle_editor()}
       >
         <Icon name={icons.pencil}/>
         "Edit the glade"

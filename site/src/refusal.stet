@@ -4,9 +4,8 @@ import ./editing
 
 pub var reason = ""
 
-// Whether the latest press of a key or a pointer gave the reason, so that it hasn't been read. A
-// click anywhere enters what was being typed, and mustn't go on to take the reason away.
-var is_unread = false
+// Whether the latest press of a key or a pointer gave the reason, so that it hasn't been read.
+pub var is_unread = false
 
 var is_pointer_down = false
 
@@ -29,8 +28,7 @@ task forget {
 
 pub fn give(why: Str) { (@reason, @is_unread) = (why, true) }
 
-// Whether a click has to leave the editor on show, which the next one then won't.
-pub fn holds_editor() -> Bool { replace(edit @is_unread, false) }
+pub fn mark_read() { @is_unread = false }
 
 // For a field that has just been entered. If that was refused, it's scrolled clear of the reason.
 pub fn keep_in_view(field: HtmlName) {
