@@ -1,10 +1,11 @@
 import widgets/tabs
 import widgets/toasts
 import widgets/tooltips
+import ./brief { Brief }
 import ./controls { Controls }
 import ./editing
 import ./editor { Editor }
-import ./glades { Brief, GladeTabs }
+import ./glade_tabs { GladeTabs }
 import ./stage { Stage }
 import ./timeline { Timeline }
 import ./undo_redo

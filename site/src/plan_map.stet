@@ -1,8 +1,8 @@
 // The editor's large map, where patches are dragged. It shows the whole trial at any moment.
 import ./camera { bounds }
 import ./editing
-import ./glades { GroundOnMap, corners_of_patches }
 import ./ground { Ground }
+import ./map_ground { GroundOnMap, corners_of_patches }
 import ./plan { Draft, Limit, furthest, whole }
 import ./playback
 import ./scene { track }

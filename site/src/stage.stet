@@ -3,7 +3,6 @@ import browser
 import ./bench
 import ./camera { Camera, Overlays }
 import ./chosen
-import ./glades { GladeMap }
 import ./paint/color { Color }
 import ./paint/earthstar { paint_ray_name, paint_shadow, paint_star }
 import ./paint/leaves { Litter, oak_leaf_tile }
@@ -17,6 +16,7 @@ import ./picking { ray_at }
 import ./playback
 import ./results { Report }
 import ./scene { Scene }
+import ./small_map { SmallMap }
 import ./weather { clock_text }
 
 // The canvas's size on the screen, in the device's pixels.
@@ -145,7 +145,7 @@ pub view Stage() {
       if playback.frame.is_covered { "Center covered" } else { "Center open" }
     </p>
     <div class="corner">
-      if not playback.is_over or chosen.place.keeps_map() { <GladeMap/> }
+      if not playback.is_over or chosen.place.keeps_map() { <SmallMap/> }
     </div>
     <div class="ending" role="status">
       if playback.is_over { <Report/> }

@@ -1,6 +1,6 @@
 import random
 import ./glade { Glade }
-import ./ground { Cover, Ground, Patch }
+import ./ground { Cover, Patch }
 import ./helpers/sample_glades { oak_with, patch }
 import ./helpers/sample_stars { all_rays, long_stilt, solution, star, stilt, strider, walker }
 import ./helpers/trials { frames_of, outcome }

@@ -1,31 +1,13 @@
-import test_tabs { css, open_blank_tab, role, wait }
+import test_tabs { css, open_blank_tab }
 import ./glade { Glade }
 import ./helpers/maps { expect_map_of }
-import ./helpers/page { clock, figures, goal_line, open_page }
+import ./helpers/page { figures, open_page }
 import ./helpers/sample_glades { drawn_plan }
 import ./helpers/sample_stars { strider }
 import ./helpers/saved { come_back_to }
 import ./plan { setting_of }
 
 with test_tabs
-
-test "moving to another glade stops the time-lapse, and shows that glade's goal and rain" {
-  tab = open_page()
-  tab.click("Run the time-lapse")
-  wait(1s)
-  tab.click(role(:tab, "April showers"))
-  wait(1s)
-  expect clock(tab) == "Day 2, 06:35 · Dew" and tab.is_visible("Run the time-lapse")
-  expect goal_line(tab) == "Goal: 900 spores beyond the leaves"
-  expect tab.count(css("rect.rain")) == 4
-}
-
-test "choosing the glade that's already open changes nothing" {
-  tab = open_page()
-  tab.type("Time", "553")
-  tab.click(role(:tab, "Under the oak"))
-  expect clock(tab) == "Day 3, 15:05 · Rain"
-}
 
 test "the map has north at the top, and shows only the track so far" {
   tab = open_page()
