@@ -5,11 +5,11 @@ import ./bench
 import ./chosen
 import ./design { Design }
 import ./editing
-import ./glade { Setting }
 import ./history
 import ./place { Place, places }
 import ./playback
 import ./scored { Scored, beats }
+import ./setting { Setting }
 
 // `star` is a design's code. The rules may have changed since it scored `spores`, so that's never
 // used, but an older version of the page can't read a best without it.

@@ -278,9 +278,9 @@ fn saved_plan(tab: BrowserTab) -> Plan {
 // Whether the star that's saved for Your glade scores there within the limit, and what it scores.
 fn saved_standing(tab: BrowserTab) -> (Bool, Int) {
   entries = json.decode<Map<Text, SavedBest>>(saved_bests(tab) else "")
-  (design, glade) = (star(entries.get("yours")?.star else ""), setting_of(saved_plan(tab)))
-  spores = frames_of(design, glade)[last_step].sac.beyond
-  (spores > 0 and design.segment_count() <= glade.most_segments, spores)
+  (design, setting) = (star(entries.get("yours")?.star else ""), setting_of(saved_plan(tab)))
+  spores = frames_of(design, setting)[last_step].sac.beyond
+  (spores > 0 and design.segment_count() <= setting.most_segments, spores)
 }
 
 type Press = change_limit | change_star | toggle_editor | undo | redo

@@ -93,24 +93,24 @@ fn closing_shot(
   height: F64,
   overlays: Overlays,
 ) -> Camera {
-  places = track(frames, last_step)
+  trail = track(frames, last_step)
   without_map = Overlays { top: overlays.top, bottom: overlays.bottom }
   if place == :given(:ring) {
-    return showing(places + [clearing], width, height, without_map)
+    return showing(trail + [clearing], width, height, without_map)
   }
 
   // Aiming a little low is usually enough to keep the star clear of the report.
-  usual = showing(places, width, height, Overlays { bottom: 0.14 })
-  end = places[places.size - 1]
+  usual = showing(trail, width, height, Overlays { bottom: 0.14 })
+  end = trail[trail.size - 1]
   (_, lowest) = usual.project(end.minus(Point { y: star_reach }))
   shot = if lowest <= height * (1.0 - overlays.bottom) {
     usual
   } else {
-    showing(places, width, height, without_map)
+    showing(trail, width, height, without_map)
   }
 
   if place.keeps_map() and is_behind_map(end, shot, overlays) {
-    showing(places, width, height, overlays)
+    showing(trail, width, height, overlays)
   } else {
     shot
   }

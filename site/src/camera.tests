@@ -50,8 +50,8 @@ test "any star ends up above the report, and so does all of the clearing" (
 
 test "in a glade that was made, any star ends up clear of the map too" (rays: [Ray; 6], seed: u32) {
   set_time_limit(120s)
-  glade = setting_of(drawn_plan(seed))
-  frames = frames_of(Design { rays }, glade)
+  setting = setting_of(drawn_plan(seed))
+  frames = frames_of(Design { rays }, setting)
   scene = Scene.at(frames, F64(last_step))
   sights = scene.lines.flat_map(line => line.map(point => scene.pose.place(point)))
   for (width, bottom) in [(300.0, 0.0), (600.0, 0.35), (1400.0, 0.35)] {

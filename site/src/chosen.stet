@@ -1,9 +1,9 @@
 // Which of the seven tabs is chosen, and the glade that's behind each.
 import storage
-import ./glade { Setting }
 import ./history
 import ./place { Place, places }
 import ./plan { setting_of }
+import ./setting { Setting }
 import ./their_glade
 
 live saved_place = storage.slot("dew.glade", "")

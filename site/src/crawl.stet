@@ -54,8 +54,8 @@ pub data Foot { from: Point, to: Point, outward: Point, barb: Barb }
 
 // A ray's first point is on the smooth hub, and each segment in turn has the next `pieces` points.
 spec fn has_barb_of_its_segment(foot: Foot, strips: [Strip], at: Int) -> Bool {
-  (if at == 0 { foot.barb == :smooth }) and every place, strip in strips {
-    if place * pieces < at <= (place + 1) * pieces { foot.barb == strip.segment.barb }
+  (if at == 0 { foot.barb == :smooth }) and every index, strip in strips {
+    if index * pieces < at <= (index + 1) * pieces { foot.barb == strip.segment.barb }
   }
 }
 

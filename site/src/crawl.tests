@@ -48,13 +48,13 @@ test "a barb that pushes slides as the star stands, and moves it away as it lies
 }
 
 test "a barb is on the three points of the segment that it was put on, and on no others" {
-  (ray, place) = (each(0..6), each(0..4))
+  (ray, index) = (each(0..6), each(0..4))
   var rays = List.filled(6, List.filled(4, Strip { segment: Segment {} }))
-  rays[ray][place].segment.barb = :push
+  rays[ray][index].segment.barb = :push
   lines = skeleton(rays)
 
   // Each ray has thirteen points, the first of which is on the hub.
-  first = 13 * ray + 3 * place + 1
+  first = 13 * ray + 3 * index + 1
   for at, foot in feet(rays, lines, lines) {
     expect foot.barb == if first <= at < first + 3 { :push } else { :smooth }
   }

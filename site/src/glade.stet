@@ -1,21 +1,10 @@
-// The places where a star can be set down. It always starts at the origin.
+// The five glades that come with the game. In each, the star starts at the origin.
 import math { tau }
-import ./design { Design, longest_ray, ray_count }
 import ./ground { Ground, Patch, is_on_moss }
+import ./setting { Setting, no_segment_limit }
 import ./space { Point }
 import ./strip { percent }
 import ./weather { Shower, Weather, hour, night_count }
-
-// All that a trial is played in and judged by, in one of these glades or in one that was made.
-// `goal` is how many spores have to land beyond the leaves, from a star of up to `most_segments`.
-pub data Setting { ground: Ground, weather: Weather, goal: Int, most_segments: Int }
-
-// No star can have more segments than this.
-pub const no_segment_limit = ray_count * longest_ray
-
-pub fn Setting.limits_segments(self) -> Bool { @most_segments < no_segment_limit }
-
-pub fn Setting.allows(self, design: Design) -> Bool { design.segment_count() <= @most_segments }
 
 pub table Glade | title: Str       | goal: Int {
   oak           | "Under the oak"  | 800

@@ -11,7 +11,7 @@ test "every glade can be won, but not by staying put" (glade: Glade) {
 // Saved bests and shared links rely on these staying as they are, so they were recorded from the
 // game. If one has to change, the bests that players have saved change with it.
 test "the same star always does the same thing in the same glade" {
-  (glade, beyond, place) = each(
+  (glade, beyond, end) = each(
     (Glade.oak, 900, Point { x: 174.79 }),
     (Glade.gap, 940, Point { y: 224.25 }),
     (Glade.drought, 980, Point { x: -232.88 }),
@@ -19,7 +19,7 @@ test "the same star always does the same thing in the same glade" {
     (Glade.ring, 1000, Point { x: 184.58, y: -56.54 }),
   )
   last = frames_of(star(solution(glade)), glade.setting())[last_step]
-  expect last.sac.beyond == beyond and last.pose.position.distance_to(place) < 0.01
+  expect last.sac.beyond == beyond and last.pose.position.distance_to(end) < 0.01
 }
 
 test "speed alone doesn't beat the April showers" {

@@ -1,7 +1,8 @@
 // A glade that a player has made. It's all in whole numbers, so that its code loses nothing.
 import ./design { ray_count }
-import ./glade { Glade, Setting, no_segment_limit, sun }
+import ./glade { Glade, sun }
 import ./ground { Cover, Ground, Patch }
+import ./setting { Setting, no_segment_limit }
 import ./space { Point }
 import ./strip { Moisture, percent, step_minutes }
 import ./weather { Shower, Weather, day, hour, night_count }

@@ -16,8 +16,8 @@ test "a copy of the fairy ring is rounded to whole millimeters, and is won by th
   expect ring.patches[1..].map(it => (it.cover, it.radius)) == List.filled(9, (Cover.leaves, 88))
   expect ring.patches.has(circle(:leaves, 0, 0, 88))
     and ring.patches.has(circle(:leaves, 5, -93, 88))
-  glade = setting_of(ring)
-  expect outcome(solution(:ring), glade).score == 1000
+  setting = setting_of(ring)
+  expect outcome(solution(:ring), setting).score == 1000
 }
 
 fn limit_after(change: fn(edit Draft)) -> Limit? {
@@ -98,14 +98,14 @@ test "any star's trial in any glade has a verdict, and is never won with too lit
 ) {
   set_time_limit(120s)
   plan = drawn_plan(seed)
-  glade = setting_of(plan)
-  frames = frames_of(Design { rays }, glade)
+  setting = setting_of(plan)
+  frames = frames_of(Design { rays }, setting)
   wet_minutes = List
     .filled_by(6 * day, minute => minute)
     .count(minute => { plan.showers.any(it => 0 <= minute - it.starts < it.minutes) })
 
   expect 1000 - frames[last_step].sac.held <= 4 * wet_minutes
-  expect (judge(frames, glade) == :too_little_rain) == (4 * wet_minutes < plan.goal)
+  expect (judge(frames, setting) == :too_little_rain) == (4 * wet_minutes < plan.goal)
 }
 
 test "a limit on segments changes no trial, and no verdict but on a star that's over it" (
@@ -114,17 +114,17 @@ test "a limit on segments changes no trial, and no verdict but on a star that's 
 ) {
   set_time_limit(120s)
   (design, plan) = (Design { rays }, drawn_plan(seed))
-  (glade, free) = (setting_of(plan), setting_of(Draft { ..plan, most_segments: 30 }))
+  (setting, free) = (setting_of(plan), setting_of(Draft { ..plan, most_segments: 30 }))
   frames = frames_of(design, free)
-  expect frames_of(design, glade) == frames
+  expect frames_of(design, setting) == frames
 
   // A segment is three letters of a star's code.
   count = design.code().replace("-", "").size / 3
   usual = judge(frames, free)
   expect usual is not :too_many_segments(_, _)
   if count <= plan.most_segments or usual == :too_little_rain {
-    expect judge(frames, glade) == usual
+    expect judge(frames, setting) == usual
   } else {
-    expect judge(frames, glade) == :too_many_segments(plan.most_segments, count)
+    expect judge(frames, setting) == :too_many_segments(plan.most_segments, count)
   }
 }

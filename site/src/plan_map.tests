@@ -37,11 +37,11 @@ test "a press takes the nearest middle in reach, or else the newest patch that i
 test "the map shows the whole track and every puff from the first, with leaves where they're lost" {
   set_time_limit(120s)
   plan = each(copy_of(:oak), copy_of(:ring), drawn_plan(5))
-  glade = setting_of(plan)
-  frames = frames_of(star(walker), glade)
+  setting = setting_of(plan)
+  frames = frames_of(star(walker), setting)
   tab = open_editor(plan: plan)
   tab.type("Time", "0")
-  expect_map_of(tab, glade.ground, map: ".plan-map")
+  expect_map_of(tab, setting.ground, map: ".plan-map")
   end = frames[last_step].pose.position
   expect (tab.attribute(css(".plan-map .track"), "points") else "").ends_with(
     " {end.x.round()},{end.y.round()}"

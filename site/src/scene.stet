@@ -41,13 +41,13 @@ fn moisture_between(before: Moisture, after: Moisture, share: F64) -> Moisture {
   mix(F64(before), F64(after), share).round().to_int_clamped(0, soaked)
 }
 
-// The places where the star has been up to this step, without those where it only sat.
+// The points where the star has been up to this step, without those where it only sat.
 pub fn track(frames: [Frame], step: Step) -> List<Point> {
-  var places: List<Point> = [Point {}]
+  var points: List<Point> = [Point {}]
   for at, frame in frames[..=step] {
-    place = Point { ..frame.pose.position, z: 0.0 }
-    if at == step or place.distance_to(places[places.size - 1]) >= 2.0 { places.push(place) }
+    point = Point { ..frame.pose.position, z: 0.0 }
+    if at == step or point.distance_to(points[points.size - 1]) >= 2.0 { points.push(point) }
   }
 
-  places
+  points
 }

@@ -2,7 +2,7 @@ import math { tau }
 import test_tabs { BoundingBox, BrowserTab, TestColor, css, open_blank_tab, role }
 import ./camera { ground_squash }
 import ./design { Bearing }
-import ./glade { Glade, Setting, clearing }
+import ./glade { Glade, clearing }
 import ./ground { is_in_leaves }
 import ./helpers/maps { expect_map_of }
 import ./helpers/page { figures, open_page }
@@ -12,6 +12,7 @@ import ./helpers/saved { come_back_to }
 import ./helpers/trials { frames_of }
 import ./place { Place }
 import ./plan { Rainfall, copy_of, setting_of }
+import ./setting { Setting }
 import ./shape { pore }
 import ./space { Point }
 import ./starters { Starter }
@@ -81,9 +82,9 @@ fn spots_across(camera: Camera) -> List<Point> {
   })
 }
 
-fn expect_picture_of(tab: BrowserTab, place: Place, glade: Setting) {
-  ground = glade.ground
-  frames = frames_of(star(strider), glade)
+fn expect_picture_of(tab: BrowserTab, place: Place, setting: Setting) {
+  ground = setting.ground
+  frames = frames_of(star(strider), setting)
   for step in [1100, last_step] {
     tab.type("Time", "{step}")
     camera = camera_of(tab, frames, place)
@@ -226,13 +227,13 @@ test "in a glade that was made, the map stays at the end, with a far clearing an
 
 test "whichever way a star walks, in any window, the map at the end hides neither it nor the report" {
   set_time_limit(240s)
-  glade = setting_of(far_clearing)
+  setting = setting_of(far_clearing)
   code = each(strider, walker)
   var design = star(code)
   tab = open_page("/?star={code}&glade={far_clearing.code()}")
   tab.click("Skip to the end")
   for _ in Bearing.all {
-    frames = frames_of(design, glade)
+    frames = frames_of(design, setting)
     for (width, height) in windows {
       tab.resize(width, height)
       camera = camera_of(tab, frames, :theirs)
@@ -270,8 +271,8 @@ test "spores are drawn where they landed, and are gold only beyond the leaves" {
 test "spores from rain in the last five minutes have landed by the end" {
   var plan = plan_with(:moss, [])
   plan.showers = [Rainfall { starts: minute_of(last_step - 1), minutes: 5 }]
-  (glade, code) = (setting_of(plan), all_rays("t1s"))
-  frames = frames_of(star(code), glade)
+  (setting, code) = (setting_of(plan), all_rays("t1s"))
+  frames = frames_of(star(code), setting)
   tab = open_blank_tab()
   come_back_to(tab, code, :yours, plan: plan)
   tab.click("Skip to the end")

@@ -1,9 +1,10 @@
 import ./design { Ray }
-import ./glade { Glade, Setting }
+import ./glade { Glade }
 import ./helpers/sample_glades { drawn_plan, oak_with, open_moss, patch }
 import ./helpers/sample_stars { all_rays, star, thin }
 import ./helpers/trials { frames_of }
 import ./plan { setting_of }
+import ./setting { Setting }
 import ./strip { Barb, soaked }
 import ./weather { Shower }
 
@@ -102,10 +103,10 @@ test "a trial that's moved to other ground is just as if it had been run there" 
   other_seed: u32,
 ) {
   set_time_limit(120s)
-  (glade, other) = (setting_of(drawn_plan(seed)), setting_of(drawn_plan(other_seed)).ground)
-  frames = frames_of(Design { rays }, glade)
+  (setting, other) = (setting_of(drawn_plan(seed)), setting_of(drawn_plan(other_seed)).ground)
+  frames = frames_of(Design { rays }, setting)
   expect on_other_ground(frames, other)
-    == frames_of(Design { rays }, Setting { ..glade, ground: other })
+    == frames_of(Design { rays }, Setting { ..setting, ground: other })
 }
 
 // How many centimeters east a star ends up under the oak, when its rays stand on their fourth

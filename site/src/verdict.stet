@@ -1,8 +1,8 @@
 // How a trial went, and what the player might try next.
 import ./design { ray_count }
-import ./glade { Setting }
 import ./ground { Ground, is_in_leaves }
 import ./sac { spores_at_first, spores_in_a_puff }
+import ./setting { Setting }
 import ./space { Point }
 import ./strip { step_minutes }
 import ./trial { Frame, Step, first_minute, last_step, minute_of }
@@ -34,7 +34,7 @@ const spot_radius = 25.0
 fn step_before(minute: Int) -> Step { (minute - first_minute) / step_minutes - 1 }
 
 // How many can be lost or still held in a trial that meets the goal.
-fn spare_spores(glade: Setting) -> Int { spores_at_first - glade.goal }
+fn spare_spores(setting: Setting) -> Int { spores_at_first - setting.goal }
 
 fn rainy_steps(weather: Weather) -> List<Step> {
   List.filled_by<Step>(last_step, i => i + 1).filter(step => weather.is_raining(minute_of(step)))
@@ -49,21 +49,21 @@ spec fn lost_before(frames: [Frame], minute: Int) -> Int {
   frames.get((minute - first_minute) / step_minutes - 1)?.sac.in_leaves else 0
 }
 
-pub fn judge(frames: [Frame], glade: Setting) -> Verdict {
+pub fn judge(frames: [Frame], setting: Setting) -> Verdict {
   require frames.size == last_step + 1
-  spec has_met_goal = frames[last_step].sac.beyond >= glade.goal
+  spec has_met_goal = frames[last_step].sac.beyond >= setting.goal
   spec segments = frames[0].rays.sum(strips => strips.size)
-  claim (result == :won) == (has_met_goal and segments <= glade.most_segments)
+  claim (result == :won) == (has_met_goal and segments <= setting.most_segments)
 
   // No star is blamed for losing where there's too little rain for any to win.
   claim (result == :too_little_rain)
-    == (not has_met_goal and most_freed(glade.weather) < glade.goal)
+    == (not has_met_goal and most_freed(setting.weather) < setting.goal)
 
   // Anywhere else, a star that's over the limit is told so, with the right numbers.
   claim (result is :too_many_segments(_, _))
-    == (result != :too_little_rain and segments > glade.most_segments)
+    == (result != :too_little_rain and segments > setting.most_segments)
   claim if result is :too_many_segments(most, count) {
-    most == glade.most_segments and count == segments
+    most == setting.most_segments and count == segments
   }
 
   spec is_to_blame = result is not :won | :too_little_rain | :too_many_segments(_, _)
@@ -76,17 +76,17 @@ pub fn judge(frames: [Frame], glade: Setting) -> Verdict {
   // the star never left the spot.
   spec released = frames[last_step].sac.beyond + frames[last_step].sac.in_leaves
   claim (result is :too_little_rain | :too_many_segments(_, _) | :stayed_put(_))
-    or (result is :kept_spores_in(_, _)) == (released < glade.goal)
+    or (result is :kept_spores_in(_, _)) == (released < setting.goal)
 
-  spec spell = glade.weather.longest_spell() else Shower { starts: 0, ends: 0 }
+  spec spell = setting.weather.longest_spell() else Shower { starts: 0, ends: 0 }
   spec lost_early = lost_before(frames, spell.starts)
   spec lost_in_spell = lost_before(frames, spell.ends) - lost_early
   spec lost_later = frames[last_step].sac.in_leaves - lost_before(frames, spell.ends)
 
   // Failing those, early showers are blamed when they left too few spores to meet the goal. Next,
   // later ones are when they lost more than the longest spell, and else early ones if it lost none.
-  spec has_lost_them = is_to_blame and not has_stayed and released >= glade.goal
-  spec is_lost_early = spores_at_first - lost_early < glade.goal
+  spec has_lost_them = is_to_blame and not has_stayed and released >= setting.goal
+  spec is_lost_early = spores_at_first - lost_early < setting.goal
   claim (result == :later_showers)
     == (has_lost_them and not is_lost_early and lost_later > lost_in_spell)
   claim (result == :early_showers)
@@ -101,41 +101,44 @@ pub fn judge(frames: [Frame], glade: Setting) -> Verdict {
 
   // Getting further from the leaves is no help on a ground of leaves, and a ground of moss has no
   // clearing.
-  claim if glade.ground.cover == :leaves {
+  claim if setting.ground.cover == :leaves {
     result != :fell_short
   } else {
     result != :missed_clearing
   }
 
   sac = frames[last_step].sac
-  if sac.beyond < glade.goal and most_freed(glade.weather) < glade.goal { return :too_little_rain }
+  if sac.beyond < setting.goal and most_freed(setting.weather) < setting.goal {
+    return :too_little_rain
+  }
+
   used = frames[0].rays.sum(strips => strips.size)
-  if used > glade.most_segments { return :too_many_segments(glade.most_segments, used) }
-  if sac.beyond >= glade.goal { return :won }
+  if used > setting.most_segments { return :too_many_segments(setting.most_segments, used) }
+  if sac.beyond >= setting.goal { return :won }
   if frames.all(frame => frame.pose.position.distance_to(Point {}) < spot_radius) {
     return :stayed_put(has_opposed_tips(frames[0]))
   }
 
-  if sac.held > spare_spores(glade) {
-    rainy = rainy_steps(glade.weather)
+  if sac.held > spare_spores(setting) {
+    rainy = rainy_steps(setting.weather)
     covered = rainy.count(step => frames[step].is_covered)
     return :kept_spores_in(covered * step_minutes, rainy.size * step_minutes)
   }
 
-  blame_lost_spores(frames, glade)
+  blame_lost_spores(frames, setting)
 }
 
 // For a star that released enough spores, but lost too many: which rain they were lost in.
-fn blame_lost_spores(frames: [Frame], glade: Setting) -> Verdict {
-  spell = glade.weather.longest_spell() else panic("there's rain enough for the goal")
+fn blame_lost_spores(frames: [Frame], setting: Setting) -> Verdict {
+  spell = setting.weather.longest_spell() else panic("there's rain enough for the goal")
   (before_spell, end_of_spell) = (step_before(spell.starts), step_before(spell.ends))
   lost_early = frames[before_spell].sac.in_leaves
   lost_in_spell = frames[end_of_spell].sac.in_leaves - lost_early
   lost_later = frames[last_step].sac.in_leaves - frames[end_of_spell].sac.in_leaves
-  if lost_early > spare_spores(glade) { return :early_showers }
+  if lost_early > spare_spores(setting) { return :early_showers }
   if lost_later > lost_in_spell { return :later_showers }
   if lost_in_spell == 0 { return :early_showers }
-  blame_the_walk(frames[..=before_spell], glade.ground)
+  blame_the_walk(frames[..=before_spell], setting.ground)
 }
 
 // For a star that lost its spores in the longest spell: where it had got to in the frames before

@@ -105,9 +105,9 @@ test "a ground of leaves gets the fairy ring's words, and its newest patch decid
 
 test "dry nights shorten a walk" {
   (fifth, centimeters) = each((100, "20.3"), (70, "15.4"))
-  var glade = Glade.oak.setting()
-  glade.weather.dews = [100 * percent, 5 * percent, 5 * percent, 100 * percent, fifth * percent]
-  end = outcome(walker, glade)
+  var setting = Glade.oak.setting()
+  setting.weather.dews = [100 * percent, 5 * percent, 5 * percent, 100 * percent, fifth * percent]
+  end = outcome(walker, setting)
   expect end.score == 820
     and end.centimeters == centimeters
     and end.told.starts_with("The spores are away")
@@ -157,8 +157,8 @@ test "a short shower after the long rain doesn't make that an early one" {
 test "of two spells that are as long, the later is the rain, even if it's made of two showers" {
   later = [Shower.at(5, 14, 60), Shower.at(5, 13, 60)]
   (minutes, words) = each((120, "Early showers"), (125, "It was too near the leaves"))
-  glade = oak_with(showers: later[..] + [Shower.at(2, 1, minutes)], goal: 800)
-  expect outcome(walker, glade).told.starts_with(words)
+  setting = oak_with(showers: later[..] + [Shower.at(2, 1, minutes)], goal: 800)
+  expect outcome(walker, setting).told.starts_with(words)
 }
 
 test "a star at the limit is judged as ever, and one that's over it is told just that" {
@@ -177,19 +177,19 @@ test "a star at the limit is judged as ever, and one that's over it is told just
 }
 
 test "too little rain comes before too many segments" {
-  glade = oak_with(showers: [], most_segments: 12)
-  expect outcome(code_of(:inchling), glade).told
+  setting = oak_with(showers: [], most_segments: 12)
+  expect outcome(code_of(:inchling), setting).told
     == "There isn't enough rain here to free 800 spores."
 }
 
 // A glade with full dews, and these showers and this ground, as a link gives them.
-fn glade_with(goal: Int, rest: Str) -> Setting {
+fn setting_with(goal: Int, rest: Str) -> Setting {
   setting_of(from_code("goal.{goal}_dew.100.100.100.100.100_{rest}") else panic("not a glade"))
 }
 
 test "a ray that kept spores in is blamed for its minutes in all the showers" {
-  glade = glade_with(800, "rain.1680.120_rain.3720.40_rain.5160.40_on.moss")
-  end = outcome(walker, glade)
+  setting = setting_with(800, "rain.1680.120_rain.3720.40_rain.5160.40_on.moss")
+  end = outcome(walker, setting)
   expect end.score == 640
   expect end.told
     == "A ray covered the center for 40 of the 200 minutes that it rained. Make it thinner or shorter."
@@ -202,20 +202,20 @@ test "a ray that kept spores in is blamed for its minutes in all the showers" {
 }
 
 test "a star that loses its spores after the longest spell is told of later showers" {
-  glade = glade_with(600, "rain.3240.100_rain.6120.90_rain.7320.90_moss.100.0.70_on.leaves")
-  end = outcome(walker, glade)
+  setting = setting_with(600, "rain.3240.100_rain.6120.90_rain.7320.90_moss.100.0.70_on.leaves")
+  end = outcome(walker, setting)
   expect end.score == 520
   expect end.told
     == "Later showers knocked spores into the leaves. It needs to be on moss for those too."
 }
 
 test "a star that loses spores only before the longest spell is told of early showers" {
-  end = outcome(walker, glade_with(800, "rain.1680.40_rain.6120.180_leaves.0.0.95_on.moss"))
+  end = outcome(walker, setting_with(800, "rain.1680.40_rain.6120.180_leaves.0.0.95_on.moss"))
   expect end.score == 720 and end.told.starts_with("Early showers knocked spores into the leaves.")
 }
 
 // A few short showers, and a few patches that a star can reach.
-fn showery_glade(edit rng: random.Rng) -> Setting {
+fn showery_setting(edit rng: random.Rng) -> Setting {
   showers = List.filled_by(2 + rng.below(3), _ => {
     Shower.at(2 + rng.below(4), rng.below(24), 20 * (1 + rng.below(9)))
   })
@@ -233,16 +233,16 @@ test "in glades with several showers, what the advice says happened did happen" 
   set_time_limit(120s)
   var rng = random.new(1), openings = Set<Text>()
   for _ in 0..300 {
-    glade = showery_glade(edit rng)
+    setting = showery_setting(edit rng)
     code = [walker, stilt, code_of(:inchling), solution(:showers)[..]][rng.below(4)]
-    frames = frames_of(star(code), glade)
-    spell = glade.weather.longest_spell() else panic("no rain")
+    frames = frames_of(star(code), setting)
+    spell = setting.weather.longest_spell() else panic("no rain")
 
     // This goes by the puffs, and by the minute that each fell in.
     var early = 0, during = 0, later = 0, rainy = 0, covered = 0
     for step, frame in frames {
       minute = minute_of(step)
-      if not glade.weather.is_raining(minute) { continue }
+      if not setting.weather.is_raining(minute) { continue }
       rainy += 5
       if frame.is_covered { covered += 5 }
       lost = if frame.puff is some(puff) and puff.is_in_leaves { puff.count } else { 0 }
@@ -255,7 +255,7 @@ test "in glades with several showers, what the advice says happened did happen" 
       }
     }
 
-    told = advice(judge(frames, glade), glade.goal)
+    told = advice(judge(frames, setting), setting.goal)
     if told.contains("when the rain came") { expect during > 0 and during >= later }
     if told.starts_with("Early showers") { expect early > 0 }
     if told.starts_with("Later showers") { expect later > during }

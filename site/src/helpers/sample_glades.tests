@@ -1,8 +1,9 @@
 // The glades that tests share: settings for the rules, and plans for the page.
 import random
-import ../glade { Glade, Setting }
+import ../glade { Glade }
 import ../ground { Cover, Ground, Patch }
 import ../plan { Circle, Draft, Plan, Rainfall, copy_of }
+import ../setting { Setting }
 import ../space { Point }
 import ../weather { Shower, Weather }
 

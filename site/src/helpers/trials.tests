@@ -1,6 +1,6 @@
 // Running a star's trial, with no page.
 import ../design { Design }
-import ../glade { Setting }
+import ../setting { Setting }
 import ../space { Point }
 import ../trial { Frame, last_step, run }
 import ../verdict { Verdict, advice, judge }

@@ -39,8 +39,8 @@ pub fn paint_track(pen: Pen, camera: Camera, frames: [Frame], scene: Scene, badg
   }
 }
 
-fn paint_marker(pen: Pen, place: Point, day_number: Int, zoom: F64) {
-  (x, y) = flatten(Point { ..place, z: 0.0 })
+fn paint_marker(pen: Pen, spot: Point, day_number: Int, zoom: F64) {
+  (x, y) = flatten(Point { ..spot, z: 0.0 })
   paint_badge(pen, x, y, "{day_number}", zoom, face: chalk, ink: "#22301c")
 }
 
