@@ -135,7 +135,7 @@ pub view PlanMap(on.refuse: Limit) {
         for at, puff in @puffs key at {
           <circle
             class="puff"
-            class.lost={puff.is_in_leaves}
+            class.lost={puff.is_lost}
             cx={puff.lands.x}
             cy={puff.lands.y}
             r={0.55 * unit}

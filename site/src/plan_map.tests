@@ -46,7 +46,7 @@ test "the map shows the whole track and every puff from the first, with leaves w
   expect (tab.attribute(css(".plan-map .track"), "points") else "").ends_with(
     " {end.x.round()},{end.y.round()}"
   )
-  expect 20 * tab.count(css(".puff.lost")) == frames[last_step].sac.in_leaves
+  expect 20 * tab.count(css(".puff.lost")) == frames[last_step].sac.lost
   expect 20 * tab.count(css(".puff:not(.lost)")) == frames[last_step].sac.beyond
   frame = tab.bounding_box(css(map))
   for box in tab.bounding_boxes(css(".plan-map :is(.puff, .track, .patch)")) {

@@ -3,7 +3,7 @@ dl { display: flex; justify-content: space-between; gap: 4px; margin: 0 }
 dt { color: var(--lichen); font-size: 11.5px; line-height: 1.2; white-space: nowrap }
 dd { margin: 0; font-size: 18px; line-height: 1.25; font-variant-numeric: tabular-nums }
 .beyond { color: var(--spore) }
-.trapped { color: #b4a9c4 }
+.lost { color: #b4a9c4 }
 
 .bar { position: relative; display: flex; height: 4px; background: var(--twig) }
 .bar > div { background: currentColor }

@@ -14,13 +14,13 @@ pub view Tally() {
   <div class="tally">
     <dl>
       <div class="beyond"><dt>"Beyond the leaves"</dt><dd>{@sac.beyond.with_commas()}</dd></div>
-      <div class="trapped"><dt>"Lost in leaves"</dt><dd>{@sac.in_leaves.with_commas()}</dd></div>
+      <div class="lost"><dt>"Lost in leaves"</dt><dd>{@sac.lost.with_commas()}</dd></div>
       <div><dt>"Still held"</dt><dd>{@sac.held.with_commas()}</dd></div>
       <div><dt>"From the start"</dt><dd>"{(@millimeters / 10.0).to_fixed(1)} cm"</dd></div>
     </dl>
     <div class="bar" aria-hidden="true">
       <div class="beyond" style.width="{percent_of_sac(@sac.beyond)}%"></div>
-      <div class="trapped" style.width="{percent_of_sac(@sac.in_leaves)}%"></div>
+      <div class="lost" style.width="{percent_of_sac(@sac.lost)}%"></div>
       <div class="goal" style.left="{percent_of_sac(playback.setting.goal)}%"></div>
     </div>
   </div>

@@ -30,7 +30,7 @@ test "the bar shows the same shares as the figures, and marks the goal" {
   tab.click("Skip to the end")
   bar = tab.bounding_box(css(".bar"))
   expect (tab.bounding_box(css(".bar .beyond")).width / bar.width).is_near(0.58, 0.005)
-  expect (tab.bounding_box(css(".bar .trapped")).width / bar.width).is_near(0.42, 0.005)
+  expect (tab.bounding_box(css(".bar .lost")).width / bar.width).is_near(0.42, 0.005)
   expect ((tab.bounding_box(css(".bar .goal")).x - bar.x) / bar.width).is_near(0.8, 0.005)
 }
 

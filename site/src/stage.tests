@@ -263,9 +263,9 @@ test "spores are drawn where they landed, and are gold only beyond the leaves" {
   tab.click("Skip to the end")
   puffs = first_trial().filter_map(frame => frame.puff)
   free = puffs.filter(puff => puff.lands.x > 100.0).min_by(puff => puff.lands.y.ordered_bits())
-  trapped = puffs.min_by(puff => puff.lands.x.ordered_bits())
+  lost = puffs.min_by(puff => puff.lands.x.ordered_bits())
   expect gold_around(tab, on_canvas(tab, free?.lands else panic("no puff"))) > 0
-  expect gold_around(tab, on_canvas(tab, trapped?.lands else panic("no puff"))) == 0
+  expect gold_around(tab, on_canvas(tab, lost?.lands else panic("no puff"))) == 0
 }
 
 test "spores from rain in the last five minutes have landed by the end" {

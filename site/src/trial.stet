@@ -16,8 +16,9 @@ pub type Step = Int where 0 <= it <= last_step
 
 pub fn minute_of(step: Step) -> Int { first_minute + step * step_minutes }
 
-// The spores that one raindrop released. The breeze carries them together.
-pub data Puff { from: Point, lands: Point, count: Int, is_in_leaves: Bool }
+// The spores that one raindrop released. The breeze carries them together, and they're lost if they
+// land in leaves.
+pub data Puff { from: Point, lands: Point, count: Int, is_lost: Bool }
 
 pub data Frame {
   rays: List<List<Strip>>,
@@ -97,7 +98,7 @@ spec fn lands_fairly(frame: Frame, minute: Int, ground: Ground) -> Bool {
   if frame.puff is some(puff) {
     identical(puff.from, frame.pose.position)
       and identical(puff.lands, landing_place(puff.from, minute))
-      and puff.is_in_leaves == not is_on_moss(ground, puff.lands)
+      and puff.is_lost == not is_on_moss(ground, puff.lands)
   } else {
     true
   }
@@ -115,7 +116,7 @@ spec fn off_moss(frame: Frame, ground: Ground) -> Int {
 // The score is every spore of these frames that landed on open moss, and the rest are lost.
 spec fn adds_up(frames: [Frame], sac: Sac, ground: Ground) -> Bool {
   sac.beyond == frames.sum(frame => on_moss(frame, ground))
-    and sac.in_leaves == frames.sum(frame => off_moss(frame, ground))
+    and sac.lost == frames.sum(frame => off_moss(frame, ground))
 }
 
 pub fn run(design: Design, weather: Weather, ground: Ground) -> List<Frame> {
@@ -154,8 +155,8 @@ pub fn on_other_ground(take frames: List<Frame>, ground: Ground) -> List<Frame> 
   var sac = Sac.full()
   for edit frame in frames {
     if edit frame.puff is some(puff) {
-      puff.is_in_leaves = is_in_leaves(ground, puff.lands)
-      _ = sac.strike(puff.is_in_leaves)
+      puff.is_lost = is_in_leaves(ground, puff.lands)
+      _ = sac.strike(puff.is_lost)
     }
 
     frame.sac = sac
@@ -183,7 +184,7 @@ fn next_frame(before: Frame, minute: Int, weather: Weather, ground: Ground) -> F
   claim result.puff is none or not is_under_a_ray(result)
   claim lands_fairly(result, minute, ground)
   claim result.sac.beyond == before.sac.beyond + on_moss(result, ground)
-  claim result.sac.in_leaves == before.sac.in_leaves + off_moss(result, ground)
+  claim result.sac.lost == before.sac.lost + off_moss(result, ground)
 
   air = weather.air(minute)
   rays = before.rays.map(ray => ray.map(strip => soaked_in(strip, air)))
@@ -194,9 +195,9 @@ fn next_frame(before: Frame, minute: Int, weather: Weather, ground: Ground) -> F
   // While it rains, one drop falls on the center at each step.
   if weather.is_raining(minute) and not frame.is_covered and frame.sac.held > 0 {
     lands = landing_place(pose.position, minute)
-    is_trapped = is_in_leaves(ground, lands)
-    count = frame.sac.strike(is_trapped)
-    frame.puff = Puff { from: pose.position, lands, count, is_in_leaves: is_trapped }
+    is_lost = is_in_leaves(ground, lands)
+    count = frame.sac.strike(is_lost)
+    frame.puff = Puff { from: pose.position, lands, count, is_lost }
   }
 
   frame

@@ -72,8 +72,8 @@ fn heap(east: F64, radius: F64) -> Ground {
   Ground { patches: [patch(:leaves, east, 0.0, radius)] }
 }
 
-test "spores that land on a drift are trapped" {
-  expect after_shower(all_rays("t1s"), day, ground: heap(0.0, 41.0)).in_leaves == 1000
+test "spores that land on a drift are lost" {
+  expect after_shower(all_rays("t1s"), day, ground: heap(0.0, 41.0)).lost == 1000
   expect after_shower(all_rays("t1s"), day, ground: heap(0.0, 17.0)).beyond == 1000
 }
 
@@ -94,7 +94,7 @@ test "at the edge of a drift, the puffs on the moss score and the others are los
   to_the_east = frames.count(frame => frame.puff is some(puff) and puff.lands.x > 0.0)
   expect 24 <= to_the_east <= 26
   expect frames[last_step].sac.beyond == 20 * to_the_east
-  expect frames[last_step].sac.in_leaves == 1000 - 20 * to_the_east
+  expect frames[last_step].sac.lost == 1000 - 20 * to_the_east
 }
 
 test "a trial that's moved to other ground is just as if it had been run there" (

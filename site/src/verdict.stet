@@ -46,7 +46,7 @@ fn most_freed(weather: Weather) -> Int { spores_in_a_puff * rainy_steps(weather)
 // How many spores were lost in leaves at the steps before this minute. It has its own arithmetic,
 // so that a slip in `step_before` can't change the claims too.
 spec fn lost_before(frames: [Frame], minute: Int) -> Int {
-  frames.get((minute - first_minute) / step_minutes - 1)?.sac.in_leaves else 0
+  frames.get((minute - first_minute) / step_minutes - 1)?.sac.lost else 0
 }
 
 pub fn judge(frames: [Frame], setting: Setting) -> Verdict {
@@ -74,14 +74,14 @@ pub fn judge(frames: [Frame], setting: Setting) -> Verdict {
 
   // A lid is blamed just when the spores that it kept in would lose the glade by themselves, unless
   // the star never left the spot.
-  spec released = frames[last_step].sac.beyond + frames[last_step].sac.in_leaves
+  spec released = frames[last_step].sac.beyond + frames[last_step].sac.lost
   claim (result is :too_little_rain | :too_many_segments(_, _) | :stayed_put(_))
     or (result is :kept_spores_in(_, _)) == (released < setting.goal)
 
   spec spell = setting.weather.longest_spell() else Shower { starts: 0, ends: 0 }
   spec lost_early = lost_before(frames, spell.starts)
   spec lost_in_spell = lost_before(frames, spell.ends) - lost_early
-  spec lost_later = frames[last_step].sac.in_leaves - lost_before(frames, spell.ends)
+  spec lost_later = frames[last_step].sac.lost - lost_before(frames, spell.ends)
 
   // Failing those, early showers are blamed when they left too few spores to meet the goal. Next,
   // later ones are when they lost more than the longest spell, and else early ones if it lost none.
@@ -132,9 +132,9 @@ pub fn judge(frames: [Frame], setting: Setting) -> Verdict {
 fn blame_lost_spores(frames: [Frame], setting: Setting) -> Verdict {
   spell = setting.weather.longest_spell() else panic("there's rain enough for the goal")
   (before_spell, end_of_spell) = (step_before(spell.starts), step_before(spell.ends))
-  lost_early = frames[before_spell].sac.in_leaves
-  lost_in_spell = frames[end_of_spell].sac.in_leaves - lost_early
-  lost_later = frames[last_step].sac.in_leaves - frames[end_of_spell].sac.in_leaves
+  lost_early = frames[before_spell].sac.lost
+  lost_in_spell = frames[end_of_spell].sac.lost - lost_early
+  lost_later = frames[last_step].sac.lost - frames[end_of_spell].sac.lost
   if lost_early > spare_spores(setting) { return :early_showers }
   if lost_later > lost_in_spell { return :later_showers }
   if lost_in_spell == 0 { return :early_showers }

@@ -59,7 +59,7 @@ test "early showers that lose 120 spores are blamed where 100 can be spared, but
     [Glade.gap, :oak].map(it => frames_of(star(code), it.setting())) else panic("not two")
 
   // The last rain begins at step 1,104 in both.
-  expect gap[1103].sac.in_leaves == 120 and oak[1103].sac.in_leaves == 120
+  expect gap[1103].sac.lost == 120 and oak[1103].sac.lost == 120
   expect outcome(code, Glade.gap.setting()).told
     .starts_with("Early showers knocked spores into the leaves.")
   expect outcome(code, Glade.oak.setting()).told.starts_with("It was too near the leaves")
@@ -245,7 +245,7 @@ test "in glades with several showers, what the advice says happened did happen" 
       if not setting.weather.is_raining(minute) { continue }
       rainy += 5
       if frame.is_covered { covered += 5 }
-      lost = if frame.puff is some(puff) and puff.is_in_leaves { puff.count } else { 0 }
+      lost = if frame.puff is some(puff) and puff.is_lost { puff.count } else { 0 }
       if minute < spell.starts {
         early += lost
       } else if minute < spell.ends {

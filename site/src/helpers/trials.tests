@@ -25,7 +25,7 @@ pub fn outcome(code: Str, setting: Setting) -> Outcome {
   (last, verdict) = (frames[last_step], judge(frames, setting))
   Outcome {
     score: last.sac.beyond,
-    lost: last.sac.in_leaves,
+    lost: last.sac.lost,
     held: last.sac.held,
     centimeters: (last.pose.position.distance_to(Point {}) / 10.0).to_fixed(1),
     verdict,

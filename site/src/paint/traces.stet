@@ -12,7 +12,7 @@ import ./pen { Pen, add_circle, aim_upright, glow, paint_badge, scatter, trace_t
 
 const chalk = "#fdf6e0"
 const free_spore = Color(0xffd45c)
-const trapped_spore = Color(0xb4a9c4)
+const lost_spore = Color(0xb4a9c4)
 
 // How many steps a puff is drawn in the air for. Even the last has landed by the end.
 fn flight_steps(step: Int) -> F64 { F64(min(12, last_step - step)) }
@@ -71,7 +71,7 @@ pub fn paint_flying_spores(pen: Pen, camera: Camera, frames: [Frame], playhead: 
 }
 
 fn color_on_landing(puff: Puff) -> Color {
-  if puff.is_in_leaves { trapped_spore } else { free_spore }
+  if puff.is_lost { lost_spore } else { free_spore }
 }
 
 // Each dot is one spore.
