@@ -18,9 +18,6 @@ pub type Ray = List<Segment> where 1 <= it.size <= longest_ray
 
 pub data Design { rays: List<Ray> } where rays.size == ray_count
 
-// A star whose rays are all alike.
-pub fn Design.of_ray(ray: Ray) -> Design { Design { rays: List.filled(ray_count, ray) } }
-
 pub fn Design.ray(self, bearing: Bearing) -> read Ray { @rays[Int(bearing)] }
 
 pub fn Design.segment_count(self) -> Int {

@@ -39,10 +39,7 @@ pub fn soak(moisture: Moisture, air: Moisture, thickness: Thickness) -> Moisture
   claim if moisture > air { air <= result < moisture }
   claim if moisture == air { result == air }
 
-  // It lags: even the thinnest strip closes only an eighth of the gap, rounded up.
-  claim 8 * (result - moisture).abs() < (air - moisture).abs() + 8
-
-  // In general it closes one part in 8 × thickness², rounded up.
+  // It lags: it closes one part in 8 × thickness² of the gap, rounded up.
   spec parts = 8 * thickness * thickness
   spec gap = (air - moisture).abs()
   claim gap <= parts * (result - moisture).abs() < gap + parts
@@ -103,5 +100,4 @@ pub proof fn barbs_resist_one_way(barb: Barb, inward: F64, outward: F64) {
   require inward < 0.0 and outward > 0.0
   claim barb.resists(inward) == (barb == :pull)
   claim barb.resists(outward) == (barb == :push)
-  claim not (barb.resists(inward) and barb.resists(outward))
 }
