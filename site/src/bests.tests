@@ -1,3 +1,4 @@
+// The model in history.tests also checks that only the player's own stars become bests.
 import random
 import test_tabs { BrowserTab, css, open_blank_tab, role }
 import ./glade { Glade }

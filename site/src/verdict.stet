@@ -15,8 +15,7 @@ pub type Verdict =
   | too_many_segments(allowed: Int, used: Int)
   // It hardly left the spot. If it has the barbs that a walk needs, it isn't asked for them.
   | stayed_put(has_opposed_tips: Bool)
-  // A ray was over the center for enough of the rain to lose the glade, which needn't be most of
-  // it.
+  // A ray kept in too many spores for the goal, though the center may have been mostly open.
   | kept_spores_in(covered_minutes: Int, rainy_minutes: Int)
   // Its spores were lost before the longest spell of rain, or after it.
   | early_showers
@@ -141,8 +140,7 @@ fn blame_lost_spores(frames: [Frame], setting: Setting) -> Verdict {
   blame_the_walk(frames[..=before_spell], setting.ground)
 }
 
-// For a star that lost its spores in the longest spell: where it had got to in the frames before
-// it.
+// For a star that lost its spores in the longest spell: where its `walk` had taken it by then.
 fn blame_the_walk(walk: [Frame], ground: Ground) -> Verdict {
   has_been_on_moss = walk.any(frame => not is_in_leaves(ground, frame.pose.position))
   if has_been_on_moss and is_in_leaves(ground, walk[walk.size - 1].pose.position) {
