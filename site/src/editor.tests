@@ -49,7 +49,7 @@ test "patches are added, typed in and removed, and each change shows at once" {
   expect clock(tab) == "Day 6, 07:00 · Drying"
 }
 
-test "a new shower is an hour early on day 4, and a new patch is of leaves, east of the start" {
+test "a new shower falls for an hour on day 4, and a new patch is of leaves, east of the start" {
   set_time_limit(120s)
   tab = open_page()
   edit_your_glade(tab)
